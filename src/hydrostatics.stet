@@ -1,0 +1,88 @@
+// A ship's hydrostatic table, and exact interpolation between its rows.
+import ./units { Length, Position, Resistance, Tonnes, Weight }
+
+pub data Row {
+  weight: Weight,  // The displacement, which is the total weight of the ship and all that's in her.
+  draft: Length,
+  balance_point: Position,     // The longitudinal centre of buoyancy, or LCB.
+  moment_to_trim: Resistance,  // By one centimetre, also known as MCT or MTC.
+  moment_to_heel: Resistance,  // By one degree.
+}
+
+// A draft that falls as the weight rises can only be a slip, which could hide an overloaded ship.
+pub type Table = List<Row>
+  where it.size >= 2, "needs at least two rows",
+    every i in 1..it.size { it[i - 1].weight < it[i].weight },
+    "must be in order of rising weight, with no weight repeated",
+    every i in 1..it.size { it[i - 1].draft <= it[i].draft },
+    "has a draft that falls as the weight rises"
+
+// The table's values at one weight. A value between two rows seldom has an exact decimal, so each
+// is a fraction: the field, divided by `divisor`, is the value in thousandths.
+pub data Reading {
+  draft: i128,
+  balance_point: i128,
+  moment_to_trim: i128,
+  moment_to_heel: i128,
+  divisor: i128,
+}
+
+pub fn covers(rows: Table, weight: Tonnes) -> Bool {
+  rows[0].weight <= weight <= rows[rows.size - 1].weight
+}
+
+// Says that `kilograms` is read from rows `i - 1` and `i`. A row's own weight would read the same
+// from either side of it, so this picks one.
+pub spec fn is_bracket(rows: [Row], i: Int, kilograms: Int) -> Bool {
+  1 <= i < rows.size
+    and rows[i - 1].weight.units <= kilograms <= rows[i].weight.units
+    and (i == 1 or kilograms != rows[i - 1].weight.units)
+}
+
+// Says that `reading` is on the straight line between two rows, at `kilograms`.
+pub spec fn is_on_line(reading: Reading, below: Row, above: Row, kilograms: Int) -> Bool {
+  span = above.weight.units - below.weight.units
+  past = kilograms - below.weight.units
+  reading.divisor == span
+    and reading.draft == along(below.draft.units, above.draft.units, past, span)
+    and reading.balance_point
+      == along(below.balance_point.units, above.balance_point.units, past, span)
+    and reading.moment_to_trim
+      == along(below.moment_to_trim.units, above.moment_to_trim.units, past, span)
+    and reading.moment_to_heel
+      == along(below.moment_to_heel.units, above.moment_to_heel.units, past, span)
+}
+
+// The value that's `past / span` of the way from `from` to `to`, times `span`.
+pub spec fn along(from: Int, to: Int, past: Int, span: Int) -> Int {
+  from * span + (to - from) * past
+}
+
+// Returns none for a weight beyond the table.
+pub fn look_up(rows: Table, weight: Tonnes) -> Reading? {
+  claim (result is none) == (weight < rows[0].weight or weight > rows[rows.size - 1].weight)
+  claim if result is some(reading) {
+    any i in 1..rows.size {
+      is_bracket(rows, i, weight.units) and is_on_line(reading, rows[i - 1], rows[i], weight.units)
+    }
+  }
+
+  if not covers(rows, weight) { return none }
+  above = max(rows.partition_point(row => row.weight < weight), 1)
+  interpolate(rows[above - 1], rows[above], weight)
+}
+
+// Each row counts for more, the further the weight is from the other one.
+fn interpolate(below: Row, above: Row, weight: Tonnes) -> Reading {
+  require below.weight <= weight <= above.weight
+
+  lower = i128((above.weight - weight).units)
+  upper = i128((weight - below.weight).units)
+  Reading {
+    draft: lower * below.draft.units + upper * above.draft.units,
+    balance_point: lower * below.balance_point.units + upper * above.balance_point.units,
+    moment_to_trim: lower * below.moment_to_trim.units + upper * above.moment_to_trim.units,
+    moment_to_heel: lower * below.moment_to_heel.units + upper * above.moment_to_heel.units,
+    divisor: lower + upper,
+  }
+}
