@@ -31,16 +31,18 @@ pub fn covers(rows: Table, weight: Tonnes) -> Bool {
   rows[0].weight <= weight <= rows[rows.size - 1].weight
 }
 
-// Says that `kilograms` is read from rows `i - 1` and `i`. A row's own weight would read the same
-// from either side of it, so this picks one.
-pub spec fn is_bracket(rows: [Row], i: Int, kilograms: Int) -> Bool {
-  1 <= i < rows.size
-    and rows[i - 1].weight.units <= kilograms <= rows[i].weight.units
-    and (i == 1 or kilograms != rows[i - 1].weight.units)
+// Says that `reading` comes from the two rows around `kilograms`. A row's own weight has the same
+// values from either side of it, so this picks one side.
+pub spec fn is_reading(reading: Reading, rows: [Row], kilograms: Int) -> Bool {
+  any i in 1..rows.size {
+    rows[i - 1].weight.units <= kilograms <= rows[i].weight.units
+      and (i == 1 or kilograms != rows[i - 1].weight.units)
+      and is_on_line(reading, rows[i - 1], rows[i], kilograms)
+  }
 }
 
 // Says that `reading` is on the straight line between two rows, at `kilograms`.
-pub spec fn is_on_line(reading: Reading, below: Row, above: Row, kilograms: Int) -> Bool {
+spec fn is_on_line(reading: Reading, below: Row, above: Row, kilograms: Int) -> Bool {
   span = above.weight.units - below.weight.units
   past = kilograms - below.weight.units
   reading.divisor == span
@@ -54,27 +56,27 @@ pub spec fn is_on_line(reading: Reading, below: Row, above: Row, kilograms: Int)
 }
 
 // The value that's `past / span` of the way from `from` to `to`, times `span`.
-pub spec fn along(from: Int, to: Int, past: Int, span: Int) -> Int {
-  from * span + (to - from) * past
-}
+spec fn along(from: Int, to: Int, past: Int, span: Int) -> Int { from * span + (to - from) * past }
 
 // Returns none for a weight beyond the table.
 pub fn look_up(rows: Table, weight: Tonnes) -> Reading? {
   claim (result is none) == (weight < rows[0].weight or weight > rows[rows.size - 1].weight)
-  claim if result is some(reading) {
-    any i in 1..rows.size {
-      is_bracket(rows, i, weight.units) and is_on_line(reading, rows[i - 1], rows[i], weight.units)
-    }
+  claim if result is some(reading) { is_reading(reading, rows, weight.units) }
+  claim every reading: Reading {
+    if is_reading(reading, rows, weight.units) { result == reading }
   }
 
   if not covers(rows, weight) { return none }
   above = max(rows.partition_point(row => row.weight < weight), 1)
+  prove every i in 1..above { rows[i].weight < weight }
+  prove every i in above..rows.size { rows[i].weight >= weight }
   interpolate(rows[above - 1], rows[above], weight)
 }
 
 // Each row counts for more, the further the weight is from the other one.
 fn interpolate(below: Row, above: Row, weight: Tonnes) -> Reading {
   require below.weight <= weight <= above.weight
+  claim is_on_line(result, below, above, weight.units)
 
   lower = i128((above.weight - weight).units)
   upper = i128((weight - below.weight).units)

@@ -16,3 +16,5 @@ pub type Length = Metres where 0 <= it <= 1_000
 
 // The moment that it takes to tip the ship by one unit.
 pub type Resistance = TonneMetres where 0 < it <= 10_000_000
+
+pub type Heel = Degrees where 0 <= it <= 90

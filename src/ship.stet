@@ -1,0 +1,138 @@
+// Works out how a ship floats with a given load, and which limits that breaks.
+//
+//     trim in centimetres = (weight * balance point - forward moment) / moment to trim
+//     list in degrees     = starboard moment / moment to heel
+import ./hydrostatics { Reading, Table }
+import ./units { Degrees, Heel, Length, Metres, Position, Tonnes, Weight }
+
+// A figure that's exactly at its limit is within it.
+pub data Limits {
+  max_draft: Length,
+  max_trim_by_head: Length,
+  max_trim_by_stern: Length,
+  max_list: Heel,  // To either side.
+}
+
+pub data Ship { hydrostatics: Table, limits: Limits }
+
+// Some weight and where it lies. The moments are about midships and the centreline, in kilogram
+// millimetres, so that loads add up exactly, and to the same total in any order.
+pub data Load { kilograms: Int, forward_moment: Int, starboard_moment: Int }
+
+pub fn Load.at(weight: Weight, forward: Position, starboard: Position) -> Load {
+  Load {
+    kilograms: weight.units,
+    forward_moment: weight.units * forward.units,
+    starboard_moment: weight.units * starboard.units,
+  }
+}
+
+pub fn Load.plus(self, other: Load) -> Load {
+  Load {
+    kilograms: @kilograms + other.kilograms,
+    forward_moment: @forward_moment + other.forward_moment,
+    starboard_moment: @starboard_moment + other.starboard_moment,
+  }
+}
+
+// How the ship floats. Each figure is rounded away from zero. Since limits have the same three
+// places, the rounded figure is within a limit exactly when the true one is.
+pub data Condition {
+  weight: Tonnes,
+  draft: Metres,
+  trim: Metres,   // Positive by the stern.
+  list: Degrees,  // Positive to starboard.
+}
+
+// Returns none if the weight is beyond the table.
+pub fn Ship.condition(self, load: Load) -> Condition? {
+  condition_at(try hydrostatics.look_up(@hydrostatics, Tonnes.units(load.kilograms)), load)
+}
+
+fn condition_at(reading: Reading, load: Load) -> Condition {
+  // Rounding changes no verdict.
+  claim every limits: Limits {
+    limits.allow(result)
+      == keeps_limits(limits, reading, load.kilograms, load.forward_moment, load.starboard_moment)
+  }
+
+  // Both are in kilogram millimetres, times the reading's divisor, which then cancels out.
+  trimming = reading.balance_point * load.kilograms - reading.divisor * load.forward_moment
+  heeling = reading.divisor * load.starboard_moment
+  Condition {
+    weight: Tonnes.units(load.kilograms),
+    draft: Metres.units(divide_outward(reading.draft, reading.divisor)),
+    trim: Metres.units(divide_outward(trimming, 100 * reading.moment_to_trim)),
+    list: Degrees.units(divide_outward(heeling, reading.moment_to_heel)),
+  }
+}
+
+fn divide_outward(dividend: i128, divisor: i128) -> Int {
+  require divisor >= 1
+  claim every limit: Size { (result <= limit) == (dividend <= limit * divisor) }
+  claim every limit: Size { (-result <= limit) == (-dividend <= limit * divisor) }
+
+  Int(dividend.div_round(divisor, :up) else never)
+}
+
+pub type Breach = draft | trim_by_head | trim_by_stern | list_to_port | list_to_starboard
+
+fn Limits.is_broken(self, breach: Breach, condition: Condition) -> Bool {
+  match breach {
+    :draft => condition.draft > @max_draft
+    :trim_by_head => condition.trim < -@max_trim_by_head
+    :trim_by_stern => condition.trim > @max_trim_by_stern
+    :list_to_port => condition.list < -@max_list
+    :list_to_starboard => condition.list > @max_list
+  }
+}
+
+pub fn Limits.breaches(self, condition: Condition) -> List<Breach> {
+  Breach.all.filter(breach => @is_broken(breach, condition))
+}
+
+pub fn Limits.allow(self, condition: Condition) -> Bool {
+  not Breach.all.any(breach => @is_broken(breach, condition))
+}
+
+// Returns how the ship floats, or none if that's beyond the table or outside a limit.
+pub fn Ship.safe_condition(self, load: Load) -> Condition? {
+  claim (result is not none)
+    == is_safe(self, load.kilograms, load.forward_moment, load.starboard_moment)
+
+  condition = try @condition(load)
+  if @limits.allow(condition) { condition } else { none }
+}
+
+// What "within every limit" means in the claims. It has no division, and so no rounding.
+pub spec fn is_safe(
+  ship: Ship,
+  kilograms: Int,
+  forward_moment: Int,
+  starboard_moment: Int,
+) -> Bool {
+  opaque
+  any reading: Reading {
+    hydrostatics.is_reading(reading, ship.hydrostatics, kilograms)
+      and keeps_limits(ship.limits, reading, kilograms, forward_moment, starboard_moment)
+  }
+}
+
+spec fn keeps_limits(
+  limits: Limits,
+  reading: Reading,
+  kilograms: Int,
+  forward_moment: Int,
+  starboard_moment: Int,
+) -> Bool {
+  by_stern = kilograms * reading.balance_point - forward_moment * reading.divisor
+  to_starboard = starboard_moment * reading.divisor
+
+  // A tonne metre per centimetre, in thousandths, is 100 kilogram millimetres per millimetre.
+  per_millimetre = 100 * reading.moment_to_trim
+  reading.draft <= limits.max_draft.units * reading.divisor
+    and by_stern <= limits.max_trim_by_stern.units * per_millimetre
+    and -by_stern <= limits.max_trim_by_head.units * per_millimetre
+    and to_starboard <= limits.max_list.units * reading.moment_to_heel
+    and -to_starboard <= limits.max_list.units * reading.moment_to_heel
+}

@@ -1,0 +1,67 @@
+import ./hydrostatics { Row }
+import ./units { Resistance }
+
+const coaster = Ship {
+  hydrostatics: [
+    Row { weight: 1_000, draft: 2, balance_point: 1, moment_to_trim: 10, moment_to_heel: 100 },
+    Row { weight: 3_000, draft: 5, balance_point: -1, moment_to_trim: 30, moment_to_heel: 60 },
+  ],
+  limits: Limits { max_draft: 3.5, max_trim_by_head: 0.5, max_trim_by_stern: 2, max_list: 1 },
+}
+
+fn breaches_at(weight: Weight, forward: Position, starboard: Position) -> List<Breach> {
+  condition = coaster.condition(Load.at(weight, forward, starboard)) else panic("it's in the table")
+  coaster.limits.breaches(condition)
+}
+
+test "draft, trim and list match a calculation by hand" {
+  // At 1,500 t the table gives 2.75 m, a balance point of 0.5 m, and moments of 15 and 90 t m.
+  // The trim is (1,500 * 0.5 - (1,000 * -3 + 500 * 3)) / 15 = 150 cm, and the list is -180 / 90.
+  load = Load.at(1_000, -3, 0).plus(Load.at(500, 3, -0.36))
+  expect coaster.condition(load) == Condition { weight: 1_500, draft: 2.75, trim: 1.5, list: -2 }
+}
+
+test "a figure that's exactly at its limit is within it" {
+  expect breaches_at(2_000, -2, 0.04) == []
+  expect breaches_at(2_000, 0.5, -0.04) == []
+}
+
+test "each limit can be broken" {
+  expect breaches_at(2_001, 0, 0) == [:draft]
+  expect breaches_at(2_000, 0.501, 0) == [:trim_by_head]
+  expect breaches_at(2_000, -2.001, 0) == [:trim_by_stern]
+  expect breaches_at(2_000, 0, -0.041) == [:list_to_port]
+  expect breaches_at(2_000, 0, 0.041) == [:list_to_starboard]
+  expect breaches_at(3_000, 9, 9) == [:draft, :trim_by_head, :list_to_starboard]
+}
+
+test "the smallest excess isn't rounded away" {
+  expect breaches_at(2_000.001, 0, 0) == [:draft]
+
+  at_limits = Load.at(2_000, 0.5, -0.04)
+  nudged = at_limits.plus(Load { kilograms: 0, forward_moment: 1, starboard_moment: -1 })
+  expect coaster.condition(nudged)
+    == Condition { weight: 2_000, draft: 3.5, trim: -0.501, list: -1.001 }
+  expect coaster.safe_condition(at_limits) is not none
+  expect coaster.safe_condition(nudged) is none
+}
+
+test "a weight beyond the table has no condition" {
+  expect coaster.condition(Load.at(999.999, 0, 0)) is none
+  expect coaster.condition(Load.at(3_000.001, 0, 0)) is none
+}
+
+test "the ends of every range don't overflow" {
+  resistance: Resistance = each(0.001, 10_000_000)
+  position: Position = each(-1_000, 1_000)
+  row = Row {
+    weight: 0.001,
+    draft: 1_000,
+    balance_point: -position,
+    moment_to_trim: resistance,
+    moment_to_heel: resistance,
+  }
+
+  giant = Ship { ..coaster, hydrostatics: [row, Row { ..row, weight: 10_000_000 }] }
+  expect giant.condition(Load.at(10_000_000, position, position))?.draft == 1_000
+}
