@@ -1,0 +1,45 @@
+import ./barge { barge, pour_at }
+import ./units { Metres }
+
+fn search(pours: [Pour], max_tries: Size = 1_000_000) -> Verdict {
+  find_order(barge, Load.at(1_000, 0, 0), pours, max_tries)
+}
+
+test "no pours need no order" { expect search([], max_tries: 0) == :found([]) }
+
+test "pours alternate to keep the trim and the list" {
+  (bow, stern) = (pour_at(8), pour_at(-8))
+  expect search([bow, bow, stern, stern]) == :found([bow, stern, bow, stern])
+
+  (port_side, starboard_side) = (pour_at(0, -8), pour_at(0, 8))
+  expect search([port_side, port_side, starboard_side])
+    == :found([port_side, starboard_side, port_side])
+}
+
+test "a dead end is backed out of" {
+  // The big pour needs the full metre by the stern first, which the gentlest start would spoil.
+  (gentle, aft, big) = (pour_at(-1), pour_at(-10), pour_at(20))
+  expect search([gentle, aft, big]) == :found([aft, big, gentle])
+}
+
+test "the last pour has to be within limits too" {
+  expect search([pour_at(6), pour_at(5)]) == :exhausted
+}
+
+test "a search that's cut short doesn't say that it tried everything" {
+  // This has four stages within limits, and three kinds to try at each.
+  hopeless = [pour_at(-1), pour_at(-8), pour_at(20)]
+  expect search(hopeless, max_tries: 12) == :exhausted
+  expect search(hopeless, max_tries: each(0..12)) == :out_of_tries
+}
+
+test "a set of pours is explored once, whatever order it's reached in" {
+  var pours = List.filled_by(10, i => pour_at(Metres.units(i)))
+  pours.push(pour_at(30))
+  expect search(pours, max_tries: 11 << 10) == :exhausted
+}
+
+test "equal pours aren't tried in each other's places" {
+  pours = List.filled(25, pour_at(0)) + [pour_at(30)]
+  expect search(pours, max_tries: 2 * 26) == :exhausted
+}
