@@ -1,0 +1,144 @@
+// Compares the planner with a model that's written from the spec. The model works in floats and in
+// tonnes and metres, tries every order, and calls none of the library's functions.
+import random
+import ./cargo { Pour }
+import ./hydrostatics { Row }
+import ./planner { Job, Start }
+import ./ship { Limits, Ship }
+import ./units { Degrees, Metres, TonneMetres, Tonnes }
+
+type Figures { draft: F64, trim: F64, list: F64 }
+
+// Far below the gap between a limit and any other figure that these jobs can reach.
+const float_error = 1e-11
+
+fn table_value(rows: [Row], weight: F64, column: fn(Row) -> F64) -> F64 {
+  above = rows.find_where(row => F64(row.weight) > weight) else panic("the table is long enough")
+  (low, high) = (rows[above - 1], rows[above])
+  part = (weight - F64(low.weight)) / F64(high.weight - low.weight)
+  column(low) + part * (column(high) - column(low))
+}
+
+fn figures_after(job: Job, aboard: [Pour]) -> Figures {
+  var weight = F64(job.start.weight)
+  var forward = weight * F64(job.start.forward), starboard = weight * F64(job.start.starboard)
+  for pour in aboard {
+    weight += F64(pour.weight)
+    forward += F64(pour.weight) * F64(pour.forward)
+    starboard += F64(pour.weight) * F64(pour.starboard)
+  }
+
+  rows = job.ship.hydrostatics
+  lever = table_value(rows, weight, row => F64(row.balance_point)) - forward / weight
+  Figures {
+    draft: table_value(rows, weight, row => F64(row.draft)),
+    trim: weight * lever / table_value(rows, weight, row => F64(row.moment_to_trim)) / 100.0,
+    list: starboard / table_value(rows, weight, row => F64(row.moment_to_heel)),
+  }
+}
+
+fn is_within_limits(job: Job, aboard: [Pour]) -> Bool {
+  (figures, limits) = (figures_after(job, aboard), job.ship.limits)
+  figures.draft <= F64(limits.max_draft) + float_error
+    and figures.trim <= F64(limits.max_trim_by_stern) + float_error
+    and -figures.trim <= F64(limits.max_trim_by_head) + float_error
+    and figures.list.abs() <= F64(limits.max_list) + float_error
+}
+
+fn some_order_works(job: Job, aboard: [Pour], left: [Pour]) -> Bool {
+  for i, pour in left {
+    next = aboard + [pour]
+    if is_within_limits(job, next) and some_order_works(job, next, left[..i] + left[i + 1..]) {
+      return true
+    }
+  }
+
+  left.is_empty()
+}
+
+// Draws from few values, so that equal pours and ties are common.
+fn random_job(seed: u64) -> Job {
+  var rng = random.new(seed)
+  rows = List.filled_by(4, i => Row {
+    weight: Tonnes(900 + 700 * i),
+    draft: Metres.units(1_000 * i + 100 * rng.below(10)),
+    balance_point: Metres.units(50 * (rng.below(5) - 2)),
+    moment_to_trim: TonneMetres(8 + rng.below(8)),
+    moment_to_heel: TonneMetres(800 + 100 * rng.below(8)),
+  })
+
+  limits = Limits {
+    max_draft: Metres.units(2_000 + 500 * rng.below(4)),
+    max_trim_by_head: Metres.units(250 * rng.below(6)),
+    max_trim_by_stern: Metres.units(250 * rng.below(6)),
+    max_list: Degrees.units(250 * rng.below(6)),
+  }
+
+  start = Start {
+    weight: 1_000,
+    forward: Metres.units(200 * (rng.below(7) - 3)),
+    starboard: Metres.units(100 * (rng.below(3) - 1)),
+  }
+
+  pours = List.filled_by(rng.below(8), _ => Pour {
+    hold: "1",
+    weight: Tonnes(100 + 100 * rng.below(2)),
+    forward: Metres(4 * (rng.below(5) - 2)),
+    starboard: Metres(4 * (rng.below(3) - 1)),
+  })
+
+  Job { ship: Ship { hydrostatics: rows, limits }, start, pours }
+}
+
+// `shown` has to be `exact` rounded away from zero, to three places.
+fn is_rounded(shown: F64, exact: F64) -> Bool {
+  (shown - exact).abs() < 0.001 + float_error and shown.abs() >= exact.abs() - float_error
+}
+
+fn expect_sound_plan(job: Job, steps: [planner.Step]) {
+  order = steps.map(step => step.pour)
+  expect order.size == job.pours.size
+  for pour in job.pours {
+    expect order.count(other => other == pour) == job.pours.count(other => other == pour)
+  }
+
+  for i, step in steps {
+    expect is_within_limits(job, order[..i + 1])
+    figures = figures_after(job, order[..i + 1])
+    expect step.condition.weight == job.start.weight + order[..i + 1].sum(pour => pour.weight)
+    expect is_rounded(F64(step.condition.draft), figures.draft)
+    expect is_rounded(F64(step.condition.trim), figures.trim)
+    expect is_rounded(F64(step.condition.list), figures.list)
+  }
+}
+
+test "the planner agrees with trying every order" {
+  var planned = 0, ruled_out = 0
+  for seed in 0..5_000 {
+    job = random_job(u64(seed))
+    match planner.plan(job) {
+      :planned(steps) => {
+        expect_sound_plan(job, steps)
+        planned += 1
+      }
+      :ends_outside_limits(_) => expect not is_within_limits(job, job.pours)
+      :no_order_works => {
+        expect not some_order_works(job, [], job.pours)
+        ruled_out += 1
+      }
+      :gave_up => panic("seven pours need few tries")
+    }
+  }
+
+  // The jobs have to reach both of the search's answers, or this test would show little.
+  expect planned >= 500 and ruled_out >= 100
+}
+
+test "with few tries, the planner gives up or is right" (seed: u64, max_tries: u8) {
+  job = random_job(seed)
+  match planner.plan(job, max_tries) {
+    :planned(steps) => expect_sound_plan(job, steps)
+    :ends_outside_limits(_) | :no_order_works => expect not some_order_works(job, [], job.pours)
+    :gave_up => {}
+  }
+}

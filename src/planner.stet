@@ -1,0 +1,85 @@
+// The library's way in: `plan` takes a loading job, and orders its pours or says why it didn't.
+import ./cargo { Pour }
+import ./hydrostatics
+import ./search
+import ./ship { Condition, Load, Ship }
+import ./units { Position, Tonnes, Weight }
+
+// The ship's total weight before the first pour, and her centre of gravity.
+pub data Start { weight: Weight, forward: Position, starboard: Position = 0 }
+
+pub data Job { ship: Ship, start: Start, pours: List<Pour> }
+
+// A pour, and how the ship floats after it.
+pub data Step { pour: Pour, condition: Condition }
+
+pub type Outcome =
+  | planned(steps: List<Step>)
+  | ends_outside_limits(Condition)  // No order works, since they all end in this condition.
+  | no_order_works                  // The search ruled out every order.
+  | gave_up                         // The search ran out of tries, and an order may still exist.
+
+pub type Occasion = starting | loaded
+
+pub data BeyondTable { occasion: Occasion, weight: Tonnes, lowest: Tonnes, highest: Tonnes }
+
+BeyondTable is Shown {
+  fn text(self) -> Text {
+    "the {@occasion} weight of {@weight} t is beyond the hydrostatic table, which runs from {@lowest} t to {@highest} t"
+  }
+}
+
+// This takes a few seconds to use up.
+pub const default_max_tries = 20_000_000
+
+pub fn plan(job: Job, max_tries: Size = default_max_tries) -> Outcome {
+  // Every weight on the way lies between these two. Checking them first also bounds the moments.
+  check_weight(job.ship, :starting, job.start.weight)
+  check_weight(job.ship, :loaded, job.start.weight + job.pours.sum(pour => pour.weight))
+
+  start = job.start.load()
+  loaded = total_load(start, job.pours)
+  if not job.pours.is_empty() and job.ship.safe_condition(loaded) is none {
+    return :ends_outside_limits(condition_of(job.ship, loaded))
+  }
+
+  match search.find_order(job.ship, start, job.pours, max_tries) {
+    :found(order) => :planned(steps_of(job.ship, start, order))
+    :exhausted => :no_order_works
+    :out_of_tries => :gave_up
+  }
+}
+
+pub fn Start.load(self) -> Load { Load.at(@weight, @forward, @starboard) }
+
+fn check_weight(ship: Ship, occasion: Occasion, weight: Tonnes) {
+  rows = ship.hydrostatics
+  if not hydrostatics.covers(rows, weight) {
+    fail BeyondTable {
+      occasion,
+      weight,
+      lowest: rows[0].weight,
+      highest: rows[rows.size - 1].weight,
+    }
+  }
+}
+
+fn total_load(start: Load, pours: [Pour]) -> Load {
+  var load = start
+  for pour in pours { load = load.plus(pour.load()) }
+  load
+}
+
+fn steps_of(ship: Ship, start: Load, order: [Pour]) -> List<Step> {
+  var steps = List<Step>(), load = start
+  for pour in order {
+    load = load.plus(pour.load())
+    steps.push(Step { pour, condition: condition_of(ship, load) })
+  }
+
+  steps
+}
+
+fn condition_of(ship: Ship, load: Load) -> Condition {
+  ship.condition(load) else panic("the table covers every weight from starting to loaded")
+}
