@@ -1,4 +1,5 @@
 // The library's way in: `plan` takes a loading job, and orders its pours or says why it didn't.
+import json { Json }
 import ./cargo { Pour }
 import ./hydrostatics
 import ./search
@@ -9,6 +10,8 @@ import ./units { Position, Tonnes, Weight }
 pub data Start { weight: Weight, forward: Position, starboard: Position = 0 }
 
 pub data Job { ship: Ship, start: Start, pours: List<Pour> }
+
+Job is Json
 
 // A pour, and how the ship floats after it.
 pub data Step { pour: Pour, condition: Condition }
@@ -50,7 +53,10 @@ pub fn plan(job: Job, max_tries: Size = default_max_tries) -> Outcome {
   }
 }
 
-pub fn Start.load(self) -> Load { Load.at(@weight, @forward, @starboard) }
+// How the ship floats before the first pour. Returns none if that's beyond the table.
+pub fn Job.starting_condition(self) -> Condition? { @ship.condition(@start.load()) }
+
+fn Start.load(self) -> Load { Load.at(@weight, @forward, @starboard) }
 
 fn check_weight(ship: Ship, occasion: Occasion, weight: Tonnes) {
   rows = ship.hydrostatics

@@ -1,0 +1,76 @@
+// Words the planner's outcome for the chief officer.
+import unicode
+import ./planner { Job, Outcome, Step }
+import ./ship { Breach, Condition, Limits }
+import ./units { Degrees, Metres }
+
+// `outcome` has to be what the planner returned for `job`.
+pub fn describe(job: Job, outcome: Outcome) -> Text {
+  match outcome {
+    :planned(steps) => {
+      "Found an order for {steps.size.with_noun("pour", "pours")}, within every limit after each.\n\n"
+        + steps_table(job, steps)
+    }
+    :ends_outside_limits(loaded) => {
+      "Proved that no order works: whatever the order, the last pour leaves her outside her limits.\n"
+        + "  {breaches_text(job.ship.limits, loaded)}\n"
+    }
+    :no_order_works => "Proved that no order works: every order breaks a limit on the way.\n"
+    :gave_up => "Gave up searching. An order may still exist, and more tries may settle it.\n"
+  }
+}
+
+fn steps_table(job: Job, steps: [Step]) -> Text {
+  start = job.starting_condition() else panic("the planner refuses a start beyond the table")
+  var rows: List<List<Text>> = [
+    [
+      "Step", "Hold", "Pour t", "Forward m", "Starboard m", "Total t", "Draft m", "Trim m",
+      "List deg",
+    ],
+    ["start", "", "", "", ""] + condition_cells(start),
+  ]
+  for i, step in steps {
+    pour = step.pour
+    cells: List<Text> = [
+      "{i + 1}",
+      pour.hold,
+      "{pour.weight}",
+      "{pour.forward}",
+      "{pour.starboard}",
+    ]
+    rows.push(cells + condition_cells(step.condition))
+  }
+
+  var text = unicode.format_table(rows, [:left, :left, :right, :right, :right, :right, :right])
+  if not job.ship.limits.allow(start) {
+    text += "\nShe starts outside her limits: {breaches_text(job.ship.limits, start)}\n"
+  }
+
+  text
+}
+
+fn condition_cells(condition: Condition) -> List<Text> {
+  ["{condition.weight}", "{condition.draft}", trim_text(condition.trim), list_text(condition.list)]
+}
+
+fn trim_text(trim: Metres) -> Text {
+  if trim > 0 { "{trim} stern" } else if trim < 0 { "{-trim} head" } else { "{trim}" }
+}
+
+fn list_text(list: Degrees) -> Text {
+  if list > 0 { "{list} starboard" } else if list < 0 { "{-list} port" } else { "{list}" }
+}
+
+fn breaches_text(limits: Limits, condition: Condition) -> Text {
+  limits.breaches(condition).map(breach => breach_text(breach, limits, condition)).join("; ")
+}
+
+fn breach_text(breach: Breach, limits: Limits, condition: Condition) -> Text {
+  match breach {
+    :draft => "draft {condition.draft} m (limit {limits.max_draft})"
+    :trim_by_head => "trim {-condition.trim} m by the head (limit {limits.max_trim_by_head})"
+    :trim_by_stern => "trim {condition.trim} m by the stern (limit {limits.max_trim_by_stern})"
+    :list_to_port => "list {-condition.list} deg to port (limit {limits.max_list})"
+    :list_to_starboard => "list {condition.list} deg to starboard (limit {limits.max_list})"
+  }
+}
