@@ -20,8 +20,8 @@ Options is cli.Cli { job as "JOB" }
 fn exit_code(outcome: Outcome) -> u8 {
   match outcome {
     :planned(_) => 0
-    :ends_outside_limits(_) | :no_order_works => 1
-    :gave_up => 3
+    :ends_outside_limits(_) | :no_order_works(_) => 1
+    :gave_up(_) => 3
   }
 }
 

@@ -70,6 +70,20 @@ test "ruling out every order and giving up are told apart" with scenarios {
       exit_code: 1,
       stdout: """
         Proved that no order works: every order breaks a limit on the way.
+        This is not a plan. The furthest attempt made 4 of 6 pours:
+
+        Step   Hold   Pour t  Forward m  Starboard m   Total t  Draft m  Trim m       List deg
+        start                                         2400.000    2.470  1.722 stern  0.000
+        1      1     700.000     24.000        0.000  3100.000    3.118  0.782 head   0.000
+        2      3     800.000    -22.000        0.000  3900.000    3.858  1.690 stern  0.000
+        3      1     700.000     24.000        0.000  4600.000    4.475  0.625 head   0.000
+        4      3     800.000    -22.000        0.000  5400.000    5.175  1.394 stern  0.000
+
+        Still to pour:
+
+        Hold   Pour t  Forward m  Starboard m  If it came next
+        2     900.000      3.000        0.300  list 1.935 deg to starboard (limit 1.000)
+        2     900.000      3.000       -0.300  list 1.935 deg to port (limit 1.000)
 
         """,
     }
@@ -78,9 +92,29 @@ test "ruling out every order and giving up are told apart" with scenarios {
       exit_code: 3,
       stdout: """
         Gave up searching. An order may still exist, and more tries may settle it.
+        This is not a plan. The furthest attempt made 2 of 6 pours:
+
+        Step   Hold   Pour t  Forward m  Starboard m   Total t  Draft m  Trim m       List deg
+        start                                         2400.000    2.470  1.722 stern  0.000
+        1      2     900.000      3.000        0.300  3300.000    3.303  1.262 stern  2.456 starboard
+        2      2     900.000      3.000       -0.300  4200.000    4.125  0.805 stern  0.000
+
+        Still to pour:
+
+        Hold   Pour t  Forward m  Starboard m  If it came next
+        1     700.000     24.000        0.000  trim 1.423 m by the head (limit 1.000)
+        3     800.000    -22.000        0.000  trim 2.821 m by the stern (limit 2.500)
 
         """,
     }
+  })
+}
+
+test "a search that gives up on the way marks the pours that could come next" with scenarios {
+  with_tool(() => {
+    result = run_command("--max-tries 0 coaster.json")
+    expect result.exit_code == 3
+    expect result.stdout.contains("\n1     700.000     24.000        0.000  within limits\n")
   })
 }
 

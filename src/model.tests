@@ -3,7 +3,7 @@
 import random
 import ./cargo { Pour }
 import ./hydrostatics { Row }
-import ./planner { Job, Start }
+import ./planner { Attempt, Job, Start, Step }
 import ./ship { Limits, Ship }
 import ./units { Degrees, Metres, TonneMetres, Tonnes }
 
@@ -45,16 +45,20 @@ fn is_within_limits(job: Job, aboard: [Pour]) -> Bool {
     and figures.list.abs() <= F64(limits.max_list) + float_error
 }
 
-fn some_order_works(job: Job, aboard: [Pour], left: [Pour]) -> Bool {
+// How many of the pours that are left can follow, in the best of all their orders.
+fn longest_run(job: Job, aboard: [Pour], left: [Pour]) -> Int {
+  var longest = 0
   for i, pour in left {
     next = aboard + [pour]
-    if is_within_limits(job, next) and some_order_works(job, next, left[..i] + left[i + 1..]) {
-      return true
+    if is_within_limits(job, next) {
+      longest = max(longest, 1 + longest_run(job, next, left[..i] + left[i + 1..]))
     }
   }
 
-  left.is_empty()
+  longest
 }
+
+fn some_order_works(job: Job) -> Bool { longest_run(job, [], job.pours) == job.pours.size }
 
 // Draws from few values, so that equal pours and ties are common.
 fn random_job(seed: u64) -> Job {
@@ -95,20 +99,33 @@ fn is_rounded(shown: F64, exact: F64) -> Bool {
   (shown - exact).abs() < 0.001 + float_error and shown.abs() >= exact.abs() - float_error
 }
 
-fn expect_sound_plan(job: Job, steps: [planner.Step]) {
-  order = steps.map(step => step.pour)
-  expect order.size == job.pours.size
-  for pour in job.pours {
-    expect order.count(other => other == pour) == job.pours.count(other => other == pour)
+fn expect_figures(job: Job, aboard: [Pour], step: Step) {
+  figures = figures_after(job, aboard)
+  expect step.condition.weight == job.start.weight + aboard.sum(pour => pour.weight)
+  expect is_rounded(F64(step.condition.draft), figures.draft)
+  expect is_rounded(F64(step.condition.trim), figures.trim)
+  expect is_rounded(F64(step.condition.list), figures.list)
+}
+
+// Returns the job's pours that the steps leave out.
+fn expect_safe_steps(job: Job, steps: [Step]) -> List<Pour> {
+  var aboard = List<Pour>(), left = copy job.pours
+  for step in steps {
+    aboard.push(left.remove(left.find(step.pour) else panic("the job has no such pour left")))
+    expect is_within_limits(job, aboard)
+    expect_figures(job, aboard, step)
   }
 
-  for i, step in steps {
-    expect is_within_limits(job, order[..i + 1])
-    figures = figures_after(job, order[..i + 1])
-    expect step.condition.weight == job.start.weight + order[..i + 1].sum(pour => pour.weight)
-    expect is_rounded(F64(step.condition.draft), figures.draft)
-    expect is_rounded(F64(step.condition.trim), figures.trim)
-    expect is_rounded(F64(step.condition.list), figures.list)
+  left
+}
+
+fn expect_sound_plan(job: Job, steps: [Step]) { expect expect_safe_steps(job, steps) == [] }
+
+fn expect_sound_attempt(job: Job, attempt: Attempt) {
+  left = expect_safe_steps(job, attempt.steps)
+  expect Set.of(attempt.next.map(step => step.pour)) == Set.of(left)
+  for step in attempt.next {
+    expect_figures(job, attempt.steps.map(done => done.pour) + [step.pour], step)
   }
 }
 
@@ -122,11 +139,13 @@ test "the planner agrees with trying every order" {
         planned += 1
       }
       :ends_outside_limits(_) => expect not is_within_limits(job, job.pours)
-      :no_order_works => {
-        expect not some_order_works(job, [], job.pours)
+      :no_order_works(attempt) => {
+        expect_sound_attempt(job, attempt)
+        expect attempt.steps.size == longest_run(job, [], job.pours)
+        expect not some_order_works(job)
         ruled_out += 1
       }
-      :gave_up => panic("seven pours need few tries")
+      :gave_up(_) => panic("seven pours need few tries")
     }
   }
 
@@ -138,7 +157,7 @@ test "with few tries, the planner gives up or is right" (seed: u64, max_tries: u
   job = random_job(seed)
   match planner.plan(job, max_tries) {
     :planned(steps) => expect_sound_plan(job, steps)
-    :ends_outside_limits(_) | :no_order_works => expect not some_order_works(job, [], job.pours)
-    :gave_up => {}
+    :ends_outside_limits(_) | :no_order_works(_) => expect not some_order_works(job)
+    :gave_up(attempt) => expect_sound_attempt(job, attempt)
   }
 }

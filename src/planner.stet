@@ -16,11 +16,15 @@ Job is Json
 // A pour, and how the ship floats after it.
 pub data Step { pour: Pour, condition: Condition }
 
+// The furthest that a search got. `next` has each different pour that was left, and how the ship
+// would float if it came next.
+pub data Attempt { steps: List<Step>, next: List<Step> }
+
 pub type Outcome =
   | planned(steps: List<Step>)
   | ends_outside_limits(Condition)  // No order works, since they all end in this condition.
-  | no_order_works                  // The search ruled out every order.
-  | gave_up                         // The search ran out of tries, and an order may still exist.
+  | no_order_works(Attempt)         // The search ruled out every order.
+  | gave_up(Attempt)                // The search ran out of tries, and an order may still exist.
 
 pub type Occasion = starting | loaded
 
@@ -48,8 +52,8 @@ pub fn plan(job: Job, max_tries: Size = default_max_tries) -> Outcome {
 
   match search.find_order(job.ship, start, job.pours, max_tries) {
     :found(order) => :planned(steps_of(job.ship, start, order))
-    :exhausted => :no_order_works
-    :out_of_tries => :gave_up
+    :exhausted(furthest) => :no_order_works(attempt_of(job, furthest))
+    :out_of_tries(furthest) => :gave_up(attempt_of(job, furthest))
   }
 }
 
@@ -84,6 +88,23 @@ fn steps_of(ship: Ship, start: Load, order: [Pour]) -> List<Step> {
   }
 
   steps
+}
+
+fn attempt_of(job: Job, order: [Pour]) -> Attempt {
+  var left = Map<Pour, Int>()
+  for pour in job.pours { left.increment(pour) }
+  for pour in order { left[pour] -= 1 }
+  left.retain((_, count) => count > 0)
+
+  start = job.start.load()
+  reached = total_load(start, order)
+  Attempt {
+    steps: steps_of(job.ship, start, order),
+    next: left.map((pour, _) => Step {
+      pour,
+      condition: condition_of(job.ship, reached.plus(pour.load())),
+    }),
+  }
 }
 
 fn condition_of(ship: Ship, load: Load) -> Condition {

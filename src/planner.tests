@@ -26,15 +26,26 @@ test "ruling out every order is told apart from giving up" {
     pour_at(0, 30),
     pour_at(0, -30),
   ])
-  expect plan(job) is :no_order_works
-  expect plan(job, max_tries: 6) is :gave_up
+  expect plan(job) is :no_order_works(_)
+  expect plan(job, max_tries: 6) is :gave_up(_)
+}
+
+test "a failed search says how far it got, and what each pour that's left would do" {
+  (aft, bow, stern) = (pour_at(-5), pour_at(30), pour_at(-28))
+  :no_order_works(attempt) =
+    plan(job_of([bow, stern, aft, bow, stern])) else panic("no order works")
+  expect attempt.steps.map(step => step.pour) == [aft]
+  expect attempt.next == [
+    Step { pour: bow, condition: Condition { weight: 1_200, draft: 1.2, trim: -2.5, list: 0 } },
+    Step { pour: stern, condition: Condition { weight: 1_200, draft: 1.2, trim: 3.3, list: 0 } },
+  ]
 }
 
 test "the ship may start outside her limits, if the first pour brings her inside" {
   start = Start { weight: 1_000, forward: -2 }
   expect plan(job_of([pour_at(1), pour_at(12)], start)) is :planned([first, _])
     and first.pour == pour_at(12)
-  expect plan(job_of([pour_at(6), pour_at(7)], start)) is :no_order_works
+  expect plan(job_of([pour_at(6), pour_at(7)], start)) is :no_order_works(_)
   expect plan(job_of([], start)) == :planned([])
 }
 

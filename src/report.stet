@@ -1,6 +1,7 @@
 // Words the planner's outcome for the chief officer.
 import unicode
-import ./planner { Job, Outcome, Step }
+import ./cargo { Pour }
+import ./planner { Attempt, Job, Outcome, Step }
 import ./ship { Breach, Condition, Limits }
 import ./units { Degrees, Metres }
 
@@ -8,37 +9,45 @@ import ./units { Degrees, Metres }
 pub fn describe(job: Job, outcome: Outcome) -> Text {
   match outcome {
     :planned(steps) => {
-      "Found an order for {steps.size.with_noun("pour", "pours")}, within every limit after each.\n\n"
+      "Found an order for {pours_text(steps.size)}, within every limit after each.\n\n"
         + steps_table(job, steps)
     }
     :ends_outside_limits(loaded) => {
       "Proved that no order works: whatever the order, the last pour leaves her outside her limits.\n"
         + "  {breaches_text(job.ship.limits, loaded)}\n"
     }
-    :no_order_works => "Proved that no order works: every order breaks a limit on the way.\n"
-    :gave_up => "Gave up searching. An order may still exist, and more tries may settle it.\n"
+    :no_order_works(attempt) => {
+      "Proved that no order works: every order breaks a limit on the way.\n"
+        + attempt_text(job, attempt)
+    }
+    :gave_up(attempt) => {
+      "Gave up searching. An order may still exist, and more tries may settle it.\n"
+        + attempt_text(job, attempt)
+    }
   }
 }
 
+fn attempt_text(job: Job, attempt: Attempt) -> Text {
+  var rows: List<List<Text>> = [pour_headings + ["If it came next"]]
+  for step in attempt.next {
+    rows.push(pour_cells(step.pour) + [breaches_text(job.ship.limits, step.condition)])
+  }
+
+  "This is not a plan. The furthest attempt made {attempt.steps.size} of {pours_text(job.pours.size)}:\n\n"
+    + steps_table(job, attempt.steps)
+    + "\nStill to pour:\n\n"
+    + unicode.format_table(rows, [:left, :right, :right, :right])
+}
+
+fn pours_text(count: Size) -> Text { count.with_noun("pour", "pours") }
+
 fn steps_table(job: Job, steps: [Step]) -> Text {
   start = job.starting_condition() else panic("the planner refuses a start beyond the table")
-  var rows: List<List<Text>> = [
-    [
-      "Step", "Hold", "Pour t", "Forward m", "Starboard m", "Total t", "Draft m", "Trim m",
-      "List deg",
-    ],
-    ["start", "", "", "", ""] + condition_cells(start),
-  ]
+  var rows = List<List<Text>>()
+  rows.push(["Step"] + pour_headings + condition_headings)
+  rows.push(["start", "", "", "", ""] + condition_cells(start))
   for i, step in steps {
-    pour = step.pour
-    cells: List<Text> = [
-      "{i + 1}",
-      pour.hold,
-      "{pour.weight}",
-      "{pour.forward}",
-      "{pour.starboard}",
-    ]
-    rows.push(cells + condition_cells(step.condition))
+    rows.push(["{i + 1}"] + pour_cells(step.pour) + condition_cells(step.condition))
   }
 
   var text = unicode.format_table(rows, [:left, :left, :right, :right, :right, :right, :right])
@@ -48,6 +57,14 @@ fn steps_table(job: Job, steps: [Step]) -> Text {
 
   text
 }
+
+const pour_headings: List<Text> = ["Hold", "Pour t", "Forward m", "Starboard m"]
+
+fn pour_cells(pour: Pour) -> List<Text> {
+  [pour.hold, "{pour.weight}", "{pour.forward}", "{pour.starboard}"]
+}
+
+const condition_headings: List<Text> = ["Total t", "Draft m", "Trim m", "List deg"]
 
 fn condition_cells(condition: Condition) -> List<Text> {
   ["{condition.weight}", "{condition.draft}", trim_text(condition.trim), list_text(condition.list)]
@@ -62,6 +79,7 @@ fn list_text(list: Degrees) -> Text {
 }
 
 fn breaches_text(limits: Limits, condition: Condition) -> Text {
+  if limits.allow(condition) { return "within limits" }
   limits.breaches(condition).map(breach => breach_text(breach, limits, condition)).join("; ")
 }
 

@@ -6,7 +6,11 @@
 import ./cargo { Pour }
 import ./ship { Condition, Limits, Load, Ship }
 
-pub type Verdict = found(order: List<Pour>) | exhausted | out_of_tries
+// `furthest` is the longest run of pours that the search found to be within limits.
+pub type Verdict =
+  | found(order: List<Pour>)
+  | exhausted(furthest: List<Pour>)
+  | out_of_tries(furthest: List<Pour>)
 
 // A point part of the way through loading. `left` counts the pours of each kind that are to come.
 type Stage { load: Load, left: List<Size> }
@@ -20,15 +24,17 @@ type Fork { stage: Stage, choices: List<Size> }
 pub fn find_order(ship: Ship, start: Load, pours: [Pour], max_tries: Size) -> Verdict {
   if pours.is_empty() { return :found([]) }
   (kinds, counts) = group(pours)
-  if max_tries < kinds.size { return :out_of_tries }
+  if max_tries < kinds.size { return :out_of_tries([]) }
 
   first = Stage { load: start, left: counts }
   var path: List<Fork> = [fork_at(ship, kinds, first)]
-  var order = List<Pour>(), dead_ends = Set<Stage>(), tries_left = max_tries - kinds.size
+  var order = List<Pour>(), furthest = List<Pour>()
+  var dead_ends = Set<Stage>(), tries_left = max_tries - kinds.size
   while not path.is_empty() {
     edit fork = path[path.size - 1]
     kind = fork.choices.last() else {
       dead_ends.add(fork.stage)
+      if order.size > furthest.size { furthest = order }
       _ = path.pop()
       _ = order.pop()
       continue
@@ -43,12 +49,15 @@ pub fn find_order(ship: Ship, start: Load, pours: [Pour], max_tries: Size) -> Ve
 
     order.push(kinds[kind])
     if order.size == pours.size { return :found(order) }
-    if tries_left < kinds.size { return :out_of_tries }
+    if tries_left < kinds.size {
+      return :out_of_tries(if order.size > furthest.size { order } else { furthest })
+    }
+
     tries_left -= kinds.size
     path.push(fork_at(ship, kinds, next))
   }
 
-  :exhausted
+  :exhausted(furthest)
 }
 
 // Returns the different pours, and how many there are of each.

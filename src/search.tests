@@ -23,23 +23,24 @@ test "a dead end is backed out of" {
 }
 
 test "the last pour has to be within limits too" {
-  expect search([pour_at(6), pour_at(5)]) == :exhausted
+  expect search([pour_at(6), pour_at(5)]) == :exhausted([pour_at(5)])
 }
 
 test "a search that's cut short doesn't say that it tried everything" {
   // This has four stages within limits, and three kinds to try at each.
   hopeless = [pour_at(-1), pour_at(-8), pour_at(20)]
-  expect search(hopeless, max_tries: 12) == :exhausted
-  expect search(hopeless, max_tries: each(0..12)) == :out_of_tries
+  expect search(hopeless, max_tries: 12) == :exhausted([pour_at(-1), pour_at(-8)])
+  expect search(hopeless, max_tries: 3) == :out_of_tries([pour_at(-1)])
+  expect search(hopeless, max_tries: each(0..12)) is :out_of_tries(_)
 }
 
 test "a set of pours is explored once, whatever order it's reached in" {
   var pours = List.filled_by(10, i => pour_at(Metres.units(i)))
   pours.push(pour_at(30))
-  expect search(pours, max_tries: 11 << 10) == :exhausted
+  expect search(pours, max_tries: 11 << 10) is :exhausted(_)
 }
 
 test "equal pours aren't tried in each other's places" {
   pours = List.filled(25, pour_at(0)) + [pour_at(30)]
-  expect search(pours, max_tries: 2 * 26) == :exhausted
+  expect search(pours, max_tries: 2 * 26) is :exhausted(_)
 }
