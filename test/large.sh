@@ -1,0 +1,53 @@
+#!/bin/sh
+# Runs the built program, $PROGRAM, on jobs far larger than a real one, with the default tries.
+set -eu
+
+# Prints a job with $1 table rows, and $2 small pours that lie at $3 different places, half forward
+# and half aft. $4 is more pours, as JSON.
+job() {
+  awk -v rows="$1" -v pours="$2" -v places="$3" -v more="${4:-}" 'BEGIN {
+    printf "{\"ship\": {\"hydrostatics\": ["
+    for (i = 0; i < rows; i++) {
+      weight = 1000 + 400000 * i / (rows - 1)
+      printf "%s{\"weight\": %.3f, \"draft\": %.3f, \"balance_point\": 0,", (i ? "," : ""), weight, weight / 20000
+      printf " \"moment_to_trim\": 1, \"moment_to_heel\": 100}\n"
+    }
+    printf "], \"limits\": {\"max_draft\": 21, \"max_trim_by_head\": 1, \"max_trim_by_stern\": 1, \"max_list\": 1}},"
+    printf "\"start\": {\"weight\": 1000, \"forward\": 0}, \"pours\": [%s", more
+    for (i = 0; i < pours; i++) {
+      forward = (i % 2 ? 1 : -1) * (1 + int(i % places / 2) / 100)
+      printf "%s{\"hold\": \"%d\", \"weight\": 1, \"forward\": %.3f}\n", (i ? "," : ""), i % places, forward
+    }
+    print "]}"
+  }' > job.json
+}
+
+# Checks the exit code, and how the output begins.
+expect_outcome() {
+  code=0
+  "$PROGRAM" job.json > out || code=$?
+  if [ "$code" != "$1" ] || ! head -n 1 out | grep -qF -- "$2"; then
+    echo "expected exit code $1 and '$2', but got $code and: $(head -n 1 out)"
+    exit 1
+  fi
+}
+
+# These two cancel out, but each lists the ship too far, so the search can never finish.
+hopeless='{"hold": "P", "weight": 1, "forward": 0, "starboard": -300},
+  {"hold": "S", "weight": 1, "forward": 0, "starboard": 300},'
+hopeless=$(echo "$hopeless" | tr -d '\n')
+
+job 100000 4000 4000
+expect_outcome 0 'Found an order for 4,000 pours'
+
+job 2 200000 2
+expect_outcome 0 'Found an order for 200,000 pours'
+
+job 20 16 16 "$hopeless"
+expect_outcome 1 'Proved that no order works'
+
+job 20 40 40 "$hopeless"
+expect_outcome 3 'Gave up'
+
+job 20 200000 2 "$hopeless"
+expect_outcome 3 'Gave up'
