@@ -3,7 +3,8 @@ import cli
 import io
 import json
 import system
-import ./planner { Job, Outcome }
+import ./job { Job }
+import ./planner { Outcome }
 import ./report
 
 // Orders the pours into a ship's holds so that draft, trim and list stay within limits.

@@ -1,9 +1,9 @@
 // Compares the planner with a model that's written from the spec. The model works in floats and in
 // tonnes and metres, tries every order, and calls none of the library's functions.
 import random
-import ./cargo { Pour }
 import ./hydrostatics { Row }
-import ./planner { Attempt, Job, Start, Step }
+import ./job { Job, Pour, Start }
+import ./planner { Attempt, Step }
 import ./ship { Limits, Ship }
 import ./units { Degrees, Metres, TonneMetres, Tonnes }
 

@@ -1,17 +1,9 @@
 // The library's way in: `plan` takes a loading job, and orders its pours or says why it didn't.
-import json { Json }
-import ./cargo { Pour }
 import ./hydrostatics
+import ./job { Job, Pour }
 import ./search
 import ./ship { Condition, Load, Ship }
-import ./units { Position, Tonnes, Weight }
-
-// The ship's total weight before the first pour, and her centre of gravity.
-pub data Start { weight: Weight, forward: Position, starboard: Position = 0 }
-
-pub data Job { ship: Ship, start: Start, pours: List<Pour> }
-
-Job is Json
+import ./units { Tonnes }
 
 // A pour, and how the ship floats after it.
 pub data Step { pour: Pour, condition: Condition }
@@ -50,17 +42,12 @@ pub fn plan(job: Job, max_tries: Size = default_max_tries) -> Outcome {
     return :ends_outside_limits(condition_of(job.ship, loaded))
   }
 
-  match search.find_order(job.ship, start, job.pours, max_tries) {
+  match search.find_order(job, max_tries) {
     :found(order) => :planned(steps_of(job.ship, start, order))
     :exhausted(furthest) => :no_order_works(attempt_of(job, furthest))
     :out_of_tries(furthest) => :gave_up(attempt_of(job, furthest))
   }
 }
-
-// How the ship floats before the first pour. Returns none if that's beyond the table.
-pub fn Job.starting_condition(self) -> Condition? { @ship.condition(@start.load()) }
-
-fn Start.load(self) -> Load { Load.at(@weight, @forward, @starboard) }
 
 fn check_weight(ship: Ship, occasion: Occasion, weight: Tonnes) {
   rows = ship.hydrostatics

@@ -1,8 +1,5 @@
-import ./barge { barge, pour_at }
-
-fn job_of(pours: [Pour], start: Start = Start { weight: 1_000, forward: 0 }) -> Job {
-  Job { ship: barge, start, pours }
-}
+import ./barge { job_of, pour_at }
+import ./job { Start }
 
 test "a plan says how the ship floats after each pour" {
   (bow, stern) = (pour_at(15, 2), pour_at(-7))

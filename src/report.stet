@@ -1,7 +1,7 @@
 // Words the planner's outcome for the chief officer.
 import unicode
-import ./cargo { Pour }
-import ./planner { Attempt, Job, Outcome, Step }
+import ./job { Job, Pour }
+import ./planner { Attempt, Outcome, Step }
 import ./ship { Breach, Condition, Limits }
 import ./units { Degrees, Metres }
 

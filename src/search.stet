@@ -3,8 +3,8 @@
 // How the ship floats depends on which pours are aboard, and not on the order that they came in. So
 // the search remembers each set of pours that led nowhere, and never explores it again. It also
 // treats equal pours as one kind, and only counts how many of each kind are left.
-import ./cargo { Pour }
-import ./ship { Condition, Limits, Load, Ship }
+import ./job { Job, Pour }
+import ./ship { Condition, Limits, Load }
 
 // `furthest` is the longest run of pours that the search found to be within limits.
 pub type Verdict =
@@ -21,13 +21,13 @@ type Fork { stage: Stage, choices: List<Size> }
 
 // Looking at a stage costs one try for each kind of pour, so `max_tries` limits both time and
 // memory, however many pours there are.
-pub fn find_order(ship: Ship, start: Load, pours: [Pour], max_tries: Size) -> Verdict {
-  if pours.is_empty() { return :found([]) }
-  (kinds, counts) = group(pours)
+pub fn find_order(job: Job, max_tries: Size) -> Verdict {
+  if job.pours.is_empty() { return :found([]) }
+  (kinds, counts) = group(job.pours)
   if max_tries < kinds.size { return :out_of_tries([]) }
 
-  first = Stage { load: start, left: counts }
-  var path: List<Fork> = [fork_at(ship, kinds, first)]
+  first = Stage { load: job.start.load(), left: counts }
+  var path: List<Fork> = [fork_at(job, kinds, first)]
   var order = List<Pour>(), furthest = List<Pour>()
   var dead_ends = Set<Stage>(), tries_left = max_tries - kinds.size
   while not path.is_empty() {
@@ -48,13 +48,13 @@ pub fn find_order(ship: Ship, start: Load, pours: [Pour], max_tries: Size) -> Ve
     }
 
     order.push(kinds[kind])
-    if order.size == pours.size { return :found(order) }
+    if order.size == job.pours.size { return :found(order) }
     if tries_left < kinds.size {
       return :out_of_tries(if order.size > furthest.size { order } else { furthest })
     }
 
     tries_left -= kinds.size
-    path.push(fork_at(ship, kinds, next))
+    path.push(fork_at(job, kinds, next))
   }
 
   :exhausted(furthest)
@@ -73,12 +73,12 @@ fn Stage.after(self, kinds: [Pour], kind: Size) -> Stage {
   Stage { load: @load.plus(kinds[kind].load()), left }
 }
 
-fn fork_at(ship: Ship, kinds: [Pour], take stage: Stage) -> Fork {
+fn fork_at(job: Job, kinds: [Pour], take stage: Stage) -> Fork {
   var safe = List<(Size, F64)>()
   for kind, pour in kinds {
     if stage.left[kind] > 0
-        and ship.safe_condition(stage.load.plus(pour.load())) is some(condition) {
-      safe.push((kind, strain(ship.limits, condition)))
+        and job.ship.safe_condition(stage.load.plus(pour.load())) is some(condition) {
+      safe.push((kind, strain(job.ship.limits, condition)))
     }
   }
 

@@ -1,8 +1,8 @@
-import ./barge { barge, pour_at }
+import ./barge { job_of, pour_at }
 import ./units { Metres }
 
 fn search(pours: [Pour], max_tries: Size = 1_000_000) -> Verdict {
-  find_order(barge, Load.at(1_000, 0, 0), pours, max_tries)
+  find_order(job_of(pours), max_tries)
 }
 
 test "no pours need no order" { expect search([], max_tries: 0) == :found([]) }
