@@ -23,3 +23,38 @@ pub fn Pour.load(self) -> Load { Load.at(@weight, @forward, @starboard) }
 
 // How the ship floats before the first pour. Returns none if that's beyond the table.
 pub fn Job.starting_condition(self) -> Condition? { @ship.condition(@start.load()) }
+
+// What it means for an order to work: it has each of the job's pours exactly once, and the ship is
+// within every limit after each of them.
+pub spec fn Job.is_solved_by(self, order: [Pour]) -> Bool {
+  is_permutation(order, @pours) and @stays_safe(order)
+}
+
+pub spec fn Job.stays_safe(self, order: [Pour]) -> Bool {
+  every count in 1..=order.size { @is_safe_with(order[..count]) }
+}
+
+pub spec fn Job.is_safe_with(self, aboard: [Pour]) -> Bool {
+  ship.is_safe(@ship, @kilograms(aboard), @forward_moment(aboard), @starboard_moment(aboard))
+}
+
+// Says that `load` is the ship as she started, with these pours aboard.
+pub spec fn Job.adds_up_to(self, aboard: [Pour], load: Load) -> Bool {
+  load.kilograms == @kilograms(aboard)
+    and load.forward_moment == @forward_moment(aboard)
+    and load.starboard_moment == @starboard_moment(aboard)
+}
+
+pub spec fn Job.kilograms(self, aboard: [Pour]) -> Int {
+  @start.weight.units + aboard.sum(pour => pour.weight.units)
+}
+
+spec fn Job.forward_moment(self, aboard: [Pour]) -> Int {
+  @start.weight.units * @start.forward.units
+    + aboard.sum(pour => pour.weight.units * pour.forward.units)
+}
+
+spec fn Job.starboard_moment(self, aboard: [Pour]) -> Int {
+  @start.weight.units * @start.starboard.units
+    + aboard.sum(pour => pour.weight.units * pour.starboard.units)
+}

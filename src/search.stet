@@ -3,6 +3,8 @@
 // How the ship floats depends on which pours are aboard, and not on the order that they came in. So
 // the search remembers each set of pours that led nowhere, and never explores it again. It also
 // treats equal pours as one kind, and only counts how many of each kind are left.
+part proofs/search
+
 import ./job { Job, Pour }
 import ./ship { Condition, Limits, Load }
 
@@ -22,6 +24,8 @@ type Fork { stage: Stage, choices: List<Size> }
 // Looking at a stage costs one try for each kind of pour, so `max_tries` limits both time and
 // memory, however many pours there are.
 pub fn find_order(job: Job, max_tries: Size) -> Verdict {
+  claim if result is :found(order) { job.is_solved_by(order) }
+
   if job.pours.is_empty() { return :found([]) }
   (kinds, counts) = group(job.pours)
   if max_tries < kinds.size { return :out_of_tries([]) }
@@ -31,6 +35,11 @@ pub fn find_order(job: Job, max_tries: Size) -> Verdict {
   var order = List<Pour>(), furthest = List<Pour>()
   var dead_ends = Set<Stage>(), tries_left = max_tries - kinds.size
   while not path.is_empty() {
+    invariant path.is_empty() or path.size == order.size + 1
+    invariant job.stays_safe(order), order.all(pour => kinds.has(pour))
+    invariant every depth, fork in path { is_reached_by(job, kinds, fork.stage, order[..depth]) }
+    invariant every fork in path { has_safe_choices(job, kinds, fork) }
+
     edit fork = path[path.size - 1]
     kind = fork.choices.last() else {
       dead_ends.add(fork.stage)
@@ -47,8 +56,13 @@ pub fn find_order(job: Job, max_tries: Size) -> Verdict {
       continue
     }
 
+    proof one_more_pour(job, kinds, fork.stage, kind, next, order)
     order.push(kinds[kind])
-    if order.size == job.pours.size { return :found(order) }
+    if next.is_finished() {
+      proof nothing_is_left(job, kinds, next, order)
+      return :found(order)
+    }
+
     if tries_left < kinds.size {
       return :out_of_tries(if order.size > furthest.size { order } else { furthest })
     }
@@ -62,20 +76,37 @@ pub fn find_order(job: Job, max_tries: Size) -> Verdict {
 
 // Returns the different pours, and how many there are of each.
 fn group(pours: [Pour]) -> (List<Pour>, List<Size>) {
+  claim are_kinds_of(pours, result.0) and result.1.size == result.0.size
+  claim every kind, pour in result.0 { result.1[kind] == pours.count_of(pour) }
+
   var counts = Map<Pour, Size>()
-  for pour in pours { counts.get_or_insert(pour, 0) += 1 }
+  for i, pour in pours {
+    invariant every other: Pour { (counts.get(other) else 0) == pours[..i].count_of(other) }
+
+    counts.get_or_insert(pour, 0) += 1
+  }
+
   (counts.keys(), counts.values())
 }
 
+fn Stage.is_finished(self) -> Bool { @left.all(count => count == 0) }
+
 fn Stage.after(self, kinds: [Pour], kind: Size) -> Stage {
+  claim follows(result, self, kinds, kind)
+
   var left = copy @left
   left[kind] -= 1
   Stage { load: @load.plus(kinds[kind].load()), left }
 }
 
 fn fork_at(job: Job, kinds: [Pour], take stage: Stage) -> Fork {
+  claim result.stage == old stage
+  claim has_safe_choices(job, kinds, result)
+
   var safe = List<(Size, F64)>()
   for kind, pour in kinds {
+    invariant every choice in safe { is_open(job, kinds, stage, choice.0) }
+
     if stage.left[kind] > 0
         and job.ship.safe_condition(stage.load.plus(pour.load())) is some(condition) {
       safe.push((kind, strain(job.ship.limits, condition)))
