@@ -25,12 +25,16 @@ type Fork { stage: Stage, choices: List<Size> }
 // memory, however many pours there are.
 pub fn find_order(job: Job, max_tries: Size) -> Verdict {
   claim if result is :found(order) { job.is_solved_by(order) }
+  claim if result is :exhausted(_) {
+    every order: List<Pour> { not job.is_solved_by(order) }
+  }
 
   if job.pours.is_empty() { return :found([]) }
   (kinds, counts) = group(job.pours)
   if max_tries < kinds.size { return :out_of_tries([]) }
 
   first = Stage { load: job.start.load(), left: counts }
+  spec root = first
   var path: List<Fork> = [fork_at(job, kinds, first)]
   var order = List<Pour>(), furthest = List<Pour>()
   var dead_ends = Set<Stage>(), tries_left = max_tries - kinds.size
@@ -39,9 +43,13 @@ pub fn find_order(job: Job, max_tries: Size) -> Verdict {
     invariant job.stays_safe(order), order.all(pour => kinds.has(pour))
     invariant every depth, fork in path { is_reached_by(job, kinds, fork.stage, order[..depth]) }
     invariant every fork in path { has_safe_choices(job, kinds, fork) }
+    invariant every fork in path { keeps_routes(job, kinds, fork) }
+    invariant every stage in dead_ends { not is_on_route(job, kinds, stage) }
+    invariant if path.is_empty() { dead_ends.has(root) } else { path[0].stage == root }
 
     edit fork = path[path.size - 1]
     kind = fork.choices.last() else {
+      proof spent_fork_is_off_route(job, kinds, fork)
       dead_ends.add(fork.stage)
       if order.size > furthest.size { furthest = order }
       _ = path.pop()
@@ -52,6 +60,7 @@ pub fn find_order(job: Job, max_tries: Size) -> Verdict {
     // A choice stays on its fork while it's explored, and is dropped here if that led nowhere.
     next = fork.stage.after(kinds, kind)
     if dead_ends.has(next) {
+      proof routes_follow(job, kinds, fork.stage, kind, next)
       _ = fork.choices.pop()
       continue
     }
@@ -71,6 +80,7 @@ pub fn find_order(job: Job, max_tries: Size) -> Verdict {
     path.push(fork_at(job, kinds, next))
   }
 
+  proof routes_begin_at_start(job, kinds, root)
   :exhausted(furthest)
 }
 
@@ -102,10 +112,16 @@ fn Stage.after(self, kinds: [Pour], kind: Size) -> Stage {
 fn fork_at(job: Job, kinds: [Pour], take stage: Stage) -> Fork {
   claim result.stage == old stage
   claim has_safe_choices(job, kinds, result)
+  claim if not result.stage.is_finished() { keeps_routes(job, kinds, result) }
 
   var safe = List<(Size, F64)>()
   for kind, pour in kinds {
     invariant every choice in safe { is_open(job, kinds, stage, choice.0) }
+    invariant every earlier in 0..kind {
+      if route_takes(job, kinds, stage, earlier) { safe.any(choice => choice.0 == earlier) }
+    }
+
+    proof routes_take_open_kinds(job, kinds, stage, kind)
 
     if stage.left[kind] > 0
         and job.ship.safe_condition(stage.load.plus(pour.load())) is some(condition) {

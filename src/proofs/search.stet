@@ -68,3 +68,123 @@ proof fn nothing_is_left(job: Job, kinds: [Pour], stage: Stage, aboard: [Pour]) 
   require is_reached_by(job, kinds, stage, aboard), stage.is_finished()
   claim is_permutation(aboard, job.pours)
 }
+
+// Some order that works passes through this stage.
+spec fn is_on_route(job: Job, kinds: [Pour], stage: Stage) -> Bool {
+  opaque
+  any order: List<Pour> {
+    job.is_solved_by(order)
+      and any count in 0..=order.size { is_reached_by(job, kinds, stage, order[..count]) }
+  }
+}
+
+// Some order that works passes through this stage, and goes on with a pour of this kind.
+spec fn route_takes(job: Job, kinds: [Pour], stage: Stage, kind: Int) -> Bool {
+  opaque
+  0 <= kind < kinds.size and any order: List<Pour> {
+    job.is_solved_by(order) and any count in 0..order.size {
+      is_reached_by(job, kinds, stage, order[..count]) and order[count] == kinds[kind]
+    }
+  }
+}
+
+// The fork hasn't dropped a choice that an order which works would take.
+spec fn keeps_routes(job: Job, kinds: [Pour], fork: Fork) -> Bool {
+  (any count in fork.stage.left { count > 0 }) and every kind in 0..kinds.size {
+    if route_takes(job, kinds, fork.stage, kind) { fork.choices.has(kind) }
+  }
+}
+
+proof fn routes_begin_at_start(job: Job, kinds: [Pour], stage: Stage) {
+  require is_reached_by(job, kinds, stage, []), not is_on_route(job, kinds, stage)
+  claim every order: List<Pour> { not job.is_solved_by(order) }
+
+  prove every order: List<Pour> { is_reached_by(job, kinds, stage, order[..0]) }
+}
+
+// A fork with no choices left is a dead end, since a route through it would have to take one.
+proof fn spent_fork_is_off_route(job: Job, kinds: [Pour], fork: Fork) {
+  require are_kinds_of(job.pours, kinds), keeps_routes(job, kinds, fork), fork.choices.is_empty()
+  claim not is_on_route(job, kinds, fork.stage)
+
+  prove every order: List<Pour> {
+    if job.is_solved_by(order) {
+      every count in 0..=order.size { not is_reached_by(job, kinds, fork.stage, order[..count]) }
+    }
+  } by {
+    prove every count in 0..=order.size {
+      not is_reached_by(job, kinds, fork.stage, order[..count])
+    } by {
+      route_goes_on(job, kinds, fork.stage, order, count)
+    }
+  }
+}
+
+proof fn route_goes_on(job: Job, kinds: [Pour], stage: Stage, order: List<Pour>, count: Int) {
+  require are_kinds_of(job.pours, kinds), job.is_solved_by(order), 0 <= count <= order.size
+  require any left in stage.left { left > 0 }
+  claim if is_reached_by(job, kinds, stage, order[..count]) {
+    any kind in 0..kinds.size { route_takes(job, kinds, stage, kind) }
+  }
+
+  if is_reached_by(job, kinds, stage, order[..count]) {
+    prove every pour in kinds { order.count_of(pour) == job.pours.count_of(pour) }
+    prove count < order.size
+    prove kinds.has(order[count])
+    if kinds.find(order[count]) is some(kind) { prove route_takes(job, kinds, stage, kind) }
+  }
+}
+
+// A route only takes a pour that's left and that's safe.
+proof fn routes_take_open_kinds(job: Job, kinds: [Pour], stage: Stage, kind: Int) {
+  claim if route_takes(job, kinds, stage, kind) { is_open(job, kinds, stage, kind) }
+
+  prove every order: List<Pour> {
+    every count in 0..order.size {
+      if 0 <= kind < kinds.size
+          and job.is_solved_by(order)
+          and is_reached_by(job, kinds, stage, order[..count])
+          and order[count] == kinds[kind] {
+        is_open(job, kinds, stage, kind)
+      }
+    }
+  } by {
+    next_pour_is_open(job, kinds, stage, kind, order, count)
+  }
+}
+
+proof fn next_pour_is_open(
+  job: Job,
+  kinds: [Pour],
+  stage: Stage,
+  kind: Int,
+  order: [Pour],
+  count: Int,
+) {
+  require 0 <= kind < kinds.size, 0 <= count < order.size, order[count] == kinds[kind]
+  require job.is_solved_by(order), is_reached_by(job, kinds, stage, order[..count])
+  claim is_open(job, kinds, stage, kind)
+
+  prove order[..count + 1] == order[..count] + [kinds[kind]]
+  prove job.is_safe_with(order[..count + 1])
+
+  permutation_count_of(order, job.pours, kinds[kind])
+  prove order.count_of(kinds[kind]) > order[..count].count_of(kinds[kind])
+}
+
+// A route that takes a pour passes through the stage after it.
+proof fn routes_follow(job: Job, kinds: [Pour], stage: Stage, kind: Int, next: Stage) {
+  require are_kinds_of(job.pours, kinds), follows(next, stage, kinds, kind)
+  claim if route_takes(job, kinds, stage, kind) { is_on_route(job, kinds, next) }
+
+  prove every order: List<Pour> {
+    every count in 0..order.size {
+      if is_reached_by(job, kinds, stage, order[..count]) and order[count] == kinds[kind] {
+        is_reached_by(job, kinds, next, order[..count + 1])
+      }
+    }
+  } by {
+    one_more_pour(job, kinds, stage, kind, next, order[..count])
+    prove order[..count + 1] == order[..count] + [kinds[kind]]
+  }
+}
