@@ -58,3 +58,11 @@ spec fn Job.starboard_moment(self, aboard: [Pour]) -> Int {
   @start.weight.units * @start.starboard.units
     + aboard.sum(pour => pour.weight.units * pour.starboard.units)
 }
+
+// Whatever the order, the ship ends up floating the same way.
+pub proof fn Job.every_order_ends_alike(self, order: [Pour]) {
+  claim if @is_solved_by(order) and not @pours.is_empty() { @is_safe_with(@pours) }
+
+  permutation_size(order, @pours)
+  prove order[..order.size] == order
+}

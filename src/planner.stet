@@ -32,18 +32,46 @@ BeyondTable is Shown {
 pub const default_max_tries = 20_000_000
 
 pub fn plan(job: Job, max_tries: Size = default_max_tries) -> Outcome {
+  spec rows = job.ship.hydrostatics
+  spec limits = job.ship.limits
+
+  // A job is refused exactly when the ship starts or ends at a weight beyond the table.
+  claim fails
+    == (job.start.weight < rows[0].weight
+      or job.kilograms(job.pours) > rows[rows.size - 1].weight.units)
+
+  // A plan has each pour once, and the ship is within every limit after each.
+  claim if succeeds and result is :planned(steps) { job.is_solved_by(steps.map(step => step.pour)) }
+
+  // The officer is never handed a plan that shows the ship too deep or leaning too far.
+  claim if succeeds and result is :planned(steps) {
+    every step in steps {
+      step.condition.draft <= limits.max_draft
+        and -limits.max_trim_by_head <= step.condition.trim <= limits.max_trim_by_stern
+        and -limits.max_list <= step.condition.list <= limits.max_list
+    }
+  }
+
+  // A cargo that could have been loaded is never called impossible.
+  claim if succeeds and result is :ends_outside_limits(_) | :no_order_works(_) {
+    every order: List<Pour> { not job.is_solved_by(order) }
+  }
+
   // Every weight on the way lies between these two. Checking them first also bounds the moments.
   check_weight(job.ship, :starting, job.start.weight)
   check_weight(job.ship, :loaded, job.start.weight + job.pours.sum(pour => pour.weight))
 
-  start = job.start.load()
-  loaded = total_load(start, job.pours)
+  loaded = total_load(job, job.pours)
   if not job.pours.is_empty() and job.ship.safe_condition(loaded) is none {
+    prove every order: List<Pour> { not job.is_solved_by(order) } by {
+      job.every_order_ends_alike(order)
+    }
+
     return :ends_outside_limits(condition_of(job.ship, loaded))
   }
 
   match search.find_order(job, max_tries) {
-    :found(order) => :planned(steps_of(job.ship, start, order))
+    :found(order) => :planned(steps_of(job, order))
     :exhausted(furthest) => :no_order_works(attempt_of(job, furthest))
     :out_of_tries(furthest) => :gave_up(attempt_of(job, furthest))
   }
@@ -61,17 +89,35 @@ fn check_weight(ship: Ship, occasion: Occasion, weight: Tonnes) {
   }
 }
 
-fn total_load(start: Load, pours: [Pour]) -> Load {
-  var load = start
-  for pour in pours { load = load.plus(pour.load()) }
+fn total_load(job: Job, aboard: [Pour]) -> Load {
+  claim job.adds_up_to(aboard, result)
+
+  var load = job.start.load()
+  for i, pour in aboard {
+    invariant job.adds_up_to(aboard[..i], load)
+
+    load = load.plus(pour.load())
+  }
+
   load
 }
 
-fn steps_of(ship: Ship, start: Load, order: [Pour]) -> List<Step> {
-  var steps = List<Step>(), load = start
-  for pour in order {
+fn steps_of(job: Job, order: [Pour]) -> List<Step> {
+  claim result.map(step => step.pour) == order
+  claim if job.stays_safe(order) {
+    every step in result { job.ship.limits.allow(step.condition) }
+  }
+
+  var steps = List<Step>(), load = job.start.load()
+  for i, pour in order {
+    invariant steps.map(step => step.pour) == order[..i], job.adds_up_to(order[..i], load)
+    invariant if job.stays_safe(order) {
+      every step in steps { job.ship.limits.allow(step.condition) }
+    }
+
     load = load.plus(pour.load())
-    steps.push(Step { pour, condition: condition_of(ship, load) })
+    prove job.adds_up_to(order[..i + 1], load)
+    steps.push(Step { pour, condition: condition_of(job.ship, load) })
   }
 
   steps
@@ -83,10 +129,9 @@ fn attempt_of(job: Job, order: [Pour]) -> Attempt {
   for pour in order { left[pour] -= 1 }
   left.retain((_, count) => count > 0)
 
-  start = job.start.load()
-  reached = total_load(start, order)
+  reached = total_load(job, order)
   Attempt {
-    steps: steps_of(job.ship, start, order),
+    steps: steps_of(job, order),
     next: left.map((pour, _) => Step {
       pour,
       condition: condition_of(job.ship, reached.plus(pour.load())),

@@ -46,6 +46,9 @@ pub data Condition {
 
 // Returns none if the weight is beyond the table.
 pub fn Ship.condition(self, load: Load) -> Condition? {
+  claim (result is some(condition) and @limits.allow(condition))
+    == is_safe(self, load.kilograms, load.forward_moment, load.starboard_moment)
+
   condition_at(try hydrostatics.look_up(@hydrostatics, Tonnes.units(load.kilograms)), load)
 }
 
