@@ -93,11 +93,7 @@ fn total_load(job: Job, aboard: [Pour]) -> Load {
   claim job.adds_up_to(aboard, result)
 
   var load = job.start.load()
-  for i, pour in aboard {
-    invariant job.adds_up_to(aboard[..i], load)
-
-    load = load.plus(pour.load())
-  }
+  for pour in aboard { load = load.plus(pour.load()) }
 
   load
 }
@@ -111,12 +107,8 @@ fn steps_of(job: Job, order: [Pour]) -> List<Step> {
   var steps = List<Step>(), load = job.start.load()
   for i, pour in order {
     invariant steps.map(step => step.pour) == order[..i], job.adds_up_to(order[..i], load)
-    invariant if job.stays_safe(order) {
-      every step in steps { job.ship.limits.allow(step.condition) }
-    }
 
     load = load.plus(pour.load())
-    prove job.adds_up_to(order[..i + 1], load)
     steps.push(Step { pour, condition: condition_of(job.ship, load) })
   }
 

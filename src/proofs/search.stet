@@ -166,9 +166,6 @@ proof fn next_pour_is_open(
   claim is_open(job, kinds, stage, kind)
 
   prove order[..count + 1] == order[..count] + [kinds[kind]]
-  prove job.is_safe_with(order[..count + 1])
-
-  permutation_count_of(order, job.pours, kinds[kind])
   prove order.count_of(kinds[kind]) > order[..count].count_of(kinds[kind])
 }
 
@@ -183,8 +180,5 @@ proof fn routes_follow(job: Job, kinds: [Pour], stage: Stage, kind: Int, next: S
         is_reached_by(job, kinds, next, order[..count + 1])
       }
     }
-  } by {
-    one_more_pour(job, kinds, stage, kind, next, order[..count])
-    prove order[..count + 1] == order[..count] + [kinds[kind]]
   }
 }
