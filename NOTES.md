@@ -19,3 +19,20 @@
 4. The figures come from my table, interpolated between its rows. A weight beyond the table is
    refused, and never guessed at.
 5. Rounding never hides a broken limit, and never breaks one that's kept.
+
+## Other rules
+- A figure that's exactly at its limit is within it, and a weight that's exactly on the table's first
+  or last row is within the table.
+- Figures are shown rounded away from zero, so the smallest excess shows as a whole thousandth.
+- A start outside the limits is pointed out under the table of steps. With no pours, the plan is
+  empty, wherever she starts.
+- A weight beyond the table is refused before any limit is looked at.
+- A table whose draft falls as the weight rises is refused, as a slip that could hide an overload.
+- A job with an unknown or repeated field, or with a fourth decimal place, is refused.
+- So that exact arithmetic can't overflow, weights and the table's moments have to be above 0 and at
+  most 10,000,000, positions within 1,000 m, drafts and trim limits from 0 to 1,000 m, and the list
+  limit from 0 to 90 degrees.
+- Pours with the same hold, weight and position are interchangeable, and are shown once among those
+  still to pour.
+- The same job always gives the same plan. Of two pours that look equally good, the one that's listed
+  first is tried first.
