@@ -22,7 +22,11 @@ pub fn Start.load(self) -> Load { Load.at(@weight, @forward, @starboard) }
 pub fn Pour.load(self) -> Load { Load.at(@weight, @forward, @starboard) }
 
 // How the ship floats before the first pour. Returns none if that's beyond the table.
-pub fn Job.starting_condition(self) -> Condition? { @ship.condition(@start.load()) }
+pub fn Job.starting_condition(self) -> Condition? {
+  claim if result is some(condition) { @floats_as(condition, []) }
+
+  @ship.condition(@start.load())
+}
 
 // What it means for an order to work: it has each of the job's pours exactly once, and the ship is
 // within every limit after each of them.
@@ -36,6 +40,17 @@ pub spec fn Job.stays_safe(self, order: [Pour]) -> Bool {
 
 pub spec fn Job.is_safe_with(self, aboard: [Pour]) -> Bool {
   ship.is_safe(@ship, @kilograms(aboard), @forward_moment(aboard), @starboard_moment(aboard))
+}
+
+// Says that `condition` has the ship's figures with these pours aboard.
+pub spec fn Job.floats_as(self, condition: Condition, aboard: [Pour]) -> Bool {
+  ship.floats_as(
+    @ship,
+    condition,
+    @kilograms(aboard),
+    @forward_moment(aboard),
+    @starboard_moment(aboard),
+  )
 }
 
 // Says that `load` is the ship as she started, with these pours aboard.

@@ -43,6 +43,9 @@ pub fn plan(job: Job, max_tries: Size = default_max_tries) -> Outcome {
   // A plan has each pour once, and the ship is within every limit after each.
   claim if succeeds and result is :planned(steps) { job.is_solved_by(steps.map(step => step.pour)) }
 
+  // Each step has the ship's figures after that pour.
+  claim if succeeds and result is :planned(steps) { has_true_figures(job, steps) }
+
   // The officer is never handed a plan that shows the ship too deep or leaning too far.
   claim if succeeds and result is :planned(steps) {
     every step in steps {
@@ -100,6 +103,7 @@ fn total_load(job: Job, aboard: [Pour]) -> Load {
 
 fn steps_of(job: Job, order: [Pour]) -> List<Step> {
   claim result.map(step => step.pour) == order
+  claim has_true_figures(job, result)
   claim if job.stays_safe(order) {
     every step in result { job.ship.limits.allow(step.condition) }
   }
@@ -107,6 +111,7 @@ fn steps_of(job: Job, order: [Pour]) -> List<Step> {
   var steps = List<Step>(), load = job.start.load()
   for i, pour in order {
     invariant steps.map(step => step.pour) == order[..i], job.adds_up_to(order[..i], load)
+    invariant every done, step in steps { job.floats_as(step.condition, order[..done + 1]) }
 
     load = load.plus(pour.load())
     steps.push(Step { pour, condition: condition_of(job.ship, load) })
@@ -133,4 +138,10 @@ fn attempt_of(job: Job, order: [Pour]) -> Attempt {
 
 fn condition_of(ship: Ship, load: Load) -> Condition {
   ship.condition(load) else panic("the table covers every weight from starting to loaded")
+}
+
+// Each step shows the ship with its own pour and all the earlier ones aboard.
+spec fn has_true_figures(job: Job, steps: [Step]) -> Bool {
+  order = steps.map(step => step.pour)
+  every i, step in steps { job.floats_as(step.condition, order[..i + 1]) }
 }

@@ -48,11 +48,16 @@ pub data Condition {
 pub fn Ship.condition(self, load: Load) -> Condition? {
   claim (result is some(condition) and @limits.allow(condition))
     == is_safe(self, load.kilograms, load.forward_moment, load.starboard_moment)
+  claim if result is some(condition) {
+    floats_as(self, condition, load.kilograms, load.forward_moment, load.starboard_moment)
+  }
 
   condition_at(try hydrostatics.look_up(@hydrostatics, Tonnes.units(load.kilograms)), load)
 }
 
 fn condition_at(reading: Reading, load: Load) -> Condition {
+  claim has_figures(result, reading, load.kilograms, load.forward_moment, load.starboard_moment)
+
   // Rounding changes no verdict.
   claim every limits: Limits {
     limits.allow(result)
@@ -72,6 +77,7 @@ fn condition_at(reading: Reading, load: Load) -> Condition {
 
 fn divide_outward(dividend: i128, divisor: i128) -> Int {
   require divisor >= 1
+  claim is_rounded_outward(result, dividend, divisor)
   claim every limit: Size { (result <= limit) == (dividend <= limit * divisor) }
   claim every limit: Size { (-result <= limit) == (-dividend <= limit * divisor) }
 
@@ -138,4 +144,44 @@ spec fn keeps_limits(
     and -by_stern <= limits.max_trim_by_head.units * per_millimetre
     and to_starboard <= limits.max_list.units * reading.moment_to_heel
     and -to_starboard <= limits.max_list.units * reading.moment_to_heel
+}
+
+// What "the ship's figures" means in the claims: the weight is exact, and the draft, trim and list
+// are the true ones from her table, rounded away from zero.
+pub spec fn floats_as(
+  ship: Ship,
+  condition: Condition,
+  kilograms: Int,
+  forward_moment: Int,
+  starboard_moment: Int,
+) -> Bool {
+  opaque
+  any reading: Reading {
+    hydrostatics.is_reading(reading, ship.hydrostatics, kilograms)
+      and has_figures(condition, reading, kilograms, forward_moment, starboard_moment)
+  }
+}
+
+spec fn has_figures(
+  condition: Condition,
+  reading: Reading,
+  kilograms: Int,
+  forward_moment: Int,
+  starboard_moment: Int,
+) -> Bool {
+  by_stern = kilograms * reading.balance_point - forward_moment * reading.divisor
+  to_starboard = starboard_moment * reading.divisor
+  condition.weight.units == kilograms
+    and is_rounded_outward(condition.draft.units, reading.draft, reading.divisor)
+    and is_rounded_outward(condition.trim.units, by_stern, 100 * reading.moment_to_trim)
+    and is_rounded_outward(condition.list.units, to_starboard, reading.moment_to_heel)
+}
+
+// Says that `shown` is `dividend / divisor`, or else the next whole number away from zero.
+spec fn is_rounded_outward(shown: Int, dividend: Int, divisor: Int) -> Bool {
+  if dividend >= 0 {
+    (shown - 1) * divisor < dividend <= shown * divisor
+  } else {
+    shown * divisor <= dividend < (shown + 1) * divisor
+  }
 }
