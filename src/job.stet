@@ -34,6 +34,12 @@ pub spec fn Job.is_solved_by(self, order: [Pour]) -> Bool {
   is_permutation(order, @pours) and @stays_safe(order)
 }
 
+// What it means for an order to work as far as it goes: it has no pour more often than the job
+// does, and the ship is within every limit after each.
+pub spec fn Job.can_begin_with(self, order: [Pour]) -> Bool {
+  (every pour in order { order.count_of(pour) <= @pours.count_of(pour) }) and @stays_safe(order)
+}
+
 pub spec fn Job.stays_safe(self, order: [Pour]) -> Bool {
   every count in 1..=order.size { @is_safe_with(order[..count]) }
 }

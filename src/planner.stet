@@ -60,6 +60,18 @@ pub fn plan(job: Job, max_tries: Size = default_max_tries) -> Outcome {
     every order: List<Pour> { not job.is_solved_by(order) }
   }
 
+  // The figures that explain a failure are the ship's own too.
+  claim if succeeds and result is :ends_outside_limits(condition) {
+    job.floats_as(condition, job.pours) and not limits.allow(condition)
+  }
+
+  claim if succeeds and result is :no_order_works(attempt) | :gave_up(attempt) {
+    order = attempt.steps.map(step => step.pour)
+    job.can_begin_with(order)
+      and has_true_figures(job, attempt.steps)
+      and shows_what_is_left(job, order, attempt.next)
+  }
+
   // Every weight on the way lies between these two. Checking them first also bounds the moments.
   check_weight(job.ship, :starting, job.start.weight)
   check_weight(job.ship, :loaded, job.start.weight + job.pours.sum(pour => pour.weight))
@@ -121,9 +133,25 @@ fn steps_of(job: Job, order: [Pour]) -> List<Step> {
 }
 
 fn attempt_of(job: Job, order: [Pour]) -> Attempt {
+  claim result.steps.map(step => step.pour) == order
+  claim has_true_figures(job, result.steps)
+  claim shows_what_is_left(job, order, result.next)
+
   var left = Map<Pour, Int>()
-  for pour in job.pours { left.increment(pour) }
-  for pour in order { left[pour] -= 1 }
+  for i, pour in job.pours {
+    invariant every other: Pour { (left.get(other) else 0) == job.pours[..i].count_of(other) }
+
+    left.increment(pour)
+  }
+
+  for i, pour in order {
+    invariant every other: Pour {
+      (left.get(other) else 0) == job.pours.count_of(other) - order[..i].count_of(other)
+    }
+
+    left[pour] -= 1
+  }
+
   left.retain((_, count) => count > 0)
 
   reached = total_load(job, order)
@@ -144,4 +172,17 @@ fn condition_of(ship: Ship, load: Load) -> Condition {
 spec fn has_true_figures(job: Job, steps: [Step]) -> Bool {
   order = steps.map(step => step.pour)
   every i, step in steps { job.floats_as(step.condition, order[..i + 1]) }
+}
+
+// `next` has each different pour that `order` leaves over, once, with the ship's figures if that
+// pour came straight after `order`.
+spec fn shows_what_is_left(job: Job, order: [Pour], next: [Step]) -> Bool {
+  (every pour in job.pours {
+    if order.count_of(pour) < job.pours.count_of(pour) { next.any(step => step.pour == pour) }
+  })
+    and next.all_distinct(step => step.pour)
+    and every step in next {
+      order.count_of(step.pour) < job.pours.count_of(step.pour)
+        and job.floats_as(step.condition, order + [step.pour])
+    }
 }

@@ -29,6 +29,8 @@ pub fn find_order(job: Job, max_tries: Size) -> Verdict {
     every order: List<Pour> { not job.is_solved_by(order) }
   }
 
+  claim if result is :exhausted(run) | :out_of_tries(run) { job.can_begin_with(run) }
+
   if job.pours.is_empty() { return :found([]) }
   (kinds, counts) = group(job.pours)
   if max_tries < kinds.size { return :out_of_tries([]) }
@@ -41,6 +43,7 @@ pub fn find_order(job: Job, max_tries: Size) -> Verdict {
   while not path.is_empty() {
     invariant path.is_empty() or path.size == order.size + 1
     invariant job.stays_safe(order), order.all(pour => kinds.has(pour))
+    invariant job.can_begin_with(order), job.can_begin_with(furthest)
     invariant every depth, fork in path { is_reached_by(job, kinds, fork.stage, order[..depth]) }
     invariant every fork in path { has_safe_choices(job, kinds, fork) }
     invariant every fork in path { keeps_routes(job, kinds, fork) }
