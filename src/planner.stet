@@ -40,6 +40,14 @@ pub fn plan(job: Job, max_tries: Size = default_max_tries) -> Outcome {
     == (job.start.weight < rows[0].weight
       or job.kilograms(job.pours) > rows[rows.size - 1].weight.units)
 
+  // A refusal gives that weight, and the table's own range.
+  claim if fails BeyondTable { occasion, weight, lowest, highest } {
+    weight.units == job.kilograms(if occasion is :starting { [] } else { job.pours })
+      and not (lowest <= weight <= highest)
+      and lowest == rows[0].weight
+      and highest == rows[rows.size - 1].weight
+  }
+
   // A plan has each pour once, and the ship is within every limit after each.
   claim if succeeds and result is :planned(steps) { job.is_solved_by(steps.map(step => step.pour)) }
 

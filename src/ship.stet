@@ -97,6 +97,14 @@ fn Limits.is_broken(self, breach: Breach, condition: Condition) -> Bool {
 }
 
 pub fn Limits.breaches(self, condition: Condition) -> List<Breach> {
+  // Each limit that's broken is named, on its own side, and no other is.
+  claim result.has(:draft) == (condition.draft > @max_draft)
+  claim result.has(:trim_by_head) == (-condition.trim > @max_trim_by_head)
+  claim result.has(:trim_by_stern) == (condition.trim > @max_trim_by_stern)
+  claim result.has(:list_to_port) == (-condition.list > @max_list)
+  claim result.has(:list_to_starboard) == (condition.list > @max_list)
+  claim result.is_empty() == @allow(condition)
+
   Breach.all.filter(breach => @is_broken(breach, condition))
 }
 
