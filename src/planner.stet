@@ -68,6 +68,9 @@ pub fn plan(job: Job, max_tries: Size = default_max_tries) -> Outcome {
     every order: List<Pour> { not job.is_solved_by(order) }
   }
 
+  // It only gives up if it had too few tries to look at every selection of the pours.
+  claim if succeeds and result is :gave_up(_) { max_tries < search.enough_tries(job.pours) }
+
   // The figures that explain a failure are the ship's own too.
   claim if succeeds and result is :ends_outside_limits(condition) {
     job.floats_as(condition, job.pours) and not limits.allow(condition)

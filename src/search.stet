@@ -3,7 +3,7 @@
 // How the ship floats depends on which pours are aboard, and not on the order that they came in. So
 // the search remembers each set of pours that led nowhere, and never explores it again. It also
 // treats equal pours as one kind, and only counts how many of each kind are left.
-part proofs/search
+part proofs/search, proofs/tries
 
 import ./job { Job, Pour }
 import ./ship { Condition, Limits, Load }
@@ -30,6 +30,7 @@ pub fn find_order(job: Job, max_tries: Size) -> Verdict {
   }
 
   claim if result is :exhausted(run) | :out_of_tries(run) { job.can_begin_with(run) }
+  claim if result is :out_of_tries(_) { max_tries < enough_tries(job.pours) }
 
   if job.pours.is_empty() { return :found([]) }
   (kinds, counts) = group(job.pours)
@@ -37,6 +38,7 @@ pub fn find_order(job: Job, max_tries: Size) -> Verdict {
 
   first = Stage { load: job.start.load(), left: counts }
   spec root = first
+  spec var opened: [Stage] = [first]
   var path: List<Fork> = [fork_at(job, kinds, first)]
   var order = List<Pour>(), furthest = List<Pour>()
   var dead_ends = Set<Stage>(), tries_left = max_tries - kinds.size
@@ -49,6 +51,12 @@ pub fn find_order(job: Job, max_tries: Size) -> Verdict {
     invariant every fork in path { keeps_routes(job, kinds, fork) }
     invariant every stage in dead_ends { not is_on_route(job, kinds, stage) }
     invariant if path.is_empty() { dead_ends.has(root) } else { path[0].stage == root }
+    invariant tries_left == max_tries - kinds.size * opened.size, tries_left >= 0
+    invariant opened.all_distinct(stage => stage)
+    invariant every stage in opened { is_stage(job, kinds, stage) }
+    invariant every stage in opened {
+      dead_ends.has(stage) or path.any(fork => fork.stage == stage)
+    }
 
     edit fork = path[path.size - 1]
     kind = fork.choices.last() else {
@@ -69,13 +77,18 @@ pub fn find_order(job: Job, max_tries: Size) -> Verdict {
     }
 
     proof one_more_pour(job, kinds, fork.stage, kind, next, order)
+    prove every earlier in path { earlier.stage.left[kind] > next.left[kind] }
+    prove not opened.has(next)
     order.push(kinds[kind])
+    prove is_stage(job, kinds, next)
+    spec opened += [next]
     if next.is_finished() {
       proof nothing_is_left(job, kinds, next, order)
       return :found(order)
     }
 
     if tries_left < kinds.size {
+      proof stages_are_few(job, kinds, opened)
       return :out_of_tries(if order.size > furthest.size { order } else { furthest })
     }
 
@@ -90,11 +103,13 @@ pub fn find_order(job: Job, max_tries: Size) -> Verdict {
 // Returns the different pours, and how many there are of each.
 fn group(pours: [Pour]) -> (List<Pour>, List<Size>) {
   claim are_kinds_of(pours, result.0) and result.1.size == result.0.size
+  claim result.0 == kinds_of(pours)
   claim every kind, pour in result.0 { result.1[kind] == pours.count_of(pour) }
 
   var counts = Map<Pour, Size>()
   for i, pour in pours {
     invariant every other: Pour { (counts.get(other) else 0) == pours[..i].count_of(other) }
+    invariant counts.keys() == kinds_of(pours[..i])
 
     counts.get_or_insert(pour, 0) += 1
   }
@@ -149,4 +164,24 @@ fn strain(limits: Limits, condition: Condition) -> F64 {
 
 fn share(used: F64, room: F64) -> F64 {
   if room == 0.0 { 0.0 } else { used / room }
+}
+
+// With this many tries, the search can try every kind of pour after every selection of pours.
+pub spec fn enough_tries(pours: [Pour]) -> Int {
+  kinds_of(pours).size * selections(pours, kinds_of(pours))
+}
+
+// Each different pour, once.
+pub spec fn kinds_of(pours: [Pour]) -> [Pour] {
+  last = pours.last() else return []
+  earlier = kinds_of(pours[..pours.size - 1])
+  if earlier.has(last) { earlier } else { earlier + [last] }
+}
+
+// How many ways there are to choose some pours of each kind, from none of them to all.
+spec fn selections(pours: [Pour], kinds: [Pour]) -> Int {
+  claim result >= 1
+
+  last = kinds.last() else return 1
+  selections(pours, kinds[..kinds.size - 1]) * (pours.count_of(last) + 1)
 }
