@@ -35,6 +35,8 @@ pub fn plan(job: Job, max_tries: Size = default_max_tries) -> Outcome {
   spec rows = job.ship.hydrostatics
   spec limits = job.ship.limits
 
+  claim terminates
+
   // A job is refused exactly when the ship starts or ends at a weight beyond the table.
   claim fails
     == (job.start.weight < rows[0].weight
@@ -70,6 +72,16 @@ pub fn plan(job: Job, max_tries: Size = default_max_tries) -> Outcome {
 
   // It only gives up if it had too few tries to look at every selection of the pours.
   claim if succeeds and result is :gave_up(_) { max_tries < search.enough_tries(job.pours) }
+
+  // So the default settles any 19 pours, and seven holds that each take up to seven equal pours.
+  claim if succeeds and result is :gave_up(_) and max_tries >= default_max_tries {
+    job.pours.size > 19
+      and (search.kinds_of(job.pours).size > 7
+        or any pour in job.pours { job.pours.count_of(pour) > 7 })
+  } by {
+    search.tries_for_few_pours(job.pours)
+    search.tries_for_few_kinds(job.pours)
+  }
 
   // The figures that explain a failure are the ship's own too.
   claim if succeeds and result is :ends_outside_limits(condition) {

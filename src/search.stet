@@ -42,7 +42,9 @@ pub fn find_order(job: Job, max_tries: Size) -> Verdict {
   var path: List<Fork> = [fork_at(job, kinds, first)]
   var order = List<Pour>(), furthest = List<Pour>()
   var dead_ends = Set<Stage>(), tries_left = max_tries - kinds.size
+  proof reached_is_stage(job, kinds, root, order)
   while not path.is_empty() {
+    decreases (tries_left, path.size, path.last()?.choices.size else 0)
     invariant path.is_empty() or path.size == order.size + 1
     invariant job.stays_safe(order), order.all(pour => kinds.has(pour))
     invariant job.can_begin_with(order), job.can_begin_with(furthest)
@@ -80,7 +82,7 @@ pub fn find_order(job: Job, max_tries: Size) -> Verdict {
     prove every earlier in path { earlier.stage.left[kind] > next.left[kind] }
     prove not opened.has(next)
     order.push(kinds[kind])
-    prove is_stage(job, kinds, next)
+    proof reached_is_stage(job, kinds, next, order)
     spec opened += [next]
     if next.is_finished() {
       proof nothing_is_left(job, kinds, next, order)
@@ -173,6 +175,9 @@ pub spec fn enough_tries(pours: [Pour]) -> Int {
 
 // Each different pour, once.
 pub spec fn kinds_of(pours: [Pour]) -> [Pour] {
+  claim are_kinds_of(pours, result), every kind in result { pours.has(kind) }
+  claim result.size <= pours.size
+
   last = pours.last() else return []
   earlier = kinds_of(pours[..pours.size - 1])
   if earlier.has(last) { earlier } else { earlier + [last] }

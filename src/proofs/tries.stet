@@ -12,6 +12,11 @@ spec fn is_stage(job: Job, kinds: [Pour], stage: Stage) -> Bool {
   }
 }
 
+proof fn reached_is_stage(job: Job, kinds: [Pour], stage: Stage, aboard: List<Pour>) {
+  require aboard.all(pour => kinds.has(pour)), is_reached_by(job, kinds, stage, aboard)
+  claim is_stage(job, kinds, stage)
+}
+
 // `left` has a count for each kind, of no more pours than there are.
 spec fn is_selection(pours: [Pour], kinds: [Pour], left: [Size]) -> Bool {
   left.size == kinds.size and every kind, pour in kinds { left[kind] <= pours.count_of(pour) }
@@ -76,4 +81,49 @@ proof fn stages_are_few(job: Job, kinds: [Pour], stages: [Stage]) {
     0,
     selections(job.pours, kinds),
   )
+}
+
+// Each pour at most doubles the number of selections.
+pub proof fn tries_for_few_pours(pours: [Pour]) {
+  claim if pours.size <= 19 { enough_tries(pours) <= 19 * 2.power(19) }
+
+  selections_by_pours(pours, kinds_of(pours))
+}
+
+proof fn selections_by_pours(pours: [Pour], kinds: [Pour]) {
+  require kinds.all_distinct(kind => kind)
+  claim selections(pours, kinds) <= 2.power(pours.count(pour => kinds.has(pour)))
+
+  if kinds.last() is some(last) {
+    others = kinds[..kinds.size - 1]
+    selections_by_pours(pours, others)
+    prove pours.count(pour => kinds.has(pour))
+      == pours.count(pour => others.has(pour)) + pours.count_of(last)
+    doubling_covers(
+      selections(pours, others),
+      pours.count(pour => others.has(pour)),
+      pours.count_of(last),
+    )
+  }
+}
+
+proof fn doubling_covers(ways: Int, before: Int, more: Int) {
+  require before >= 0, more >= 0, 0 <= ways <= 2.power(before)
+  claim ways * (more + 1) <= 2.power(before + more)
+
+  if more > 0 { doubling_covers(ways, before, more - 1) }
+}
+
+pub proof fn tries_for_few_kinds(pours: [Pour]) {
+  claim if kinds_of(pours).size <= 7 and every pour in pours { pours.count_of(pour) <= 7 } {
+    enough_tries(pours) <= 7 * 8.power(7)
+  }
+
+  selections_by_kinds(pours, kinds_of(pours), 7)
+}
+
+proof fn selections_by_kinds(pours: [Pour], kinds: [Pour], most: Size) {
+  claim if every kind in kinds { pours.count_of(kind) <= most } {
+    selections(pours, kinds) <= (most + 1).power(kinds.size)
+  }
 }
