@@ -7,7 +7,7 @@ import ./planner { Attempt, Step }
 import ./ship { Limits, Ship }
 import ./units { Degrees, Metres, TonneMetres, Tonnes }
 
-type Figures { draft: F64, trim: F64, list: F64 }
+pub data Figures { draft: F64, trim: F64, list: F64 }
 
 // Far below the gap between a limit and any other figure that these jobs can reach.
 const float_error = 1e-11
@@ -19,7 +19,7 @@ fn table_value(rows: [Row], weight: F64, column: fn(Row) -> F64) -> F64 {
   column(low) + part * (column(high) - column(low))
 }
 
-fn figures_after(job: Job, aboard: [Pour]) -> Figures {
+pub fn figures_after(job: Job, aboard: [Pour]) -> Figures {
   var weight = F64(job.start.weight)
   var forward = weight * F64(job.start.forward), starboard = weight * F64(job.start.starboard)
   for pour in aboard {
@@ -37,7 +37,7 @@ fn figures_after(job: Job, aboard: [Pour]) -> Figures {
   }
 }
 
-fn is_within_limits(job: Job, aboard: [Pour]) -> Bool {
+pub fn is_within_limits(job: Job, aboard: [Pour]) -> Bool {
   (figures, limits) = (figures_after(job, aboard), job.ship.limits)
   figures.draft <= F64(limits.max_draft) + float_error
     and figures.trim <= F64(limits.max_trim_by_stern) + float_error
@@ -119,9 +119,9 @@ fn expect_safe_steps(job: Job, steps: [Step]) -> List<Pour> {
   left
 }
 
-fn expect_sound_plan(job: Job, steps: [Step]) { expect expect_safe_steps(job, steps) == [] }
+pub fn expect_sound_plan(job: Job, steps: [Step]) { expect expect_safe_steps(job, steps) == [] }
 
-fn expect_sound_attempt(job: Job, attempt: Attempt) {
+pub fn expect_sound_attempt(job: Job, attempt: Attempt) {
   left = expect_safe_steps(job, attempt.steps)
   expect Set.of(attempt.next.map(step => step.pour)) == Set.of(left)
   for step in attempt.next {

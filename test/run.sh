@@ -32,6 +32,9 @@ expect_text err 'no such file or folder'
 expect_exit 3 "$PROGRAM" --max-tries 1 job.json
 expect_text out 'Gave up'
 
+expect_exit 0 "$PROGRAM" "$(dirname "$0")/../examples/bulk_carrier.json"
+expect_text out 'Found an order for 28 pours'
+
 if [ -w /dev/full ]; then
   expect_exit 4 sh -c '"$PROGRAM" job.json > /dev/full'
   expect_text err 'the output is incomplete'

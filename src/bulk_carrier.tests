@@ -1,0 +1,166 @@
+// Plans a ship of real size and shape: seven holds, and 63,000 t of cargo in 20 to 40 pours.
+//
+// No claim says that the search finds an order for so many different pours, since that depends on
+// which it tries first. The seeds are fixed, because the planner may give up on a rare job.
+import json
+import random
+import ./job { Job, Pour }
+import ./model
+import ./planner
+import ./ship { Limits }
+import ./units { Degrees, Metres, Tonnes }
+
+const example_bytes: [u8] = embed "../examples/bulk_carrier.json"
+
+// How far forward of midships the middle of each hold is, in metres.
+const hold_centres = [78, 54, 29, 4, -21, -46, -70]
+
+fn example() -> Job { json.decode_strict<Job>(example_bytes) }
+
+// A pour of 80% to 120% of its share of the cargo, within a few metres of the middle of its hold.
+fn random_pour(edit rng: random.Rng, hold: Int, pour_count: Int) -> Pour {
+  Pour {
+    hold: "{hold + 1}",
+    weight: Tonnes(630 * (80 + rng.below(41)) / pour_count),
+    forward: Metres.units(1_000 * hold_centres[hold] + 100 * (rng.below(81) - 40)),
+    starboard: Metres.units(100 * (rng.below(21) - 10)),
+  }
+}
+
+// The narrowest limits on trim and list that the job's pours keep, in the order that they're
+// listed.
+fn narrowest_limits(job: Job) -> Limits {
+  var by_head = 0.0, by_stern = 0.0, list = 0.0
+  for count in 1..=job.pours.size {
+    figures = model.figures_after(job, job.pours[..count])
+    by_head = max(by_head, -figures.trim)
+    by_stern = max(by_stern, figures.trim)
+    list = max(list, figures.list.abs())
+  }
+
+  Limits {
+    max_draft: 14.36,
+    max_trim_by_head: Metres.units(thousandths_above(by_head)),
+    max_trim_by_stern: Metres.units(thousandths_above(by_stern)),
+    max_list: Degrees.units(thousandths_above(list)),
+  }
+}
+
+fn thousandths_above(value: F64) -> Int {
+  (value * 1_000.0).ceil().to_int() else panic("the figure is finite")
+}
+
+fn width(limits: Limits) -> Int {
+  limits.max_trim_by_head.units + limits.max_trim_by_stern.units + limits.max_list.units
+}
+
+// A job that's known to have an order, with no room to spare. It improves one order by swapping
+// pours, sets the limits to just what that order needs, and then hides it by listing them by hold.
+fn solvable_job(seed: u64, pour_count: Int) -> Job {
+  var rng = random.new(seed), job = example()
+  job.pours = List.filled_by(pour_count, i => random_pour(edit rng, i % 7, pour_count))
+  rng.shuffle(edit job.pours)
+  job.ship.limits = narrowest_limits(job)
+  for _ in 0..300 {
+    (a, b) = (rng.below(pour_count), rng.below(pour_count))
+    job.pours.swap(a, b)
+    limits = narrowest_limits(job)
+    if width(limits) <= width(job.ship.limits) {
+      job.ship.limits = limits
+    } else {
+      job.pours.swap(a, b)
+    }
+  }
+
+  job.pours.sort_by(pour => (pour.hold[..], pour.weight))
+  job
+}
+
+test "the example bulk carrier is planned" {
+  :planned(steps) = planner.plan(example()) else panic("an order works")
+  model.expect_sound_plan(example(), steps)
+}
+
+test "a real cargo that has an order is planned, in a hundredth of the default tries" {
+  set_time_limit(120s)
+  var backed_out = 0
+  for pour_count in 20..=40 {
+    for seed in 0..3 {
+      job = solvable_job(u64(100 * pour_count + seed), pour_count)
+      :planned(steps) = planner.plan(job, planner.default_max_tries / 100)
+        else panic("no plan for {pour_count} pours, with seed {seed}")
+      model.expect_sound_plan(job, steps)
+
+      // These tries are only enough to go straight through.
+      if planner.plan(job, pour_count * pour_count) is :gave_up(_) { backed_out += 1 }
+    }
+  }
+
+  // Many of the jobs have to lead into dead ends, or this test would show little.
+  expect backed_out >= 15
+}
+
+// The most pours that any order makes within limits, where each kind comes `repeats` times. This
+// goes through the selections of one pour, then of two, and so on.
+fn longest_run(job: Job, kinds: [Pour], repeats: Int) -> Int {
+  var reached = Set.of([List.filled(kinds.size, 0)])
+  for made in 0..job.pours.size {
+    var next = Set<List<Int>>()
+    for counts in reached {
+      for kind, count in counts {
+        if count == repeats { continue }
+        var more = copy counts
+        more[kind] += 1
+        next.add(more)
+      }
+    }
+
+    next.retain(counts => {
+      var aboard = List<Pour>()
+      for kind, count in counts { aboard.grow_by(count, kinds[kind]) }
+      model.is_within_limits(job, aboard)
+    })
+
+    if next.is_empty() { return made }
+    reached = next
+  }
+
+  job.pours.size
+}
+
+test "seven holds of equal pours are settled as by trying every selection" {
+  set_time_limit(120s)
+  var planned = 0, ruled_out = 0
+  for seed in 0..120 {
+    var rng = random.new(u64(seed)), job = example()
+    repeats = 3 + rng.below(3)
+    kinds = List.filled_by(7, hold => random_pour(edit rng, hold, 7 * repeats))
+    job.pours = kinds.flat_map(kind => List.filled(repeats, kind))
+
+    // She ends inside these limits, but there's only about as much room as one end pour needs.
+    loaded = model.figures_after(job, job.pours)
+    job.ship.limits = Limits {
+      max_draft: 14.36,
+      max_trim_by_head: Metres.units(thousandths_above(max(-loaded.trim, 0.0)) + rng.below(500)),
+      max_trim_by_stern: Metres.units(thousandths_above(max(loaded.trim, 0.0)) + rng.below(1_500)),
+      max_list: Degrees.units(thousandths_above(loaded.list.abs()) + rng.below(200)),
+    }
+
+    longest = longest_run(job, kinds, repeats)
+    match planner.plan(job) {
+      :planned(steps) => {
+        model.expect_sound_plan(job, steps)
+        expect longest == job.pours.size
+        planned += 1
+      }
+      :no_order_works(attempt) => {
+        model.expect_sound_attempt(job, attempt)
+        expect attempt.steps.size == longest < job.pours.size
+        ruled_out += 1
+      }
+      :ends_outside_limits(_) | :gave_up(_) => panic("the search should settle seed {seed}")
+    }
+  }
+
+  expect planned >= 20 and ruled_out >= 20
+}
