@@ -60,8 +60,9 @@ fn longest_run(job: Job, aboard: [Pour], left: [Pour]) -> Int {
 
 fn some_order_works(job: Job) -> Bool { longest_run(job, [], job.pours) == job.pours.size }
 
-// Draws from few values, so that equal pours and ties are common.
-fn random_job(seed: u64) -> Job {
+// Draws from few values, so that equal pours and ties are common. With several holds, so are pours
+// that differ only in their hold.
+pub fn random_job(seed: u64, holds: Int) -> Job {
   var rng = random.new(seed)
   rows = List.filled_by(4, i => Row {
     weight: Tonnes(900 + 700 * i),
@@ -84,8 +85,8 @@ fn random_job(seed: u64) -> Job {
     starboard: Metres.units(100 * (rng.below(3) - 1)),
   }
 
-  pours = List.filled_by(rng.below(8), _ => Pour {
-    hold: "1",
+  pours = List.filled_by(rng.below(8), i => Pour {
+    hold: "No. {1 + i % holds}",
     weight: Tonnes(100 + 100 * rng.below(2)),
     forward: Metres(4 * (rng.below(5) - 2)),
     starboard: Metres(4 * (rng.below(3) - 1)),
@@ -130,9 +131,10 @@ pub fn expect_sound_attempt(job: Job, attempt: Attempt) {
 }
 
 test "the planner agrees with trying every order" {
+  holds = each(1, 3)
   var planned = 0, ruled_out = 0
   for seed in 0..5_000 {
-    job = random_job(u64(seed))
+    job = random_job(u64(seed), holds)
     match planner.plan(job) {
       :planned(steps) => {
         expect_sound_plan(job, steps)
@@ -154,7 +156,7 @@ test "the planner agrees with trying every order" {
 }
 
 test "with few tries, the planner gives up or is right" (seed: u64, max_tries: u8) {
-  job = random_job(seed)
+  job = random_job(seed, holds: each(1, 3))
   match planner.plan(job, max_tries) {
     :planned(steps) => expect_sound_plan(job, steps)
     :ends_outside_limits(_) | :no_order_works(_) => expect not some_order_works(job)
