@@ -56,7 +56,7 @@ fn width(limits: Limits) -> Int {
 
 // A job that's known to have an order, with no room to spare. It improves one order by swapping
 // pours, sets the limits to just what that order needs, and then hides it by listing them by hold.
-fn solvable_job(seed: u64, pour_count: Int) -> Job {
+pub fn solvable_job(seed: u64, pour_count: Int) -> Job {
   var rng = random.new(seed), job = example()
   job.pours = List.filled_by(pour_count, i => random_pour(edit rng, i % 7, pour_count))
   rng.shuffle(edit job.pours)

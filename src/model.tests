@@ -4,7 +4,7 @@ import random
 import ./hydrostatics { Row }
 import ./job { Job, Pour, Start }
 import ./planner { Attempt, Step }
-import ./ship { Limits, Ship }
+import ./ship { Condition, Limits, Ship }
 import ./units { Degrees, Metres, TonneMetres, Tonnes }
 
 pub data Figures { draft: F64, trim: F64, list: F64 }
@@ -100,21 +100,21 @@ fn is_rounded(shown: F64, exact: F64) -> Bool {
   (shown - exact).abs() < 0.001 + float_error and shown.abs() >= exact.abs() - float_error
 }
 
-fn expect_figures(job: Job, aboard: [Pour], step: Step) {
+pub fn expect_figures(job: Job, aboard: [Pour], condition: Condition) {
   figures = figures_after(job, aboard)
-  expect step.condition.weight == job.start.weight + aboard.sum(pour => pour.weight)
-  expect is_rounded(F64(step.condition.draft), figures.draft)
-  expect is_rounded(F64(step.condition.trim), figures.trim)
-  expect is_rounded(F64(step.condition.list), figures.list)
+  expect condition.weight == job.start.weight + aboard.sum(pour => pour.weight)
+  expect is_rounded(F64(condition.draft), figures.draft)
+  expect is_rounded(F64(condition.trim), figures.trim)
+  expect is_rounded(F64(condition.list), figures.list)
 }
 
 // Returns the job's pours that the steps leave out.
-fn expect_safe_steps(job: Job, steps: [Step]) -> List<Pour> {
+pub fn expect_safe_steps(job: Job, steps: [Step]) -> List<Pour> {
   var aboard = List<Pour>(), left = copy job.pours
   for step in steps {
     aboard.push(left.remove(left.find(step.pour) else panic("the job has no such pour left")))
     expect is_within_limits(job, aboard)
-    expect_figures(job, aboard, step)
+    expect_figures(job, aboard, step.condition)
   }
 
   left
@@ -126,7 +126,7 @@ pub fn expect_sound_attempt(job: Job, attempt: Attempt) {
   left = expect_safe_steps(job, attempt.steps)
   expect Set.of(attempt.next.map(step => step.pour)) == Set.of(left)
   for step in attempt.next {
-    expect_figures(job, attempt.steps.map(done => done.pour) + [step.pour], step)
+    expect_figures(job, attempt.steps.map(done => done.pour) + [step.pour], step.condition)
   }
 }
 

@@ -1,0 +1,193 @@
+// Runs the real command on generated jobs, and reads what it prints as the officer would. The rows
+// that are read back have to be the planner's, and to agree with the model.
+import json
+import server/scenarios { run_command }
+import ./barge { job_of, pour_at }
+import ./bulk_carrier
+import ./job { Job, Pour }
+import ./main
+import ./model
+import ./planner { Attempt, Step }
+import ./ship { Condition, Limits }
+import ./units { Degrees, Metres, Tonnes }
+
+// Cells are two or more spaces apart.
+fn cells_of(line: Str) -> List<Text> {
+  var cells = List<Text>()
+  for cell in line.split_text("  ") {
+    if not cell.is_blank() { cells.push(cell.trim()) }
+  }
+
+  cells
+}
+
+// Reads a number with three decimal places and no sign but a minus, in thousandths.
+fn read_figure(cell: Str) -> Int {
+  (whole, some(fraction)) = cell.cut('.') else panic("{cell} has no point")
+  expect fraction.size == 3 and not whole.starts_with("+")
+  "{whole}{fraction}".to_int() else panic("{cell} isn't a number")
+}
+
+// Reads a cell such as "0.500 head". Only a figure of zero has no side.
+fn read_sided(cell: Str, positive: Str, negative: Str) -> Int {
+  (number, side) = cell.cut(' ')
+  figure = read_figure(number)
+  expect if side is some(word) {
+    figure > 0 and [positive, negative].has(word)
+  } else {
+    figure == 0
+  }
+
+  if side == negative { -figure } else { figure }
+}
+
+fn read_pour(cells: [Text]) -> Pour {
+  [hold, weight, forward, starboard] = cells else panic("a pour has four cells")
+  Pour {
+    hold,
+    weight: Tonnes.units(read_figure(weight)),
+    forward: Metres.units(read_figure(forward)),
+    starboard: Metres.units(read_figure(starboard)),
+  }
+}
+
+fn read_condition(cells: [Text]) -> Condition {
+  [weight, draft, trim, list] = cells else panic("a condition has four cells")
+  Condition {
+    weight: Tonnes.units(read_figure(weight)),
+    draft: Metres.units(read_figure(draft)),
+    trim: Metres.units(read_sided(trim, "stern", "head")),
+    list: Degrees.units(read_sided(list, "starboard", "port")),
+  }
+}
+
+// What the officer should be told about a condition.
+fn verdict_on(limits: Limits, condition: Condition) -> Text {
+  (draft, trim, list) = (condition.draft, condition.trim.abs(), condition.list.abs())
+  (end, max_trim) = if condition.trim > 0 {
+    ("stern", limits.max_trim_by_stern)
+  } else {
+    ("head", limits.max_trim_by_head)
+  }
+
+  side = if condition.list > 0 { "starboard" } else { "port" }
+  var broken = List<Text>()
+  if draft > limits.max_draft { broken.push("draft {draft} m (limit {limits.max_draft})") }
+  if trim > max_trim { broken.push("trim {trim} m by the {end} (limit {max_trim})") }
+  if list > limits.max_list {
+    broken.push("list {list} deg to {side} (limit {limits.max_list})")
+  }
+
+  if broken.is_empty() { "within limits" } else { broken.join("; ") }
+}
+
+// Checks the table of steps and any warning below it, and returns the paragraphs after those.
+fn expect_steps(job: Job, paragraphs: [Text], steps: [Step]) -> List<Text> {
+  rows = paragraphs[0].lines().map(line => cells_of(line))
+  expect rows[0].join("|")
+    == "Step|Hold|Pour t|Forward m|Starboard m|Total t|Draft m|Trim m|List deg"
+
+  expect rows[1][0] == "start"
+  start = read_condition(rows[1][1..])
+  model.expect_figures(job, [], start)
+
+  var printed = List<Step>()
+  for i, row in rows[2..] {
+    expect row[0] == "{i + 1}"
+    printed.push(Step { pour: read_pour(row[1..5]), condition: read_condition(row[5..]) })
+  }
+
+  expect printed == steps
+  _ = model.expect_safe_steps(job, printed)
+
+  if model.is_within_limits(job, []) { return paragraphs[1..] }
+  expect paragraphs[1] == "She starts outside her limits: {verdict_on(job.ship.limits, start)}"
+  paragraphs[2..]
+}
+
+fn expect_attempt(job: Job, paragraphs: [Text], headline: Str, attempt: Attempt) {
+  made = "{attempt.steps.size} of {job.pours.size.with_noun("pour", "pours")}"
+  expect paragraphs[0] == "{headline}\nThis is not a plan. The furthest attempt made {made}:"
+
+  rest = expect_steps(job, paragraphs[1..], attempt.steps)
+  expect rest.size == 2 and rest[0] == "Still to pour:"
+  rows = rest[1].lines().map(line => cells_of(line))
+  expect rows[0].join("|") == "Hold|Pour t|Forward m|Starboard m|If it came next"
+  expect rows[1..].map(row => (read_pour(row[..4]), row[4..].join("|")))
+    == attempt.next.map(step => (step.pour, verdict_on(job.ship.limits, step.condition)))
+  model.expect_sound_attempt(job, attempt)
+}
+
+type Ending = planned | ends_outside_limits | no_order_works | gave_up
+
+// Accounts for every line that the command prints, and for its exit code.
+fn expect_printout(job: Job, max_tries: Size) -> Ending {
+  result = run_command("--max-tries {max_tries} -", input: json.encode(job))
+  expect result.stderr == ""
+  text = result.stdout.strip_suffix("\n") else panic("the last line is unfinished")
+  var paragraphs = List<Text>()
+  for paragraph in text.split_text("\n\n") { paragraphs.push(paragraph) }
+
+  match planner.plan(job, max_tries) {
+    :planned(steps) => {
+      expect result.exit_code == 0
+      count = job.pours.size.with_noun("pour", "pours")
+      expect paragraphs[0] == "Found an order for {count}, within every limit after each."
+      expect expect_steps(job, paragraphs[1..], steps) == []
+      model.expect_sound_plan(job, steps)
+      :planned
+    }
+    :ends_outside_limits(loaded) => {
+      expect result.exit_code == 1
+      expect text
+        == "Proved that no order works: whatever the order, the last pour leaves her outside her limits.\n"
+          + "  {verdict_on(job.ship.limits, loaded)}"
+      model.expect_figures(job, job.pours, loaded)
+      :ends_outside_limits
+    }
+    :no_order_works(attempt) => {
+      expect result.exit_code == 1
+      headline = "Proved that no order works: every order breaks a limit on the way."
+      expect_attempt(job, paragraphs, headline, attempt)
+      :no_order_works
+    }
+    :gave_up(attempt) => {
+      expect result.exit_code == 3
+      headline = "Gave up searching. An order may still exist, and more tries may settle it."
+      expect_attempt(job, paragraphs, headline, attempt)
+      :gave_up
+    }
+  }
+}
+
+fn with_tool(scene: fn()) { scenarios.run(main.main, autostart: false, scene) }
+
+test "the printout of a small job reads back as its outcome" with scenarios {
+  set_time_limit(120s)
+  with_tool(() => {
+    var endings = List<Ending>()
+    for seed in 0..1_500 {
+      max_tries = if seed % 3 == 0 { seed % 20 } else { planner.default_max_tries }
+      endings.push(expect_printout(model.random_job(u64(seed), holds: 3), max_tries))
+    }
+
+    // The jobs have to reach every ending, or this test would show little.
+    for ending in Ending.all { expect endings.count(other => other == ending) >= 15 }
+  })
+}
+
+test "the printout of a real cargo reads back as its outcome" with scenarios {
+  job = bulk_carrier.solvable_job(seed: 1, pour_count: each(20, 30, 40))
+  with_tool(() => {
+    expect expect_printout(job, planner.default_max_tries) == :planned
+    expect expect_printout(job, max_tries: 15 * job.pours.size) == :gave_up
+  })
+}
+
+test "a hold's name can't add a row to the table" with scenarios {
+  job = job_of([Pour { ..pour_at(1), hold: "1\n2\r\t9" }])
+  with_tool(() => {
+    lines = run_command("-", input: json.encode(job)).stdout.lines().map(line => cells_of(line))
+    expect lines.size == 5 and lines[4][..3] == ["1", "1\u{FFFD}2\u{FFFD}\u{FFFD}9", "100.000"]
+  })
+}
