@@ -140,6 +140,22 @@ test "a mistake in the job is refused, with its place" with scenarios {
   })
 }
 
+test "a repeated field or a falling draft is refused" with scenarios {
+  with_tool(() => {
+    expect run_changed(`"max_list": 3.0`, `"max_list": 3.0, "max_list": 30`)
+      == refused(`"ship.limits.max_list": appears twice`)
+    expect run_changed("5.70", "3.70")
+      == refused(`"ship.hydrostatics": has a draft that falls as the weight rises`)
+  })
+}
+
+test "a wrong command line isn't mistaken for an answer" with scenarios {
+  with_tool(() => {
+    result = run_command(each("", "--tries 5 coaster.json", "--max-tries -1 coaster.json"))
+    expect result.exit_code == 2 and result.stdout == "" and not result.stderr.is_empty()
+  })
+}
+
 test "a damaged job is refused or answered, and never crashes" (position: u16, new_byte: u8?) {
   var input = copy coaster_bytes
   index = Int(position) % input.size

@@ -16,6 +16,18 @@ test "pours alternate to keep the trim and the list" {
     == :found([port_side, starboard_side, port_side])
 }
 
+test "the pour that leaves her nearest the middle of her limits is tried first" {
+  (listing, upright) = (pour_at(1, 5), pour_at(2))
+  expect search([listing, upright]) == :found([upright, listing])
+
+  // The middle is now half a metre by the stern, and there's no room at all to list.
+  (level, aft) = (pour_at(0), pour_at(-4))
+  var job = job_of([level, aft])
+  job.ship.limits.max_trim_by_head = 0
+  job.ship.limits.max_list = 0
+  expect find_order(job, max_tries: 100) == :found([aft, level])
+}
+
 test "a dead end is backed out of" {
   // The big pour needs the full metre by the stern first, which the gentlest start would spoil.
   (gentle, aft, big) = (pour_at(-1), pour_at(-10), pour_at(20))
@@ -32,6 +44,18 @@ test "a search that's cut short doesn't say that it tried everything" {
   expect search(hopeless, max_tries: 12) == :exhausted([pour_at(-1), pour_at(-8)])
   expect search(hopeless, max_tries: 3) == :out_of_tries([pour_at(-1)])
   expect search(hopeless, max_tries: each(0..12)) is :out_of_tries(_)
+}
+
+test "more tries never show a shorter attempt" {
+  pours = [pour_at(-1), pour_at(-2), pour_at(-3), pour_at(4), pour_at(30)]
+  var longest = 0
+  for max_tries in 0..80 {
+    :out_of_tries(furthest) = search(pours, max_tries) else panic("its 16 stages need 80 tries")
+    expect furthest.size >= longest
+    longest = furthest.size
+  }
+
+  expect longest == 4
 }
 
 test "a set of pours is explored once, whatever order it's reached in" {
