@@ -1,5 +1,9 @@
 import ./barge { job_of, pour_at }
+import ./hydrostatics { Row }
 import ./job { Start }
+import ./report
+import ./ship { Limits }
+import ./units { Position, Resistance, Weight }
 
 test "a plan says how the ship floats after each pour" {
   (bow, stern) = (pour_at(15, 2), pour_at(-7))
@@ -63,4 +67,46 @@ test "a weight beyond the table is refused" {
 test "pours whose moments would overflow are refused by their weight" {
   huge = Pour { hold: "1", weight: 10_000_000, forward: 1_000 }
   expect plan(job_of(List.filled(1_000, huge))) fails BeyondTable { occasion: :loaded, .. }
+}
+
+// The claims say nothing about a call that panics, so this takes the largest moments that a job can
+// have through the search and the report.
+test "a job at the ends of every range is answered" {
+  resistance: Resistance = each(0.001, 10_000_000)
+  start: Weight = each(0.001, 5_000_000)
+  far: Position = each(-1_000, 1_000)
+  other: Position = each(-1_000, 1_000)
+  row = Row {
+    weight: 0.001,
+    draft: 1_000,
+    balance_point: each(-1_000, 0, 1_000),
+    moment_to_trim: resistance,
+    moment_to_heel: resistance,
+  }
+
+  // The two pours fill the table to its last row.
+  half = Tonnes.units((10_000_000_000 - start.units) / 2)
+  job = Job {
+    ship: Ship {
+      hydrostatics: [row, Row { ..row, weight: 10_000_000 }],
+      limits: Limits {
+        max_draft: 1_000,
+        max_trim_by_head: 1_000,
+        max_trim_by_stern: 1_000,
+        max_list: 90,
+      },
+    },
+    start: Start { weight: start, forward: far, starboard: each(0, far) },
+    pours: [
+      Pour { hold: "1", weight: half, forward: far, starboard: far },
+      Pour { hold: "2", weight: 10_000_000 - start - half, forward: other, starboard: other },
+    ],
+  }
+
+  outcome = plan(job)
+  expect outcome is not :gave_up(_)
+  expect report.describe(job, outcome).ends_with("\n")
+
+  // The planner only searches if she ends within her limits, so run the search by itself too.
+  expect search.find_order(job, max_tries: 8) is not :out_of_tries(_)
 }

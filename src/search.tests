@@ -22,7 +22,7 @@ test "the pour that leaves her nearest the middle of her limits is tried first" 
 
   // The middle is now half a metre by the stern, and there's no room at all to list.
   (level, aft) = (pour_at(0), pour_at(-4))
-  var job = job_of([level, aft])
+  var job = job_of(each([level, aft], [aft, level]))
   job.ship.limits.max_trim_by_head = 0
   job.ship.limits.max_list = 0
   expect find_order(job, max_tries: 100) == :found([aft, level])
