@@ -53,9 +53,11 @@ pub fn find_order(job: Job, max_tries: Size) -> Verdict {
     invariant every fork in path { keeps_routes(job, kinds, fork) }
     invariant every stage in dead_ends { not is_on_route(job, kinds, stage) }
     invariant if path.is_empty() { dead_ends.has(root) } else { path[0].stage == root }
+
+    // Tries are only spent on opening stages, and no stage is opened twice.
     invariant tries_left == max_tries - kinds.size * opened.size, tries_left >= 0
     invariant opened.all_distinct(stage => stage)
-    invariant every stage in opened { is_stage(job, kinds, stage) }
+    invariant every stage in opened { is_stage(job, kinds, stage) }  // So they can be counted.
     invariant every stage in opened {
       dead_ends.has(stage) or path.any(fork => fork.stage == stage)
     }
@@ -80,7 +82,7 @@ pub fn find_order(job: Job, max_tries: Size) -> Verdict {
 
     proof one_more_pour(job, kinds, fork.stage, kind, next, order)
     prove every earlier in path { earlier.stage.left[kind] > next.left[kind] }
-    prove not opened.has(next)
+    prove not opened.has(next)  // It's neither a dead end nor on the path.
     order.push(kinds[kind])
     proof reached_is_stage(job, kinds, next, order)
     spec opened += [next]

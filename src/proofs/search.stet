@@ -166,7 +166,6 @@ proof fn next_pour_is_open(
   claim is_open(job, kinds, stage, kind)
 
   prove order[..count + 1] == order[..count] + [kinds[kind]]
-  prove order.count_of(kinds[kind]) > order[..count].count_of(kinds[kind])
 }
 
 // A route that takes a pour passes through the stage after it.
