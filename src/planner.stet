@@ -70,6 +70,11 @@ pub fn plan(job: Job, max_tries: Size = default_max_tries) -> Outcome {
     every order: List<Pour> { not job.is_solved_by(order) }
   }
 
+  // A cargo that would end outside the limits is always told so, however few the tries.
+  claim if succeeds and not job.pours.is_empty() {
+    (result is :ends_outside_limits(_)) == not job.is_safe_with(job.pours)
+  }
+
   // It only gives up if it had too few tries to look at every selection of the pours.
   claim if succeeds and result is :gave_up(_) { max_tries < search.enough_tries(job.pours) }
 
