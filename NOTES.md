@@ -19,6 +19,8 @@
 4. The figures come from my table, interpolated between its rows. A weight beyond the table is
    refused, and never guessed at.
 5. Rounding never hides a broken limit, and never breaks one that's kept.
+6. The table that I'm shown has the plan's pours in order, each with my ship's own figures after it,
+   on the right side. The figures that explain a failure are her own too.
 
 ## Other rules
 - A figure that's exactly at its limit is within it, and a weight that's exactly on the table's first

@@ -84,17 +84,40 @@ and list for any one load.
 
 ## What's proved, and what's only tested
 
-Proved, for every job on which `planner.plan` finishes:
+Proved of `planner.plan`, for every job, unless it crashes or runs out of memory:
 - A plan has each pour exactly once, and the ship is within every limit after each, including the
   last. "Within" is by the formulas above, with exact interpolation and no rounding.
-- The draft, trim and list that a plan gives are within the limits too.
+- Each step's weight, draft, trim and list are the ship's own after that pour, rounded away from
+  zero. The rounded figures are within the limits too.
 - If it says that no order works, then none does.
-- It refuses a job exactly when the starting or the loaded weight is beyond the table.
+- If there are pours, it says that she ends outside her limits exactly when she would, and gives her
+  loaded figures.
+- After any other failure, the attempt uses only the job's pours, stays within limits and has the
+  ship's own figures. Each different pour that's left is given once, with the figures that it would
+  lead to.
+- It refuses a job exactly when the starting or the loaded weight is beyond the table, and gives that
+  weight and the table's range.
+- It always finishes. It gives up only if it has too few tries to try each different pour after every
+  selection of the pours. So with the default tries, it never gives up on 19 pours or fewer, or on
+  seven different pours that come up to seven times each, such as seven holds filled in equal pours.
 
-Only tested:
-- That it settles a job and doesn't just give up, and that each figure in a plan is the true one
-  rounded away from zero. Both are compared with a model that tries every order, on 5,000 small jobs.
-  The formulas and their units are also checked against calculations by hand.
-- The explanation of a failure, reading the JSON, the printed text and the exit codes.
-- That it finishes, and that nothing overflows. Overflow is checked at run time too, and would stop
-  the program. Jobs of up to 200,000 pours and 100,000 table rows are tried.
+Also proved: `Job.starting_condition` and `Ship.condition` give the ship's own figures, and
+`Limits.breaches` names just the limits that are broken, each on its own side.
+
+The proofs begin at a `Job` and end at an `Outcome`, and take the formulas as given. Only tested:
+- **That it finds an order for a larger job.** A seven-hold ship
+  ([examples/bulk_carrier.json](examples/bulk_carrier.json)) is planned with 63 cargoes of 20 to 40
+  pours, each under limits that a known order only just keeps. It can still give up on such a job,
+  though an order exists. That was seen once in 576 that were tried by hand, many of them tighter.
+- **That the attempt is the furthest.** Where no order works, its length is compared with a model that
+  tries every order, on 10,000 small jobs, and every selection, on 120 jobs of 21 to 35 pours.
+- **The formulas and their units,** against calculations by hand and a model in tonnes and metres.
+- **The printed text and the exit codes.** For 1,500 small jobs and three of real size, every line
+  that the command prints is read back, and compared with the outcome and the model: the rows and
+  their order, each figure and its side, the limits that are named, and the exit code.
+- **Reading the JSON,** and which pour the search tries first.
+- **That it doesn't crash.** Jobs at the ends of every range are tried, as are 200,000 pours and
+  100,000 table rows.
+
+Checked at run time: a job's ranges and the order of its table, as it's read or built, and overflow,
+which would stop the program and never give a wrong figure.
