@@ -81,6 +81,18 @@ test "the example bulk carrier is planned" {
   model.expect_sound_plan(example(), steps)
 }
 
+test "a big pour that has to come first is made first" {
+  set_time_limit(120s)
+
+  // She arrives 2.39 m by the stern, and the big pour takes her from there to 0.21 m by the head.
+  var job = example()
+  job.ship.limits.max_trim_by_stern = 1.5
+  job.pours[0].weight = 3_000
+  :planned(steps) = planner.plan(job) else panic("an order works")
+  model.expect_sound_plan(job, steps)
+  expect steps[0].pour == job.pours[0]
+}
+
 test "a real cargo that has an order is planned, in a hundredth of the default tries" {
   set_time_limit(120s)
   var backed_out = 0
