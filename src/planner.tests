@@ -1,9 +1,11 @@
+import random
 import ./barge { job_of, pour_at }
 import ./hydrostatics { Row }
 import ./job { Start }
+import ./model
 import ./report
 import ./ship { Limits }
-import ./units { Position, Resistance, Weight }
+import ./units { Metres, Position, Resistance, Weight }
 
 test "a plan says how the ship floats after each pour" {
   (bow, stern) = (pour_at(15, 2), pour_at(-7))
@@ -48,6 +50,47 @@ test "the ship may start outside her limits, if the first pour brings her inside
     and first.pour == pour_at(12)
   expect plan(job_of([pour_at(6), pour_at(7)], start)) is :no_order_works(_)
   expect plan(job_of([], start)) == :planned([])
+}
+
+// A job for the barge that's known to have an order. She arrives past one of her limits, and the
+// first pour swings her well over to the other side. The rest move her about between the limits.
+// `ahead` and `across` are the way that she arrives tipped: 1, 0 or -1 for each.
+fn job_arriving_outside(seed: u64, ahead: Int, across: Int) -> Job {
+  var rng = random.new(seed)
+
+  // Where she is before each pour and after the last, in thousandths of her limits.
+  (outside, inside) = (1_001 + rng.below(500), rng.below(500) - 1_000)
+  var route: List<(Int, Int)> = [
+    (ahead * outside, across * outside),
+    (ahead * inside, across * inside),
+  ]
+
+  for _ in 0..24 + rng.below(6) { route.push((rng.below(1_201) - 600, rng.below(1_201) - 600)) }
+
+  var pours = List.filled_by(
+    route.size - 1,
+    i => pour_at(
+      Metres.units(10 * (route[i + 1].0 - route[i].0)),
+      Metres.units(10 * (route[i + 1].1 - route[i].1)),
+    ),
+  )
+
+  rng.shuffle(edit pours)
+  job_of(pours, Start {
+    weight: 1_000,
+    forward: Metres.units(route[0].0),
+    starboard: Metres.units(route[0].1),
+  })
+}
+
+test "a cargo that has an order is planned, whichever limit she arrives outside" {
+  set_time_limit(120s)
+  (ahead, across) = each((1, 0), (-1, 0), (0, 1), (0, -1), (1, -1))
+  for seed in 0..40 {
+    job = job_arriving_outside(u64(seed), ahead, across)
+    :planned(steps) = plan(job, default_max_tries / 100) else panic("an order works")
+    model.expect_sound_plan(job, steps)
+  }
 }
 
 test "a weight beyond the table is refused" {
