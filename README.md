@@ -35,8 +35,11 @@ the furthest that it got, and what each pour that was left would have done. A po
 there is often too big, and needs splitting.
 
 The search tries first the pour that leaves the ship nearest the middle of her limits, and backs out
-of dead ends. `--max-tries N` says when to give up, where a try is one pour considered at one stage
-of loading. The default of 20 million takes a few seconds and a few hundred MB, and both grow with N.
+of dead ends. If she starts outside her limits, it begins with the pour that swings her furthest and
+leaves her inside them, since that one may never fit again.
+
+`--max-tries N` says when to give up, where a try is one pour considered at one stage of loading. The
+default of 20 million takes a few seconds and a few hundred MB, and both grow with N.
 
 ## The job
 
@@ -107,8 +110,10 @@ Also proved: `Job.starting_condition` and `Ship.condition` give the ship's own f
 The proofs begin at a `Job` and end at an `Outcome`, and take the formulas as given. Only tested:
 - **That it finds an order for a larger job.** A seven-hold ship
   ([examples/bulk_carrier.json](examples/bulk_carrier.json)) is planned with 63 cargoes of 20 to 40
-  pours, each under limits that a known order only just keeps. It can still give up on such a job,
-  though an order exists. That was seen once in 576 that were tried by hand, many of them tighter.
+  pours, each under limits that a known order only just keeps. So are 200 cargoes for a barge that
+  starts outside her limits. It can still give up though an order exists, as it did on 3 of 1,066
+  cargoes of 24 to 40 pours that were tried by hand. It did so on 13 of another 100, for a ship whose
+  moment to heel falls steeply as she loads, so that her off-centre pours had to come early.
 - **That the attempt is the furthest.** Where no order works, its length is compared with a model that
   tries every order, on 10,000 small jobs, and every selection, on 120 jobs of 21 to 35 pours.
 - **The formulas and their units,** against calculations by hand and a model in tonnes and metres.

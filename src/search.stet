@@ -136,6 +136,7 @@ fn fork_at(job: Job, kinds: [Pour], take stage: Stage) -> Fork {
   claim has_safe_choices(job, kinds, result)
   claim if not result.stage.is_finished() { keeps_routes(job, kinds, result) }
 
+  now = job.ship.condition(stage.load) else panic("the planner refuses a start beyond the table")
   var safe = List<(Size, F64)>()
   for kind, pour in kinds {
     invariant every choice in safe { is_open(job, kinds, stage, choice.0) }
@@ -147,7 +148,7 @@ fn fork_at(job: Job, kinds: [Pour], take stage: Stage) -> Fork {
 
     if stage.left[kind] > 0
         and job.ship.safe_condition(stage.load.plus(pour.load())) is some(condition) {
-      safe.push((kind, strain(job.ship.limits, condition)))
+      safe.push((kind, cost_of(job.ship.limits, now, condition)))
     }
   }
 
@@ -156,13 +157,24 @@ fn fork_at(job: Job, kinds: [Pour], take stage: Stage) -> Fork {
   Fork { stage, choices: safe.map(((kind, _)) => kind) }
 }
 
-// How far the ship is from the middle of her limits. It only decides what's tried first, so floats
-// are good enough.
-fn strain(limits: Limits, condition: Condition) -> F64 {
-  by_stern = F64(limits.max_trim_by_stern)
-  by_head = F64(limits.max_trim_by_head)
-  trim = share(F64(condition.trim) - (by_stern - by_head) / 2.0, (by_stern + by_head) / 2.0)
-  list = share(F64(condition.list), F64(limits.max_list))
+// The pour with the lowest cost is tried first. That's all it decides, so floats are good enough.
+//
+// Usually it's the one that leaves her nearest the middle of her limits. But if she starts outside
+// them, she has room for a pour that may never fit again, so it's the one that swings her furthest.
+// On a large job, the search would run out of tries before it backed out to its first choice.
+fn cost_of(limits: Limits, before: Condition, after: Condition) -> F64 {
+  if limits.allow(before) {
+    middle = (F64(limits.max_trim_by_stern) - F64(limits.max_trim_by_head)) / 2.0
+    distance(limits, F64(after.trim) - middle, F64(after.list))
+  } else {
+    -distance(limits, F64(after.trim - before.trim), F64(after.list - before.list))
+  }
+}
+
+// Puts a difference in trim and one in list on a single scale, by the room that she has for each.
+fn distance(limits: Limits, metres: F64, degrees: F64) -> F64 {
+  trim = share(metres, (F64(limits.max_trim_by_stern) + F64(limits.max_trim_by_head)) / 2.0)
+  list = share(degrees, F64(limits.max_list))
   trim * trim + list * list
 }
 

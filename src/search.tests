@@ -1,4 +1,5 @@
 import ./barge { job_of, pour_at }
+import ./job { Start }
 import ./units { Metres }
 
 fn search(pours: [Pour], max_tries: Size = 1_000_000) -> Verdict {
@@ -26,6 +27,14 @@ test "the pour that leaves her nearest the middle of her limits is tried first" 
   job.ship.limits.max_trim_by_head = 0
   job.ship.limits.max_list = 0
   expect find_order(job, max_tries: 100) == :found([aft, level])
+}
+
+test "from outside her limits, the pour that swings her furthest is tried first" {
+  // She starts 1.2 m by the stern. Either forward pour would bring her inside, and lead on to a
+  // plan.
+  (big, levelling, aft) = (pour_at(15), pour_at(12), pour_at(-6))
+  job = job_of([levelling, aft, big], Start { weight: 1_000, forward: -1.2 })
+  expect find_order(job, max_tries: 100) == :found([big, aft, levelling])
 }
 
 test "a dead end is backed out of" {
