@@ -1,0 +1,8 @@
+#!/bin/sh
+# Uses the library from another project, as README.md says to. It runs in an empty folder.
+set -eu
+
+project=$(cd "$(dirname "$0")/.." && pwd)
+stet new caller tool empty
+cd caller
+stet add "$project" acme/holdplan
