@@ -64,17 +64,17 @@ Hull stress and the height of the cargo aren't worked out. [NOTES.md](NOTES.md) 
 
 ## The library
 
-Everything in src/ but main.stet is the library, and does no input or output. Build a `Job`
-(src/job.stet) or read one from JSON, and pass it to `planner.plan`. From a file beside src/:
+[holdplan.stet](holdplan.stet) lists all that the library offers. It does no input or output. Add it
+to your project with `stet add DIR acme/holdplan`, where DIR is this folder and `acme` is a scope of
+your choice. Then build a `Job` or read one from JSON, and pass it to `holdplan.plan`:
 
 ```stet
 import json
-import ./src/job { Job }
-import ./src/planner
+import acme/holdplan { Job }
 
 // Fails if the JSON isn't a job, or if a weight is beyond the table.
 pub fn holds_in_order(job_json: Str) -> Text {
-  match planner.plan(json.decode_strict<Job>(job_json)) {
+  match holdplan.plan(json.decode_strict<Job>(job_json)) {
     :planned(steps) => steps.map(step => step.pour.hold).join(", ")
     :ends_outside_limits(_) | :no_order_works(_) => "no order works"
     :gave_up(_) => "unknown"
@@ -82,12 +82,13 @@ pub fn holds_in_order(job_json: Str) -> Text {
 }
 ```
 
-`report.describe` words an outcome as the command does, and `Ship.condition` gives the draft, trim
+`holdplan.describe` words an outcome as the command does, and `Ship.condition` gives the draft, trim
 and list for any one load.
 
 ## What's proved, and what's only tested
 
-Proved of `planner.plan`, for every job, unless it crashes or runs out of memory:
+`holdplan.plan` just calls the planner. Proved of that, for every job, unless it crashes or runs out
+of memory:
 - A plan has each pour exactly once, and the ship is within every limit after each, including the
   last. "Within" is by the formulas above, with exact interpolation and no rounding.
 - Each step's weight, draft, trim and list are the ship's own after that pour, rounded away from

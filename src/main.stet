@@ -1,19 +1,17 @@
 // The command, which reads a job from JSON, plans it and prints the outcome.
 import cli
+import holdplan { Job, Outcome }
 import io
 import json
 import system
-import ./job { Job }
-import ./planner { Outcome }
-import ./report
 
 // Orders the pours into a ship's holds so that draft, trim and list stay within limits.
 //
 // Exits with 0 for a plan, 1 if no order works, 2 for refused input, 3 if the search gave up, and 4
 // if the output couldn't be written.
 data Options {
-  job: cli.FileOrDash,                          // the job as JSON, or - for standard input
-  max_tries: Size = planner.default_max_tries,  // give up after trying this many pours
+  job: cli.FileOrDash,                           // the job as JSON, or - for standard input
+  max_tries: Size = holdplan.default_max_tries,  // give up after trying this many pours
 }
 
 Options is cli.Cli { job as "JOB" }
@@ -38,8 +36,8 @@ fn complain(code: u8, message: Str) -> u8 {
 fn main() -> u8 {
   options = cli.read<Options>("holdplan") catch e { return cli.report(e) }
   job = read_job(options.job) catch e { return complain(2, "{e}") }
-  outcome = planner.plan(job, options.max_tries) catch e { return complain(2, "{e}") }
-  io.with_stdout(add => add(report.describe(job, outcome))) catch e {
+  outcome = holdplan.plan(job, options.max_tries) catch e { return complain(2, "{e}") }
+  io.with_stdout(add => add(holdplan.describe(job, outcome))) catch e {
     return complain(4, "the output is incomplete: {e}")
   }
 

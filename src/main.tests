@@ -161,6 +161,6 @@ test "a damaged job is refused or answered, and never crashes" (position: u16, n
   index = Int(position) % input.size
   if new_byte is some(byte) { input[index] = byte } else { input.truncate(index) }
   job = json.decode_strict<Job>(input) catch _ { return }
-  outcome = planner.plan(job) catch _ { return }
-  expect report.describe(job, outcome).ends_with("\n")
+  outcome = holdplan.plan(job) catch _ { return }
+  expect holdplan.describe(job, outcome).ends_with("\n")
 }

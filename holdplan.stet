@@ -1,0 +1,53 @@
+// Orders bulk cargo pours into a ship's holds, so that draft, trim and list stay within limits.
+//
+// This is all that another project can use. The rules, and the claims about them, are in src/.
+pub module
+
+import ./src/hydrostatics
+import ./src/job
+import ./src/planner
+import ./src/report
+import ./src/ship
+import ./src/units
+
+// What the planner is given.
+pub type Job = job.Job
+pub type Start = job.Start
+pub type Pour = job.Pour
+pub type Ship = ship.Ship
+pub type Limits = ship.Limits
+pub type Table = hydrostatics.Table
+pub type Row = hydrostatics.Row
+
+// What it answers.
+pub type Outcome = planner.Outcome
+pub type Step = planner.Step
+pub type Attempt = planner.Attempt
+pub type BeyondTable = planner.BeyondTable
+pub type Occasion = planner.Occasion
+
+// How the ship floats with a given load.
+pub type Load = ship.Load
+pub type Condition = ship.Condition
+pub type Breach = ship.Breach
+
+// The quantities that those are made of.
+pub type Tonnes = units.Tonnes
+pub type Metres = units.Metres
+pub type Degrees = units.Degrees
+pub type TonneMetres = units.TonneMetres
+pub type Weight = units.Weight
+pub type Position = units.Position
+pub type Length = units.Length
+pub type Resistance = units.Resistance
+pub type Heel = units.Heel
+
+pub const default_max_tries = planner.default_max_tries
+
+// Orders the job's pours, or says why it didn't. A try is one pour considered at one stage.
+pub fn plan(job: Job, max_tries: Size = default_max_tries) -> Outcome fails BeyondTable {
+  planner.plan(job, max_tries)
+}
+
+// Words the outcome as the command does. It has to be what `plan` returned for `job`.
+pub fn describe(job: Job, outcome: Outcome) -> Text { report.describe(job, outcome) }
