@@ -3,9 +3,9 @@
 set -eu
 
 # Prints a job with $1 table rows, and $2 small pours that lie at $3 different places, half forward
-# and half aft. $4 is more pours, as JSON.
+# and half aft. $4 is more pours, as JSON. The nearest places are $5 metres from midships, or else one.
 job() {
-  awk -v rows="$1" -v pours="$2" -v places="$3" -v more="${4:-}" 'BEGIN {
+  awk -v rows="$1" -v pours="$2" -v places="$3" -v more="${4:-}" -v arm="${5:-1}" 'BEGIN {
     printf "{\"ship\": {\"hydrostatics\": ["
     for (i = 0; i < rows; i++) {
       weight = 1000 + 400000 * i / (rows - 1)
@@ -15,7 +15,7 @@ job() {
     printf "], \"limits\": {\"max_draft\": 21, \"max_trim_by_head\": 1, \"max_trim_by_stern\": 1, \"max_list\": 1}},"
     printf "\"start\": {\"weight\": 1000, \"forward\": 0}, \"pours\": [%s", more
     for (i = 0; i < pours; i++) {
-      forward = (i % 2 ? 1 : -1) * (1 + int(i % places / 2) / 100)
+      forward = (i % 2 ? 1 : -1) * (arm + int(i % places / 2) / 100)
       printf "%s{\"hold\": \"%d\", \"weight\": 1, \"forward\": %.3f}\n", (i ? "," : ""), i % places, forward
     }
     print "]}"
@@ -51,3 +51,10 @@ expect_outcome 3 'Gave up'
 
 job 20 200000 2 "$hopeless"
 expect_outcome 3 'Gave up'
+
+# Each of the many pours takes her from one trim limit to the other. These two take her half as far,
+# so after every other pour the gentlest choice strands her in the middle.
+halves='{"hold": "F", "weight": 1, "forward": 100}, {"hold": "A", "weight": 1, "forward": -100},'
+
+job 2 200000 2 "$halves" 200
+(ulimit -t 30; expect_outcome 0 'Found an order for 200,002 pours')
