@@ -2,6 +2,9 @@
 # Runs the built program, $PROGRAM, on jobs far larger than a real one, with the default tries.
 set -eu
 
+# The default tries take a few seconds, whatever the job. So a run gets 30 s of processor time.
+ulimit -t 30
+
 # Prints a job with $1 table rows, and $2 small pours that lie at $3 different places, half forward
 # and half aft. $4 is more pours, as JSON. The nearest places are $5 metres from midships, or else one.
 job() {
@@ -57,4 +60,13 @@ expect_outcome 3 'Gave up'
 halves='{"hold": "F", "weight": 1, "forward": 100}, {"hold": "A", "weight": 1, "forward": -100},'
 
 job 2 200000 2 "$halves" 200
-(ulimit -t 30; expect_outcome 0 'Found an order for 200,002 pours')
+expect_outcome 0 'Found an order for 200,002 pours'
+
+job 2 200000 2 "$halves$hopeless" 200
+expect_outcome 1 'Proved that no order works'
+
+# These can come at any point, so there are too many selections to rule out.
+level='{"hold": "M", "weight": 1, "forward": 0}, {"hold": "N", "weight": 1, "forward": 0},'
+
+job 2 200000 2 "$halves$halves$hopeless$level" 200
+expect_outcome 3 'Gave up'
