@@ -41,6 +41,7 @@ pub fn find_order(job: Job, max_tries: Size) -> Verdict {
   spec var opened: [Stage] = [first]
   var path: List<Fork> = [fork_at(job, kinds, first)]
   var order = List<Pour>(), furthest = List<Pour>()
+  var in_common = 0  // Those two begin with this many of the same pours, which needn't be copied.
   var dead_ends = Set<Stage>(), tries_left = max_tries - kinds.size
   proof reached_is_stage(job, kinds, root, order)
   while not path.is_empty() {
@@ -48,6 +49,8 @@ pub fn find_order(job: Job, max_tries: Size) -> Verdict {
     invariant path.is_empty() or path.size == order.size + 1
     invariant job.stays_safe(order), order.all(pour => kinds.has(pour))
     invariant job.can_begin_with(order), job.can_begin_with(furthest)
+    invariant 0 <= in_common <= min(order.size, furthest.size)
+    invariant furthest[..in_common] == order[..in_common]
     invariant every depth, fork in path { is_reached_by(job, kinds, fork.stage, order[..depth]) }
     invariant every fork in path { has_safe_choices(job, kinds, fork) }
     invariant every fork in path { keeps_routes(job, kinds, fork) }
@@ -66,9 +69,15 @@ pub fn find_order(job: Job, max_tries: Size) -> Verdict {
     kind = fork.choices.last() else {
       proof spent_fork_is_off_route(job, kinds, fork)
       dead_ends.add(fork.stage)
-      if order.size > furthest.size { furthest = order }
+      if order.size > furthest.size {
+        furthest.truncate(in_common)
+        furthest.extend(order[in_common..])
+        in_common = order.size
+      }
+
       _ = path.pop()
       _ = order.pop()
+      in_common = min(in_common, order.size)
       continue
     }
 
