@@ -105,8 +105,9 @@ of memory:
   selection of the pours. So with the default tries, it never gives up on 19 pours or fewer, or on
   seven different pours that come up to seven times each, such as seven holds filled in equal pours.
 
-Also proved: `Job.starting_condition` and `Ship.condition` give the ship's own figures, and
-`Limits.breaches` names just the limits that are broken, each on its own side.
+Also proved: `Job.starting_condition` and `Ship.condition` give the ship's own figures for any
+weight within the table, and `Limits.breaches` names just the limits that are broken, each on its
+own side.
 
 The proofs begin at a `Job` and end at an `Outcome`, and take the formulas as given. Only tested:
 - **That it finds an order for a larger job.** A seven-hold ship

@@ -1,5 +1,6 @@
 // A loading job: the ship, her starting condition and the pours.
 import json { Json }
+import ./hydrostatics
 import ./ship { Condition, Load, Ship }
 import ./units { Position, Weight }
 
@@ -23,6 +24,7 @@ pub fn Pour.load(self) -> Load { Load.at(@weight, @forward, @starboard) }
 
 // How the ship floats before the first pour. Returns none if that's beyond the table.
 pub fn Job.starting_condition(self) -> Condition? {
+  claim (result is none) == not hydrostatics.covers(@ship.hydrostatics, @start.weight)
   claim if result is some(condition) { @floats_as(condition, []) }
 
   @ship.condition(@start.load())

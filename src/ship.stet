@@ -46,6 +46,7 @@ pub data Condition {
 
 // Returns none if the weight is beyond the table.
 pub fn Ship.condition(self, load: Load) -> Condition? {
+  claim (result is none) == not hydrostatics.covers(@hydrostatics, Tonnes.units(load.kilograms))
   claim (result is some(condition) and @limits.allow(condition))
     == is_safe(self, load.kilograms, load.forward_moment, load.starboard_moment)
   claim if result is some(condition) {
