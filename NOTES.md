@@ -3,7 +3,8 @@
 ## Open questions about the spec
 - **Which draft is limited?** The spec has the table turn weight into draft, so the limit is on that
   one figure, the mean draft. A trimmed ship is deeper at one end, by about half her trim. Where the
-  depth of the berth is what matters, the officer has to allow for that in the limit.
+  depth of the berth is what matters, the officer has to allow for that in the limit. At step 5
+  of README's example the stern is about 7.25 m deep, though the limit is 6.8 m.
 - **Does the height of the cargo count?** The spec has the table turn weight into resistance to
   tipping, so the table gives the moment to heel one degree, and pours have no height. The officer
   has to work that column out for the highest centre of gravity expected at each weight.
@@ -11,6 +12,9 @@
   So a ship may start outside them, as long as the first pour brings her inside.
 - **Do the pours into one hold have an order of their own?** The spec gives none, so any pour may
   come at any point.
+- **Is giving up good enough for a pour that's too big to fit anywhere?** The spec allows it. On a job
+  of more than about 24 different pours, such a pour usually ends in "gave up" and not in "no order
+  works". It's listed among those still to pour, but the officer isn't told that more tries won't help.
 
 ## Rules that must always hold
 1. If I follow a plan, my ship is within every limit after every pour, including the last.
@@ -30,7 +34,8 @@
   empty, wherever she starts.
 - A weight beyond the table is refused before any limit is looked at.
 - A table whose draft falls as the weight rises is refused, as a slip that could hide an overload.
-- A job with an unknown or repeated field, or with a fourth decimal place, is refused.
+- A job with an unknown or repeated field, or with a number that needs a fourth decimal place, is
+  refused.
 - So that exact arithmetic can't overflow, weights and the table's moments have to be above 0 and at
   most 10,000,000, positions within 1,000 m, drafts and trim limits from 0 to 1,000 m, and the list
   limit from 0 to 90 degrees.

@@ -122,9 +122,9 @@ The proofs begin at a `Job` and end at an `Outcome`, and take the formulas as gi
 - **The printed text and the exit codes.** For 1,500 small jobs and three of real size, every line
   that the command prints is read back, and compared with the outcome and the model: the rows and
   their order, each figure and its side, the limits that are named, and the exit code.
-- **Reading the JSON,** and which pour the search tries first.
-- **That it doesn't crash.** Jobs at the ends of every range are tried, as are 200,000 pours and
-  100,000 table rows.
+- **Reading the JSON,** which pour the search tries first, and using the library from another project.
+- **That it doesn't crash, and takes only seconds.** Jobs at the ends of every range are tried, as are
+  200,000 pours and 100,000 table rows.
 
 Checked at run time: a job's ranges and the order of its table, as it's read or built, and overflow,
 which would stop the program and never give a wrong figure.
