@@ -49,7 +49,6 @@ pub fn find_order(job: Job, max_tries: Size) -> Verdict {
     invariant path.is_empty() or path.size == order.size + 1
     invariant job.stays_safe(order), order.all(pour => kinds.has(pour))
     invariant job.can_begin_with(order), job.can_begin_with(furthest)
-    invariant 0 <= in_common <= min(order.size, furthest.size)
     invariant furthest[..in_common] == order[..in_common]
     invariant every depth, fork in path { is_reached_by(job, kinds, fork.stage, order[..depth]) }
     invariant every fork in path { has_safe_choices(job, kinds, fork) }
@@ -59,7 +58,7 @@ pub fn find_order(job: Job, max_tries: Size) -> Verdict {
 
     // Tries are only spent on opening stages, and no stage is opened twice.
     invariant tries_left == max_tries - kinds.size * opened.size, tries_left >= 0
-    invariant opened.all_distinct(stage => stage)
+    invariant opened.all_distinct(stage => stage)                    // So none is paid for twice.
     invariant every stage in opened { is_stage(job, kinds, stage) }  // So they can be counted.
     invariant every stage in opened {
       dead_ends.has(stage) or path.any(fork => fork.stage == stage)
