@@ -13,14 +13,14 @@ prints
 
     Found an order for 6 pours, within every limit after each.
 
-    Step   Hold   Pour t  Forward m  Starboard m   Total t  Draft m  Trim m       List deg
-    start                                         2400.000    2.470  1.722 stern  0.000
-    1      1     700.000     24.000        0.000  3100.000    3.118  0.782 head   0.000
-    2      3     800.000    -22.000        0.000  3900.000    3.858  1.690 stern  0.000
-    3      2     900.000      3.000        0.300  4800.000    4.650  1.131 stern  2.157 starboard
-    4      2     900.000      3.000       -0.300  5700.000    5.438  0.579 stern  0.000
-    5      3     800.000    -22.000        0.000  6500.000    6.113  2.274 stern  0.000
-    6      1     700.000     24.000        0.000  7200.000    6.690  0.195 stern  0.000
+    Step   Hold   Pour t  Forward m  Starboard m   Total t  Draft m  Bow m  Stern m  Trim m       List deg
+    start                                         2400.000    2.470  1.610    3.331  1.722 stern  0.000
+    1      1     700.000     24.000        0.000  3100.000    3.118  3.509    2.727  0.782 head   0.000
+    2      3     800.000    -22.000        0.000  3900.000    3.858  3.013    4.703  1.690 stern  0.000
+    3      2     900.000      3.000        0.300  4800.000    4.650  4.085    5.216  1.131 stern  2.157 starboard
+    4      2     900.000      3.000       -0.300  5700.000    5.438  5.149    5.727  0.579 stern  0.000
+    5      3     800.000    -22.000        0.000  6500.000    6.113  4.976    7.250  2.274 stern  0.000
+    6      1     700.000     24.000        0.000  7200.000    6.690  6.593    6.788  0.195 stern  0.000
 
 | Exit code | Meaning |
 |-|-|
@@ -58,8 +58,10 @@ midships, **positive forward**, and from the centreline, **positive to starboard
 
     trim by the stern in cm = (weight × balance point − forward moment) / moment to trim
     list in degrees         = starboard moment / moment to heel
+    draft at the stern      = draft + trim by the stern / 2
+    draft at the bow        = draft − trim by the stern / 2
 
-These hold for small angles. The draft is the mean draft, and not the depth at the bow or the stern.
+These hold for small angles. The last two take the table's draft to be amidships.
 Hull stress and the height of the cargo aren't worked out. [NOTES.md](NOTES.md) has the assumptions.
 
 ## The library
@@ -82,8 +84,8 @@ pub fn holds_in_order(job_json: Str) -> Text {
 }
 ```
 
-`holdplan.describe` words an outcome as the command does, and `Ship.condition` gives the draft, trim
-and list for any one load.
+`holdplan.describe` words an outcome as the command does, and `Ship.condition` gives the `draft`,
+`bow_draft`, `stern_draft`, `trim` and `list` for any one load, as each step does.
 
 ## What's proved, and what's only tested
 

@@ -25,14 +25,14 @@ test "the example is planned" with scenarios {
       stdout: """
         Found an order for 6 pours, within every limit after each.
 
-        Step   Hold   Pour t  Forward m  Starboard m   Total t  Draft m  Trim m       List deg
-        start                                         2400.000    2.470  1.722 stern  0.000
-        1      1     700.000     24.000        0.000  3100.000    3.118  0.782 head   0.000
-        2      3     800.000    -22.000        0.000  3900.000    3.858  1.690 stern  0.000
-        3      2     900.000      3.000        0.300  4800.000    4.650  1.131 stern  2.157 starboard
-        4      2     900.000      3.000       -0.300  5700.000    5.438  0.579 stern  0.000
-        5      3     800.000    -22.000        0.000  6500.000    6.113  2.274 stern  0.000
-        6      1     700.000     24.000        0.000  7200.000    6.690  0.195 stern  0.000
+        Step   Hold   Pour t  Forward m  Starboard m   Total t  Draft m  Bow m  Stern m  Trim m       List deg
+        start                                         2400.000    2.470  1.610    3.331  1.722 stern  0.000
+        1      1     700.000     24.000        0.000  3100.000    3.118  3.509    2.727  0.782 head   0.000
+        2      3     800.000    -22.000        0.000  3900.000    3.858  3.013    4.703  1.690 stern  0.000
+        3      2     900.000      3.000        0.300  4800.000    4.650  4.085    5.216  1.131 stern  2.157 starboard
+        4      2     900.000      3.000       -0.300  5700.000    5.438  5.149    5.727  0.579 stern  0.000
+        5      3     800.000    -22.000        0.000  6500.000    6.113  4.976    7.250  2.274 stern  0.000
+        6      1     700.000     24.000        0.000  7200.000    6.690  6.593    6.788  0.195 stern  0.000
 
         """,
     }
@@ -72,12 +72,12 @@ test "ruling out every order and giving up are told apart" with scenarios {
         Proved that no order works: every order breaks a limit on the way.
         This is not a plan. The furthest attempt made 4 of 6 pours:
 
-        Step   Hold   Pour t  Forward m  Starboard m   Total t  Draft m  Trim m       List deg
-        start                                         2400.000    2.470  1.722 stern  0.000
-        1      1     700.000     24.000        0.000  3100.000    3.118  0.782 head   0.000
-        2      3     800.000    -22.000        0.000  3900.000    3.858  1.690 stern  0.000
-        3      1     700.000     24.000        0.000  4600.000    4.475  0.625 head   0.000
-        4      3     800.000    -22.000        0.000  5400.000    5.175  1.394 stern  0.000
+        Step   Hold   Pour t  Forward m  Starboard m   Total t  Draft m  Bow m  Stern m  Trim m       List deg
+        start                                         2400.000    2.470  1.610    3.331  1.722 stern  0.000
+        1      1     700.000     24.000        0.000  3100.000    3.118  3.509    2.727  0.782 head   0.000
+        2      3     800.000    -22.000        0.000  3900.000    3.858  3.013    4.703  1.690 stern  0.000
+        3      1     700.000     24.000        0.000  4600.000    4.475  4.788    4.163  0.625 head   0.000
+        4      3     800.000    -22.000        0.000  5400.000    5.175  4.479    5.872  1.394 stern  0.000
 
         Still to pour:
 
@@ -94,10 +94,10 @@ test "ruling out every order and giving up are told apart" with scenarios {
         Gave up searching. An order may still exist, and more tries may settle it.
         This is not a plan. The furthest attempt made 2 of 6 pours:
 
-        Step   Hold   Pour t  Forward m  Starboard m   Total t  Draft m  Trim m       List deg
-        start                                         2400.000    2.470  1.722 stern  0.000
-        1      2     900.000      3.000        0.300  3300.000    3.303  1.262 stern  2.456 starboard
-        2      2     900.000      3.000       -0.300  4200.000    4.125  0.805 stern  0.000
+        Step   Hold   Pour t  Forward m  Starboard m   Total t  Draft m  Bow m  Stern m  Trim m       List deg
+        start                                         2400.000    2.470  1.610    3.331  1.722 stern  0.000
+        1      2     900.000      3.000        0.300  3300.000    3.303  2.672    3.934  1.262 stern  2.456 starboard
+        2      2     900.000      3.000       -0.300  4200.000    4.125  3.723    4.528  0.805 stern  0.000
 
         Still to pour:
 

@@ -9,6 +9,10 @@ import ./units { Degrees, Metres, TonneMetres, Tonnes }
 
 pub data Figures { draft: F64, trim: F64, list: F64 }
 
+pub fn Figures.bow(self) -> F64 { @draft - @trim / 2.0 }
+
+pub fn Figures.stern(self) -> F64 { @draft + @trim / 2.0 }
+
 // Far below the gap between a limit and any other figure that these jobs can reach.
 const float_error = 1e-11
 
@@ -104,6 +108,8 @@ pub fn expect_figures(job: Job, aboard: [Pour], condition: Condition) {
   figures = figures_after(job, aboard)
   expect condition.weight == job.start.weight + aboard.sum(pour => pour.weight)
   expect is_rounded(F64(condition.draft), figures.draft)
+  expect is_rounded(F64(condition.bow_draft), figures.bow())
+  expect is_rounded(F64(condition.stern_draft), figures.stern())
   expect is_rounded(F64(condition.trim), figures.trim)
   expect is_rounded(F64(condition.list), figures.list)
 }

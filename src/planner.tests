@@ -10,14 +10,40 @@ import ./units { Metres, Position, Resistance, Weight }
 test "a plan says how the ship floats after each pour" {
   (bow, stern) = (pour_at(15, 2), pour_at(-7))
   expect plan(job_of([bow, stern])) == :planned([
-    Step { pour: stern, condition: Condition { weight: 1_100, draft: 1.1, trim: 0.7, list: 0 } },
-    Step { pour: bow, condition: Condition { weight: 1_200, draft: 1.2, trim: -0.8, list: 0.2 } },
+    Step {
+      pour: stern,
+      condition: Condition {
+        weight: 1_100,
+        draft: 1.1,
+        bow_draft: 0.75,
+        stern_draft: 1.45,
+        trim: 0.7,
+        list: 0,
+      },
+    },
+    Step {
+      pour: bow,
+      condition: Condition {
+        weight: 1_200,
+        draft: 1.2,
+        bow_draft: 1.6,
+        stern_draft: 0.8,
+        trim: -0.8,
+        list: 0.2,
+      },
+    },
   ])
 }
 
 test "a cargo that ends outside the limits needs no search" {
-  expect plan(job_of(List.filled(31, pour_at(0))), max_tries: 0)
-    == :ends_outside_limits(Condition { weight: 4_100, draft: 4.1, trim: 0, list: 0 })
+  expect plan(job_of(List.filled(31, pour_at(0))), max_tries: 0) == :ends_outside_limits(Condition {
+    weight: 4_100,
+    draft: 4.1,
+    bow_draft: 4.1,
+    stern_draft: 4.1,
+    trim: 0,
+    list: 0,
+  })
 }
 
 test "ruling out every order is told apart from giving up" {
@@ -39,8 +65,28 @@ test "a failed search says how far it got, and what each pour that's left would 
     plan(job_of([bow, stern, aft, bow, stern])) else panic("no order works")
   expect attempt.steps.map(step => step.pour) == [aft]
   expect attempt.next == [
-    Step { pour: bow, condition: Condition { weight: 1_200, draft: 1.2, trim: -2.5, list: 0 } },
-    Step { pour: stern, condition: Condition { weight: 1_200, draft: 1.2, trim: 3.3, list: 0 } },
+    Step {
+      pour: bow,
+      condition: Condition {
+        weight: 1_200,
+        draft: 1.2,
+        bow_draft: 2.45,
+        stern_draft: -0.05,
+        trim: -2.5,
+        list: 0,
+      },
+    },
+    Step {
+      pour: stern,
+      condition: Condition {
+        weight: 1_200,
+        draft: 1.2,
+        bow_draft: -0.45,
+        stern_draft: 2.85,
+        trim: 3.3,
+        list: 0,
+      },
+    },
   ]
 }
 

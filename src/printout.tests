@@ -52,10 +52,12 @@ fn read_pour(cells: [Text]) -> Pour {
 }
 
 fn read_condition(cells: [Text]) -> Condition {
-  [weight, draft, trim, list] = cells else panic("a condition has four cells")
+  [weight, draft, bow, stern, trim, list] = cells else panic("a condition has six cells")
   Condition {
     weight: Tonnes.units(read_figure(weight)),
     draft: Metres.units(read_figure(draft)),
+    bow_draft: Metres.units(read_figure(bow)),
+    stern_draft: Metres.units(read_figure(stern)),
     trim: Metres.units(read_sided(trim, "stern", "head")),
     list: Degrees.units(read_sided(list, "starboard", "port")),
   }
@@ -85,7 +87,7 @@ fn verdict_on(limits: Limits, condition: Condition) -> Text {
 fn expect_steps(job: Job, paragraphs: [Text], steps: [Step]) -> List<Text> {
   rows = paragraphs[0].lines().map(line => cells_of(line))
   expect rows[0].join("|")
-    == "Step|Hold|Pour t|Forward m|Starboard m|Total t|Draft m|Trim m|List deg"
+    == "Step|Hold|Pour t|Forward m|Starboard m|Total t|Draft m|Bow m|Stern m|Trim m|List deg"
 
   expect rows[1][0] == "start"
   start = read_condition(rows[1][1..])

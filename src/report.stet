@@ -50,7 +50,7 @@ fn steps_table(job: Job, steps: [Step]) -> Text {
     rows.push(["{i + 1}"] + pour_cells(step.pour) + condition_cells(step.condition))
   }
 
-  var text = unicode.format_table(rows, [:left, :left, :right, :right, :right, :right, :right])
+  var text = unicode.format_table(rows, [:left, :left] + List.filled(7, unicode.Align.right))
   if not job.ship.limits.allow(start) {
     text += "\nShe starts outside her limits: {breaches_text(job.ship.limits, start)}\n"
   }
@@ -64,10 +64,19 @@ fn pour_cells(pour: Pour) -> List<Text> {
   [pour.hold, "{pour.weight}", "{pour.forward}", "{pour.starboard}"]
 }
 
-const condition_headings: List<Text> = ["Total t", "Draft m", "Trim m", "List deg"]
+const condition_headings: List<Text> = [
+  "Total t", "Draft m", "Bow m", "Stern m", "Trim m", "List deg",
+]
 
 fn condition_cells(condition: Condition) -> List<Text> {
-  ["{condition.weight}", "{condition.draft}", trim_text(condition.trim), list_text(condition.list)]
+  [
+    "{condition.weight}",
+    "{condition.draft}",
+    "{condition.bow_draft}",
+    "{condition.stern_draft}",
+    trim_text(condition.trim),
+    list_text(condition.list),
+  ]
 }
 
 fn trim_text(trim: Metres) -> Text {

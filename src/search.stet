@@ -6,7 +6,7 @@
 part proofs/search, proofs/tries
 
 import ./job { Job, Pour }
-import ./ship { Condition, Limits, Load }
+import ./ship { Condition, Limits, Load, Tilt }
 
 // `furthest` is the longest run of pours that the search found to be within limits.
 pub type Verdict =
@@ -154,9 +154,8 @@ fn fork_at(job: Job, kinds: [Pour], take stage: Stage) -> Fork {
 
     proof routes_take_open_kinds(job, kinds, stage, kind)
 
-    if stage.left[kind] > 0
-        and job.ship.safe_condition(stage.load.plus(pour.load())) is some(condition) {
-      safe.push((kind, cost_of(job.ship.limits, now, condition)))
+    if stage.left[kind] > 0 and job.ship.safe_tilt(stage.load.plus(pour.load())) is some(tilt) {
+      safe.push((kind, cost_of(job.ship.limits, now, tilt)))
     }
   }
 
@@ -170,7 +169,7 @@ fn fork_at(job: Job, kinds: [Pour], take stage: Stage) -> Fork {
 // Usually it's the one that leaves her nearest the middle of her limits. But if she starts outside
 // them, she has room for a pour that may never fit again, so it's the one that swings her furthest.
 // On a large job, the search would run out of tries before it backed out to its first choice.
-fn cost_of(limits: Limits, before: Condition, after: Condition) -> F64 {
+fn cost_of(limits: Limits, before: Condition, after: Tilt) -> F64 {
   if limits.allow(before) {
     middle = (F64(limits.max_trim_by_stern) - F64(limits.max_trim_by_head)) / 2.0
     distance(limits, F64(after.trim) - middle, F64(after.list))

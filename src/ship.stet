@@ -2,6 +2,7 @@
 //
 //     trim in centimetres = (weight * balance point - forward moment) / moment to trim
 //     list in degrees     = starboard moment / moment to heel
+//     draft at the stern  = draft + trim / 2, and at the bow, draft - trim / 2
 import ./hydrostatics { Reading, Table }
 import ./units { Degrees, Heel, Length, Metres, Position, Tonnes, Weight }
 
@@ -39,7 +40,9 @@ pub fn Load.plus(self, other: Load) -> Load {
 // places, the rounded figure is within a limit exactly when the true one is.
 pub data Condition {
   weight: Tonnes,
-  draft: Metres,
+  draft: Metres,  // The mean draft, which is taken to be amidships.
+  bow_draft: Metres,
+  stern_draft: Metres,
   trim: Metres,   // Positive by the stern.
   list: Degrees,  // Positive to starboard.
 }
@@ -65,15 +68,51 @@ fn condition_at(reading: Reading, load: Load) -> Condition {
       == keeps_limits(limits, reading, load.kilograms, load.forward_moment, load.starboard_moment)
   }
 
-  // Both are in kilogram millimetres, times the reading's divisor, which then cancels out.
-  trimming = reading.balance_point * load.kilograms - reading.divisor * load.forward_moment
-  heeling = reading.divisor * load.starboard_moment
+  trimming = trimming_moment(reading, load)
+  tilt = tilt_at(reading, load)
   Condition {
     weight: Tonnes.units(load.kilograms),
     draft: Metres.units(divide_outward(reading.draft, reading.divisor)),
-    trim: Metres.units(divide_outward(trimming, 100 * reading.moment_to_trim)),
+    bow_draft: end_draft(reading, -trimming),
+    stern_draft: end_draft(reading, trimming),
+    trim: tilt.trim,
+    list: tilt.list,
+  }
+}
+
+// The trim and the list of a `Condition`.
+internal data Tilt { trim: Metres, list: Degrees }
+
+fn tilt_at(reading: Reading, load: Load) -> Tilt {
+  heeling = reading.divisor * load.starboard_moment
+  Tilt {
+    trim: Metres.units(
+      divide_outward(trimming_moment(reading, load), 100 * reading.moment_to_trim)
+    ),
     list: Degrees.units(divide_outward(heeling, reading.moment_to_heel)),
   }
+}
+
+// By the stern, in kilogram millimetres, times the reading's divisor, which later cancels out.
+fn trimming_moment(reading: Reading, load: Load) -> i128 {
+  reading.balance_point * load.kilograms - reading.divisor * load.forward_moment
+}
+
+// The draft at one end, which `trimming` pushes down. That's the mean draft plus half the trim.
+fn end_draft(reading: Reading, trimming: i128) -> Metres {
+  require reading.divisor >= 1, reading.moment_to_trim >= 1
+  claim is_rounded_outward(result.units, end_depth(reading, trimming), end_divisor(reading))
+
+  // Over a common divisor the two could overflow, so their whole millimetres are taken out first.
+  per_millimetre = 200 * reading.moment_to_trim
+  whole = reading.draft / reading.divisor + trimming / per_millimetre
+  rest =
+    reading.draft % reading.divisor * per_millimetre + trimming % per_millimetre * reading.divisor
+  divisor = reading.divisor * per_millimetre
+
+  below = whole + rest.floor_div(divisor)
+  is_exact = rest.floor_mod(divisor) == 0
+  Metres.units(Int(if is_exact or below < 0 { below } else { below + 1 }))
 }
 
 fn divide_outward(dividend: i128, divisor: i128) -> Int {
@@ -122,6 +161,21 @@ pub fn Ship.safe_condition(self, load: Load) -> Condition? {
   if @limits.allow(condition) { condition } else { none }
 }
 
+// The part of `safe_condition` that the search uses. Working out both ends on every try would make
+// it take half as long again.
+internal fn Ship.safe_tilt(self, load: Load) -> Tilt? {
+  claim (result is not none)
+    == is_safe(self, load.kilograms, load.forward_moment, load.starboard_moment)
+
+  reading = try hydrostatics.look_up(@hydrostatics, Tonnes.units(load.kilograms))
+  tilt = tilt_at(reading, load)
+  is_within = reading.draft <= @limits.max_draft.units * reading.divisor
+    and -@limits.max_trim_by_head <= tilt.trim <= @limits.max_trim_by_stern
+    and -@limits.max_list <= tilt.list <= @limits.max_list
+
+  if is_within { tilt } else { none }
+}
+
 // What "within every limit" means in the claims. It has no division, and so no rounding.
 pub spec fn is_safe(
   ship: Ship,
@@ -155,7 +209,7 @@ spec fn keeps_limits(
     and -to_starboard <= limits.max_list.units * reading.moment_to_heel
 }
 
-// What "the ship's figures" means in the claims: the weight is exact, and the draft, trim and list
+// What "the ship's figures" means in the claims: the weight is exact, and the drafts, trim and list
 // are the true ones from her table, rounded away from zero.
 pub spec fn floats_as(
   ship: Ship,
@@ -182,9 +236,26 @@ spec fn has_figures(
   to_starboard = starboard_moment * reading.divisor
   condition.weight.units == kilograms
     and is_rounded_outward(condition.draft.units, reading.draft, reading.divisor)
+    and is_rounded_outward(
+      condition.bow_draft.units,
+      end_depth(reading, -by_stern),
+      end_divisor(reading),
+    )
+    and is_rounded_outward(
+      condition.stern_draft.units,
+      end_depth(reading, by_stern),
+      end_divisor(reading),
+    )
     and is_rounded_outward(condition.trim.units, by_stern, 100 * reading.moment_to_trim)
     and is_rounded_outward(condition.list.units, to_starboard, reading.moment_to_heel)
 }
+
+// Divided by `end_divisor`, this is the mean draft plus half the trim by one end, in millimetres.
+spec fn end_depth(reading: Reading, by_end: Int) -> Int {
+  reading.draft * 200 * reading.moment_to_trim + by_end * reading.divisor
+}
+
+spec fn end_divisor(reading: Reading) -> Int { reading.divisor * 200 * reading.moment_to_trim }
 
 // Says that `shown` is `dividend / divisor`, or else the next whole number away from zero.
 spec fn is_rounded_outward(shown: Int, dividend: Int, divisor: Int) -> Bool {

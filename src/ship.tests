@@ -14,11 +14,33 @@ fn breaches_at(weight: Weight, forward: Position, starboard: Position) -> List<B
   coaster.limits.breaches(condition)
 }
 
+fn ends_at(weight: Weight, forward: Position) -> (Metres, Metres) {
+  condition = coaster.condition(Load.at(weight, forward, 0)) else panic("it's in the table")
+  (condition.bow_draft, condition.stern_draft)
+}
+
 test "draft, trim and list match a calculation by hand" {
   // At 1,500 t the table gives 2.75 m, a balance point of 0.5 m, and moments of 15 and 90 t m.
   // The trim is (1,500 * 0.5 - (1,000 * -3 + 500 * 3)) / 15 = 150 cm, and the list is -180 / 90.
   load = Load.at(1_000, -3, 0).plus(Load.at(500, 3, -0.36))
-  expect coaster.condition(load) == Condition { weight: 1_500, draft: 2.75, trim: 1.5, list: -2 }
+  expect coaster.condition(load)
+    == Condition { weight: 1_500, draft: 2.75, bow_draft: 2, stern_draft: 3.5, trim: 1.5, list: -2 }
+}
+
+test "the ends come from the exact draft and trim, and not from the rounded ones" {
+  // The draft is 2.0015 m, and the trim is 1,001 * (0.999 - 0.993) / 10.01 = 0.6 cm.
+  expect ends_at(1_001, 0.993) == (1.999, 2.005)
+
+  // The draft is 2.0015 m and the trim 1 mm, so neither end needs rounding, though the draft does.
+  expect ends_at(1_001, 0.998) == (2.001, 2.002)
+  expect ends_at(1_001, 1) == (2.002, 2.001)
+}
+
+test "an end that's out of the water is rounded away from zero too" {
+  expect ends_at(1_000, -3) == (0, 4)
+  expect ends_at(1_000, -3.001) == (-0.001, 4.001)
+  expect ends_at(1_000, -2.999) == (0.001, 4)
+  expect ends_at(1_000, 5.003) == (4.002, -0.002)
 }
 
 test "a figure that's exactly at its limit is within it" {
@@ -40,10 +62,19 @@ test "the smallest excess isn't rounded away" {
 
   at_limits = Load.at(2_000, 0.5, -0.04)
   nudged = at_limits.plus(Load { kilograms: 0, forward_moment: 1, starboard_moment: -1 })
-  expect coaster.condition(nudged)
-    == Condition { weight: 2_000, draft: 3.5, trim: -0.501, list: -1.001 }
+  expect coaster.condition(nudged) == Condition {
+    weight: 2_000,
+    draft: 3.5,
+    bow_draft: 3.751,
+    stern_draft: 3.25,
+    trim: -0.501,
+    list: -1.001,
+  }
+
   expect coaster.safe_condition(at_limits) is not none
   expect coaster.safe_condition(nudged) is none
+  expect coaster.safe_tilt(at_limits) == Tilt { trim: -0.5, list: -1 }
+  expect coaster.safe_tilt(nudged) is none
 }
 
 test "a weight beyond the table has no condition" {
@@ -64,4 +95,10 @@ test "the ends of every range don't overflow" {
 
   giant = Ship { ..coaster, hydrostatics: [row, Row { ..row, weight: 10_000_000 }] }
   expect giant.condition(Load.at(10_000_000, position, position))?.draft == 1_000
+
+  // A caller can give any moment at all.
+  moment = each(-Int.max_value(), Int.max_value())
+  load = Load { kilograms: 10_000_000_000, forward_moment: moment, starboard_moment: moment }
+  expect giant.condition(load) is some(condition)
+    and (condition.bow_draft + condition.stern_draft - 2_000).abs() <= 0.001
 }
