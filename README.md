@@ -17,10 +17,10 @@ prints
     start                                         2400.000    2.470  1.610    3.331  1.722 stern  0.000
     1      1     700.000     24.000        0.000  3100.000    3.118  3.509    2.727  0.782 head   0.000
     2      3     800.000    -22.000        0.000  3900.000    3.858  3.013    4.703  1.690 stern  0.000
-    3      2     900.000      3.000        0.300  4800.000    4.650  4.085    5.216  1.131 stern  2.157 starboard
-    4      2     900.000      3.000       -0.300  5700.000    5.438  5.149    5.727  0.579 stern  0.000
-    5      3     800.000    -22.000        0.000  6500.000    6.113  4.976    7.250  2.274 stern  0.000
-    6      1     700.000     24.000        0.000  7200.000    6.690  6.593    6.788  0.195 stern  0.000
+    3      1     700.000     24.000        0.000  4600.000    4.475  4.788    4.163  0.625 head   0.000
+    4      3     800.000    -22.000        0.000  5400.000    5.175  4.479    5.872  1.394 stern  0.000
+    5      2     900.000      3.000        0.300  6300.000    5.948  5.549    6.347  0.798 stern  1.935 starboard
+    6      2     900.000      3.000       -0.300  7200.000    6.690  6.593    6.788  0.195 stern  0.000
 
 | Exit code | Meaning |
 |-|-|
@@ -50,9 +50,13 @@ midships, **positive forward**, and from the centreline, **positive to starboard
 | Field | What it holds |
 |-|-|
 | `ship.hydrostatics` | Two or more rows, by rising total `weight`. Each has the mean `draft`, the `balance_point` (LCB), the `moment_to_trim` one centimetre (MCT) and the `moment_to_heel` one degree. Moments are in tonne metres, and the last is weight × GM × tan 1°. |
-| `ship.limits` | `max_draft`, `max_trim_by_head`, `max_trim_by_stern`, and `max_list` in degrees. |
+| `ship.limits` | `max_draft`, `max_trim_by_head`, `max_trim_by_stern`, `max_list` in degrees, and optionally `max_end_draft`. |
 | `start` | The total `weight` before the first pour, and its centre: `forward` and `starboard`. |
 | `pours` | Each has a `hold` name, a `weight`, and its centre: `forward` and `starboard`. |
+
+`max_draft` is for the load line, and limits the mean draft. `max_end_draft` is for the berth: neither
+the bow nor the stern may be deeper than it after any pour. Without it, the example's stern would go
+down to 7.25 m on the way.
 
 `starboard` may be left out for 0. The table is interpolated in straight lines, and then
 

@@ -6,7 +6,7 @@
       {"weight": 6000, "draft": 5.70, "balance_point": 0.1, "moment_to_trim": 88, "moment_to_heel": 136},
       {"weight": 8000, "draft": 7.35, "balance_point": -0.7, "moment_to_trim": 101, "moment_to_heel": 160}
     ],
-    "limits": {"max_draft": 6.8, "max_trim_by_head": 1.0, "max_trim_by_stern": 2.5, "max_list": 3.0}
+    "limits": {"max_draft": 6.8, "max_end_draft": 6.8, "max_trim_by_head": 1.0, "max_trim_by_stern": 2.5, "max_list": 3.0}
   },
   "start": {"weight": 2400, "forward": -3.5},
   "pours": [

@@ -1,15 +1,18 @@
 // These tests run the real main on a simulated machine.
 import server/scenarios { CommandResult, run_command }
 
-const coaster_bytes: [u8] = embed "../examples/coaster.json"
+const example_bytes: [u8] = embed "../examples/coaster.json"
 
-fn coaster() -> Text { coaster_bytes.utf8_lossy() }
+fn example() -> Text { example_bytes.utf8_lossy() }
+
+// The example job, in a berth that's deep enough to need no limit.
+fn coaster() -> Text { example().replace(` "max_end_draft": 6.8,`, "") }
 
 fn with_tool(scene: fn()) {
   scenarios.run(main, autostart: false, files: [("coaster.json", coaster())], scene)
 }
 
-// Runs the example job, with one piece of its text changed wherever it appears.
+// Runs that job, with one piece of its text changed wherever it appears.
 fn run_changed(from: Str, to: Str, options: Str = "") -> CommandResult {
   expect coaster().contains(from)
   run_command("{options} -", input: coaster().replace(from, to))
@@ -19,7 +22,7 @@ fn refused(message: Str) -> CommandResult {
   CommandResult { exit_code: 2, stderr: "holdplan: {message}\n" }
 }
 
-test "the example is planned" with scenarios {
+test "with no limit for the berth, the ends are shown and the order ignores them" with scenarios {
   with_tool(() => {
     expect run_command("coaster.json") == CommandResult {
       stdout: """
@@ -36,6 +39,51 @@ test "the example is planned" with scenarios {
 
         """,
     }
+  })
+}
+
+test "the example is planned with her ends off the bottom" with scenarios {
+  with_tool(() => {
+    expect run_command("-", input: example()) == CommandResult {
+      stdout: """
+        Found an order for 6 pours, within every limit after each.
+
+        Step   Hold   Pour t  Forward m  Starboard m   Total t  Draft m  Bow m  Stern m  Trim m       List deg
+        start                                         2400.000    2.470  1.610    3.331  1.722 stern  0.000
+        1      1     700.000     24.000        0.000  3100.000    3.118  3.509    2.727  0.782 head   0.000
+        2      3     800.000    -22.000        0.000  3900.000    3.858  3.013    4.703  1.690 stern  0.000
+        3      1     700.000     24.000        0.000  4600.000    4.475  4.788    4.163  0.625 head   0.000
+        4      3     800.000    -22.000        0.000  5400.000    5.175  4.479    5.872  1.394 stern  0.000
+        5      2     900.000      3.000        0.300  6300.000    5.948  5.549    6.347  0.798 stern  1.935 starboard
+        6      2     900.000      3.000       -0.300  7200.000    6.690  6.593    6.788  0.195 stern  0.000
+
+        """,
+    }
+  })
+}
+
+test "an end that's too deep is named after the mean draft and before the trim" with scenarios {
+  with_tool(() => {
+    limits =
+      `"max_draft": 6.6, "max_end_draft": 6.5, "max_trim_by_head": 1, "max_trim_by_stern": 0.1`
+    result =
+      run_changed(`"max_draft": 6.8, "max_trim_by_head": 1.0, "max_trim_by_stern": 2.5`, limits)
+    expect result.exit_code == 1
+    expect result.stdout.lines()[1].trim().split_text("; ").list() == [
+      "draft 6.690 m (limit 6.600)",
+      "draft 6.593 m at the bow (limit 6.500)",
+      "draft 6.788 m at the stern (limit 6.500)",
+      "trim 0.195 m by the stern (limit 0.100)",
+    ]
+  })
+}
+
+test "the limit for the berth has the range of a draft, or is null" with scenarios {
+  with_tool(() => {
+    expect run_changed("6.8,", `6.8, "max_end_draft": ` + each("-0.001,", "1000.001,"))
+      == refused(`"ship.limits.max_end_draft": must be 0 to 1000`)
+    expect run_changed("6.8,", `6.8, "max_end_draft": ` + each("1000,", "null,"))
+      == run_command("coaster.json")
   })
 }
 
@@ -157,7 +205,7 @@ test "a wrong command line isn't mistaken for an answer" with scenarios {
 }
 
 test "a damaged job is refused or answered, and never crashes" (position: u16, new_byte: u8?) {
-  var input = copy coaster_bytes
+  var input = copy example_bytes
   index = Int(position) % input.size
   if new_byte is some(byte) { input[index] = byte } else { input.truncate(index) }
   job = json.decode_strict<Job>(input) catch _ { return }

@@ -44,6 +44,8 @@ pub fn figures_after(job: Job, aboard: [Pour]) -> Figures {
 pub fn is_within_limits(job: Job, aboard: [Pour]) -> Bool {
   (figures, limits) = (figures_after(job, aboard), job.ship.limits)
   figures.draft <= F64(limits.max_draft) + float_error
+    and (limits.max_end_draft is not some(depth)
+      or max(figures.bow(), figures.stern()) <= F64(depth) + float_error)
     and figures.trim <= F64(limits.max_trim_by_stern) + float_error
     and -figures.trim <= F64(limits.max_trim_by_head) + float_error
     and figures.list.abs() <= F64(limits.max_list) + float_error
@@ -97,6 +99,15 @@ pub fn random_job(seed: u64, holds: Int) -> Job {
   })
 
   Job { ship: Ship { hydrostatics: rows, limits }, start, pours }
+}
+
+// The same job, in a berth that's little deeper than she is when she's loaded.
+pub fn in_shallow_berth(take job: Job, seed: u64) -> Job {
+  var rng = random.new(seed)
+  loaded = figures_after(job, job.pours)
+  deepest = (1_000.0 * max(loaded.bow(), loaded.stern())).to_int() else panic("it's finite")
+  job.ship.limits.max_end_draft = Metres.units(deepest - 10 + rng.below(100))
+  job
 }
 
 // `shown` has to be `exact` rounded away from zero, to three places.
@@ -159,6 +170,30 @@ test "the planner agrees with trying every order" {
 
   // The jobs have to reach both of the search's answers, or this test would show little.
   expect planned >= 500 and ruled_out >= 100
+}
+
+test "in a shallow berth, the planner agrees with trying every order" {
+  var reordered = 0, ruled_out = 0
+  for seed in 0..10_000 {
+    deep = random_job(u64(seed), holds: 3)
+    job = in_shallow_berth(deep, u64(seed))
+    match planner.plan(job) {
+      :planned(steps) => {
+        expect_sound_plan(job, steps)
+        if planner.plan(deep) != :planned(steps) { reordered += 1 }
+      }
+      :ends_outside_limits(_) => expect not is_within_limits(job, job.pours)
+      :no_order_works(attempt) => {
+        expect_sound_attempt(job, attempt)
+        expect attempt.steps.size == longest_run(job, [], job.pours) < job.pours.size
+        if some_order_works(deep) { ruled_out += 1 }
+      }
+      :gave_up(_) => panic("seven pours need few tries")
+    }
+  }
+
+  // The berth has to change both of the search's answers, or this test would show little.
+  expect reordered >= 20 and ruled_out >= 20
 }
 
 test "with few tries, the planner gives up or is right" (seed: u64, max_tries: u8) {

@@ -65,6 +65,13 @@ pub fn plan(job: Job, max_tries: Size = default_max_tries) -> Outcome {
     }
   }
 
+  // Nor one that grounds her in the berth.
+  claim if succeeds and result is :planned(steps) and limits.max_end_draft is some(depth) {
+    every step in steps {
+      step.condition.bow_draft <= depth and step.condition.stern_draft <= depth
+    }
+  }
+
   // A cargo that could have been loaded is never called impossible.
   claim if succeeds and result is :ends_outside_limits(_) | :no_order_works(_) {
     every order: List<Pour> { not job.is_solved_by(order) }

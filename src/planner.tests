@@ -180,6 +180,7 @@ test "a job at the ends of every range is answered" {
       hydrostatics: [row, Row { ..row, weight: 10_000_000 }],
       limits: Limits {
         max_draft: 1_000,
+        max_end_draft: each(none, 1_000),
         max_trim_by_head: 1_000,
         max_trim_by_stern: 1_000,
         max_list: 90,

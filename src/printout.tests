@@ -75,6 +75,12 @@ fn verdict_on(limits: Limits, condition: Condition) -> Text {
   side = if condition.list > 0 { "starboard" } else { "port" }
   var broken = List<Text>()
   if draft > limits.max_draft { broken.push("draft {draft} m (limit {limits.max_draft})") }
+  if limits.max_end_draft is some(depth) {
+    (bow, stern) = (condition.bow_draft, condition.stern_draft)
+    if bow > depth { broken.push("draft {bow} m at the bow (limit {depth})") }
+    if stern > depth { broken.push("draft {stern} m at the stern (limit {depth})") }
+  }
+
   if trim > max_trim { broken.push("trim {trim} m by the {end} (limit {max_trim})") }
   if list > limits.max_list {
     broken.push("list {list} deg to {side} (limit {limits.max_list})")
@@ -166,11 +172,18 @@ fn with_tool(scene: fn()) { scenarios.run(main.main, autostart: false, scene) }
 
 test "the printout of a small job reads back as its outcome" with scenarios {
   set_time_limit(120s)
+  is_shallow = each(false, true)
   with_tool(() => {
     var endings = List<Ending>()
     for seed in 0..1_500 {
       max_tries = if seed % 3 == 0 { seed % 20 } else { planner.default_max_tries }
-      endings.push(expect_printout(model.random_job(u64(seed), holds: 3), max_tries))
+      job = model.random_job(u64(seed), holds: 3)
+      endings.push(
+        expect_printout(
+          if is_shallow { model.in_shallow_berth(job, u64(seed)) } else { job },
+          max_tries,
+        )
+      )
     }
 
     // The jobs have to reach every ending, or this test would show little.

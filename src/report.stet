@@ -95,9 +95,16 @@ fn breaches_text(limits: Limits, condition: Condition) -> Text {
 fn breach_text(breach: Breach, limits: Limits, condition: Condition) -> Text {
   match breach {
     :draft => "draft {condition.draft} m (limit {limits.max_draft})"
+    :bow_draft => end_draft_text(condition.bow_draft, "bow", limits)
+    :stern_draft => end_draft_text(condition.stern_draft, "stern", limits)
     :trim_by_head => "trim {-condition.trim} m by the head (limit {limits.max_trim_by_head})"
     :trim_by_stern => "trim {condition.trim} m by the stern (limit {limits.max_trim_by_stern})"
     :list_to_port => "list {-condition.list} deg to port (limit {limits.max_list})"
     :list_to_starboard => "list {condition.list} deg to starboard (limit {limits.max_list})"
   }
+}
+
+fn end_draft_text(draft: Metres, end: Str, limits: Limits) -> Text {
+  limit = limits.max_end_draft else panic("only a limit that's given can be broken")
+  "draft {draft} m at the {end} (limit {limit})"
 }

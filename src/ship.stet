@@ -8,7 +8,8 @@ import ./units { Degrees, Heel, Length, Metres, Position, Tonnes, Weight }
 
 // A figure that's exactly at its limit is within it.
 pub data Limits {
-  max_draft: Length,
+  max_draft: Length,              // On the mean draft, for the load line.
+  max_end_draft: Length? = none,  // On the bow and the stern, for the berth.
   max_trim_by_head: Length,
   max_trim_by_stern: Length,
   max_list: Heel,  // To either side.
@@ -102,6 +103,9 @@ fn trimming_moment(reading: Reading, load: Load) -> i128 {
 fn end_draft(reading: Reading, trimming: i128) -> Metres {
   require reading.divisor >= 1, reading.moment_to_trim >= 1
   claim is_rounded_outward(result.units, end_depth(reading, trimming), end_divisor(reading))
+  claim every limit: Size {
+    (result.units <= limit) == (end_depth(reading, trimming) <= limit * end_divisor(reading))
+  }
 
   // Over a common divisor the two could overflow, so their whole millimetres are taken out first.
   per_millimetre = 200 * reading.moment_to_trim
@@ -124,11 +128,20 @@ fn divide_outward(dividend: i128, divisor: i128) -> Int {
   Int(dividend.div_round(divisor, :up) else never)
 }
 
-pub type Breach = draft | trim_by_head | trim_by_stern | list_to_port | list_to_starboard
+pub type Breach =
+  | draft
+  | bow_draft
+  | stern_draft
+  | trim_by_head
+  | trim_by_stern
+  | list_to_port
+  | list_to_starboard
 
 fn Limits.is_broken(self, breach: Breach, condition: Condition) -> Bool {
   match breach {
     :draft => condition.draft > @max_draft
+    :bow_draft => @max_end_draft is some(limit) and condition.bow_draft > limit
+    :stern_draft => @max_end_draft is some(limit) and condition.stern_draft > limit
     :trim_by_head => condition.trim < -@max_trim_by_head
     :trim_by_stern => condition.trim > @max_trim_by_stern
     :list_to_port => condition.list < -@max_list
@@ -139,6 +152,9 @@ fn Limits.is_broken(self, breach: Breach, condition: Condition) -> Bool {
 pub fn Limits.breaches(self, condition: Condition) -> List<Breach> {
   // Each limit that's broken is named, on its own side, and no other is.
   claim result.has(:draft) == (condition.draft > @max_draft)
+  claim result.has(:bow_draft) == (@max_end_draft is some(limit) and condition.bow_draft > limit)
+  claim result.has(:stern_draft)
+    == (@max_end_draft is some(limit) and condition.stern_draft > limit)
   claim result.has(:trim_by_head) == (-condition.trim > @max_trim_by_head)
   claim result.has(:trim_by_stern) == (condition.trim > @max_trim_by_stern)
   claim result.has(:list_to_port) == (-condition.list > @max_list)
@@ -172,6 +188,8 @@ internal fn Ship.safe_tilt(self, load: Load) -> Tilt? {
   is_within = reading.draft <= @limits.max_draft.units * reading.divisor
     and -@limits.max_trim_by_head <= tilt.trim <= @limits.max_trim_by_stern
     and -@limits.max_list <= tilt.list <= @limits.max_list
+    and (@limits.max_end_draft is not some(limit)
+      or end_draft(reading, trimming_moment(reading, load).abs()) <= limit)
 
   if is_within { tilt } else { none }
 }
@@ -207,6 +225,10 @@ spec fn keeps_limits(
     and -by_stern <= limits.max_trim_by_head.units * per_millimetre
     and to_starboard <= limits.max_list.units * reading.moment_to_heel
     and -to_starboard <= limits.max_list.units * reading.moment_to_heel
+    and if limits.max_end_draft is some(limit) {
+      end_depth(reading, by_stern) <= limit.units * end_divisor(reading)
+        and end_depth(reading, -by_stern) <= limit.units * end_divisor(reading)
+    }
 }
 
 // What "the ship's figures" means in the claims: the weight is exact, and the drafts, trim and list

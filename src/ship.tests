@@ -57,6 +57,20 @@ test "each limit can be broken" {
   expect breaches_at(3_000, 9, 9) == [:draft, :trim_by_head, :list_to_starboard]
 }
 
+test "the berth's limit is on each end, and exactly at it is within it" {
+  berthed = Ship { ..coaster, limits: Limits { ..coaster.limits, max_end_draft: 3.7 } }
+
+  // At 2,000 t she draws 3.5 m, and 800 t m trims her by 0.4 m. The nudge is a kilogram millimetre.
+  (forward, nudge, breach) =
+    each((Metres(0.4), 1, Breach.bow_draft), (Metres(-0.4), -1, Breach.stern_draft))
+  at_limit = Load.at(2_000, forward, 0)
+  nudged = at_limit.plus(Load { kilograms: 0, forward_moment: nudge, starboard_moment: 0 })
+  expect berthed.safe_condition(at_limit) is not none and berthed.safe_tilt(at_limit) is not none
+  expect berthed.safe_condition(nudged) is none and berthed.safe_tilt(nudged) is none
+  expect berthed.condition(nudged) is some(condition)
+    and berthed.limits.breaches(condition) == [breach]
+}
+
 test "the smallest excess isn't rounded away" {
   expect breaches_at(2_000.001, 0, 0) == [:draft]
 
