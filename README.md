@@ -31,7 +31,7 @@ prints
 | 4 | It couldn't write the output. |
 
 If the fully loaded ship would break a limit, it names the limit. After any other failure, it shows
-the furthest that it got, and what each pour that was left would have done. A pour that's stuck
+the furthest that it got, how many of each pour were left, and what each would have done. A pour that's stuck
 there is often too big, and needs splitting.
 
 The search tries first the pour that leaves the ship nearest the middle of her limits, and backs out

@@ -23,6 +23,7 @@ pub type Row = hydrostatics.Row
 pub type Outcome = planner.Outcome
 pub type Step = planner.Step
 pub type Attempt = planner.Attempt
+pub type Leftover = planner.Leftover
 pub type BeyondTable = planner.BeyondTable
 pub type Occasion = planner.Occasion
 

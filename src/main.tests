@@ -129,9 +129,9 @@ test "ruling out every order and giving up are told apart" with scenarios {
 
         Still to pour:
 
-        Hold   Pour t  Forward m  Starboard m  If it came next
-        2     900.000      3.000        0.300  list 1.935 deg to starboard (limit 1.000)
-        2     900.000      3.000       -0.300  list 1.935 deg to port (limit 1.000)
+        Count  Hold   Pour t  Forward m  Starboard m  If it came next
+        1      2     900.000      3.000        0.300  list 1.935 deg to starboard (limit 1.000)
+        1      2     900.000      3.000       -0.300  list 1.935 deg to port (limit 1.000)
 
         """,
     }
@@ -149,9 +149,9 @@ test "ruling out every order and giving up are told apart" with scenarios {
 
         Still to pour:
 
-        Hold   Pour t  Forward m  Starboard m  If it came next
-        1     700.000     24.000        0.000  trim 1.423 m by the head (limit 1.000)
-        3     800.000    -22.000        0.000  trim 2.821 m by the stern (limit 2.500)
+        Count  Hold   Pour t  Forward m  Starboard m  If it came next
+        2      1     700.000     24.000        0.000  trim 1.423 m by the head (limit 1.000)
+        2      3     800.000    -22.000        0.000  trim 2.821 m by the stern (limit 2.500)
 
         """,
     }
@@ -162,7 +162,7 @@ test "a search that gives up on the way marks the pours that could come next" wi
   with_tool(() => {
     result = run_command("--max-tries 0 coaster.json")
     expect result.exit_code == 3
-    expect result.stdout.contains("\n1     700.000     24.000        0.000  within limits\n")
+    expect result.stdout.contains("\n2      1     700.000     24.000        0.000  within limits\n")
   })
 }
 

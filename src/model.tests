@@ -142,7 +142,9 @@ pub fn expect_sound_plan(job: Job, steps: [Step]) { expect expect_safe_steps(job
 pub fn expect_sound_attempt(job: Job, attempt: Attempt) {
   left = expect_safe_steps(job, attempt.steps)
   expect Set.of(attempt.next.map(step => step.pour)) == Set.of(left)
+  expect attempt.next.sum(step => step.count) == left.size
   for step in attempt.next {
+    expect step.count == left.count(pour => pour == step.pour)
     expect_figures(job, attempt.steps.map(done => done.pour) + [step.pour], step.condition)
   }
 }

@@ -8,9 +8,11 @@ import ./units { Tonnes }
 // A pour, and how the ship floats after it.
 pub data Step { pour: Pour, condition: Condition }
 
-// The furthest that a search got. `next` has each different pour that was left, and how the ship
-// would float if it came next.
-pub data Attempt { steps: List<Step>, next: List<Step> }
+// The furthest that a search got. `next` has each different pour that was left.
+pub data Attempt { steps: List<Step>, next: List<Leftover> }
+
+// A pour, how many like it are left, and how the ship would float if one of them came next.
+pub data Leftover { pour: Pour, count: Size, condition: Condition }
 
 pub type Outcome =
   | planned(steps: List<Step>)
@@ -192,8 +194,9 @@ fn attempt_of(job: Job, order: [Pour]) -> Attempt {
   reached = total_load(job, order)
   Attempt {
     steps: steps_of(job, order),
-    next: left.map((pour, _) => Step {
+    next: left.map((pour, count) => Leftover {
       pour,
+      count,
       condition: condition_of(job.ship, reached.plus(pour.load())),
     }),
   }
@@ -209,15 +212,16 @@ spec fn has_true_figures(job: Job, steps: [Step]) -> Bool {
   every i, step in steps { job.floats_as(step.condition, order[..i + 1]) }
 }
 
-// `next` has each different pour that `order` leaves over, once, with the ship's figures if that
-// pour came straight after `order`.
-spec fn shows_what_is_left(job: Job, order: [Pour], next: [Step]) -> Bool {
+// `next` has each different pour that `order` leaves over, once, with how many are left and the
+// ship's figures if that pour came straight after `order`.
+spec fn shows_what_is_left(job: Job, order: [Pour], next: [Leftover]) -> Bool {
   (every pour in job.pours {
-    if order.count_of(pour) < job.pours.count_of(pour) { next.any(step => step.pour == pour) }
+    if order.count_of(pour) < job.pours.count_of(pour) { next.any(left => left.pour == pour) }
   })
-    and next.all_distinct(step => step.pour)
-    and every step in next {
-      order.count_of(step.pour) < job.pours.count_of(step.pour)
-        and job.floats_as(step.condition, order + [step.pour])
+    and next.all_distinct(left => left.pour)
+    and every left in next {
+      left.count > 0
+        and left.count == job.pours.count_of(left.pour) - order.count_of(left.pour)
+        and job.floats_as(left.condition, order + [left.pour])
     }
 }

@@ -65,8 +65,9 @@ test "a failed search says how far it got, and what each pour that's left would 
     plan(job_of([bow, stern, aft, bow, stern])) else panic("no order works")
   expect attempt.steps.map(step => step.pour) == [aft]
   expect attempt.next == [
-    Step {
+    Leftover {
       pour: bow,
+      count: 2,
       condition: Condition {
         weight: 1_200,
         draft: 1.2,
@@ -76,8 +77,9 @@ test "a failed search says how far it got, and what each pour that's left would 
         list: 0,
       },
     },
-    Step {
+    Leftover {
       pour: stern,
+      count: 2,
       condition: Condition {
         weight: 1_200,
         draft: 1.2,

@@ -120,9 +120,11 @@ fn expect_attempt(job: Job, paragraphs: [Text], headline: Str, attempt: Attempt)
   rest = expect_steps(job, paragraphs[1..], attempt.steps)
   expect rest.size == 2 and rest[0] == "Still to pour:"
   rows = rest[1].lines().map(line => cells_of(line))
-  expect rows[0].join("|") == "Hold|Pour t|Forward m|Starboard m|If it came next"
-  expect rows[1..].map(row => (read_pour(row[..4]), row[4..].join("|")))
-    == attempt.next.map(step => (step.pour, verdict_on(job.ship.limits, step.condition)))
+  expect rows[0].join("|") == "Count|Hold|Pour t|Forward m|Starboard m|If it came next"
+  expect rows[1..].map(row => (row[0], read_pour(row[1..5]), row[5..].join("|")))
+    == attempt.next.map(
+      left => ("{left.count}", left.pour, verdict_on(job.ship.limits, left.condition))
+    )
   model.expect_sound_attempt(job, attempt)
 }
 

@@ -28,15 +28,16 @@ pub fn describe(job: Job, outcome: Outcome) -> Text {
 }
 
 fn attempt_text(job: Job, attempt: Attempt) -> Text {
-  var rows: List<List<Text>> = [pour_headings + ["If it came next"]]
-  for step in attempt.next {
-    rows.push(pour_cells(step.pour) + [breaches_text(job.ship.limits, step.condition)])
+  var rows: List<List<Text>> = [["Count"] + pour_headings + ["If it came next"]]
+  for left in attempt.next {
+    verdict = breaches_text(job.ship.limits, left.condition)
+    rows.push(["{left.count}"] + pour_cells(left.pour) + [verdict])
   }
 
   "This is not a plan. The furthest attempt made {attempt.steps.size} of {pours_text(job.pours.size)}:\n\n"
     + steps_table(job, attempt.steps)
     + "\nStill to pour:\n\n"
-    + unicode.format_table(rows, [:left, :right, :right, :right])
+    + unicode.format_table(rows, [:left, :left, :right, :right, :right])
 }
 
 fn pours_text(count: Size) -> Text { count.with_noun("pour", "pours") }
