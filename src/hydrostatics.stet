@@ -67,24 +67,34 @@ pub fn look_up(rows: Table, weight: Tonnes) -> Reading? {
   }
 
   if not covers(rows, weight) { return none }
-  above = max(rows.partition_point(row => row.weight < weight), 1)
-  prove every i in 1..above { rows[i].weight < weight }
-  prove every i in above..rows.size { rows[i].weight >= weight }
-  interpolate(rows[above - 1], rows[above], weight)
+  segment_at(rows, weight.units).reading_at(weight.units)
+}
+
+// Two rows that are next to each other in a table.
+internal data Segment { below: Row, above: Row }
+
+// The rows that give the readings at `kilograms`, and from there up to the upper one's weight.
+internal fn segment_at(rows: Table, kilograms: Int) -> Segment {
+  require rows[0].weight.units <= kilograms <= rows[rows.size - 1].weight.units
+
+  above = max(rows.partition_point(row => row.weight.units < kilograms), 1)
+  prove every i in 1..above { rows[i].weight.units < kilograms }
+  prove every i in above..rows.size { rows[i].weight.units >= kilograms }
+  Segment { below: rows[above - 1], above: rows[above] }
 }
 
 // Each row counts for more, the further the weight is from the other one.
-fn interpolate(below: Row, above: Row, weight: Tonnes) -> Reading {
-  require below.weight <= weight <= above.weight
-  claim is_on_line(result, below, above, weight.units)
+internal fn Segment.reading_at(self, kilograms: Int) -> Reading {
+  require @below.weight.units <= kilograms <= @above.weight.units
+  claim is_on_line(result, @below, @above, kilograms)
 
-  lower = i128((above.weight - weight).units)
-  upper = i128((weight - below.weight).units)
+  lower = i128(@above.weight.units - kilograms)
+  upper = i128(kilograms - @below.weight.units)
   Reading {
-    draft: lower * below.draft.units + upper * above.draft.units,
-    balance_point: lower * below.balance_point.units + upper * above.balance_point.units,
-    moment_to_trim: lower * below.moment_to_trim.units + upper * above.moment_to_trim.units,
-    moment_to_heel: lower * below.moment_to_heel.units + upper * above.moment_to_heel.units,
+    draft: lower * @below.draft.units + upper * @above.draft.units,
+    balance_point: lower * @below.balance_point.units + upper * @above.balance_point.units,
+    moment_to_trim: lower * @below.moment_to_trim.units + upper * @above.moment_to_trim.units,
+    moment_to_heel: lower * @below.moment_to_heel.units + upper * @above.moment_to_heel.units,
     divisor: lower + upper,
   }
 }

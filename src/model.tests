@@ -17,7 +17,9 @@ pub fn Figures.stern(self) -> F64 { @draft + @trim / 2.0 }
 const float_error = 1e-11
 
 fn table_value(rows: [Row], weight: F64, column: fn(Row) -> F64) -> F64 {
-  above = rows.find_where(row => F64(row.weight) > weight) else panic("the table is long enough")
+  above = 1
+    + (rows[1..].find_where(row => F64(row.weight) >= weight)
+      else panic("the table is long enough"))
   (low, high) = (rows[above - 1], rows[above])
   part = (weight - F64(low.weight)) / F64(high.weight - low.weight)
   column(low) + part * (column(high) - column(low))
@@ -65,6 +67,40 @@ fn longest_run(job: Job, aboard: [Pour], left: [Pour]) -> Int {
 }
 
 fn some_order_works(job: Job) -> Bool { longest_run(job, [], job.pours) == job.pours.size }
+
+// How far the pour takes her past a limit from the best place within them, if it's made at
+// `weight`. That's in metres of trim or degrees of list, whichever is more, and it's 0 or less if
+// the pour fits.
+pub fn miss_at(ship: Ship, pour: Pour, weight: F64) -> F64 {
+  (rows, limits, after) = (ship.hydrostatics, ship.limits, weight + F64(pour.weight))
+  (by_head, by_stern) = (F64(limits.max_trim_by_head), F64(limits.max_trim_by_stern))
+  [from_head, from_stern] = [-by_head, by_stern].map(trim => {
+    forward = weight * table_value(rows, weight, row => F64(row.balance_point))
+      - 100.0 * trim * table_value(rows, weight, row => F64(row.moment_to_trim))
+      + F64(pour.weight) * F64(pour.forward)
+
+    (after * table_value(rows, after, row => F64(row.balance_point)) - forward)
+      / table_value(rows, after, row => F64(row.moment_to_trim)) / 100.0
+  }) else panic("there are two limits")
+
+  starboard = F64(pour.weight) * F64(pour.starboard).abs()
+    - F64(limits.max_list) * table_value(rows, weight, row => F64(row.moment_to_heel))
+
+  list = starboard / table_value(rows, after, row => F64(row.moment_to_heel))
+  max(max(from_head - by_stern, -from_stern - by_head), list - F64(limits.max_list))
+}
+
+// Tries the pour first, and then at each weight in turn, `step` apart.
+pub fn is_too_big(job: Job, pour: Pour, step: Tonnes) -> Bool {
+  if is_within_limits(job, [pour]) { return false }
+  var weight: Tonnes = job.start.weight
+  while weight + pour.weight <= job.start.weight + job.pours.sum(other => other.weight) {
+    if miss_at(job.ship, pour, F64(weight)) <= float_error { return false }
+    weight += step
+  }
+
+  true
+}
 
 // Draws from few values, so that equal pours and ties are common. With several holds, so are pours
 // that differ only in their hold.
