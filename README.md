@@ -30,9 +30,14 @@ prints
 | 3 | It gave up. An order may still exist. |
 | 4 | It couldn't write the output. |
 
-If the fully loaded ship would break a limit, it names the limit. After any other failure, it shows
-the furthest that it got, how many of each pour were left, and what each would have done. A pour that's stuck
-there is often too big, and needs splitting.
+If the fully loaded ship would break a limit, it names the limit. Otherwise it lists any pours that
+are too big, with no search, and those need splitting. After any other failure, it shows the furthest
+that it got, how many of each pour were left, and what each would have done.
+
+A pour is too big if it breaks a limit as the first pour, and also takes her trim, or her list, past a
+limit from anywhere between its two limits, at every weight from her starting weight to her loaded
+weight less that pour. A pour that at some weight misses by less than a tenth of the span between the
+two limits may be left to the search. At present none is, since the check is exact at every kilogram.
 
 The search tries first the pour that leaves the ship nearest the middle of her limits, and backs out
 of dead ends. If she starts outside her limits, it begins with the pour that swings her furthest and
@@ -82,14 +87,15 @@ import acme/holdplan { Job }
 pub fn holds_in_order(job_json: Str) -> Text {
   match holdplan.plan(json.decode_strict<Job>(job_json)) {
     :planned(steps) => steps.map(step => step.pour.hold).join(", ")
-    :ends_outside_limits(_) | :no_order_works(_) => "no order works"
+    :ends_outside_limits(_) | :too_big(_) | :no_order_works(_) => "no order works"
     :gave_up(_) => "unknown"
   }
 }
 ```
 
 `holdplan.describe` words an outcome as the command does, and `Ship.condition` gives the `draft`,
-`bow_draft`, `stern_draft`, `trim` and `list` for any one load, as each step does.
+`bow_draft`, `stern_draft`, `trim` and `list` for any one load, as each step does. `:too_big` holds
+each `pour` that's too big, with its `count`.
 
 ## What's proved, and what's only tested
 

@@ -24,6 +24,7 @@ pub type Outcome = planner.Outcome
 pub type Step = planner.Step
 pub type Attempt = planner.Attempt
 pub type Leftover = planner.Leftover
+pub type Oversized = planner.Oversized
 pub type BeyondTable = planner.BeyondTable
 pub type Occasion = planner.Occasion
 

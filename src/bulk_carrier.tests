@@ -165,6 +165,10 @@ test "seven holds of equal pours are settled as by trying every selection" {
         expect longest == job.pours.size
         planned += 1
       }
+      :too_big(oversized) => {
+        model.expect_sound_oversized(job, oversized)
+        expect longest < job.pours.size
+      }
       :no_order_works(attempt) => {
         model.expect_sound_attempt(job, attempt)
         expect attempt.steps.size == longest < job.pours.size

@@ -19,7 +19,7 @@ Options is cli.Cli { job as "JOB" }
 fn exit_code(outcome: Outcome) -> u8 {
   match outcome {
     :planned(_) => 0
-    :ends_outside_limits(_) | :no_order_works(_) => 1
+    :ends_outside_limits(_) | :too_big(_) | :no_order_works(_) => 1
     :gave_up(_) => 3
   }
 }

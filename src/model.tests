@@ -3,7 +3,7 @@
 import random
 import ./hydrostatics { Row }
 import ./job { Job, Pour, Start }
-import ./planner { Attempt, Step }
+import ./planner { Attempt, Oversized, Step }
 import ./ship { Condition, Limits, Ship }
 import ./units { Degrees, Metres, TonneMetres, Tonnes }
 
@@ -176,6 +176,7 @@ pub fn expect_safe_steps(job: Job, steps: [Step]) -> List<Pour> {
 pub fn expect_sound_plan(job: Job, steps: [Step]) { expect expect_safe_steps(job, steps) == [] }
 
 pub fn expect_sound_attempt(job: Job, attempt: Attempt) {
+  expect oversized_in(job) == []
   left = expect_safe_steps(job, attempt.steps)
   expect Set.of(attempt.next.map(step => step.pour)) == Set.of(left)
   expect attempt.next.sum(step => step.count) == left.size
@@ -185,10 +186,28 @@ pub fn expect_sound_attempt(job: Job, attempt: Attempt) {
   }
 }
 
+// The different pours that are too big, in the job's order. It only tries every tenth tonne, which
+// is enough for the tests' jobs. fit.tests has jobs for which it tries every kilogram.
+pub fn oversized_in(job: Job) -> List<Oversized> {
+  var oversized = List<Oversized>()
+  for i, pour in job.pours {
+    if job.pours.find(pour) == i and is_too_big(job, pour, step: 10) {
+      oversized.push(Oversized { pour, count: job.pours.count(other => other == pour) })
+    }
+  }
+
+  oversized
+}
+
+pub fn expect_sound_oversized(job: Job, oversized: [Oversized]) {
+  expect is_within_limits(job, job.pours)
+  expect not oversized.is_empty() and oversized == oversized_in(job)
+}
+
 test "the planner agrees with trying every order" {
   holds = each(1, 3)
-  var planned = 0, ruled_out = 0
-  for seed in 0..5_000 {
+  var planned = 0, too_big = 0, ruled_out = 0
+  for seed in 0..10_000 {
     job = random_job(u64(seed), holds)
     match planner.plan(job) {
       :planned(steps) => {
@@ -196,6 +215,11 @@ test "the planner agrees with trying every order" {
         planned += 1
       }
       :ends_outside_limits(_) => expect not is_within_limits(job, job.pours)
+      :too_big(oversized) => {
+        expect_sound_oversized(job, oversized)
+        expect not some_order_works(job)
+        too_big += 1
+      }
       :no_order_works(attempt) => {
         expect_sound_attempt(job, attempt)
         expect attempt.steps.size == longest_run(job, [], job.pours)
@@ -206,8 +230,8 @@ test "the planner agrees with trying every order" {
     }
   }
 
-  // The jobs have to reach both of the search's answers, or this test would show little.
-  expect planned >= 500 and ruled_out >= 100
+  // The jobs have to reach each of these answers, or this test would show little.
+  expect planned >= 500 and too_big >= 100 and ruled_out >= 100
 }
 
 test "in a shallow berth, the planner agrees with trying every order" {
@@ -221,6 +245,10 @@ test "in a shallow berth, the planner agrees with trying every order" {
         if planner.plan(deep) != :planned(steps) { reordered += 1 }
       }
       :ends_outside_limits(_) => expect not is_within_limits(job, job.pours)
+      :too_big(oversized) => {
+        expect_sound_oversized(job, oversized)
+        expect not some_order_works(job)
+      }
       :no_order_works(attempt) => {
         expect_sound_attempt(job, attempt)
         expect attempt.steps.size == longest_run(job, [], job.pours) < job.pours.size
@@ -238,7 +266,7 @@ test "with few tries, the planner gives up or is right" (seed: u64, max_tries: u
   job = random_job(seed, holds: each(1, 3))
   match planner.plan(job, max_tries) {
     :planned(steps) => expect_sound_plan(job, steps)
-    :ends_outside_limits(_) | :no_order_works(_) => expect not some_order_works(job)
+    :ends_outside_limits(_) | :too_big(_) | :no_order_works(_) => expect not some_order_works(job)
     :gave_up(attempt) => expect_sound_attempt(job, attempt)
   }
 }

@@ -1,4 +1,5 @@
 // The library's way in: `plan` takes a loading job, and orders its pours or says why it didn't.
+import ./fit
 import ./hydrostatics
 import ./job { Job, Pour }
 import ./search
@@ -14,9 +15,13 @@ pub data Attempt { steps: List<Step>, next: List<Leftover> }
 // A pour, how many like it are left, and how the ship would float if one of them came next.
 pub data Leftover { pour: Pour, count: Size, condition: Condition }
 
+// A pour that's too big to fit anywhere, and how many like it the job has.
+pub data Oversized { pour: Pour, count: Size }
+
 pub type Outcome =
   | planned(steps: List<Step>)
   | ends_outside_limits(Condition)  // No order works, since they all end in this condition.
+  | too_big(List<Oversized>)        // No order works, since these pours fit nowhere.
   | no_order_works(Attempt)         // The search ruled out every order.
   | gave_up(Attempt)                // The search ran out of tries, and an order may still exist.
 
@@ -75,7 +80,7 @@ pub fn plan(job: Job, max_tries: Size = default_max_tries) -> Outcome {
   }
 
   // A cargo that could have been loaded is never called impossible.
-  claim if succeeds and result is :ends_outside_limits(_) | :no_order_works(_) {
+  claim if succeeds and result is :ends_outside_limits(_) | :too_big(_) | :no_order_works(_) {
     every order: List<Pour> { not job.is_solved_by(order) }
   }
 
@@ -122,6 +127,9 @@ pub fn plan(job: Job, max_tries: Size = default_max_tries) -> Outcome {
     return :ends_outside_limits(condition_of(job.ship, loaded))
   }
 
+  oversized = oversized_pours(job, Tonnes.units(loaded.kilograms))
+  if not oversized.is_empty() { return :too_big(oversized) }
+
   match search.find_order(job, max_tries) {
     :found(order) => :planned(steps_of(job, order))
     :exhausted(furthest) => :no_order_works(attempt_of(job, furthest))
@@ -139,6 +147,16 @@ fn check_weight(ship: Ship, occasion: Occasion, weight: Tonnes) {
       highest: rows[rows.size - 1].weight,
     }
   }
+}
+
+fn oversized_pours(job: Job, loaded: Tonnes) -> List<Oversized> {
+  (kinds, counts) = search.group(job.pours)
+  var oversized = List<Oversized>()
+  for kind, pour in kinds {
+    if fit.is_too_big(job, pour, loaded) { oversized.push(Oversized { pour, count: counts[kind] }) }
+  }
+
+  oversized
 }
 
 fn total_load(job: Job, aboard: [Pour]) -> Load {

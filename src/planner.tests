@@ -52,15 +52,15 @@ test "ruling out every order is told apart from giving up" {
     pour_at(-8),
     pour_at(20),
     pour_at(-11),
-    pour_at(0, 30),
-    pour_at(0, -30),
+    pour_at(0, 15),
+    pour_at(0, -15),
   ])
   expect plan(job) is :no_order_works(_)
   expect plan(job, max_tries: 6) is :gave_up(_)
 }
 
 test "a failed search says how far it got, and what each pour that's left would do" {
-  (aft, bow, stern) = (pour_at(-5), pour_at(30), pour_at(-28))
+  (aft, bow, stern) = (pour_at(-5), pour_at(18), pour_at(-16))
   :no_order_works(attempt) =
     plan(job_of([bow, stern, aft, bow, stern])) else panic("no order works")
   expect attempt.steps.map(step => step.pour) == [aft]
@@ -71,9 +71,9 @@ test "a failed search says how far it got, and what each pour that's left would 
       condition: Condition {
         weight: 1_200,
         draft: 1.2,
-        bow_draft: 2.45,
-        stern_draft: -0.05,
-        trim: -2.5,
+        bow_draft: 1.85,
+        stern_draft: 0.55,
+        trim: -1.3,
         list: 0,
       },
     },
@@ -83,13 +83,36 @@ test "a failed search says how far it got, and what each pour that's left would 
       condition: Condition {
         weight: 1_200,
         draft: 1.2,
-        bow_draft: -0.45,
-        stern_draft: 2.85,
-        trim: 3.3,
+        bow_draft: 0.15,
+        stern_draft: 2.25,
+        trim: 2.1,
         list: 0,
       },
     },
   ]
+}
+
+test "pours that are too big are named once each, in the job's order, whatever the tries" {
+  (aft, bow, stern) = (pour_at(-5), pour_at(30), pour_at(-28))
+  expect plan(job_of([aft, stern, bow, bow, stern]), max_tries: each(0, default_max_tries))
+    == :too_big([Oversized { pour: stern, count: 2 }, Oversized { pour: bow, count: 2 }])
+}
+
+test "a weight beyond the table, and then a bad ending, come before a pour that's too big" {
+  pours = [pour_at(30), pour_at(-15), pour_at(-15)]
+  expect plan(job_of(pours)) == :too_big([Oversized { pour: pour_at(30), count: 1 }])
+  expect plan(job_of(pours[..2])) is :ends_outside_limits(_)
+  expect plan(job_of(pours, Start { weight: 4_800, forward: 0 })) fails BeyondTable { .. }
+}
+
+test "a pour that only the berth stops from coming first can be too big" {
+  // She starts 1.5 m by the stern. The big pour would leave her 1 m by the head, with her bow at 2
+  // m.
+  big = Pour { hold: "1", weight: 500, forward: 5 }
+  var job = job_of([big, pour_at(-10)], Start { weight: 1_000, forward: -1.5 })
+  expect plan(job) is :planned(_)
+  job.ship.limits.max_end_draft = 1.999
+  expect plan(job) == :too_big([Oversized { pour: big, count: 1 }])
 }
 
 test "the ship may start outside her limits, if the first pour brings her inside" {

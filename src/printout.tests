@@ -128,7 +128,7 @@ fn expect_attempt(job: Job, paragraphs: [Text], headline: Str, attempt: Attempt)
   model.expect_sound_attempt(job, attempt)
 }
 
-type Ending = planned | ends_outside_limits | no_order_works | gave_up
+type Ending = planned | ends_outside_limits | too_big | no_order_works | gave_up
 
 // Accounts for every line that the command prints, and for its exit code.
 fn expect_printout(job: Job, max_tries: Size) -> Ending {
@@ -154,6 +154,17 @@ fn expect_printout(job: Job, max_tries: Size) -> Ending {
           + "  {verdict_on(job.ship.limits, loaded)}"
       model.expect_figures(job, job.pours, loaded)
       :ends_outside_limits
+    }
+    :too_big(oversized) => {
+      expect result.exit_code == 1 and paragraphs.size == 2
+      expect paragraphs[0]
+        == "Proved that no order works: each pour below is too big to fit anywhere, and needs splitting."
+      rows = paragraphs[1].lines().map(line => cells_of(line))
+      expect rows[0].join("|") == "Count|Hold|Pour t|Forward m|Starboard m"
+      expect rows[1..].map(row => (row[0], read_pour(row[1..])))
+        == oversized.map(big => ("{big.count}", big.pour))
+      model.expect_sound_oversized(job, oversized)
+      :too_big
     }
     :no_order_works(attempt) => {
       expect result.exit_code == 1

@@ -1,7 +1,7 @@
 // Words the planner's outcome for the chief officer.
 import unicode
 import ./job { Job, Pour }
-import ./planner { Attempt, Outcome, Step }
+import ./planner { Attempt, Outcome, Oversized, Step }
 import ./ship { Breach, Condition, Limits }
 import ./units { Degrees, Metres }
 
@@ -16,6 +16,10 @@ pub fn describe(job: Job, outcome: Outcome) -> Text {
       "Proved that no order works: whatever the order, the last pour leaves her outside her limits.\n"
         + "  {breaches_text(job.ship.limits, loaded)}\n"
     }
+    :too_big(oversized) => {
+      "Proved that no order works: each pour below is too big to fit anywhere, and needs splitting.\n\n"
+        + oversized_table(oversized)
+    }
     :no_order_works(attempt) => {
       "Proved that no order works: every order breaks a limit on the way.\n"
         + attempt_text(job, attempt)
@@ -25,6 +29,13 @@ pub fn describe(job: Job, outcome: Outcome) -> Text {
         + attempt_text(job, attempt)
     }
   }
+}
+
+fn oversized_table(oversized: [Oversized]) -> Text {
+  var rows: List<List<Text>> = [["Count"] + pour_headings]
+  for big in oversized { rows.push(["{big.count}"] + pour_cells(big.pour)) }
+
+  unicode.format_table(rows, [:left, :left, :right, :right, :right])
 }
 
 fn attempt_text(job: Job, attempt: Attempt) -> Text {

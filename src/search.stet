@@ -113,7 +113,7 @@ pub fn find_order(job: Job, max_tries: Size) -> Verdict {
 }
 
 // Returns the different pours, and how many there are of each.
-fn group(pours: [Pour]) -> (List<Pour>, List<Size>) {
+pub fn group(pours: [Pour]) -> (List<Pour>, List<Size>) {
   claim are_kinds_of(pours, result.0) and result.1.size == result.0.size
   claim result.0 == kinds_of(pours)
   claim every kind, pour in result.0 { result.1[kind] == pours.count_of(pour) }

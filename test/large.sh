@@ -35,9 +35,10 @@ expect_outcome() {
   fi
 }
 
-# These two cancel out, but each lists the ship too far, so the search can never finish.
-hopeless='{"hold": "P", "weight": 1, "forward": 0, "starboard": -300},
-  {"hold": "S", "weight": 1, "forward": 0, "starboard": 300},'
+# These two cancel out, but each lists the upright ship too far, so the search can never finish.
+# Neither is too big, since it would fit if she leaned the other way.
+hopeless='{"hold": "P", "weight": 1, "forward": 0, "starboard": -150},
+  {"hold": "S", "weight": 1, "forward": 0, "starboard": 150},'
 hopeless=$(echo "$hopeless" | tr -d '\n')
 
 job 100000 4000 4000
@@ -47,7 +48,7 @@ job 2 200000 2
 expect_outcome 0 'Found an order for 200,000 pours'
 
 job 20 16 16 "$hopeless"
-expect_outcome 1 'Proved that no order works'
+expect_outcome 1 'Proved that no order works: every order'
 
 job 20 40 40 "$hopeless"
 expect_outcome 3 'Gave up'
@@ -63,7 +64,7 @@ job 2 200000 2 "$halves" 200
 expect_outcome 0 'Found an order for 200,002 pours'
 
 job 2 200000 2 "$halves$hopeless" 200
-expect_outcome 1 'Proved that no order works'
+expect_outcome 1 'Proved that no order works: every order'
 
 # These can come at any point, so there are too many selections to rule out.
 level='{"hold": "M", "weight": 1, "forward": 0}, {"hold": "N", "weight": 1, "forward": 0},'

@@ -11,7 +11,7 @@ stet add "$project" acme/holdplan
 sed -n '/^```stet$/,/^```$/p' "$project/README.md" | grep -v '^```' > src/readme.stet
 cp "$project/examples/coaster.json" src
 cat > src/readme.tests <<'END'
-import acme/holdplan { BeyondTable, Condition, Limits, Load, Pour, Row, Ship, Start }
+import acme/holdplan { BeyondTable, Condition, Limits, Load, Oversized, Pour, Row, Ship, Start }
 
 const coaster: [u8] = embed "coaster.json"
 
@@ -37,6 +37,10 @@ test "a job is built, planned, described and refused" {
     occasion: :loaded,
     ..,
   }
+
+  (ahead, astern) = (Pour { ..pour, forward: 5 }, Pour { ..pour, weight: 250, forward: -5 })
+  expect holdplan.plan(Job { ..job, pours: [astern, ahead, astern] })
+    == :too_big([Oversized { pour: ahead, count: 1 }])
 
   condition = ship.condition(Load.at(2_000, 0, 1)) else panic("the table covers that weight")
   expect ship.limits.breaches(condition) == [:list_to_starboard]

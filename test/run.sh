@@ -26,6 +26,9 @@ expect_text out 'Found an order for 6 pours'
 sed 's/"max_list": 3.0/"max_list": 1/' job.json | expect_exit 1 "$PROGRAM" -
 expect_text out 'Proved that no order works'
 
+sed 's/0\.3}/2.5}/' job.json | expect_exit 1 "$PROGRAM" --max-tries 0 -
+expect_text out 'too big to fit anywhere'
+
 expect_exit 2 "$PROGRAM" missing.json
 expect_text err 'no such file or folder'
 
