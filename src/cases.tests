@@ -1,0 +1,201 @@
+// The owner's own cases, each with all that the command prints for it.
+import json
+import server/scenarios { CommandResult, run_command }
+import ./job { Job, Pour, Start }
+import ./main
+import ./units { Position, Weight }
+
+const coaster_bytes: [u8] = embed "../examples/coaster.json"
+const bulk_carrier_bytes: [u8] = embed "../examples/bulk_carrier.json"
+
+fn pour(hold: Str, weight: Weight, forward: Position, starboard: Position = 0) -> Pour {
+  Pour { hold, weight, forward, starboard }
+}
+
+// The example job, with every pour on the centreline and no limit for the berth.
+fn coaster() -> Job {
+  var job = json.decode_strict<Job>(coaster_bytes)
+  job.ship.limits.max_end_draft = none
+  for edit item in job.pours { item.starboard = 0 }
+
+  job
+}
+
+fn expect_output(job: Job, options: Str, exit_code: u8, stdout: Str) {
+  scenarios.run(main.main, autostart: false, () => {
+    expect run_command("- {options}", input: json.encode(job))
+      == CommandResult { exit_code, stdout }
+  })
+}
+
+test "the berth's limit changes the order" with scenarios {
+  var job = coaster()
+  job.ship.limits.max_end_draft = 6.8
+  expected = """
+    Found an order for 6 pours, within every limit after each.
+
+    Step   Hold   Pour t  Forward m  Starboard m   Total t  Draft m  Bow m  Stern m  Trim m       List deg
+    start                                         2400.000    2.470  1.610    3.331  1.722 stern  0.000
+    1      1     700.000     24.000        0.000  3100.000    3.118  3.509    2.727  0.782 head   0.000
+    2      3     800.000    -22.000        0.000  3900.000    3.858  3.013    4.703  1.690 stern  0.000
+    3      1     700.000     24.000        0.000  4600.000    4.475  4.788    4.163  0.625 head   0.000
+    4      3     800.000    -22.000        0.000  5400.000    5.175  4.479    5.872  1.394 stern  0.000
+    5      2     900.000      3.000        0.000  6300.000    5.948  5.549    6.347  0.798 stern  0.000
+    6      2     900.000      3.000        0.000  7200.000    6.690  6.593    6.788  0.195 stern  0.000
+
+    """
+
+  expect_output(job, "", exit_code: 0, expected)
+}
+
+test "an end that's exactly at the berth's limit is within it" with scenarios {
+  var job = coaster()
+  job.ship.limits.max_end_draft = 5.542
+  job.start = Start { weight: 4_800, forward: -1.5 }
+  job.pours = [pour("2", 502, 3)]
+  expected = """
+    Found an order for 1 pour, within every limit after each.
+
+    Step   Hold   Pour t  Forward m  Starboard m   Total t  Draft m  Bow m  Stern m  Trim m       List deg
+    start                                         4800.000    4.650  4.041    5.260  1.219 stern  0.000
+    1      2     502.000      3.000        0.000  5302.000    5.090  4.637    5.542  0.905 stern  0.000
+
+    """
+
+  expect_output(job, "", exit_code: 0, expected)
+}
+
+test "a ship that ends too deep for the berth is told so, bow first" with scenarios {
+  var job = coaster()
+  job.ship.limits.max_end_draft = 6.5
+  job.pours[2].starboard = 0.3
+  job.pours[3].starboard = -0.3
+  expected = """
+    Proved that no order works: whatever the order, the last pour leaves her outside her limits.
+      draft 6.593 m at the bow (limit 6.500); draft 6.788 m at the stern (limit 6.500)
+
+    """
+
+  expect_output(job, "", exit_code: 1, expected)
+}
+
+test "one pour that's too big is named, among too many to search" with scenarios {
+  var job = json.decode_strict<Job>(bulk_carrier_bytes)
+  job.pours = [
+    pour("1", 6_500, 77),
+    pour("1", 2_060, 74.6, 0.5),
+    pour("2", 980, 56.8, -0.2),
+    pour("2", 1_180, 56.8, -0.2),
+    pour("2", 1_890, 50.5, 0.6),
+    pour("2", 880, 51.9, -0.9),
+    pour("2", 1_090, 51.9, -0.9),
+    pour("2", 2_220, 54.1, 0.2),
+    pour("3", 880, 29.1, 0.3),
+    pour("3", 1_090, 29.1, 0.3),
+    pour("3", 2_660, 31.8, -1.0),
+    pour("3", 880, 29.5, -0.1),
+    pour("3", 1_080, 29.5, -0.1),
+    pour("3", 2_220, 28.5, 0.7),
+    pour("4", 890, 7.3, -0.1),
+    pour("4", 1_100, 7.3, -0.1),
+    pour("4", 2_270, 5.1),
+    pour("4", 880, 5.9, -0.7),
+    pour("4", 1_090, 5.9, -0.7),
+    pour("4", 2_510, 0.8, -0.4),
+    pour("5", 1_100, -21.3, -0.4),
+    pour("5", 1_300, -21.3, -0.4),
+    pour("5", 2_380, -24.1, -0.2),
+    pour("5", 840, -18.5, 0.4),
+    pour("5", 1_040, -18.5, 0.4),
+    pour("5", 2_680, -21.8, -0.9),
+    pour("6", 890, -47.8, 0.9),
+    pour("6", 1_100, -47.8, 0.9),
+    pour("6", 2_370, -43.8, -0.5),
+    pour("6", 1_250, -42.0, 0.7),
+    pour("6", 1_450, -42.0, 0.7),
+    pour("6", 1_840, -42.1, 0.9),
+    pour("7", 1_120, -71.5, -0.5),
+    pour("7", 1_320, -71.5, -0.5),
+    pour("7", 2_520, -71.6, 0.8),
+    pour("7", 840, -71.3, 0.9),
+    pour("7", 1_040, -71.3, 0.9),
+    pour("7", 2_390, -69.1, -0.7),
+  ]
+  expected = """
+    Proved that no order works: each pour below is too big to fit anywhere, and needs splitting.
+
+    Count  Hold    Pour t  Forward m  Starboard m
+    1      1     6500.000     77.000        0.000
+
+    """
+
+  expect_output(job, "", exit_code: 1, expected)
+}
+
+test "pours that are too big for her list are counted, with no tries at all" with scenarios {
+  var job = coaster()
+  job.pours = [
+    pour("1", 700, 24),
+    pour("2", 450, 3, 2.5),
+    pour("2", 900, 3, -2.5),
+    pour("2", 450, 3, 2.5),
+    pour("1", 700, 24),
+    pour("3", 800, -22),
+    pour("3", 800, -22),
+  ]
+  expected = """
+    Proved that no order works: each pour below is too big to fit anywhere, and needs splitting.
+
+    Count  Hold   Pour t  Forward m  Starboard m
+    2      2     450.000      3.000        2.500
+    1      2     900.000      3.000       -2.500
+
+    """
+
+  expect_output(job, "--max-tries 0", exit_code: 1, expected)
+}
+
+test "a pour that only fits first is planned" with scenarios {
+  var job = coaster()
+  job.ship.limits.max_trim_by_head = 0.5
+  job.ship.limits.max_trim_by_stern = 1.5
+  job.start = Start { weight: 2_400, forward: -9 }
+  job.pours = [pour("2", 900, 1), pour("1", 1_000, 24)]
+  expected = """
+    Found an order for 2 pours, within every limit after each.
+
+    Step   Hold    Pour t  Forward m  Starboard m   Total t  Draft m  Bow m  Stern m  Trim m       List deg
+    start                                          2400.000    2.470  0.585    4.356  3.772 stern  0.000
+    1      1     1000.000     24.000        0.000  3400.000    3.395  3.344    3.447  0.104 stern  0.000
+    2      2      900.000      1.000        0.000  4300.000    4.213  4.233    4.193  0.041 head   0.000
+
+    She starts outside her limits: trim 3.772 m by the stern (limit 1.500)
+
+    """
+
+  expect_output(job, "", exit_code: 0, expected)
+}
+
+test "the pours that are left are counted" with scenarios {
+  var job = coaster()
+  job.ship.limits.max_trim_by_head = 0.3
+  job.ship.limits.max_trim_by_stern = 1.8
+  expected = """
+    Proved that no order works: every order breaks a limit on the way.
+    This is not a plan. The furthest attempt made 2 of 6 pours:
+
+    Step   Hold   Pour t  Forward m  Starboard m   Total t  Draft m  Bow m  Stern m  Trim m       List deg
+    start                                         2400.000    2.470  1.610    3.331  1.722 stern  0.000
+    1      2     900.000      3.000        0.000  3300.000    3.303  2.672    3.934  1.262 stern  0.000
+    2      2     900.000      3.000        0.000  4200.000    4.125  3.723    4.528  0.805 stern  0.000
+
+    Still to pour:
+
+    Count  Hold   Pour t  Forward m  Starboard m  If it came next
+    2      1     700.000     24.000        0.000  trim 1.423 m by the head (limit 0.300)
+    2      3     800.000    -22.000        0.000  trim 2.821 m by the stern (limit 1.800)
+
+    """
+
+  expect_output(job, "", exit_code: 1, expected)
+}
