@@ -23,16 +23,31 @@ table buoyancy_sign(side: Side) -> Int {
   :port or :starboard => 0
 }
 
-// The table has to cover every weight from her starting one to `loaded`.
-pub fn is_too_big(job: Job, pour: Pour, loaded: Tonnes) -> Bool {
+// `bands` has to be what `bands_of` gave for the job's ship. Her table has to cover every weight
+// from her starting one to `loaded`.
+pub fn is_too_big(job: Job, bands: [Band], pour: Pour, loaded: Tonnes) -> Bool {
   job.ship.safe_tilt(job.start.load().plus(pour.load())) is none
-    and misses_throughout(job.ship, pour, job.start.weight.units, (loaded - pour.weight).units)
+    and misses_throughout(
+      job.ship,
+      bands,
+      pour,
+      job.start.weight.units,
+      (loaded - pour.weight).units,
+    )
 }
 
 // Says whether the pour overshoots some side at every weight from `first` to `last`, in kilograms.
-fn misses_throughout(ship: Ship, pour: Pour, first: Int, last: Int) -> Bool {
+fn misses_throughout(ship: Ship, bands: [Band], pour: Pour, first: Int, last: Int) -> Bool {
   var from = first
   while from <= last {
+    (before, after) = (band_at(bands, from), band_at(bands, from + pour.weight.units))
+    if Side.all.any(side => {
+      moment_towards(pour.load(), side) > before.rooms[Int(opposite(side))] + after.rooms[Int(side)]
+    }) {
+      from = min(before.to, after.to - pour.weight.units) + 1
+      continue
+    }
+
     stretch = Stretch {
       before: hydrostatics.segment_at(ship.hydrostatics, from),
       after: hydrostatics.segment_at(ship.hydrostatics, from + pour.weight.units),
@@ -51,6 +66,50 @@ fn misses_throughout(ship: Ship, pour: Pour, first: Int, last: Int) -> Bool {
   }
 
   true
+}
+
+// A run of the table's rows. From one weight to the other, in kilograms, she never has more room
+// towards each side than is in `rooms`. A pour that overshoots even that can skip all of those
+// rows, which keeps a long table from being gone through once for each pour.
+pub type Band { from: Int, to: Int, rooms: [Int; 4] }
+
+pub fn bands_of(ship: Ship) -> List<Band> {
+  rows = ship.hydrostatics
+  var bands = List<Band>(), first = 0
+  while first < rows.size - 1 {
+    last = min(first + rows.size.isqrt(), rows.size - 1)
+    bands.push(Band {
+      from: rows[first].weight.units,
+      to: rows[last].weight.units,
+      rooms: [
+        most_room(ship, first, last, :head),
+        most_room(ship, first, last, :stern),
+        most_room(ship, first, last, :port),
+        most_room(ship, first, last, :starboard),
+      ],
+    })
+
+    first = last
+  }
+
+  bands
+}
+
+fn band_at(bands: [Band], kilograms: Int) -> Band {
+  bands[bands.partition_point(band => band.to < kilograms)]
+}
+
+// She has no more room than this anywhere between these two rows of her table.
+fn most_room(ship: Ship, first: Size, last: Size, side: Side) -> Int {
+  rows = ship.hydrostatics
+  var most = Int.min_value()
+  for row in rows[first..=last] {
+    for weight in [rows[first].weight, rows[last].weight] {
+      most = max(most, Int(room(ship.limits, row.reading(), weight.units, side)))
+    }
+  }
+
+  most
 }
 
 // Some weights that lie between the same two rows before a pour, and between the same two after it.

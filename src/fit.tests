@@ -21,17 +21,21 @@ fn row_at(
   Row { weight, draft: 1, balance_point: balance, moment_to_trim: trim, moment_to_heel: heel }
 }
 
+fn never_fits(job: Job, pour: Pour, loaded: Tonnes) -> Bool {
+  is_too_big(job, bands_of(job.ship), pour, loaded)
+}
+
 test "a pour that takes her from one limit exactly to the other isn't too big" {
   (ahead, across) = each((1, 0), (-1, 0), (0, 1), (0, -1))
   arm = each(20_000, 20_001)
   pour = pour_at(Metres.units(ahead * arm), Metres.units(across * arm))
-  expect is_too_big(job_of([]), pour, loaded: 4_000) == (arm > 20_000)
+  expect never_fits(job_of([]), pour, loaded: 4_000) == (arm > 20_000)
 }
 
 test "a pour that fits as the first one isn't too big" {
   job = job_of([], Start { weight: 1_000, forward: -2 })
-  expect not is_too_big(job, pour_at(30), loaded: 4_000)
-  expect is_too_big(job, pour_at(30.001), loaded: 4_000)
+  expect not never_fits(job, pour_at(30), loaded: 4_000)
+  expect never_fits(job, pour_at(30.001), loaded: 4_000)
 }
 
 test "limits with no span leave room for no swing at all" {
@@ -39,9 +43,9 @@ test "limits with no span leave room for no swing at all" {
   job.ship.limits = Limits { max_draft: 4, max_trim_by_head: 0, max_trim_by_stern: 0, max_list: 0 }
   job.start.forward = 1
   speck = Pour { hold: "1", weight: 0.001, forward: 0 }
-  expect not is_too_big(job, speck, loaded: 4_000)
-  expect is_too_big(job, Pour { ..speck, forward: each(-0.001, 0.001) }, loaded: 4_000)
-  expect is_too_big(job, Pour { ..speck, starboard: each(-0.001, 0.001) }, loaded: 4_000)
+  expect not never_fits(job, speck, loaded: 4_000)
+  expect never_fits(job, Pour { ..speck, forward: each(-0.001, 0.001) }, loaded: 4_000)
+  expect never_fits(job, Pour { ..speck, starboard: each(-0.001, 0.001) }, loaded: 4_000)
 }
 
 test "a pour that fits at a single weight isn't too big, if she reaches that weight" {
@@ -54,14 +58,14 @@ test "a pour that fits at a single weight isn't too big, if she reaches that wei
   ])
 
   // It fits if it takes her from 2,900 t to that row, or from that row to 3,100 t.
-  expect is_too_big(job, pour_at(30), loaded: 2_999.999)
-  expect not is_too_big(job, pour_at(30), loaded: each(3_000, 5_000))
-  expect not is_too_big(
+  expect never_fits(job, pour_at(30), loaded: 2_999.999)
+  expect not never_fits(job, pour_at(30), loaded: each(3_000, 5_000))
+  expect not never_fits(
     Job { ..job, start: Start { weight: 3_000, forward: 0 } },
     pour_at(30),
     loaded: 5_000,
   )
-  expect is_too_big(
+  expect never_fits(
     Job { ..job, start: Start { weight: 3_000.001, forward: 0 } },
     pour_at(30),
     loaded: 5_000,
@@ -70,10 +74,10 @@ test "a pour that fits at a single weight isn't too big, if she reaches that wei
 
 test "a pour may be too big for her trim at some weights, and for her list at the rest" {
   job = job_with([row_at(1_000, trim: 10, heel: 2_000), row_at(5_000, trim: 20, heel: 1_000)])
-  expect not is_too_big(job, pour_at(31, 0), loaded: 5_000)
-  expect not is_too_big(job, pour_at(0, 31), loaded: 5_000)
-  expect is_too_big(job, pour_at(31, 31), loaded: 5_000)
-  expect not is_too_big(job, pour_at(29, 29), loaded: 5_000)
+  expect not never_fits(job, pour_at(31, 0), loaded: 5_000)
+  expect not never_fits(job, pour_at(0, 31), loaded: 5_000)
+  expect never_fits(job, pour_at(31, 31), loaded: 5_000)
+  expect not never_fits(job, pour_at(29, 29), loaded: 5_000)
 }
 
 // The weights are so small that the model can try every kilogram. The balance point moves far, so a
@@ -116,7 +120,7 @@ test "the answer is the same as by trying every kilogram" {
   for seed in 0..10_000 {
     job = tiny_job(u64(seed))
     loaded = job.start.weight + job.pours.sum(pour => pour.weight)
-    answer = is_too_big(job, job.pours[0], loaded)
+    answer = never_fits(job, job.pours[0], loaded)
     expect answer == model.is_too_big(job, job.pours[0], step: 0.001)
     if answer { too_big += 1 }
   }
@@ -135,9 +139,9 @@ test "a pour that only fits between two rows isn't too big" {
   ])
 
   pour = Pour { hold: "1", weight: 2_000, forward: 2.625 }
-  expect not is_too_big(job, pour, loaded: 4_000)
-  expect is_too_big(job, pour, loaded: 3_499.999)
-  expect is_too_big(job, Pour { ..pour, forward: 2.626 }, loaded: 4_000)
+  expect not never_fits(job, pour, loaded: 4_000)
+  expect never_fits(job, pour, loaded: 3_499.999)
+  expect never_fits(job, Pour { ..pour, forward: 2.626 }, loaded: 4_000)
 }
 
 test "the ends of every range don't overflow" {
@@ -164,6 +168,6 @@ test "the ends of every range don't overflow" {
     starboard: far,
   }
 
-  answer = is_too_big(job, pour, loaded: 10_000_000)
+  answer = never_fits(job, pour, loaded: 10_000_000)
   expect not answer or model.miss_at(job.ship, pour, 0.001) > 0.0
 }

@@ -27,6 +27,16 @@ pub data Reading {
   divisor: i128,
 }
 
+internal fn Row.reading(self) -> Reading {
+  Reading {
+    draft: @draft.units,
+    balance_point: @balance_point.units,
+    moment_to_trim: @moment_to_trim.units,
+    moment_to_heel: @moment_to_heel.units,
+    divisor: 1,
+  }
+}
+
 pub fn covers(rows: Table, weight: Tonnes) -> Bool {
   rows[0].weight <= weight <= rows[rows.size - 1].weight
 }

@@ -151,9 +151,12 @@ fn check_weight(ship: Ship, occasion: Occasion, weight: Tonnes) {
 
 fn oversized_pours(job: Job, loaded: Tonnes) -> List<Oversized> {
   (kinds, counts) = search.group(job.pours)
+  bands = fit.bands_of(job.ship)
   var oversized = List<Oversized>()
   for kind, pour in kinds {
-    if fit.is_too_big(job, pour, loaded) { oversized.push(Oversized { pour, count: counts[kind] }) }
+    if fit.is_too_big(job, bands, pour, loaded) {
+      oversized.push(Oversized { pour, count: counts[kind] })
+    }
   }
 
   oversized

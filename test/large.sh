@@ -71,3 +71,7 @@ level='{"hold": "M", "weight": 1, "forward": 0}, {"hold": "N", "weight": 1, "for
 
 job 2 200000 2 "$halves$halves$hopeless$level" 200
 expect_outcome 3 'Gave up'
+
+# Every pour swings her more than twice as far as she has room for, at each of the table's rows.
+job 100000 200000 100000 '' 500
+expect_outcome 1 'each pour below is too big'
