@@ -2,7 +2,9 @@
 //
 // At each weight, the limits leave her a certain room for moment towards each side. A pour
 // overshoots a side if it takes her past that limit even from the opposite one.
-import ./hydrostatics { Reading, Segment }
+part proofs/fit
+
+import ./hydrostatics { Reading, Row, Segment }
 import ./job { Job, Pour }
 import ./ship { Limits, Load, Ship }
 import ./units { Tonnes }
@@ -23,9 +25,11 @@ table buoyancy_sign(side: Side) -> Int {
   :port or :starboard => 0
 }
 
-// `bands` has to be what `bands_of` gave for the job's ship. Her table has to cover every weight
-// from her starting one to `loaded`.
+// The table has to cover every weight from her starting one to `loaded`.
 pub fn is_too_big(job: Job, bands: [Band], pour: Pour, loaded: Tonnes) -> Bool {
+  proved require are_bands_of(job.ship, bands)
+  claim result == never_fits(job, pour, loaded.units)
+
   job.ship.safe_tilt(job.start.load().plus(pour.load())) is none
     and misses_throughout(
       job.ship,
@@ -38,34 +42,75 @@ pub fn is_too_big(job: Job, bands: [Band], pour: Pour, loaded: Tonnes) -> Bool {
 
 // Says whether the pour overshoots some side at every weight from `first` to `last`, in kilograms.
 fn misses_throughout(ship: Ship, bands: [Band], pour: Pour, first: Int, last: Int) -> Bool {
+  proved require are_bands_of(ship, bands)
+  claim result == misses_from(ship, pour, first, last)
+
   var from = first
   while from <= last {
-    (before, after) = (band_at(bands, from), band_at(bands, from + pour.weight.units))
-    if Side.all.any(side => {
-      moment_towards(pour.load(), side) > before.rooms[Int(opposite(side))] + after.rooms[Int(side)]
-    }) {
-      from = min(before.to, after.to - pour.weight.units) + 1
-      continue
-    }
+    decreases last - from
+    invariant from >= first, misses_from(ship, pour, first, from - 1)
 
-    stretch = Stretch {
-      before: hydrostatics.segment_at(ship.hydrostatics, from),
-      after: hydrostatics.segment_at(ship.hydrostatics, from + pour.weight.units),
-    }
-
-    var to = min(
-      last,
-      min(stretch.before.above.weight.units, (stretch.after.above.weight - pour.weight).units),
-    )
-    while not stretch.is_missed(ship.limits, pour.load(), from, to) {
-      if to == from { return false }
-      to = from + (to - from) / 2
-    }
-
+    to = missed_by_bands(ship, bands, pour, from)
+      else missed_by_rows(ship, pour, from, last)
+      else return false
     from = to + 1
   }
 
   true
+}
+
+// Returns a weight up to which the pour goes on missing, or none if the bands don't show that it
+// misses at `from`.
+fn missed_by_bands(ship: Ship, bands: [Band], pour: Pour, from: Int) -> Int? {
+  proved require are_bands_of(ship, bands)
+  require from >= ship.hydrostatics[0].weight.units
+  claim if result is some(to) { to >= from and misses_from(ship, pour, from, to) }
+
+  (before, after) = (band_at(bands, from), band_at(bands, from + pour.weight.units))
+  side = try Side.all.first_where(side => {
+    moment_towards(pour.load(), side) > before.rooms[Int(opposite(side))] + after.rooms[Int(side)]
+  })
+
+  to = min(before.to, after.to - pour.weight.units)
+  prove every at in from..=to { misses_at(ship, pour, at) } by {
+    misses_without_room(
+      ship,
+      pour,
+      at,
+      side,
+      before.rooms[Int(opposite(side))],
+      after.rooms[Int(side)],
+    )
+  }
+
+  to
+}
+
+// Returns a weight up to which the pour goes on missing, or none if it fits at `from`.
+fn missed_by_rows(ship: Ship, pour: Pour, from: Int, last: Int) -> Int? {
+  require from <= last
+  claim if result is some(to) {
+    to >= from and misses_from(ship, pour, from, to)
+  } else {
+    not misses_at(ship, pour, from)
+  }
+
+  stretch = Stretch {
+    before: hydrostatics.segment_at(ship.hydrostatics, from),
+    after: hydrostatics.segment_at(ship.hydrostatics, from + pour.weight.units),
+  }
+
+  end = min(stretch.before.above.weight, stretch.after.above.weight - pour.weight)
+  var to = min(last, end.units)
+  while not stretch.is_missed(ship.limits, pour, from, to) {
+    decreases to - from
+    invariant from <= to <= end.units
+
+    if to == from { return none }
+    to = from + (to - from) / 2
+  }
+
+  to
 }
 
 // A run of the table's rows. From one weight to the other, in kilograms, she never has more room
@@ -74,9 +119,17 @@ fn misses_throughout(ship: Ship, bands: [Band], pour: Pour, first: Int, last: In
 pub type Band { from: Int, to: Int, rooms: [Int; 4] }
 
 pub fn bands_of(ship: Ship) -> List<Band> {
+  claim are_bands_of(ship, result)
+
   rows = ship.hydrostatics
   var bands = List<Band>(), first = 0
   while first < rows.size - 1 {
+    decreases rows.size - first
+    invariant 0 <= first < rows.size, bands.all(band => is_band_of(ship, band))
+    invariant are_joined(bands),
+      (bands.last()?.to else rows[0].weight.units) == rows[first].weight.units
+    invariant if bands.first() is some(band) { band.from == rows[0].weight.units }
+
     last = min(first + rows.size.isqrt(), rows.size - 1)
     bands.push(Band {
       from: rows[first].weight.units,
@@ -96,17 +149,33 @@ pub fn bands_of(ship: Ship) -> List<Band> {
 }
 
 fn band_at(bands: [Band], kilograms: Int) -> Band {
+  proved require are_joined(bands)
+  claim bands.has(result), kilograms <= result.to
+  claim result == bands[0] or result.from <= kilograms
+
   bands[bands.partition_point(band => band.to < kilograms)]
 }
 
 // She has no more room than this anywhere between these two rows of her table.
 fn most_room(ship: Ship, first: Size, last: Size, side: Side) -> Int {
+  require first < last < ship.hydrostatics.size
+  spec from = ship.hydrostatics[first].weight.units
+  spec to = ship.hydrostatics[last].weight.units
+  claim every at in from..=to { has_no_more_room(ship, at, side, result) } by {
+    room_between_rows(ship, first, last, at, side, result)
+  }
+
   rows = ship.hydrostatics
   var most = Int.min_value()
-  for row in rows[first..=last] {
-    for weight in [rows[first].weight, rows[last].weight] {
-      most = max(most, Int(room(ship.limits, row.reading(), weight.units, side)))
+  for i in first..last + 1 {
+    invariant every done in first..i {
+      row_room(ship.limits, rows[done], from, side) <= most
+        and row_room(ship.limits, rows[done], to, side) <= most
     }
+
+    light = room(ship.limits, rows[i].reading(), rows[first].weight.units, side)
+    heavy = room(ship.limits, rows[i].reading(), rows[last].weight.units, side)
+    most = max(most, Int(max(light, heavy)))
   }
 
   most
@@ -117,38 +186,65 @@ data Stretch { before: Segment, after: Segment }
 
 // If this is true, the pour overshoots one side at every weight from `from` to `to`. It may be
 // false just because they're far apart, but for a single weight it's exact.
-fn Stretch.is_missed(self, limits: Limits, load: Load, from: Int, to: Int) -> Bool {
-  low = @swing_at(load, from)
-  high = @swing_at(load, to)
+fn Stretch.is_missed(self, limits: Limits, pour: Pour, from: Int, to: Int) -> Bool {
+  require from <= to
+  claim if result {
+    every at in from..=to {
+      every swing: Swing {
+        if @has_swing(pour, at, swing) {
+          swings_too_far(limits, pour, at, swing.before, swing.after)
+        }
+      }
+    }
+  }
+
+  claim if from == to and not result {
+    any swing: Swing {
+      @has_swing(pour, from, swing)
+        and not swings_too_far(limits, pour, from, swing.before, swing.after)
+    }
+  }
+
+  (low, high) = (@swing_at(pour, from), @swing_at(pour, to))
 
   // Her buoyancy's moment is the weight times the balance point, which both change. So between the
-  // two weights, the excess can sag below a straight line, though by no more than this.
+  // two weights, the excess can sag below a straight line, though by no more than `sag`.
   bend = (high.before.balance_point - low.before.balance_point) * low.after.divisor
     - (high.after.balance_point - low.after.balance_point) * low.before.divisor
 
-  Side.all.any(side => {
+  for side in Side.all {
     sag = max(buoyancy_sign(side) * bend, 0) * (to - from)
-    low.overshoots(limits, load, side, sag) and high.overshoots(limits, load, side, sag)
-  })
+    if low.overshoots(limits, pour, side, sag) and high.overshoots(limits, pour, side, sag) {
+      proof overshoots_between(self, limits, pour, side, low, high)
+      return true
+    }
+  }
+
+  proof sides_are_all(limits, pour, low)
+  false
 }
 
 // The table's values before and after a pour that's made at a weight of `kilograms`.
 data Swing { kilograms: Int, before: Reading, after: Reading }
 
-fn Stretch.swing_at(self, load: Load, kilograms: Int) -> Swing {
+fn Stretch.swing_at(self, pour: Pour, kilograms: Int) -> Swing {
+  claim @has_swing(pour, kilograms, result)
+
   Swing {
     kilograms,
     before: @before.reading_at(kilograms),
-    after: @after.reading_at(kilograms + load.kilograms),
+    after: @after.reading_at(kilograms + pour.weight.units),
   }
 }
 
 // `margin` is in kilogram millimetres, times both divisors. The terms are on the two sides of the
 // comparison so that neither can overflow.
-fn Swing.overshoots(self, limits: Limits, load: Load, side: Side, margin: i128) -> Bool {
+fn Swing.overshoots(self, limits: Limits, pour: Pour, side: Side, margin: i128) -> Bool {
+  claim result == (excess(limits, pour, self, side) > margin)
+
   room_before = room(limits, @before, @kilograms, opposite(side))
-  room_after = room(limits, @after, @kilograms + load.kilograms, side)
-  (@after.divisor * moment_towards(load, side) - room_after) * @before.divisor
+  room_after = room(limits, @after, @kilograms + pour.weight.units, side)
+  (@after.divisor * moment_towards(pour.load(), side) - room_after) * @before.divisor
     > room_before * @after.divisor + margin
 }
 
@@ -163,9 +259,61 @@ fn moment_towards(load: Load, side: Side) -> Int {
 
 // The moment towards a side that puts her exactly at its limit, times the reading's divisor.
 fn room(limits: Limits, reading: Reading, kilograms: Int, side: Side) -> i128 {
+  claim result == exact_room(limits, reading, kilograms, side)
+
   buoyancy_sign(side) * reading.balance_point * kilograms + match side {
     :head => 100 * reading.moment_to_trim * limits.max_trim_by_head.units
     :stern => 100 * reading.moment_to_trim * limits.max_trim_by_stern.units
     :port | :starboard => reading.moment_to_heel * limits.max_list.units
   }
+}
+
+// What "too big" means in the claims, for a job whose loaded weight is `loaded` kilograms.
+pub spec fn never_fits(job: Job, pour: Pour, loaded: Int) -> Bool {
+  not job.is_safe_with([pour])
+    and misses_from(job.ship, pour, job.start.weight.units, loaded - pour.weight.units)
+}
+
+spec fn misses_from(ship: Ship, pour: Pour, first: Int, last: Int) -> Bool {
+  every at in first..=last { misses_at(ship, pour, at) }
+}
+
+spec fn misses_at(ship: Ship, pour: Pour, kilograms: Int) -> Bool {
+  opaque
+  every before: Reading {
+    every after: Reading {
+      if hydrostatics.is_reading(before, ship.hydrostatics, kilograms)
+          and hydrostatics.is_reading(after, ship.hydrostatics, kilograms + pour.weight.units) {
+        swings_too_far(ship.limits, pour, kilograms, before, after)
+      }
+    }
+  }
+}
+
+// Even from one limit, the pour takes her trim or her list past the other. The moments are in
+// kilogram millimetres, times both divisors.
+spec fn swings_too_far(
+  limits: Limits,
+  pour: Pour,
+  kilograms: Int,
+  before: Reading,
+  after: Reading,
+) -> Bool {
+  both = before.divisor * after.divisor
+  by_stern = (kilograms + pour.weight.units) * after.balance_point * before.divisor
+    - kilograms * before.balance_point * after.divisor
+    - pour.weight.units * pour.forward.units * both
+  to_starboard = pour.weight.units * pour.starboard.units * both
+
+  // The moments that trim her by a millimetre, and that take her from one list limit to the other.
+  trim_before = 100 * before.moment_to_trim * after.divisor
+  trim_after = 100 * after.moment_to_trim * before.divisor
+  across = limits.max_list.units
+    * (before.moment_to_heel * after.divisor + after.moment_to_heel * before.divisor)
+  by_stern - limits.max_trim_by_head.units * trim_before
+      > limits.max_trim_by_stern.units * trim_after
+    or -by_stern - limits.max_trim_by_stern.units * trim_before
+      > limits.max_trim_by_head.units * trim_after
+    or to_starboard > across
+    or -to_starboard > across
 }

@@ -52,7 +52,7 @@ pub spec fn is_reading(reading: Reading, rows: [Row], kilograms: Int) -> Bool {
 }
 
 // Says that `reading` is on the straight line between two rows, at `kilograms`.
-spec fn is_on_line(reading: Reading, below: Row, above: Row, kilograms: Int) -> Bool {
+internal spec fn is_on_line(reading: Reading, below: Row, above: Row, kilograms: Int) -> Bool {
   span = above.weight.units - below.weight.units
   past = kilograms - below.weight.units
   reading.divisor == span
@@ -86,6 +86,13 @@ internal data Segment { below: Row, above: Row }
 // The rows that give the readings at `kilograms`, and from there up to the upper one's weight.
 internal fn segment_at(rows: Table, kilograms: Int) -> Segment {
   require rows[0].weight.units <= kilograms <= rows[rows.size - 1].weight.units
+  claim result.below.weight.units <= kilograms <= result.above.weight.units
+  claim result.below.weight < result.above.weight
+  claim every at in kilograms..=result.above.weight.units {
+    every reading: Reading {
+      is_reading(reading, rows, at) == is_on_line(reading, result.below, result.above, at)
+    }
+  }
 
   above = max(rows.partition_point(row => row.weight.units < kilograms), 1)
   prove every i in 1..above { rows[i].weight.units < kilograms }

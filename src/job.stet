@@ -72,12 +72,12 @@ pub spec fn Job.kilograms(self, aboard: [Pour]) -> Int {
   @start.weight.units + aboard.sum(pour => pour.weight.units)
 }
 
-spec fn Job.forward_moment(self, aboard: [Pour]) -> Int {
+pub spec fn Job.forward_moment(self, aboard: [Pour]) -> Int {
   @start.weight.units * @start.forward.units
     + aboard.sum(pour => pour.weight.units * pour.forward.units)
 }
 
-spec fn Job.starboard_moment(self, aboard: [Pour]) -> Int {
+pub spec fn Job.starboard_moment(self, aboard: [Pour]) -> Int {
   @start.weight.units * @start.starboard.units
     + aboard.sum(pour => pour.weight.units * pour.starboard.units)
 }

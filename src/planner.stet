@@ -89,6 +89,14 @@ pub fn plan(job: Job, max_tries: Size = default_max_tries) -> Outcome {
     (result is :ends_outside_limits(_)) == not job.is_safe_with(job.pours)
   }
 
+  // Any other cargo with a pour that's too big is told that, however few the tries.
+  claim if succeeds and result is not :ends_outside_limits(_) {
+    (result is :too_big(_))
+      == any pour in job.pours { fit.never_fits(job, pour, job.kilograms(job.pours)) }
+  }
+
+  claim if succeeds and result is :too_big(oversized) { shows_what_is_too_big(job, oversized) }
+
   // It only gives up if it had too few tries to look at every selection of the pours.
   claim if succeeds and result is :gave_up(_) { max_tries < search.enough_tries(job.pours) }
 
@@ -128,7 +136,13 @@ pub fn plan(job: Job, max_tries: Size = default_max_tries) -> Outcome {
   }
 
   oversized = oversized_pours(job, Tonnes.units(loaded.kilograms))
-  if not oversized.is_empty() { return :too_big(oversized) }
+  if not oversized.is_empty() {
+    prove every order: List<Pour> { not job.is_solved_by(order) } by {
+      fit.no_order_has(job, oversized[0].pour, order)
+    }
+
+    return :too_big(oversized)
+  }
 
   match search.find_order(job, max_tries) {
     :found(order) => :planned(steps_of(job, order))
@@ -150,10 +164,24 @@ fn check_weight(ship: Ship, occasion: Occasion, weight: Tonnes) {
 }
 
 fn oversized_pours(job: Job, loaded: Tonnes) -> List<Oversized> {
+  proved require loaded.units == job.kilograms(job.pours)
+  claim shows_what_is_too_big(job, result)
+  claim every big in result {
+    job.pours.has(big.pour) and fit.never_fits(job, big.pour, loaded.units)
+  }
+
+  claim every pour in job.pours {
+    if fit.never_fits(job, pour, loaded.units) { not result.is_empty() }
+  }
+
   (kinds, counts) = search.group(job.pours)
   bands = fit.bands_of(job.ship)
   var oversized = List<Oversized>()
   for kind, pour in kinds {
+    invariant oversized.map(big => big.pour)
+      == kinds[..kind].filter(other => fit.never_fits(job, other, job.kilograms(job.pours)))
+    invariant every big in oversized { big.count == job.pours.count_of(big.pour) }
+
     if fit.is_too_big(job, bands, pour, loaded) {
       oversized.push(Oversized { pour, count: counts[kind] })
     }
@@ -245,4 +273,11 @@ spec fn shows_what_is_left(job: Job, order: [Pour], next: [Leftover]) -> Bool {
         and left.count == job.pours.count_of(left.pour) - order.count_of(left.pour)
         and job.floats_as(left.condition, order + [left.pour])
     }
+}
+
+// `oversized` has each different pour that's too big, once, in the job's order and with its count.
+spec fn shows_what_is_too_big(job: Job, oversized: [Oversized]) -> Bool {
+  oversized.map(big => big.pour) == search.kinds_of(job.pours)
+      .filter(pour => fit.never_fits(job, pour, job.kilograms(job.pours)))
+    and every big in oversized { big.count == job.pours.count_of(big.pour) }
 }

@@ -191,6 +191,9 @@ internal fn Ship.safe_tilt(self, load: Load) -> Tilt? {
     and (@limits.max_end_draft is not some(limit)
       or end_draft(reading, trimming_moment(reading, load).abs()) <= limit)
 
+  prove is_within
+    == keeps_limits(@limits, reading, load.kilograms, load.forward_moment, load.starboard_moment)
+
   if is_within { tilt } else { none }
 }
 
@@ -208,7 +211,7 @@ pub spec fn is_safe(
   }
 }
 
-spec fn keeps_limits(
+internal spec fn keeps_limits(
   limits: Limits,
   reading: Reading,
   kilograms: Int,
