@@ -48,7 +48,7 @@ fn misses_throughout(ship: Ship, bands: [Band], pour: Pour, first: Int, last: In
   var from = first
   while from <= last {
     decreases last - from
-    invariant from >= first, misses_from(ship, pour, first, from - 1)
+    invariant misses_from(ship, pour, first, from - 1)  // No weight is skipped unless it's a miss.
 
     to = missed_by_bands(ship, bands, pour, from)
       else missed_by_rows(ship, pour, from, last)
@@ -125,7 +125,6 @@ pub fn bands_of(ship: Ship) -> List<Band> {
   var bands = List<Band>(), first = 0
   while first < rows.size - 1 {
     decreases rows.size - first
-    invariant 0 <= first < rows.size, bands.all(band => is_band_of(ship, band))
     invariant are_joined(bands),
       (bands.last()?.to else rows[0].weight.units) == rows[first].weight.units
     invariant if bands.first() is some(band) { band.from == rows[0].weight.units }
@@ -168,11 +167,6 @@ fn most_room(ship: Ship, first: Size, last: Size, side: Side) -> Int {
   rows = ship.hydrostatics
   var most = Int.min_value()
   for i in first..last + 1 {
-    invariant every done in first..i {
-      row_room(ship.limits, rows[done], from, side) <= most
-        and row_room(ship.limits, rows[done], to, side) <= most
-    }
-
     light = room(ship.limits, rows[i].reading(), rows[first].weight.units, side)
     heavy = room(ship.limits, rows[i].reading(), rows[last].weight.units, side)
     most = max(most, Int(max(light, heavy)))

@@ -96,7 +96,6 @@ internal fn segment_at(rows: Table, kilograms: Int) -> Segment {
 
   above = max(rows.partition_point(row => row.weight.units < kilograms), 1)
   prove every i in 1..above { rows[i].weight.units < kilograms }
-  prove every i in above..rows.size { rows[i].weight.units >= kilograms }
   Segment { below: rows[above - 1], above: rows[above] }
 }
 

@@ -180,7 +180,6 @@ fn oversized_pours(job: Job, loaded: Tonnes) -> List<Oversized> {
   for kind, pour in kinds {
     invariant oversized.map(big => big.pour)
       == kinds[..kind].filter(other => fit.never_fits(job, other, job.kilograms(job.pours)))
-    invariant every big in oversized { big.count == job.pours.count_of(big.pour) }
 
     if fit.is_too_big(job, bands, pour, loaded) {
       oversized.push(Oversized { pour, count: counts[kind] })

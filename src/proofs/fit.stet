@@ -8,16 +8,13 @@ pub proof fn no_order_has(job: Job, pour: Pour, order: [Pour]) {
   claim not job.is_solved_by(order)
 
   if job.is_solved_by(order) {
-    prove order.has(pour)
     if order.find(pour) is some(i) {
       prove order[..i + 1] == order[..i] + [pour]
       prove job.kilograms(order) == job.kilograms(job.pours)
       prove job.start.weight.units
         <= job.kilograms(order[..i])
         <= job.kilograms(order) - pour.weight.units
-      prove job.is_safe_with(order[..i + 1])
       if i > 0 {
-        prove job.is_safe_with(order[..i])
         miss_is_unsafe(
           job.ship,
           pour,
@@ -79,6 +76,7 @@ spec fn excess(limits: Limits, pour: Pour, swing: Swing, side: Side) -> Int {
       * swing.before.divisor
 }
 
+// The code's four sides say the same as the claims' one rule.
 proof fn sides_are_all(limits: Limits, pour: Pour, swing: Swing) {
   claim swings_too_far(limits, pour, swing.kilograms, swing.before, swing.after)
     == (excess(limits, pour, swing, :head) > 0
@@ -159,10 +157,8 @@ proof fn room_on_line(
   claim exact_room(limits, reading, at, side) <= most * reading.divisor
 
   prove exact_room(limits, reading, at, side)
-      == (above.weight.units - at) * row_room(limits, below, at, side)
-        + (at - below.weight.units) * row_room(limits, above, at, side) by {
-    cases side
-  }
+    == (above.weight.units - at) * row_room(limits, below, at, side)
+      + (at - below.weight.units) * row_room(limits, above, at, side)
 }
 
 proof fn misses_without_room(
@@ -231,6 +227,7 @@ spec fn bend_of(low: Swing, high: Swing, side: Side) -> Int {
   )
 }
 
+// Along a stretch the excess is a parabola, so it's positive wherever both ends clear its sag.
 proof fn overshoots_between(
   stretch: Stretch,
   limits: Limits,
