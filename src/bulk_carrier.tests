@@ -7,6 +7,7 @@ import random
 import ./job { Job, Pour }
 import ./model
 import ./planner
+import ./search
 import ./ship { Limits }
 import ./units { Degrees, Metres, Tonnes }
 
@@ -168,6 +169,10 @@ test "seven holds of equal pours are settled as by trying every selection" {
       :too_big(oversized) => {
         model.expect_sound_oversized(job, oversized)
         expect longest < job.pours.size
+
+        // The planner had no need to search, so run the search by itself too.
+        expect search.find_order(job, planner.default_max_tries) is :exhausted(run)
+          and run.size == longest
       }
       :no_order_works(attempt) => {
         model.expect_sound_attempt(job, attempt)
