@@ -102,15 +102,18 @@ each `pour` that's too big, with its `count`.
 `holdplan.plan` just calls the planner. Proved of that, for every job, unless it crashes or runs out
 of memory:
 - A plan has each pour exactly once, and the ship is within every limit after each, including the
-  last. "Within" is by the formulas above, with exact interpolation and no rounding.
-- Each step's weight, draft, trim and list are the ship's own after that pour, rounded away from
-  zero. The rounded figures are within the limits too.
-- If it says that no order works, then none does.
+  last. So neither end is ever deeper than `max_end_draft`. "Within" is by the formulas above, with
+  exact interpolation and no rounding.
+- Each step's weight, three drafts, trim and list are the ship's own after that pour, rounded away
+  from zero. The rounded figures are within the limits too.
+- If it says that no order works, then none does. So a pour is never called too big if any order works.
 - If there are pours, it says that she ends outside her limits exactly when she would, and gives her
   loaded figures.
+- Otherwise it says that pours are too big exactly when some are, however few the tries. It gives each
+  different one once, in the job's order, with its count.
 - After any other failure, the attempt uses only the job's pours, stays within limits and has the
-  ship's own figures. Each different pour that's left is given once, with the figures that it would
-  lead to.
+  ship's own figures. Each different pour that's left is given once, with its count and the figures
+  that it would lead to.
 - It refuses a job exactly when the starting or the loaded weight is beyond the table, and gives that
   weight and the table's range.
 - It always finishes. It gives up only if it has too few tries to try each different pour after every
@@ -127,16 +130,21 @@ The proofs begin at a `Job` and end at an `Outcome`, and take the formulas as gi
   pours, each under limits that a known order only just keeps. So are 200 cargoes for a barge that
   starts outside her limits. It can still give up though an order exists, as it did on 3 of 1,066
   cargoes of 24 to 40 pours that were tried by hand. It did so on 13 of another 100, for a ship whose
-  moment to heel falls steeply as she loads, so that her off-centre pours had to come early.
-- **That the attempt is the furthest.** Where no order works, its length is compared with a model that
-  tries every order, on 10,000 small jobs, and every selection, on 120 jobs of 21 to 35 pours.
+  moment to heel falls steeply as she loads, so that her off-centre pours had to come early. The search
+  doesn't steer by `max_end_draft`. In a berth that a known order only just clears, it gave up on 2 of
+  900 jobs that were tried by hand.
+- **That the attempt is the furthest.** Where the search finds that no order works, its length is
+  compared with a model that tries every order, among 30,000 small jobs, and every selection, among
+  120 jobs of 21 to 35 pours.
 - **The formulas and their units,** against calculations by hand and a model in tonnes and metres.
-- **The printed text and the exit codes.** For 1,500 small jobs and three of real size, every line
+  That includes the rule for a pour that's too big, which the model tries at every kilogram.
+- **The printed text and the exit codes.** For 3,000 small jobs and three of real size, every line
   that the command prints is read back, and compared with the outcome and the model: the rows and
   their order, each figure and its side, the limits that are named, and the exit code.
 - **Reading the JSON,** which pour the search tries first, and using the library from another project.
 - **That it doesn't crash, and takes only seconds.** Jobs at the ends of every range are tried, as are
-  200,000 pours and 100,000 table rows.
+  200,000 pours and 100,000 table rows. A pour that's only just too big may be checked against every
+  row, whatever `--max-tries` is. With 100,000 rows, 400 different pours like that took 15 seconds.
 
 Checked at run time: a job's ranges and the order of its table, as it's read or built, and overflow,
 which would stop the program and never give a wrong figure.
