@@ -86,7 +86,7 @@ import acme/holdplan { Job }
 // Fails if the JSON isn't a job, or if a weight is beyond the table.
 pub fn holds_in_order(job_json: Str) -> Text {
   match holdplan.plan(json.decode_strict<Job>(job_json)) {
-    :planned(steps) => steps.map(step => step.pour.hold).join(", ")
+    :planned(steps) => steps.map(step => step.action.place()).join(", ")
     :ends_outside_limits(_) | :too_big(_) | :no_order_works(_) => "no order works"
     :gave_up(_) => "unknown"
   }

@@ -22,6 +22,7 @@ pub type Row = hydrostatics.Row
 // What it answers.
 pub type Outcome = planner.Outcome
 pub type Step = planner.Step
+pub type Action = job.Action
 pub type Attempt = planner.Attempt
 pub type Leftover = planner.Leftover
 pub type Oversized = planner.Oversized

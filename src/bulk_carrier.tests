@@ -4,7 +4,7 @@
 // which it tries first. The seeds are fixed, because the planner may give up on a rare job.
 import json
 import random
-import ./job { Job, Pour }
+import ./job { Action, Job, Pour }
 import ./model
 import ./planner
 import ./search
@@ -32,8 +32,9 @@ fn random_pour(edit rng: random.Rng, hold: Int, pour_count: Int) -> Pour {
 // listed.
 fn narrowest_limits(job: Job) -> Limits {
   var by_head = 0.0, by_stern = 0.0, list = 0.0
-  for count in 1..=job.pours.size {
-    figures = model.figures_after(job, job.pours[..count])
+  order = model.actions_of(job)
+  for count in 1..=order.size {
+    figures = model.figures_after(job, order[..count])
     by_head = max(by_head, -figures.trim)
     by_stern = max(by_stern, figures.trim)
     list = max(list, figures.list.abs())
@@ -91,7 +92,7 @@ test "a big pour that has to come first is made first" {
   job.pours[0].weight = 3_000
   :planned(steps) = planner.plan(job) else panic("an order works")
   model.expect_sound_plan(job, steps)
-  expect steps[0].pour == job.pours[0]
+  expect steps[0].action == :pour(job.pours[0])
 }
 
 test "a real cargo that has an order is planned, in a hundredth of the default tries" {
@@ -129,8 +130,8 @@ fn longest_run(job: Job, kinds: [Pour], repeats: Int) -> Int {
     }
 
     next.retain(counts => {
-      var aboard = List<Pour>()
-      for kind, count in counts { aboard.grow_by(count, kinds[kind]) }
+      var aboard = List<Action>()
+      for kind, count in counts { aboard.grow_by(count, :pour(kinds[kind])) }
       model.is_within_limits(job, aboard)
     })
 
@@ -151,7 +152,7 @@ test "seven holds of equal pours are settled as by trying every selection" {
     job.pours = kinds.flat_map(kind => List.filled(repeats, kind))
 
     // She ends inside these limits, but there's only about as much room as one end pour needs.
-    loaded = model.figures_after(job, job.pours)
+    loaded = model.figures_after(job, model.actions_of(job))
     job.ship.limits = Limits {
       max_draft: 14.36,
       max_trim_by_head: Metres.units(thousandths_above(max(-loaded.trim, 0.0)) + rng.below(500)),

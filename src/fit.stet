@@ -5,7 +5,7 @@
 part proofs/fit
 
 import ./hydrostatics { Reading, Row, Segment }
-import ./job { Job, Pour }
+import ./job { Action, Job, Pour }
 import ./ship { Limits, Load, Ship }
 import ./units { Tonnes }
 
@@ -264,7 +264,7 @@ fn room(limits: Limits, reading: Reading, kilograms: Int, side: Side) -> i128 {
 
 // What "too big" means in the claims, for a job whose loaded weight is `loaded` kilograms.
 pub spec fn never_fits(job: Job, pour: Pour, loaded: Int) -> Bool {
-  not job.is_safe_with([pour])
+  not job.is_safe_with([:pour(pour)])
     and misses_from(job.ship, pour, job.start.weight.units, loaded - pour.weight.units)
 }
 

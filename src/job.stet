@@ -8,7 +8,7 @@ pub data Job { ship: Ship, start: Start, pours: List<Pour> }
 
 Job is Json
 
-// The ship's total weight before the first pour, and her centre of gravity.
+// The ship's total weight before the first step, and her centre of gravity.
 pub data Start { weight: Weight, forward: Position, starboard: Position = 0 }
 
 pub data Pour {
@@ -18,11 +18,35 @@ pub data Pour {
   starboard: Position = 0,
 }
 
+// What's done in one step of a plan.
+pub type Action = pour(Pour)
+
 pub fn Start.load(self) -> Load { Load.at(@weight, @forward, @starboard) }
 
 pub fn Pour.load(self) -> Load { Load.at(@weight, @forward, @starboard) }
 
-// How the ship floats before the first pour. Returns none if that's beyond the table.
+// What the action adds to her load.
+pub fn Action.load(self) -> Load {
+  match self {
+    :pour(pour) => pour.load()
+  }
+}
+
+// The name of the hold.
+pub fn Action.place(self) -> Text {
+  match self {
+    :pour(pour) => pour.hold
+  }
+}
+
+// All that has to be done, in the job's order.
+pub fn Job.actions(self) -> List<Action> {
+  claim result == @all_actions()
+
+  @pours.map(pour => Action.pour(pour))
+}
+
+// How the ship floats before the first step. Returns none if that's beyond the table.
 pub fn Job.starting_condition(self) -> Condition? {
   claim (result is none) == not hydrostatics.covers(@ship.hydrostatics, @start.weight)
   claim if result is some(condition) { @floats_as(condition, []) }
@@ -30,62 +54,75 @@ pub fn Job.starting_condition(self) -> Condition? {
   @ship.condition(@start.load())
 }
 
-// What it means for an order to work: it has each of the job's pours exactly once, and the ship is
-// within every limit after each of them.
-pub spec fn Job.is_solved_by(self, order: [Pour]) -> Bool {
-  is_permutation(order, @pours) and @stays_safe(order)
+pub spec fn Job.all_actions(self) -> [Action] { @pours.map(pour => Action.pour(pour)) }
+
+// What it means for an order to work: it has each of the job's actions exactly once, and the ship
+// is within every limit after each of them.
+pub spec fn Job.is_solved_by(self, order: [Action]) -> Bool {
+  is_permutation(order, @all_actions()) and @stays_safe(order)
 }
 
-// What it means for an order to work as far as it goes: it has no pour more often than the job
+// What it means for an order to work as far as it goes: it has no action more often than the job
 // does, and the ship is within every limit after each.
-pub spec fn Job.can_begin_with(self, order: [Pour]) -> Bool {
-  (every pour in order { order.count_of(pour) <= @pours.count_of(pour) }) and @stays_safe(order)
+pub spec fn Job.can_begin_with(self, order: [Action]) -> Bool {
+  (every action in order { order.count_of(action) <= @all_actions().count_of(action) })
+    and @stays_safe(order)
 }
 
-pub spec fn Job.stays_safe(self, order: [Pour]) -> Bool {
+pub spec fn Job.stays_safe(self, order: [Action]) -> Bool {
   every count in 1..=order.size { @is_safe_with(order[..count]) }
 }
 
-pub spec fn Job.is_safe_with(self, aboard: [Pour]) -> Bool {
-  ship.is_safe(@ship, @kilograms(aboard), @forward_moment(aboard), @starboard_moment(aboard))
+pub spec fn Job.is_safe_with(self, done: [Action]) -> Bool {
+  ship.is_safe(@ship, @kilograms(done), @forward_moment(done), @starboard_moment(done))
 }
 
-// Says that `condition` has the ship's figures with these pours aboard.
-pub spec fn Job.floats_as(self, condition: Condition, aboard: [Pour]) -> Bool {
-  ship.floats_as(
-    @ship,
-    condition,
-    @kilograms(aboard),
-    @forward_moment(aboard),
-    @starboard_moment(aboard),
-  )
+// Says that `condition` has the ship's figures after these actions.
+pub spec fn Job.floats_as(self, condition: Condition, done: [Action]) -> Bool {
+  ship.floats_as(@ship, condition, @kilograms(done), @forward_moment(done), @starboard_moment(done))
 }
 
-// Says that `load` is the ship as she started, with these pours aboard.
-pub spec fn Job.adds_up_to(self, aboard: [Pour], load: Load) -> Bool {
-  load.kilograms == @kilograms(aboard)
-    and load.forward_moment == @forward_moment(aboard)
-    and load.starboard_moment == @starboard_moment(aboard)
+// Says that `load` is the ship as she started, after these actions.
+pub spec fn Job.adds_up_to(self, done: [Action], load: Load) -> Bool {
+  load.kilograms == @kilograms(done)
+    and load.forward_moment == @forward_moment(done)
+    and load.starboard_moment == @starboard_moment(done)
 }
 
-pub spec fn Job.kilograms(self, aboard: [Pour]) -> Int {
-  @start.weight.units + aboard.sum(pour => pour.weight.units)
+pub spec fn Job.kilograms(self, done: [Action]) -> Int {
+  @start.weight.units + done.sum(action => action.kilograms())
 }
 
-pub spec fn Job.forward_moment(self, aboard: [Pour]) -> Int {
-  @start.weight.units * @start.forward.units
-    + aboard.sum(pour => pour.weight.units * pour.forward.units)
+pub spec fn Job.forward_moment(self, done: [Action]) -> Int {
+  @start.weight.units * @start.forward.units + done.sum(action => action.forward_moment())
 }
 
-pub spec fn Job.starboard_moment(self, aboard: [Pour]) -> Int {
-  @start.weight.units * @start.starboard.units
-    + aboard.sum(pour => pour.weight.units * pour.starboard.units)
+pub spec fn Job.starboard_moment(self, done: [Action]) -> Int {
+  @start.weight.units * @start.starboard.units + done.sum(action => action.starboard_moment())
+}
+
+pub spec fn Action.kilograms(self) -> Int {
+  match self {
+    :pour(pour) => pour.weight.units
+  }
+}
+
+pub spec fn Action.forward_moment(self) -> Int {
+  match self {
+    :pour(pour) => pour.weight.units * pour.forward.units
+  }
+}
+
+pub spec fn Action.starboard_moment(self) -> Int {
+  match self {
+    :pour(pour) => pour.weight.units * pour.starboard.units
+  }
 }
 
 // Whatever the order, the ship ends up floating the same way.
-pub proof fn Job.every_order_ends_alike(self, order: [Pour]) {
-  claim if @is_solved_by(order) and not @pours.is_empty() { @is_safe_with(@pours) }
+pub proof fn Job.every_order_ends_alike(self, order: [Action]) {
+  claim if @is_solved_by(order) and not @all_actions().is_empty() { @is_safe_with(@all_actions()) }
 
-  permutation_size(order, @pours)
+  permutation_size(order, @all_actions())
   prove order[..order.size] == order
 }

@@ -2,7 +2,7 @@
 // tonnes and metres, tries every order, and calls none of the library's functions.
 import random
 import ./hydrostatics { Row }
-import ./job { Job, Pour, Start }
+import ./job { Action, Job, Pour, Start }
 import ./planner { Attempt, Oversized, Step }
 import ./ship { Condition, Limits, Ship }
 import ./units { Degrees, Metres, TonneMetres, Tonnes }
@@ -25,13 +25,33 @@ fn table_value(rows: [Row], weight: F64, column: fn(Row) -> F64) -> F64 {
   column(low) + part * (column(high) - column(low))
 }
 
-pub fn figures_after(job: Job, aboard: [Pour]) -> Figures {
+pub fn actions_of(job: Job) -> List<Action> { job.pours.map(pour => Action.pour(pour)) }
+
+// The weight that an action puts aboard, and where.
+data Change { weight: Tonnes, forward: Metres, starboard: Metres }
+
+fn change_by(action: Action) -> Change {
+  match action {
+    :pour(cargo) => Change {
+      weight: cargo.weight,
+      forward: cargo.forward,
+      starboard: cargo.starboard,
+    }
+  }
+}
+
+fn weight_after(job: Job, done: [Action]) -> Tonnes {
+  job.start.weight + done.sum(action => change_by(action).weight)
+}
+
+pub fn figures_after(job: Job, done: [Action]) -> Figures {
   var weight = F64(job.start.weight)
   var forward = weight * F64(job.start.forward), starboard = weight * F64(job.start.starboard)
-  for pour in aboard {
-    weight += F64(pour.weight)
-    forward += F64(pour.weight) * F64(pour.forward)
-    starboard += F64(pour.weight) * F64(pour.starboard)
+  for action in done {
+    change = change_by(action)
+    weight += F64(change.weight)
+    forward += F64(change.weight) * F64(change.forward)
+    starboard += F64(change.weight) * F64(change.starboard)
   }
 
   rows = job.ship.hydrostatics
@@ -43,8 +63,8 @@ pub fn figures_after(job: Job, aboard: [Pour]) -> Figures {
   }
 }
 
-pub fn is_within_limits(job: Job, aboard: [Pour]) -> Bool {
-  (figures, limits) = (figures_after(job, aboard), job.ship.limits)
+pub fn is_within_limits(job: Job, done: [Action]) -> Bool {
+  (figures, limits) = (figures_after(job, done), job.ship.limits)
   figures.draft <= F64(limits.max_draft) + float_error
     and (limits.max_end_draft is not some(depth)
       or max(figures.bow(), figures.stern()) <= F64(depth) + float_error)
@@ -53,11 +73,11 @@ pub fn is_within_limits(job: Job, aboard: [Pour]) -> Bool {
     and figures.list.abs() <= F64(limits.max_list) + float_error
 }
 
-// How many of the pours that are left can follow, in the best of all their orders.
-fn longest_run(job: Job, aboard: [Pour], left: [Pour]) -> Int {
+// How many of the actions that are left can follow, in the best of all their orders.
+fn longest_run(job: Job, done: [Action], left: [Action]) -> Int {
   var longest = 0
-  for i, pour in left {
-    next = aboard + [pour]
+  for i, action in left {
+    next = done + [action]
     if is_within_limits(job, next) {
       longest = max(longest, 1 + longest_run(job, next, left[..i] + left[i + 1..]))
     }
@@ -66,7 +86,9 @@ fn longest_run(job: Job, aboard: [Pour], left: [Pour]) -> Int {
   longest
 }
 
-fn some_order_works(job: Job) -> Bool { longest_run(job, [], job.pours) == job.pours.size }
+fn some_order_works(job: Job) -> Bool {
+  longest_run(job, [], actions_of(job)) == actions_of(job).size
+}
 
 // How far the pour takes her past a limit from the best place within them, if it's made at
 // `weight`. That's in metres of trim or degrees of list, whichever is more, and it's 0 or less if
@@ -92,7 +114,7 @@ pub fn miss_at(ship: Ship, pour: Pour, weight: F64) -> F64 {
 
 // Tries the pour first, and then at each weight in turn, `step` apart.
 pub fn is_too_big(job: Job, pour: Pour, step: Tonnes) -> Bool {
-  if is_within_limits(job, [pour]) { return false }
+  if is_within_limits(job, [:pour(pour)]) { return false }
   var weight: Tonnes = job.start.weight
   while weight + pour.weight <= job.start.weight + job.pours.sum(other => other.weight) {
     if miss_at(job.ship, pour, F64(weight)) <= float_error { return false }
@@ -140,7 +162,7 @@ pub fn random_job(seed: u64, holds: Int) -> Job {
 // The same job, in a berth that's little deeper than she is when she's loaded.
 pub fn in_shallow_berth(take job: Job, seed: u64) -> Job {
   var rng = random.new(seed)
-  loaded = figures_after(job, job.pours)
+  loaded = figures_after(job, actions_of(job))
   deepest = (1_000.0 * max(loaded.bow(), loaded.stern())).to_int() else panic("it's finite")
   job.ship.limits.max_end_draft = Metres.units(deepest - 10 + rng.below(100))
   job
@@ -151,9 +173,9 @@ fn is_rounded(shown: F64, exact: F64) -> Bool {
   (shown - exact).abs() < 0.001 + float_error and shown.abs() >= exact.abs() - float_error
 }
 
-pub fn expect_figures(job: Job, aboard: [Pour], condition: Condition) {
-  figures = figures_after(job, aboard)
-  expect condition.weight == job.start.weight + aboard.sum(pour => pour.weight)
+pub fn expect_figures(job: Job, done: [Action], condition: Condition) {
+  figures = figures_after(job, done)
+  expect condition.weight == weight_after(job, done)
   expect is_rounded(F64(condition.draft), figures.draft)
   expect is_rounded(F64(condition.bow_draft), figures.bow())
   expect is_rounded(F64(condition.stern_draft), figures.stern())
@@ -161,13 +183,13 @@ pub fn expect_figures(job: Job, aboard: [Pour], condition: Condition) {
   expect is_rounded(F64(condition.list), figures.list)
 }
 
-// Returns the job's pours that the steps leave out.
-pub fn expect_safe_steps(job: Job, steps: [Step]) -> List<Pour> {
-  var aboard = List<Pour>(), left = copy job.pours
+// Returns the job's actions that the steps leave out.
+pub fn expect_safe_steps(job: Job, steps: [Step]) -> List<Action> {
+  var done = List<Action>(), left = actions_of(job)
   for step in steps {
-    aboard.push(left.remove(left.find(step.pour) else panic("the job has no such pour left")))
-    expect is_within_limits(job, aboard)
-    expect_figures(job, aboard, step.condition)
+    done.push(left.remove(left.find(step.action) else panic("the job has no such action left")))
+    expect is_within_limits(job, done)
+    expect_figures(job, done, step.condition)
   }
 
   left
@@ -178,11 +200,11 @@ pub fn expect_sound_plan(job: Job, steps: [Step]) { expect expect_safe_steps(job
 pub fn expect_sound_attempt(job: Job, attempt: Attempt) {
   expect oversized_in(job) == []
   left = expect_safe_steps(job, attempt.steps)
-  expect Set.of(attempt.next.map(step => step.pour)) == Set.of(left)
+  expect Set.of(attempt.next.map(step => step.action)) == Set.of(left)
   expect attempt.next.sum(step => step.count) == left.size
   for step in attempt.next {
-    expect step.count == left.count(pour => pour == step.pour)
-    expect_figures(job, attempt.steps.map(done => done.pour) + [step.pour], step.condition)
+    expect step.count == left.count(action => action == step.action)
+    expect_figures(job, attempt.steps.map(made => made.action) + [step.action], step.condition)
   }
 }
 
@@ -200,7 +222,7 @@ pub fn oversized_in(job: Job) -> List<Oversized> {
 }
 
 pub fn expect_sound_oversized(job: Job, oversized: [Oversized]) {
-  expect is_within_limits(job, job.pours)
+  expect is_within_limits(job, actions_of(job))
   expect not oversized.is_empty() and oversized == oversized_in(job)
 }
 
@@ -214,7 +236,7 @@ test "the planner agrees with trying every order" {
         expect_sound_plan(job, steps)
         planned += 1
       }
-      :ends_outside_limits(_) => expect not is_within_limits(job, job.pours)
+      :ends_outside_limits(_) => expect not is_within_limits(job, actions_of(job))
       :too_big(oversized) => {
         expect_sound_oversized(job, oversized)
         expect not some_order_works(job)
@@ -222,7 +244,7 @@ test "the planner agrees with trying every order" {
       }
       :no_order_works(attempt) => {
         expect_sound_attempt(job, attempt)
-        expect attempt.steps.size == longest_run(job, [], job.pours)
+        expect attempt.steps.size == longest_run(job, [], actions_of(job))
         expect not some_order_works(job)
         ruled_out += 1
       }
@@ -244,14 +266,14 @@ test "in a shallow berth, the planner agrees with trying every order" {
         expect_sound_plan(job, steps)
         if planner.plan(deep) != :planned(steps) { reordered += 1 }
       }
-      :ends_outside_limits(_) => expect not is_within_limits(job, job.pours)
+      :ends_outside_limits(_) => expect not is_within_limits(job, actions_of(job))
       :too_big(oversized) => {
         expect_sound_oversized(job, oversized)
         expect not some_order_works(job)
       }
       :no_order_works(attempt) => {
         expect_sound_attempt(job, attempt)
-        expect attempt.steps.size == longest_run(job, [], job.pours) < job.pours.size
+        expect attempt.steps.size == longest_run(job, [], actions_of(job)) < actions_of(job).size
         if some_order_works(deep) { ruled_out += 1 }
       }
       :gave_up(_) => panic("seven pours need few tries")

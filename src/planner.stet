@@ -1,19 +1,19 @@
 // The library's way in: `plan` takes a loading job, and orders its pours or says why it didn't.
 import ./fit
 import ./hydrostatics
-import ./job { Job, Pour }
+import ./job { Action, Job, Pour }
 import ./search
 import ./ship { Condition, Load, Ship }
 import ./units { Tonnes }
 
-// A pour, and how the ship floats after it.
-pub data Step { pour: Pour, condition: Condition }
+// An action, and how the ship floats after it.
+pub data Step { action: Action, condition: Condition }
 
-// The furthest that a search got. `next` has each different pour that was left.
+// The furthest that a search got. `next` has each different action that was left.
 pub data Attempt { steps: List<Step>, next: List<Leftover> }
 
-// A pour, how many like it are left, and how the ship would float if one of them came next.
-pub data Leftover { pour: Pour, count: Size, condition: Condition }
+// An action, how many like it are left, and how the ship would float if one of them came next.
+pub data Leftover { action: Action, count: Size, condition: Condition }
 
 // A pour that's too big to fit anywhere, and how many like it the job has.
 pub data Oversized { pour: Pour, count: Size }
@@ -47,18 +47,20 @@ pub fn plan(job: Job, max_tries: Size = default_max_tries) -> Outcome {
   // A job is refused exactly when the ship starts or ends at a weight beyond the table.
   claim fails
     == (job.start.weight < rows[0].weight
-      or job.kilograms(job.pours) > rows[rows.size - 1].weight.units)
+      or job.kilograms(job.all_actions()) > rows[rows.size - 1].weight.units)
 
   // A refusal gives that weight, and the table's own range.
   claim if fails BeyondTable { occasion, weight, lowest, highest } {
-    weight.units == job.kilograms(if occasion is :starting { [] } else { job.pours })
+    weight.units == job.kilograms(if occasion is :starting { [] } else { job.all_actions() })
       and not (lowest <= weight <= highest)
       and lowest == rows[0].weight
       and highest == rows[rows.size - 1].weight
   }
 
   // A plan has each pour once, and the ship is within every limit after each.
-  claim if succeeds and result is :planned(steps) { job.is_solved_by(steps.map(step => step.pour)) }
+  claim if succeeds and result is :planned(steps) {
+    job.is_solved_by(steps.map(step => step.action))
+  }
 
   // Each step has the ship's figures after that pour.
   claim if succeeds and result is :planned(steps) { has_true_figures(job, steps) }
@@ -81,42 +83,42 @@ pub fn plan(job: Job, max_tries: Size = default_max_tries) -> Outcome {
 
   // A cargo that could have been loaded is never called impossible.
   claim if succeeds and result is :ends_outside_limits(_) | :too_big(_) | :no_order_works(_) {
-    every order: List<Pour> { not job.is_solved_by(order) }
+    every order: List<Action> { not job.is_solved_by(order) }
   }
 
   // A cargo that would end outside the limits is always told so, however few the tries.
-  claim if succeeds and not job.pours.is_empty() {
-    (result is :ends_outside_limits(_)) == not job.is_safe_with(job.pours)
+  claim if succeeds and not job.all_actions().is_empty() {
+    (result is :ends_outside_limits(_)) == not job.is_safe_with(job.all_actions())
   }
 
   // Any other cargo with a pour that's too big is told that, however few the tries.
   claim if succeeds and result is not :ends_outside_limits(_) {
     (result is :too_big(_))
-      == any pour in job.pours { fit.never_fits(job, pour, job.kilograms(job.pours)) }
+      == any pour in job.pours { fit.never_fits(job, pour, job.kilograms(job.all_actions())) }
   }
 
   claim if succeeds and result is :too_big(oversized) { shows_what_is_too_big(job, oversized) }
 
   // It only gives up if it had too few tries to look at every selection of the pours.
-  claim if succeeds and result is :gave_up(_) { max_tries < search.enough_tries(job.pours) }
+  claim if succeeds and result is :gave_up(_) { max_tries < search.enough_tries(job.all_actions()) }
 
   // So the default settles any 19 pours, and seven holds that each take up to seven equal pours.
   claim if succeeds and result is :gave_up(_) and max_tries >= default_max_tries {
-    job.pours.size > 19
-      and (search.kinds_of(job.pours).size > 7
-        or any pour in job.pours { job.pours.count_of(pour) > 7 })
+    job.all_actions().size > 19
+      and (search.kinds_of(job.all_actions()).size > 7
+        or any action in job.all_actions() { job.all_actions().count_of(action) > 7 })
   } by {
-    search.tries_for_few_pours(job.pours)
-    search.tries_for_few_kinds(job.pours)
+    search.tries_for_few_actions(job.all_actions())
+    search.tries_for_few_kinds(job.all_actions())
   }
 
   // The figures that explain a failure are the ship's own too.
   claim if succeeds and result is :ends_outside_limits(condition) {
-    job.floats_as(condition, job.pours) and not limits.allow(condition)
+    job.floats_as(condition, job.all_actions()) and not limits.allow(condition)
   }
 
   claim if succeeds and result is :no_order_works(attempt) | :gave_up(attempt) {
-    order = attempt.steps.map(step => step.pour)
+    order = attempt.steps.map(step => step.action)
     job.can_begin_with(order)
       and has_true_figures(job, attempt.steps)
       and shows_what_is_left(job, order, attempt.next)
@@ -126,9 +128,10 @@ pub fn plan(job: Job, max_tries: Size = default_max_tries) -> Outcome {
   check_weight(job.ship, :starting, job.start.weight)
   check_weight(job.ship, :loaded, job.start.weight + job.pours.sum(pour => pour.weight))
 
-  loaded = total_load(job, job.pours)
-  if not job.pours.is_empty() and job.ship.safe_condition(loaded) is none {
-    prove every order: List<Pour> { not job.is_solved_by(order) } by {
+  actions = job.actions()
+  loaded = total_load(job, actions)
+  if not actions.is_empty() and job.ship.safe_condition(loaded) is none {
+    prove every order: List<Action> { not job.is_solved_by(order) } by {
       job.every_order_ends_alike(order)
     }
 
@@ -137,7 +140,7 @@ pub fn plan(job: Job, max_tries: Size = default_max_tries) -> Outcome {
 
   oversized = oversized_pours(job, Tonnes.units(loaded.kilograms))
   if not oversized.is_empty() {
-    prove every order: List<Pour> { not job.is_solved_by(order) } by {
+    prove every order: List<Action> { not job.is_solved_by(order) } by {
       fit.no_order_has(job, oversized[0].pour, order)
     }
 
@@ -164,7 +167,7 @@ fn check_weight(ship: Ship, occasion: Occasion, weight: Tonnes) {
 }
 
 fn oversized_pours(job: Job, loaded: Tonnes) -> List<Oversized> {
-  proved require loaded.units == job.kilograms(job.pours)
+  proved require loaded.units == job.kilograms(job.all_actions())
   claim shows_what_is_too_big(job, result)
   claim every big in result {
     job.pours.has(big.pour) and fit.never_fits(job, big.pour, loaded.units)
@@ -174,14 +177,14 @@ fn oversized_pours(job: Job, loaded: Tonnes) -> List<Oversized> {
     if fit.never_fits(job, pour, loaded.units) { not result.is_empty() }
   }
 
-  (kinds, counts) = search.group(job.pours)
+  (kinds, counts) = search.group(job.actions())
   bands = fit.bands_of(job.ship)
   var oversized = List<Oversized>()
-  for kind, pour in kinds {
-    invariant oversized.map(big => big.pour)
-      == kinds[..kind].filter(other => fit.never_fits(job, other, job.kilograms(job.pours)))
+  for kind, action in kinds {
+    invariant oversized.map(big => Action.pour(big.pour))
+      == kinds[..kind].filter(other => is_oversized(job, other))
 
-    if fit.is_too_big(job, bands, pour, loaded) {
+    if action is :pour(pour) and fit.is_too_big(job, bands, pour, loaded) {
       oversized.push(Oversized { pour, count: counts[kind] })
     }
   }
@@ -189,52 +192,54 @@ fn oversized_pours(job: Job, loaded: Tonnes) -> List<Oversized> {
   oversized
 }
 
-fn total_load(job: Job, aboard: [Pour]) -> Load {
-  claim job.adds_up_to(aboard, result)
+fn total_load(job: Job, done: [Action]) -> Load {
+  claim job.adds_up_to(done, result)
 
   var load = job.start.load()
-  for pour in aboard { load = load.plus(pour.load()) }
+  for action in done { load = load.plus(action.load()) }
 
   load
 }
 
-fn steps_of(job: Job, order: [Pour]) -> List<Step> {
-  claim result.map(step => step.pour) == order
+fn steps_of(job: Job, order: [Action]) -> List<Step> {
+  claim result.map(step => step.action) == order
   claim has_true_figures(job, result)
   claim if job.stays_safe(order) {
     every step in result { job.ship.limits.allow(step.condition) }
   }
 
   var steps = List<Step>(), load = job.start.load()
-  for i, pour in order {
-    invariant steps.map(step => step.pour) == order[..i], job.adds_up_to(order[..i], load)
+  for i, action in order {
+    invariant steps.map(step => step.action) == order[..i], job.adds_up_to(order[..i], load)
     invariant every done, step in steps { job.floats_as(step.condition, order[..done + 1]) }
 
-    load = load.plus(pour.load())
-    steps.push(Step { pour, condition: condition_of(job.ship, load) })
+    load = load.plus(action.load())
+    steps.push(Step { action, condition: condition_of(job.ship, load) })
   }
 
   steps
 }
 
-fn attempt_of(job: Job, order: [Pour]) -> Attempt {
-  claim result.steps.map(step => step.pour) == order
+fn attempt_of(job: Job, order: [Action]) -> Attempt {
+  claim result.steps.map(step => step.action) == order
   claim has_true_figures(job, result.steps)
   claim shows_what_is_left(job, order, result.next)
 
-  var left = Map<Pour, Int>()
-  for i, pour in job.pours {
-    invariant every other: Pour { (left.get(other) else 0) == job.pours[..i].count_of(other) }
-
-    left.increment(pour)
-  }
-
-  for i, pour in order {
-    invariant every other: Pour {
-      (left.get(other) else 0) == job.pours.count_of(other) - order[..i].count_of(other)
+  var left = Map<Action, Int>()
+  for i, action in job.actions() {
+    invariant every other: Action {
+      (left.get(other) else 0) == job.all_actions()[..i].count_of(other)
     }
 
-    left[pour] -= 1
+    left.increment(action)
+  }
+
+  for i, action in order {
+    invariant every other: Action {
+      (left.get(other) else 0) == job.all_actions().count_of(other) - order[..i].count_of(other)
+    }
+
+    left[action] -= 1
   }
 
   left.retain((_, count) => count > 0)
@@ -242,10 +247,10 @@ fn attempt_of(job: Job, order: [Pour]) -> Attempt {
   reached = total_load(job, order)
   Attempt {
     steps: steps_of(job, order),
-    next: left.map((pour, count) => Leftover {
-      pour,
+    next: left.map((action, count) => Leftover {
+      action,
       count,
-      condition: condition_of(job.ship, reached.plus(pour.load())),
+      condition: condition_of(job.ship, reached.plus(action.load())),
     }),
   }
 }
@@ -254,29 +259,35 @@ fn condition_of(ship: Ship, load: Load) -> Condition {
   ship.condition(load) else panic("the table covers every weight from starting to loaded")
 }
 
-// Each step shows the ship with its own pour and all the earlier ones aboard.
+// Each step shows the ship with its own action and all the earlier ones done.
 spec fn has_true_figures(job: Job, steps: [Step]) -> Bool {
-  order = steps.map(step => step.pour)
+  order = steps.map(step => step.action)
   every i, step in steps { job.floats_as(step.condition, order[..i + 1]) }
 }
 
-// `next` has each different pour that `order` leaves over, once, with how many are left and the
-// ship's figures if that pour came straight after `order`.
-spec fn shows_what_is_left(job: Job, order: [Pour], next: [Leftover]) -> Bool {
-  (every pour in job.pours {
-    if order.count_of(pour) < job.pours.count_of(pour) { next.any(left => left.pour == pour) }
+// `next` has each different action that `order` leaves over, once, with how many are left and the
+// ship's figures if that action came straight after `order`.
+spec fn shows_what_is_left(job: Job, order: [Action], next: [Leftover]) -> Bool {
+  (every action in job.all_actions() {
+    if order.count_of(action) < job.all_actions().count_of(action) {
+      next.any(left => left.action == action)
+    }
   })
-    and next.all_distinct(left => left.pour)
+    and next.all_distinct(left => left.action)
     and every left in next {
       left.count > 0
-        and left.count == job.pours.count_of(left.pour) - order.count_of(left.pour)
-        and job.floats_as(left.condition, order + [left.pour])
+        and left.count == job.all_actions().count_of(left.action) - order.count_of(left.action)
+        and job.floats_as(left.condition, order + [left.action])
     }
 }
 
 // `oversized` has each different pour that's too big, once, in the job's order and with its count.
 spec fn shows_what_is_too_big(job: Job, oversized: [Oversized]) -> Bool {
-  oversized.map(big => big.pour) == search.kinds_of(job.pours)
-      .filter(pour => fit.never_fits(job, pour, job.kilograms(job.pours)))
+  oversized.map(big => Action.pour(big.pour))
+      == search.kinds_of(job.all_actions()).filter(action => is_oversized(job, action))
     and every big in oversized { big.count == job.pours.count_of(big.pour) }
+}
+
+spec fn is_oversized(job: Job, action: Action) -> Bool {
+  action is :pour(pour) and fit.never_fits(job, pour, job.kilograms(job.all_actions()))
 }

@@ -1,5 +1,5 @@
 import random
-import ./barge { job_of, pour_at }
+import ./barge { job_of, pour_at, pouring }
 import ./hydrostatics { Row }
 import ./job { Start }
 import ./model
@@ -11,7 +11,7 @@ test "a plan says how the ship floats after each pour" {
   (bow, stern) = (pour_at(15, 2), pour_at(-7))
   expect plan(job_of([bow, stern])) == :planned([
     Step {
-      pour: stern,
+      action: :pour(stern),
       condition: Condition {
         weight: 1_100,
         draft: 1.1,
@@ -22,7 +22,7 @@ test "a plan says how the ship floats after each pour" {
       },
     },
     Step {
-      pour: bow,
+      action: :pour(bow),
       condition: Condition {
         weight: 1_200,
         draft: 1.2,
@@ -63,10 +63,10 @@ test "a failed search says how far it got, and what each pour that's left would 
   (aft, bow, stern) = (pour_at(-5), pour_at(18), pour_at(-16))
   :no_order_works(attempt) =
     plan(job_of([bow, stern, aft, bow, stern])) else panic("no order works")
-  expect attempt.steps.map(step => step.pour) == [aft]
+  expect attempt.steps.map(step => step.action) == pouring([aft])
   expect attempt.next == [
     Leftover {
-      pour: bow,
+      action: :pour(bow),
       count: 2,
       condition: Condition {
         weight: 1_200,
@@ -78,7 +78,7 @@ test "a failed search says how far it got, and what each pour that's left would 
       },
     },
     Leftover {
-      pour: stern,
+      action: :pour(stern),
       count: 2,
       condition: Condition {
         weight: 1_200,
@@ -118,7 +118,7 @@ test "a pour that only the berth stops from coming first can be too big" {
 test "the ship may start outside her limits, if the first pour brings her inside" {
   start = Start { weight: 1_000, forward: -2 }
   expect plan(job_of([pour_at(1), pour_at(12)], start)) is :planned([first, _])
-    and first.pour == pour_at(12)
+    and first.action == :pour(pour_at(12))
   expect plan(job_of([pour_at(6), pour_at(7)], start)) is :no_order_works(_)
   expect plan(job_of([], start)) == :planned([])
 }

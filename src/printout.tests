@@ -4,7 +4,7 @@ import json
 import server/scenarios { run_command }
 import ./barge { job_of, pour_at }
 import ./bulk_carrier
-import ./job { Job, Pour }
+import ./job { Action, Job, Pour }
 import ./main
 import ./model
 import ./planner { Attempt, Step }
@@ -102,7 +102,7 @@ fn expect_steps(job: Job, paragraphs: [Text], steps: [Step]) -> List<Text> {
   var printed = List<Step>()
   for i, row in rows[2..] {
     expect row[0] == "{i + 1}"
-    printed.push(Step { pour: read_pour(row[1..5]), condition: read_condition(row[5..]) })
+    printed.push(Step { action: :pour(read_pour(row[1..5])), condition: read_condition(row[5..]) })
   }
 
   expect printed == steps
@@ -121,9 +121,9 @@ fn expect_attempt(job: Job, paragraphs: [Text], headline: Str, attempt: Attempt)
   expect rest.size == 2 and rest[0] == "Still to pour:"
   rows = rest[1].lines().map(line => cells_of(line))
   expect rows[0].join("|") == "Count|Hold|Pour t|Forward m|Starboard m|If it came next"
-  expect rows[1..].map(row => (row[0], read_pour(row[1..5]), row[5..].join("|")))
+  expect rows[1..].map(row => (row[0], Action.pour(read_pour(row[1..5])), row[5..].join("|")))
     == attempt.next.map(
-      left => ("{left.count}", left.pour, verdict_on(job.ship.limits, left.condition))
+      left => ("{left.count}", left.action, verdict_on(job.ship.limits, left.condition))
     )
   model.expect_sound_attempt(job, attempt)
 }
@@ -152,7 +152,7 @@ fn expect_printout(job: Job, max_tries: Size) -> Ending {
       expect text
         == "Proved that no order works: whatever the order, the last pour leaves her outside her limits.\n"
           + "  {verdict_on(job.ship.limits, loaded)}"
-      model.expect_figures(job, job.pours, loaded)
+      model.expect_figures(job, model.actions_of(job), loaded)
       :ends_outside_limits
     }
     :too_big(oversized) => {

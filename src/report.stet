@@ -1,6 +1,6 @@
 // Words the planner's outcome for the chief officer.
 import unicode
-import ./job { Job, Pour }
+import ./job { Action, Job, Pour }
 import ./planner { Attempt, Outcome, Oversized, Step }
 import ./ship { Breach, Condition, Limits }
 import ./units { Degrees, Metres }
@@ -42,7 +42,7 @@ fn attempt_text(job: Job, attempt: Attempt) -> Text {
   var rows: List<List<Text>> = [["Count"] + pour_headings + ["If it came next"]]
   for left in attempt.next {
     verdict = breaches_text(job.ship.limits, left.condition)
-    rows.push(["{left.count}"] + pour_cells(left.pour) + [verdict])
+    rows.push(["{left.count}"] + action_cells(left.action) + [verdict])
   }
 
   "This is not a plan. The furthest attempt made {attempt.steps.size} of {pours_text(job.pours.size)}:\n\n"
@@ -59,7 +59,7 @@ fn steps_table(job: Job, steps: [Step]) -> Text {
   rows.push(["Step"] + pour_headings + condition_headings)
   rows.push(["start", "", "", "", ""] + condition_cells(start))
   for i, step in steps {
-    rows.push(["{i + 1}"] + pour_cells(step.pour) + condition_cells(step.condition))
+    rows.push(["{i + 1}"] + action_cells(step.action) + condition_cells(step.condition))
   }
 
   var text = unicode.format_table(rows, [:left, :left] + List.filled(7, unicode.Align.right))
@@ -68,6 +68,12 @@ fn steps_table(job: Job, steps: [Step]) -> Text {
   }
 
   text
+}
+
+fn action_cells(action: Action) -> List<Text> {
+  match action {
+    :pour(pour) => pour_cells(pour)
+  }
 }
 
 const pour_headings: List<Text> = ["Hold", "Pour t", "Forward m", "Starboard m"]

@@ -1,53 +1,53 @@
-// A depth-first search for an order of pours that keeps the ship within her limits.
+// A depth-first search for an order of actions that keeps the ship within her limits.
 //
-// How the ship floats depends on which pours are aboard, and not on the order that they came in. So
-// the search remembers each set of pours that led nowhere, and never explores it again. It also
-// treats equal pours as one kind, and only counts how many of each kind are left.
+// How the ship floats depends on which actions are done, and not on the order that they came in. So
+// the search remembers each set of actions that led nowhere, and never explores it again. It also
+// treats equal actions as one kind, and only counts how many of each kind are left.
 part proofs/search, proofs/tries
 
-import ./job { Job, Pour }
+import ./job { Action, Job }
 import ./ship { Condition, Limits, Load, Tilt }
 
-// `furthest` is the longest run of pours that the search found to be within limits.
+// `furthest` is the longest run of actions that the search found to be within limits.
 pub type Verdict =
-  | found(order: List<Pour>)
-  | exhausted(furthest: List<Pour>)
-  | out_of_tries(furthest: List<Pour>)
+  | found(order: List<Action>)
+  | exhausted(furthest: List<Action>)
+  | out_of_tries(furthest: List<Action>)
 
-// A point part of the way through loading. `left` counts the pours of each kind that are to come.
+// A point part of the way through loading. `left` counts the actions of each kind that are to come.
 type Stage { load: Load, left: List<Size> }
 
 // A stage on the search's current path, with the kinds that might still lead on from it. The most
 // promising is last.
 type Fork { stage: Stage, choices: List<Size> }
 
-// Looking at a stage costs one try for each kind of pour, so `max_tries` limits both time and
-// memory, however many pours there are.
+// Looking at a stage costs one try for each kind of action, so `max_tries` limits both time and
+// memory, however many actions there are.
 pub fn find_order(job: Job, max_tries: Size) -> Verdict {
   claim if result is :found(order) { job.is_solved_by(order) }
   claim if result is :exhausted(_) {
-    every order: List<Pour> { not job.is_solved_by(order) }
+    every order: List<Action> { not job.is_solved_by(order) }
   }
 
   claim if result is :exhausted(run) | :out_of_tries(run) { job.can_begin_with(run) }
-  claim if result is :out_of_tries(_) { max_tries < enough_tries(job.pours) }
+  claim if result is :out_of_tries(_) { max_tries < enough_tries(job.all_actions()) }
 
-  if job.pours.is_empty() { return :found([]) }
-  (kinds, counts) = group(job.pours)
+  (kinds, counts) = group(job.actions())
+  if kinds.is_empty() { return :found([]) }
   if max_tries < kinds.size { return :out_of_tries([]) }
 
   first = Stage { load: job.start.load(), left: counts }
   spec root = first
   spec var opened: [Stage] = [first]
   var path: List<Fork> = [fork_at(job, kinds, first)]
-  var order = List<Pour>(), furthest = List<Pour>()
-  var in_common = 0  // Those two begin with this many of the same pours, which needn't be copied.
+  var order = List<Action>(), furthest = List<Action>()
+  var in_common = 0  // Those two begin with this many of the same actions, which needn't be copied.
   var dead_ends = Set<Stage>(), tries_left = max_tries - kinds.size
   proof reached_is_stage(job, kinds, root, order)
   while not path.is_empty() {
     decreases (tries_left, path.size, path.last()?.choices.size else 0)
     invariant path.is_empty() or path.size == order.size + 1
-    invariant job.stays_safe(order), order.all(pour => kinds.has(pour))
+    invariant job.stays_safe(order), order.all(action => kinds.has(action))
     invariant job.can_begin_with(order), job.can_begin_with(furthest)
     invariant furthest[..in_common] == order[..in_common]
     invariant every depth, fork in path { is_reached_by(job, kinds, fork.stage, order[..depth]) }
@@ -88,7 +88,7 @@ pub fn find_order(job: Job, max_tries: Size) -> Verdict {
       continue
     }
 
-    proof one_more_pour(job, kinds, fork.stage, kind, next, order)
+    proof one_more_action(job, kinds, fork.stage, kind, next, order)
     prove every earlier in path { earlier.stage.left[kind] > next.left[kind] }
     prove not opened.has(next)  // It's neither a dead end nor on the path.
     order.push(kinds[kind])
@@ -112,18 +112,18 @@ pub fn find_order(job: Job, max_tries: Size) -> Verdict {
   :exhausted(furthest)
 }
 
-// Returns the different pours, and how many there are of each.
-pub fn group(pours: [Pour]) -> (List<Pour>, List<Size>) {
-  claim are_kinds_of(pours, result.0) and result.1.size == result.0.size
-  claim result.0 == kinds_of(pours)
-  claim every kind, pour in result.0 { result.1[kind] == pours.count_of(pour) }
+// Returns the different actions, and how many there are of each.
+pub fn group(actions: [Action]) -> (List<Action>, List<Size>) {
+  claim are_kinds_of(actions, result.0) and result.1.size == result.0.size
+  claim result.0 == kinds_of(actions)
+  claim every kind, action in result.0 { result.1[kind] == actions.count_of(action) }
 
-  var counts = Map<Pour, Size>()
-  for i, pour in pours {
-    invariant every other: Pour { (counts.get(other) else 0) == pours[..i].count_of(other) }
-    invariant counts.keys() == kinds_of(pours[..i])
+  var counts = Map<Action, Size>()
+  for i, action in actions {
+    invariant every other: Action { (counts.get(other) else 0) == actions[..i].count_of(other) }
+    invariant counts.keys() == kinds_of(actions[..i])
 
-    counts.get_or_insert(pour, 0) += 1
+    counts.get_or_insert(action, 0) += 1
   }
 
   (counts.keys(), counts.values())
@@ -131,7 +131,7 @@ pub fn group(pours: [Pour]) -> (List<Pour>, List<Size>) {
 
 fn Stage.is_finished(self) -> Bool { @left.all(count => count == 0) }
 
-fn Stage.after(self, kinds: [Pour], kind: Size) -> Stage {
+fn Stage.after(self, kinds: [Action], kind: Size) -> Stage {
   claim follows(result, self, kinds, kind)
 
   var left = copy @left
@@ -139,14 +139,14 @@ fn Stage.after(self, kinds: [Pour], kind: Size) -> Stage {
   Stage { load: @load.plus(kinds[kind].load()), left }
 }
 
-fn fork_at(job: Job, kinds: [Pour], take stage: Stage) -> Fork {
+fn fork_at(job: Job, kinds: [Action], take stage: Stage) -> Fork {
   claim result.stage == old stage
   claim has_safe_choices(job, kinds, result)
   claim if not result.stage.is_finished() { keeps_routes(job, kinds, result) }
 
   now = job.ship.condition(stage.load) else panic("the planner refuses a start beyond the table")
   var safe = List<(Size, F64)>()
-  for kind, pour in kinds {
+  for kind, action in kinds {
     invariant every choice in safe { is_open(job, kinds, stage, choice.0) }
     invariant every earlier in 0..kind {
       if route_takes(job, kinds, stage, earlier) { safe.any(choice => choice.0 == earlier) }
@@ -154,7 +154,7 @@ fn fork_at(job: Job, kinds: [Pour], take stage: Stage) -> Fork {
 
     proof routes_take_open_kinds(job, kinds, stage, kind)
 
-    if stage.left[kind] > 0 and job.ship.safe_tilt(stage.load.plus(pour.load())) is some(tilt) {
+    if stage.left[kind] > 0 and job.ship.safe_tilt(stage.load.plus(action.load())) is some(tilt) {
       safe.push((kind, cost_of(job.ship.limits, now, tilt)))
     }
   }
@@ -164,11 +164,12 @@ fn fork_at(job: Job, kinds: [Pour], take stage: Stage) -> Fork {
   Fork { stage, choices: safe.map(((kind, _)) => kind) }
 }
 
-// The pour with the lowest cost is tried first. That's all it decides, so floats are good enough.
+// The action with the lowest cost is tried first. That's all it decides, so floats are good enough.
 //
 // Usually it's the one that leaves her nearest the middle of her limits. But if she starts outside
-// them, she has room for a pour that may never fit again, so it's the one that swings her furthest.
-// On a large job, the search would run out of tries before it backed out to its first choice.
+// them, she has room for an action that may never fit again, so it's the one that swings her
+// furthest. On a large job, the search would run out of tries before it backed out to its first
+// choice.
 fn cost_of(limits: Limits, before: Condition, after: Tilt) -> F64 {
   if limits.allow(before) {
     middle = (F64(limits.max_trim_by_stern) - F64(limits.max_trim_by_head)) / 2.0
@@ -189,25 +190,25 @@ fn share(used: F64, room: F64) -> F64 {
   if room == 0.0 { 0.0 } else { used / room }
 }
 
-// With this many tries, the search can try every kind of pour after every selection of pours.
-pub spec fn enough_tries(pours: [Pour]) -> Int {
-  kinds_of(pours).size * selections(pours, kinds_of(pours))
+// With this many tries, the search can try every kind of action after every selection of actions.
+pub spec fn enough_tries(actions: [Action]) -> Int {
+  kinds_of(actions).size * selections(actions, kinds_of(actions))
 }
 
-// Each different pour, once.
-pub spec fn kinds_of(pours: [Pour]) -> [Pour] {
-  claim are_kinds_of(pours, result), every kind in result { pours.has(kind) }
-  claim result.size <= pours.size
+// Each different action, once.
+pub spec fn kinds_of(actions: [Action]) -> [Action] {
+  claim are_kinds_of(actions, result), every kind in result { actions.has(kind) }
+  claim result.size <= actions.size
 
-  last = pours.last() else return []
-  earlier = kinds_of(pours[..pours.size - 1])
+  last = actions.last() else return []
+  earlier = kinds_of(actions[..actions.size - 1])
   if earlier.has(last) { earlier } else { earlier + [last] }
 }
 
-// How many ways there are to choose some pours of each kind, from none of them to all.
-spec fn selections(pours: [Pour], kinds: [Pour]) -> Int {
+// How many ways there are to choose some actions of each kind, from none of them to all.
+spec fn selections(actions: [Action], kinds: [Action]) -> Int {
   claim result >= 1
 
   last = kinds.last() else return 1
-  selections(pours, kinds[..kinds.size - 1]) * (pours.count_of(last) + 1)
+  selections(actions, kinds[..kinds.size - 1]) * (actions.count_of(last) + 1)
 }

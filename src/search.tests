@@ -1,5 +1,5 @@
-import ./barge { job_of, pour_at }
-import ./job { Start }
+import ./barge { job_of, pour_at, pouring }
+import ./job { Pour, Start }
 import ./units { Metres }
 
 fn search(pours: [Pour], max_tries: Size = 1_000_000) -> Verdict {
@@ -10,23 +10,23 @@ test "no pours need no order" { expect search([], max_tries: 0) == :found([]) }
 
 test "pours alternate to keep the trim and the list" {
   (bow, stern) = (pour_at(8), pour_at(-8))
-  expect search([bow, bow, stern, stern]) == :found([bow, stern, bow, stern])
+  expect search([bow, bow, stern, stern]) == :found(pouring([bow, stern, bow, stern]))
 
   (port_side, starboard_side) = (pour_at(0, -8), pour_at(0, 8))
   expect search([port_side, port_side, starboard_side])
-    == :found([port_side, starboard_side, port_side])
+    == :found(pouring([port_side, starboard_side, port_side]))
 }
 
 test "the pour that leaves her nearest the middle of her limits is tried first" {
   (listing, upright) = (pour_at(1, 5), pour_at(2))
-  expect search([listing, upright]) == :found([upright, listing])
+  expect search([listing, upright]) == :found(pouring([upright, listing]))
 
   // The middle is now half a metre by the stern, and there's no room at all to list.
   (level, aft) = (pour_at(0), pour_at(-4))
   var job = job_of(each([level, aft], [aft, level]))
   job.ship.limits.max_trim_by_head = 0
   job.ship.limits.max_list = 0
-  expect find_order(job, max_tries: 100) == :found([aft, level])
+  expect find_order(job, max_tries: 100) == :found(pouring([aft, level]))
 }
 
 test "from outside her limits, the pour that swings her furthest is tried first" {
@@ -34,24 +34,24 @@ test "from outside her limits, the pour that swings her furthest is tried first"
   // plan.
   (big, levelling, aft) = (pour_at(15), pour_at(12), pour_at(-6))
   job = job_of([levelling, aft, big], Start { weight: 1_000, forward: -1.2 })
-  expect find_order(job, max_tries: 100) == :found([big, aft, levelling])
+  expect find_order(job, max_tries: 100) == :found(pouring([big, aft, levelling]))
 }
 
 test "a dead end is backed out of" {
   // The big pour needs the full metre by the stern first, which the gentlest start would spoil.
   (gentle, aft, big) = (pour_at(-1), pour_at(-10), pour_at(20))
-  expect search([gentle, aft, big]) == :found([aft, big, gentle])
+  expect search([gentle, aft, big]) == :found(pouring([aft, big, gentle]))
 }
 
 test "the last pour has to be within limits too" {
-  expect search([pour_at(6), pour_at(5)]) == :exhausted([pour_at(5)])
+  expect search([pour_at(6), pour_at(5)]) == :exhausted(pouring([pour_at(5)]))
 }
 
 test "a search that's cut short doesn't say that it tried everything" {
   // This has four stages within limits, and three kinds to try at each.
   hopeless = [pour_at(-1), pour_at(-8), pour_at(20)]
-  expect search(hopeless, max_tries: 12) == :exhausted([pour_at(-1), pour_at(-8)])
-  expect search(hopeless, max_tries: 3) == :out_of_tries([pour_at(-1)])
+  expect search(hopeless, max_tries: 12) == :exhausted(pouring([pour_at(-1), pour_at(-8)]))
+  expect search(hopeless, max_tries: 3) == :out_of_tries(pouring([pour_at(-1)]))
   expect search(hopeless, max_tries: each(0..12)) is :out_of_tries(_)
 }
 

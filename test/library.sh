@@ -30,7 +30,7 @@ test "a job is built, planned, described and refused" {
   job = Job { ship, start: Start { weight: 1_000, forward: 0 }, pours: [pour] }
   expect job.starting_condition()
     == Condition { weight: 1_000, draft: 1, bow_draft: 1, stern_draft: 1, trim: 0, list: 0 }
-  expect holdplan.plan(job) is :planned([step]) and step.pour == pour and step.condition.trim == -0.5
+  expect holdplan.plan(job) is :planned([step]) and step.action == :pour(pour) and step.condition.trim == -0.5
   expect holdplan.plan(job, max_tries: 0) is :gave_up(attempt) and attempt.next.size == 1
   expect holdplan.describe(job, holdplan.plan(job)).starts_with("Found an order for 1 pour")
   expect holdplan.plan(Job { ..job, pours: [pour, pour, pour] }) fails BeyondTable {

@@ -3,14 +3,14 @@ part of fit
 
 // An order would have to make the pour first, or else take her from within her limits to within
 // them.
-pub proof fn no_order_has(job: Job, pour: Pour, order: [Pour]) {
-  require job.pours.has(pour), never_fits(job, pour, job.kilograms(job.pours))
+pub proof fn no_order_has(job: Job, pour: Pour, order: [Action]) {
+  require job.pours.has(pour), never_fits(job, pour, job.kilograms(job.all_actions()))
   claim not job.is_solved_by(order)
 
   if job.is_solved_by(order) {
-    if order.find(pour) is some(i) {
-      prove order[..i + 1] == order[..i] + [pour]
-      prove job.kilograms(order) == job.kilograms(job.pours)
+    if order.find(:pour(pour)) is some(i) {
+      prove order[..i + 1] == order[..i] + [Action.pour(pour)]
+      prove job.kilograms(order) == job.kilograms(job.all_actions())
       prove job.start.weight.units
         <= job.kilograms(order[..i])
         <= job.kilograms(order) - pour.weight.units

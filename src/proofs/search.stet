@@ -1,87 +1,85 @@
 // Why the search's answers are right.
 part of search
 
-// `kinds` has each different pour once.
-spec fn are_kinds_of(pours: [Pour], kinds: [Pour]) -> Bool {
-  (every pour in pours { kinds.has(pour) }) and every i, pour in kinds {
-    every j in 0..i { kinds[j] != pour }
+// `kinds` has each different action once.
+spec fn are_kinds_of(actions: [Action], kinds: [Action]) -> Bool {
+  (every action in actions { kinds.has(action) }) and every i, action in kinds {
+    every j in 0..i { kinds[j] != action }
   }
 }
 
-// Making the pours in `aboard`, in any order, brings the job to this stage.
-spec fn is_reached_by(job: Job, kinds: [Pour], stage: Stage, aboard: [Pour]) -> Bool {
-  job.adds_up_to(aboard, stage.load)
+// Doing the actions in `done`, in any order, brings the job to this stage.
+spec fn is_reached_by(job: Job, kinds: [Action], stage: Stage, done: [Action]) -> Bool {
+  job.adds_up_to(done, stage.load)
     and stage.left.size == kinds.size
-    and every kind, pour in kinds {
-      stage.left[kind] == job.pours.count_of(pour) - aboard.count_of(pour)
+    and every kind, action in kinds {
+      stage.left[kind] == job.all_actions().count_of(action) - done.count_of(action)
     }
 }
 
-// `next` is `stage` after one pour of this kind.
-spec fn follows(next: Stage, stage: Stage, kinds: [Pour], kind: Int) -> Bool {
+// `next` is `stage` after one action of this kind.
+spec fn follows(next: Stage, stage: Stage, kinds: [Action], kind: Int) -> Bool {
   0 <= kind < kinds.size
     and kind < stage.left.size
     and next.left.size == stage.left.size
     and (every i, count in stage.left { next.left[i] == count - Int(i == kind) })
-    and next.load.kilograms == stage.load.kilograms + kinds[kind].weight.units
-    and next.load.forward_moment
-      == stage.load.forward_moment + kinds[kind].weight.units * kinds[kind].forward.units
-    and next.load.starboard_moment
-      == stage.load.starboard_moment + kinds[kind].weight.units * kinds[kind].starboard.units
+    and next.load.kilograms == stage.load.kilograms + kinds[kind].kilograms()
+    and next.load.forward_moment == stage.load.forward_moment + kinds[kind].forward_moment()
+    and next.load.starboard_moment == stage.load.starboard_moment + kinds[kind].starboard_moment()
 }
 
-// A pour of this kind is left, and would keep the ship within her limits.
-spec fn is_open(job: Job, kinds: [Pour], stage: Stage, kind: Int) -> Bool {
+// An action of this kind is left, and would keep the ship within her limits.
+spec fn is_open(job: Job, kinds: [Action], stage: Stage, kind: Int) -> Bool {
   0 <= kind < kinds.size
     and kind < stage.left.size
     and stage.left[kind] > 0
     and ship.is_safe(
       job.ship,
-      stage.load.kilograms + kinds[kind].weight.units,
-      stage.load.forward_moment + kinds[kind].weight.units * kinds[kind].forward.units,
-      stage.load.starboard_moment + kinds[kind].weight.units * kinds[kind].starboard.units,
+      stage.load.kilograms + kinds[kind].kilograms(),
+      stage.load.forward_moment + kinds[kind].forward_moment(),
+      stage.load.starboard_moment + kinds[kind].starboard_moment(),
     )
 }
 
-spec fn has_safe_choices(job: Job, kinds: [Pour], fork: Fork) -> Bool {
+spec fn has_safe_choices(job: Job, kinds: [Action], fork: Fork) -> Bool {
   every kind in fork.choices { is_open(job, kinds, fork.stage, kind) }
 }
 
-proof fn one_more_pour(
+proof fn one_more_action(
   job: Job,
-  kinds: [Pour],
+  kinds: [Action],
   stage: Stage,
   kind: Int,
   next: Stage,
-  aboard: [Pour],
+  done: [Action],
 ) {
-  require are_kinds_of(job.pours, kinds)
-  require is_reached_by(job, kinds, stage, aboard), follows(next, stage, kinds, kind)
-  claim is_reached_by(job, kinds, next, aboard + [kinds[kind]])
-  claim if job.stays_safe(aboard) and is_open(job, kinds, stage, kind) {
-    job.stays_safe(aboard + [kinds[kind]])
+  require are_kinds_of(job.all_actions(), kinds)
+  require is_reached_by(job, kinds, stage, done), follows(next, stage, kinds, kind)
+  claim is_reached_by(job, kinds, next, done + [kinds[kind]])
+  claim if job.stays_safe(done) and is_open(job, kinds, stage, kind) {
+    job.stays_safe(done + [kinds[kind]])
   }
 }
 
-proof fn nothing_is_left(job: Job, kinds: [Pour], stage: Stage, aboard: [Pour]) {
-  require are_kinds_of(job.pours, kinds), aboard.all(pour => kinds.has(pour))
-  require is_reached_by(job, kinds, stage, aboard), stage.is_finished()
-  claim is_permutation(aboard, job.pours)
+proof fn nothing_is_left(job: Job, kinds: [Action], stage: Stage, done: [Action]) {
+  require are_kinds_of(job.all_actions(), kinds), done.all(action => kinds.has(action))
+  require is_reached_by(job, kinds, stage, done), stage.is_finished()
+  claim is_permutation(done, job.all_actions())
 }
 
 // Some order that works passes through this stage.
-spec fn is_on_route(job: Job, kinds: [Pour], stage: Stage) -> Bool {
+spec fn is_on_route(job: Job, kinds: [Action], stage: Stage) -> Bool {
   opaque
-  any order: List<Pour> {
+  any order: List<Action> {
     job.is_solved_by(order)
       and any count in 0..=order.size { is_reached_by(job, kinds, stage, order[..count]) }
   }
 }
 
-// Some order that works passes through this stage, and goes on with a pour of this kind.
-spec fn route_takes(job: Job, kinds: [Pour], stage: Stage, kind: Int) -> Bool {
+// Some order that works passes through this stage, and goes on with an action of this kind.
+spec fn route_takes(job: Job, kinds: [Action], stage: Stage, kind: Int) -> Bool {
   opaque
-  0 <= kind < kinds.size and any order: List<Pour> {
+  0 <= kind < kinds.size and any order: List<Action> {
     job.is_solved_by(order) and any count in 0..order.size {
       is_reached_by(job, kinds, stage, order[..count]) and order[count] == kinds[kind]
     }
@@ -89,25 +87,27 @@ spec fn route_takes(job: Job, kinds: [Pour], stage: Stage, kind: Int) -> Bool {
 }
 
 // The fork hasn't dropped a choice that an order which works would take.
-spec fn keeps_routes(job: Job, kinds: [Pour], fork: Fork) -> Bool {
+spec fn keeps_routes(job: Job, kinds: [Action], fork: Fork) -> Bool {
   (any count in fork.stage.left { count > 0 }) and every kind in 0..kinds.size {
     if route_takes(job, kinds, fork.stage, kind) { fork.choices.has(kind) }
   }
 }
 
-proof fn routes_begin_at_start(job: Job, kinds: [Pour], stage: Stage) {
+proof fn routes_begin_at_start(job: Job, kinds: [Action], stage: Stage) {
   require is_reached_by(job, kinds, stage, []), not is_on_route(job, kinds, stage)
-  claim every order: List<Pour> { not job.is_solved_by(order) }
+  claim every order: List<Action> { not job.is_solved_by(order) }
 
-  prove every order: List<Pour> { is_reached_by(job, kinds, stage, order[..0]) }
+  prove every order: List<Action> { is_reached_by(job, kinds, stage, order[..0]) }
 }
 
 // A fork with no choices left is a dead end, since a route through it would have to take one.
-proof fn spent_fork_is_off_route(job: Job, kinds: [Pour], fork: Fork) {
-  require are_kinds_of(job.pours, kinds), keeps_routes(job, kinds, fork), fork.choices.is_empty()
+proof fn spent_fork_is_off_route(job: Job, kinds: [Action], fork: Fork) {
+  require are_kinds_of(job.all_actions(), kinds),
+    keeps_routes(job, kinds, fork),
+    fork.choices.is_empty()
   claim not is_on_route(job, kinds, fork.stage)
 
-  prove every order: List<Pour> {
+  prove every order: List<Action> {
     if job.is_solved_by(order) {
       every count in 0..=order.size { not is_reached_by(job, kinds, fork.stage, order[..count]) }
     }
@@ -120,26 +120,26 @@ proof fn spent_fork_is_off_route(job: Job, kinds: [Pour], fork: Fork) {
   }
 }
 
-proof fn route_goes_on(job: Job, kinds: [Pour], stage: Stage, order: List<Pour>, count: Int) {
-  require are_kinds_of(job.pours, kinds), job.is_solved_by(order), 0 <= count <= order.size
+proof fn route_goes_on(job: Job, kinds: [Action], stage: Stage, order: List<Action>, count: Int) {
+  require are_kinds_of(job.all_actions(), kinds), job.is_solved_by(order), 0 <= count <= order.size
   require any left in stage.left { left > 0 }
   claim if is_reached_by(job, kinds, stage, order[..count]) {
     any kind in 0..kinds.size { route_takes(job, kinds, stage, kind) }
   }
 
   if is_reached_by(job, kinds, stage, order[..count]) {
-    prove every pour in kinds { order.count_of(pour) == job.pours.count_of(pour) }
+    prove every action in kinds { order.count_of(action) == job.all_actions().count_of(action) }
     prove count < order.size
     prove kinds.has(order[count])
     if kinds.find(order[count]) is some(kind) { prove route_takes(job, kinds, stage, kind) }
   }
 }
 
-// A route only takes a pour that's left and that's safe.
-proof fn routes_take_open_kinds(job: Job, kinds: [Pour], stage: Stage, kind: Int) {
+// A route only takes an action that's left and that's safe.
+proof fn routes_take_open_kinds(job: Job, kinds: [Action], stage: Stage, kind: Int) {
   claim if route_takes(job, kinds, stage, kind) { is_open(job, kinds, stage, kind) }
 
-  prove every order: List<Pour> {
+  prove every order: List<Action> {
     every count in 0..order.size {
       if 0 <= kind < kinds.size
           and job.is_solved_by(order)
@@ -149,16 +149,16 @@ proof fn routes_take_open_kinds(job: Job, kinds: [Pour], stage: Stage, kind: Int
       }
     }
   } by {
-    next_pour_is_open(job, kinds, stage, kind, order, count)
+    next_action_is_open(job, kinds, stage, kind, order, count)
   }
 }
 
-proof fn next_pour_is_open(
+proof fn next_action_is_open(
   job: Job,
-  kinds: [Pour],
+  kinds: [Action],
   stage: Stage,
   kind: Int,
-  order: [Pour],
+  order: [Action],
   count: Int,
 ) {
   require 0 <= kind < kinds.size, 0 <= count < order.size, order[count] == kinds[kind]
@@ -168,12 +168,12 @@ proof fn next_pour_is_open(
   prove order[..count + 1] == order[..count] + [kinds[kind]]
 }
 
-// A route that takes a pour passes through the stage after it.
-proof fn routes_follow(job: Job, kinds: [Pour], stage: Stage, kind: Int, next: Stage) {
-  require are_kinds_of(job.pours, kinds), follows(next, stage, kinds, kind)
+// A route that takes an action passes through the stage after it.
+proof fn routes_follow(job: Job, kinds: [Action], stage: Stage, kind: Int, next: Stage) {
+  require are_kinds_of(job.all_actions(), kinds), follows(next, stage, kinds, kind)
   claim if route_takes(job, kinds, stage, kind) { is_on_route(job, kinds, next) }
 
-  prove every order: List<Pour> {
+  prove every order: List<Action> {
     every count in 0..order.size {
       if is_reached_by(job, kinds, stage, order[..count]) and order[count] == kinds[kind] {
         is_reached_by(job, kinds, next, order[..count + 1])

@@ -4,54 +4,58 @@
 // number below `selections`, so there can't be more stages than that.
 part of search
 
-// Some of the job's pours bring it to this stage.
-spec fn is_stage(job: Job, kinds: [Pour], stage: Stage) -> Bool {
+// Some of the job's actions bring it to this stage.
+spec fn is_stage(job: Job, kinds: [Action], stage: Stage) -> Bool {
   opaque
-  any aboard: List<Pour> {
-    aboard.all(pour => kinds.has(pour)) and is_reached_by(job, kinds, stage, aboard)
+  any done: List<Action> {
+    done.all(action => kinds.has(action)) and is_reached_by(job, kinds, stage, done)
   }
 }
 
-proof fn reached_is_stage(job: Job, kinds: [Pour], stage: Stage, aboard: List<Pour>) {
-  require aboard.all(pour => kinds.has(pour)), is_reached_by(job, kinds, stage, aboard)
+proof fn reached_is_stage(job: Job, kinds: [Action], stage: Stage, done: List<Action>) {
+  require done.all(action => kinds.has(action)), is_reached_by(job, kinds, stage, done)
   claim is_stage(job, kinds, stage)
 }
 
-// `left` has a count for each kind, of no more pours than there are.
-spec fn is_selection(pours: [Pour], kinds: [Pour], left: [Size]) -> Bool {
-  left.size == kinds.size and every kind, pour in kinds { left[kind] <= pours.count_of(pour) }
+// `left` has a count for each kind, of no more actions than there are.
+spec fn is_selection(actions: [Action], kinds: [Action], left: [Size]) -> Bool {
+  left.size == kinds.size and every kind, action in kinds { left[kind] <= actions.count_of(action) }
 }
 
 // Reads `left` as the digits of a number, in which each kind has its own base.
-spec fn number_of(pours: [Pour], kinds: [Pour], left: [Size]) -> Int {
-  claim if is_selection(pours, kinds, left) { 0 <= result < selections(pours, kinds) }
+spec fn number_of(actions: [Action], kinds: [Action], left: [Size]) -> Int {
+  claim if is_selection(actions, kinds, left) { 0 <= result < selections(actions, kinds) }
 
-  pour = kinds.last() else return 0
+  action = kinds.last() else return 0
   digit = left.last() else return 0
-  number_of(pours, kinds[..kinds.size - 1], left[..left.size - 1]) * (pours.count_of(pour) + 1)
+  number_of(actions, kinds[..kinds.size - 1], left[..left.size - 1])
+      * (actions.count_of(action) + 1)
     + digit
 }
 
-proof fn numbers_differ(pours: [Pour], kinds: [Pour], a: [Size], b: [Size]) {
-  require is_selection(pours, kinds, a), is_selection(pours, kinds, b)
-  claim if number_of(pours, kinds, a) == number_of(pours, kinds, b) { a == b }
+proof fn numbers_differ(actions: [Action], kinds: [Action], a: [Size], b: [Size]) {
+  require is_selection(actions, kinds, a), is_selection(actions, kinds, b)
+  claim if number_of(actions, kinds, a) == number_of(actions, kinds, b) { a == b }
 
   if not kinds.is_empty() {
     last = kinds.size - 1
-    numbers_differ(pours, kinds[..last], a[..last], b[..last])
+    numbers_differ(actions, kinds[..last], a[..last], b[..last])
   }
 }
 
-// The pours that are left settle the load, whatever order the others came in.
-proof fn stages_differ(job: Job, kinds: [Pour], a: Stage, b: Stage) {
+// The actions that are left settle the load, whatever order the others came in.
+proof fn stages_differ(job: Job, kinds: [Action], a: Stage, b: Stage) {
   require is_stage(job, kinds, a), is_stage(job, kinds, b)
-  claim if number_of(job.pours, kinds, a.left) == number_of(job.pours, kinds, b.left) { a == b }
+  claim if number_of(job.all_actions(), kinds, a.left)
+      == number_of(job.all_actions(), kinds, b.left) {
+    a == b
+  }
 
-  numbers_differ(job.pours, kinds, a.left, b.left)
-  prove every one: List<Pour> {
-    every other: List<Pour> {
-      if one.all(pour => kinds.has(pour))
-          and other.all(pour => kinds.has(pour))
+  numbers_differ(job.all_actions(), kinds, a.left, b.left)
+  prove every one: List<Action> {
+    every other: List<Action> {
+      if one.all(action => kinds.has(action))
+          and other.all(action => kinds.has(action))
           and is_reached_by(job, kinds, a, one)
           and is_reached_by(job, kinds, b, other)
           and a.left == b.left {
@@ -63,13 +67,16 @@ proof fn stages_differ(job: Job, kinds: [Pour], a: Stage, b: Stage) {
   }
 }
 
-proof fn stages_are_few(job: Job, kinds: [Pour], stages: [Stage]) {
+proof fn stages_are_few(job: Job, kinds: [Action], stages: [Stage]) {
   require stages.all_distinct(stage => stage), every stage in stages { is_stage(job, kinds, stage) }
-  claim stages.size <= selections(job.pours, kinds)
+  claim stages.size <= selections(job.all_actions(), kinds)
 
   prove every a in stages {
     every b in stages {
-      if number_of(job.pours, kinds, a.left) == number_of(job.pours, kinds, b.left) { a == b }
+      if number_of(job.all_actions(), kinds, a.left)
+          == number_of(job.all_actions(), kinds, b.left) {
+        a == b
+      }
     }
   } by {
     stages_differ(job, kinds, a, b)
@@ -77,32 +84,32 @@ proof fn stages_are_few(job: Job, kinds: [Pour], stages: [Stage]) {
 
   pigeonhole_in_range(
     stages,
-    stage => number_of(job.pours, kinds, stage.left),
+    stage => number_of(job.all_actions(), kinds, stage.left),
     0,
-    selections(job.pours, kinds),
+    selections(job.all_actions(), kinds),
   )
 }
 
-// Each pour at most doubles the number of selections.
-pub proof fn tries_for_few_pours(pours: [Pour]) {
-  claim if pours.size <= 19 { enough_tries(pours) <= 19 * 2.power(19) }
+// Each action at most doubles the number of selections.
+pub proof fn tries_for_few_actions(actions: [Action]) {
+  claim if actions.size <= 19 { enough_tries(actions) <= 19 * 2.power(19) }
 
-  selections_by_pours(pours, kinds_of(pours))
+  selections_by_actions(actions, kinds_of(actions))
 }
 
-proof fn selections_by_pours(pours: [Pour], kinds: [Pour]) {
+proof fn selections_by_actions(actions: [Action], kinds: [Action]) {
   require kinds.all_distinct(kind => kind)
-  claim selections(pours, kinds) <= 2.power(pours.count(pour => kinds.has(pour)))
+  claim selections(actions, kinds) <= 2.power(actions.count(action => kinds.has(action)))
 
   if kinds.last() is some(last) {
     others = kinds[..kinds.size - 1]
-    selections_by_pours(pours, others)
-    prove pours.count(pour => kinds.has(pour))
-      == pours.count(pour => others.has(pour)) + pours.count_of(last)
+    selections_by_actions(actions, others)
+    prove actions.count(action => kinds.has(action))
+      == actions.count(action => others.has(action)) + actions.count_of(last)
     doubling_covers(
-      selections(pours, others),
-      pours.count(pour => others.has(pour)),
-      pours.count_of(last),
+      selections(actions, others),
+      actions.count(action => others.has(action)),
+      actions.count_of(last),
     )
   }
 }
@@ -114,16 +121,17 @@ proof fn doubling_covers(ways: Int, before: Int, more: Int) {
   if more > 0 { doubling_covers(ways, before, more - 1) }
 }
 
-pub proof fn tries_for_few_kinds(pours: [Pour]) {
-  claim if kinds_of(pours).size <= 7 and every pour in pours { pours.count_of(pour) <= 7 } {
-    enough_tries(pours) <= 7 * 8.power(7)
+pub proof fn tries_for_few_kinds(actions: [Action]) {
+  claim if kinds_of(actions).size <= 7
+      and every action in actions { actions.count_of(action) <= 7 } {
+    enough_tries(actions) <= 7 * 8.power(7)
   }
 
-  selections_by_kinds(pours, kinds_of(pours), 7)
+  selections_by_kinds(actions, kinds_of(actions), 7)
 }
 
-proof fn selections_by_kinds(pours: [Pour], kinds: [Pour], most: Size) {
-  claim if every kind in kinds { pours.count_of(kind) <= most } {
-    selections(pours, kinds) <= (most + 1).power(kinds.size)
+proof fn selections_by_kinds(actions: [Action], kinds: [Action], most: Size) {
+  claim if every kind in kinds { actions.count_of(kind) <= most } {
+    selections(actions, kinds) <= (most + 1).power(kinds.size)
   }
 }
