@@ -1,4 +1,5 @@
-// Orders bulk cargo pours into a ship's holds, so that draft, trim and list stay within limits.
+// Orders bulk cargo pours into a ship's holds, and discharges of her ballast, so that draft, trim
+// and list stay within limits.
 //
 // This is all that another project can use. The rules, and the claims about them, are in src/.
 pub module
@@ -14,6 +15,7 @@ import ./src/units
 pub type Job = job.Job
 pub type Start = job.Start
 pub type Pour = job.Pour
+pub type Discharge = job.Discharge
 pub type Ship = ship.Ship
 pub type Limits = ship.Limits
 pub type Table = hydrostatics.Table
@@ -25,9 +27,11 @@ pub type Step = planner.Step
 pub type Action = job.Action
 pub type Attempt = planner.Attempt
 pub type Leftover = planner.Leftover
+pub type Prospect = planner.Prospect
 pub type Oversized = planner.Oversized
 pub type BeyondTable = planner.BeyondTable
 pub type Occasion = planner.Occasion
+pub type InvalidBallast = planner.InvalidBallast
 
 // How the ship floats with a given load.
 pub type Load = ship.Load
@@ -47,8 +51,10 @@ pub type Heel = units.Heel
 
 pub const default_max_tries = planner.default_max_tries
 
-// Orders the job's pours, or says why it didn't. A try is one pour considered at one stage.
-pub fn plan(job: Job, max_tries: Size = default_max_tries) -> Outcome fails BeyondTable {
+// Orders the job's pours and discharges, or says why it didn't. A try is one of them considered at
+// one stage.
+pub fn plan(job: Job, max_tries: Size = default_max_tries) -> Outcome
+    fails BeyondTable | InvalidBallast {
   planner.plan(job, max_tries)
 }
 

@@ -1,8 +1,10 @@
 // The owner's own cases, each with all that the command prints for it.
 import json
 import server/scenarios { CommandResult, run_command }
-import ./job { Job, Pour, Start }
+import ./hydrostatics { Row }
+import ./job { Discharge, Job, Pour, Start }
 import ./main
+import ./ship { Limits }
 import ./units { Position, Weight }
 
 const coaster_bytes: [u8] = embed "../examples/coaster.json"
@@ -198,4 +200,116 @@ test "the pours that are left are counted" with scenarios {
     """
 
   expect_output(job, "", exit_code: 1, expected)
+}
+
+test "both peak tanks are pumped out among the pours" with scenarios {
+  var job = coaster()
+  job.ship.limits = Limits {
+    max_draft: 7.2,
+    max_trim_by_head: 0.5,
+    max_trim_by_stern: 2.5,
+    max_list: 3,
+  }
+
+  job.start = Start { weight: 3_000, forward: -0.3 }
+  job.pours = [
+    pour("1", 600, 24),
+    pour("2", 2_800, 3),
+    pour("3", 1_000, -22),
+    pour("3", 1_000, -22),
+  ]
+  job.ballast = [
+    Discharge { tank: "FP", weight: 400, forward: 36 },
+    Discharge { tank: "AP", weight: 200, forward: -35 },
+  ]
+  expected = """
+    Found an order for 4 pours and 2 discharges, within every limit after each.
+
+    Step   Action  Where  Weight t  Forward m  Starboard m   Total t  Draft m  Bow m  Stern m  Trim m       List deg
+    start                                                   3000.000    3.025  2.739    3.312  0.574 stern  0.000
+    1      pump    AP      200.000    -35.000        0.000  2800.000    2.840  3.079    2.602  0.478 head   0.000
+    2      pump    FP      400.000     36.000        0.000  2400.000    2.470  1.617    3.324  1.707 stern  0.000
+    3      pour    2      2800.000      3.000        0.000  5200.000    5.000  4.887    5.114  0.228 stern  0.000
+    4      pour    3      1000.000    -22.000        0.000  6200.000    5.865  4.632    7.099  2.467 stern  0.000
+    5      pour    1       600.000     24.000        0.000  6800.000    6.360  6.038    6.683  0.645 stern  0.000
+    6      pour    3      1000.000    -22.000        0.000  7800.000    7.185  5.949    8.422  2.474 stern  0.000
+
+    """
+
+  expect_output(job, "", exit_code: 0, expected)
+}
+
+test "a ship that ends outside her limits without her ballast is told so" with scenarios {
+  var job = coaster()
+  job.ship.limits = Limits {
+    max_draft: 7.35,
+    max_trim_by_head: 0,
+    max_trim_by_stern: 1.5,
+    max_list: 3,
+  }
+
+  job.start = Start { weight: 3_000, forward: -2.7 }
+  job.pours = [pour("1", 800, 24), pour("1", 800, 24), pour("2", 2_900, 3), pour("3", 800, -22)]
+  job.ballast = [
+    Discharge { tank: "FP", weight: 300, forward: 36 },
+    Discharge { tank: "AP", weight: 300, forward: -35, starboard: 2 },
+  ]
+  expected = """
+    Proved that no order works: whatever the order, the last step leaves her outside her limits.
+      trim 2.582 m by the head (limit 0.000); list 3.837 deg to port (limit 3.000)
+
+    """
+
+  expect_output(job, "", exit_code: 1, expected)
+}
+
+test "with ballast, a pour that's too big is shown in the same form" with scenarios {
+  var job = coaster()
+  job.ship.limits = Limits {
+    max_draft: 7.35,
+    max_trim_by_head: 1,
+    max_trim_by_stern: 2.5,
+    max_list: 3,
+  }
+
+  job.start = Start { weight: 2_900, forward: -1.6 }
+  job.pours = [pour("1", 1_400, 24), pour("2", 1_500, 3), pour("3", 1_300, -22)]
+  job.ballast = [
+    Discharge { tank: "FP", weight: 300, forward: 36 },
+    Discharge { tank: "AP", weight: 200, forward: -35 },
+  ]
+  expected = """
+    Proved that no order works: each pour below is too big to fit anywhere, and needs splitting.
+
+    Count  Hold    Pour t  Forward m  Starboard m
+    1      1     1400.000     24.000        0.000
+
+    """
+
+  expect_output(job, "--max-tries 0", exit_code: 1, expected)
+}
+
+test "a pour that only fits while her ballast is aboard is planned" with scenarios {
+  var job = coaster()
+  job.ship.hydrostatics = [
+    Row { weight: 1_000, draft: 2, balance_point: 0, moment_to_trim: 10, moment_to_heel: 100 },
+    Row { weight: 3_000, draft: 6, balance_point: 0, moment_to_trim: 30, moment_to_heel: 100 },
+  ]
+  job.ship.limits = Limits { max_draft: 6, max_trim_by_head: 1, max_trim_by_stern: 1, max_list: 1 }
+  job.start = Start { weight: 2_000, forward: 0 }
+  job.pours = [pour("3", 100, -20), pour("1", 100, 40), pour("3", 100, -20)]
+  job.ballast = [Discharge { tank: "DB", weight: 900, forward: 0 }]
+  expected = """
+    Found an order for 3 pours and 1 discharge, within every limit after each.
+
+    Step   Action  Where  Weight t  Forward m  Starboard m   Total t  Draft m  Bow m  Stern m  Trim m       List deg
+    start                                                   2000.000    4.000  4.000    4.000  0.000        0.000
+    1      pour    3       100.000    -20.000        0.000  2100.000    4.200  3.724    4.677  0.953 stern  0.000
+    2      pour    1       100.000     40.000        0.000  2200.000    4.400  4.855    3.946  0.910 head   0.000
+    3      pour    3       100.000    -20.000        0.000  2300.000    4.600  4.600    4.600  0.000        0.000
+    4      pump    DB      900.000      0.000        0.000  1400.000    2.800  2.800    2.800  0.000        0.000
+
+    """
+
+  expect_output(job, "", exit_code: 0, expected)
 }

@@ -25,19 +25,30 @@ table buoyancy_sign(side: Side) -> Int {
   :port or :starboard => 0
 }
 
-// The table has to cover every weight from her starting one to `loaded`.
-pub fn is_too_big(job: Job, bands: [Band], pour: Pour, loaded: Tonnes) -> Bool {
-  proved require are_bands_of(job.ship, bands)
-  claim result == never_fits(job, pour, loaded.units)
+// What's worked out once for a job, and used for each of its pours. In any order, her weight stays
+// between `lightest` and `heaviest`.
+pub type Survey { bands: List<Band>, lightest: Tonnes, heaviest: Tonnes }
 
+pub fn survey_of(job: Job) -> Survey {
+  claim is_survey_of(job, result)
+
+  Survey {
+    bands: bands_of(job.ship),
+    lightest: job.start.weight - job.ballast_weight(),
+    heaviest: job.start.weight + job.cargo_weight(),
+  }
+}
+
+pub fn is_too_big(job: Job, survey: Survey, pour: Pour) -> Bool {
+  proved require is_survey_of(job, survey)
+  claim result == never_fits(job, pour)
+
+  // A weight only counts if the table covers her both before and after the pour.
+  rows = job.ship.hydrostatics
+  first = max(survey.lightest.units, rows[0].weight.units)
+  last = min(survey.heaviest.units, rows[rows.size - 1].weight.units) - pour.weight.units
   job.ship.safe_tilt(job.start.load().plus(pour.load())) is none
-    and misses_throughout(
-      job.ship,
-      bands,
-      pour,
-      job.start.weight.units,
-      (loaded - pour.weight).units,
-    )
+    and misses_throughout(job.ship, survey.bands, pour, first, last)
 }
 
 // Says whether the pour overshoots some side at every weight from `first` to `last`, in kilograms.
@@ -116,9 +127,9 @@ fn missed_by_rows(ship: Ship, pour: Pour, from: Int, last: Int) -> Int? {
 // A run of the table's rows. From one weight to the other, in kilograms, she never has more room
 // towards each side than is in `rooms`. A pour that overshoots even that can skip all of those
 // rows, which keeps a long table from being gone through once for each pour.
-pub type Band { from: Int, to: Int, rooms: [Int; 4] }
+type Band { from: Int, to: Int, rooms: [Int; 4] }
 
-pub fn bands_of(ship: Ship) -> List<Band> {
+fn bands_of(ship: Ship) -> List<Band> {
   claim are_bands_of(ship, result)
 
   rows = ship.hydrostatics
@@ -262,16 +273,22 @@ fn room(limits: Limits, reading: Reading, kilograms: Int, side: Side) -> i128 {
   }
 }
 
-// What "too big" means in the claims, for a job whose loaded weight is `loaded` kilograms.
-pub spec fn never_fits(job: Job, pour: Pour, loaded: Int) -> Bool {
+// What "too big" means in the claims.
+pub spec fn never_fits(job: Job, pour: Pour) -> Bool {
   not job.is_safe_with([:pour(pour)])
-    and misses_from(job.ship, pour, job.start.weight.units, loaded - pour.weight.units)
+    and misses_from(
+      job.ship,
+      pour,
+      job.start.weight.units - job.ballast_kilograms(),
+      job.start.weight.units + job.cargo_kilograms() - pour.weight.units,
+    )
 }
 
 spec fn misses_from(ship: Ship, pour: Pour, first: Int, last: Int) -> Bool {
   every at in first..=last { misses_at(ship, pour, at) }
 }
 
+// This is true wherever the table has no reading before the pour, or none after it.
 spec fn misses_at(ship: Ship, pour: Pour, kilograms: Int) -> Bool {
   opaque
   every before: Reading {

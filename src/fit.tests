@@ -1,7 +1,7 @@
 import random
-import ./barge { job_of, pour_at }
+import ./barge { job_of, pour_at, water_at }
 import ./hydrostatics { Row }
-import ./job { Start }
+import ./job { Discharge, Start }
 import ./model
 import ./units { Degrees, Metres, Position, Resistance, TonneMetres, Weight }
 
@@ -21,8 +21,12 @@ fn row_at(
   Row { weight, draft: 1, balance_point: balance, moment_to_trim: trim, moment_to_heel: heel }
 }
 
+// `loaded` is her starting weight, plus this pour and all the others.
 fn never_fits(job: Job, pour: Pour, loaded: Tonnes) -> Bool {
-  is_too_big(job, bands_of(job.ship), pour, loaded)
+  others = Weight.of(loaded - job.start.weight - pour.weight)
+  var filled = Job { ..job, pours: [pour] }
+  if others is some(weight) { filled.pours.push(Pour { ..pour_at(0), weight }) }
+  is_too_big(filled, survey_of(filled), pour)
 }
 
 test "a pour that takes her from one limit exactly to the other isn't too big" {
@@ -78,6 +82,29 @@ test "a pour may be too big for her trim at some weights, and for her list at th
   expect not never_fits(job, pour_at(0, 31), loaded: 5_000)
   expect never_fits(job, pour_at(31, 31), loaded: 5_000)
   expect not never_fits(job, pour_at(29, 29), loaded: 5_000)
+}
+
+test "a pour that only fits once her ballast is out isn't too big" {
+  var job = job_with([row_at(1_000), row_at(1_500, trim: 20), row_at(1_500.001), row_at(5_000)])
+  job.start.weight = 2_000
+  weight: Weight = each(499.999, 500, 1_999.999)
+  job.ballast = [Discharge { ..water_at(0), weight }]
+  expect never_fits(job, pour_at(30), loaded: 4_000) == (weight < 500)
+}
+
+test "a pour that only fits before her ballast is out isn't too big" {
+  var job = job_with([row_at(1_000), row_at(4_999.999), row_at(5_000, trim: 20)])
+  job.start.weight = 2_000
+  job.ballast = [water_at(0)]
+  expect never_fits(job, pour_at(30), loaded: 4_999.999)
+  expect not never_fits(job, pour_at(30), loaded: each(5_000, 5_100))
+  expect never_fits(job, pour_at(30.001), loaded: 5_100)
+}
+
+test "a pour that's heavier than the span of the table is too big" {
+  job = Job { ..job_of([]), ballast: [water_at(0)] }
+  expect not never_fits(job, Pour { ..pour_at(0), weight: 4_000 }, loaded: 5_100)
+  expect never_fits(job, Pour { ..pour_at(0), weight: 4_000.001 }, loaded: 5_100)
 }
 
 // The weights are so small that the model can try every kilogram. The balance point moves far, so a

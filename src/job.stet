@@ -1,10 +1,10 @@
-// A loading job: the ship, her starting condition and the pours.
+// A loading job: the ship, her starting condition, the pours and the ballast to pump out.
 import json { Json }
 import ./hydrostatics
 import ./ship { Condition, Load, Ship }
-import ./units { Position, Weight }
+import ./units { Position, Tonnes, Weight }
 
-pub data Job { ship: Ship, start: Start, pours: List<Pour> }
+pub data Job { ship: Ship, start: Start, pours: List<Pour>, ballast: List<Discharge> = [] }
 
 Job is Json
 
@@ -18,8 +18,16 @@ pub data Pour {
   starboard: Position = 0,
 }
 
+// Some ballast to pump out. The starting condition already includes it.
+pub data Discharge {
+  tank: Text,  // Only a label, for the person who reads the plan.
+  weight: Weight,
+  forward: Position,
+  starboard: Position = 0,
+}
+
 // What's done in one step of a plan.
-pub type Action = pour(Pour)
+pub type Action = pour(Pour) | pump(Discharge)
 
 pub fn Start.load(self) -> Load { Load.at(@weight, @forward, @starboard) }
 
@@ -29,22 +37,28 @@ pub fn Pour.load(self) -> Load { Load.at(@weight, @forward, @starboard) }
 pub fn Action.load(self) -> Load {
   match self {
     :pour(pour) => pour.load()
+    :pump(water) => Load.at(water.weight, water.forward, water.starboard).negated()
   }
 }
 
-// The name of the hold.
+// The name of the hold or the tank.
 pub fn Action.place(self) -> Text {
   match self {
     :pour(pour) => pour.hold
+    :pump(water) => water.tank
   }
 }
 
-// All that has to be done, in the job's order.
+// All that has to be done: the pours and then the discharges, each in the job's order.
 pub fn Job.actions(self) -> List<Action> {
   claim result == @all_actions()
 
-  @pours.map(pour => Action.pour(pour))
+  @pours.map(pour => Action.pour(pour)) + @ballast.map(water => Action.pump(water))
 }
+
+pub fn Job.cargo_weight(self) -> Tonnes { @pours.sum(pour => pour.weight) }
+
+pub fn Job.ballast_weight(self) -> Tonnes { @ballast.sum(water => water.weight) }
 
 // How the ship floats before the first step. Returns none if that's beyond the table.
 pub fn Job.starting_condition(self) -> Condition? {
@@ -54,7 +68,9 @@ pub fn Job.starting_condition(self) -> Condition? {
   @ship.condition(@start.load())
 }
 
-pub spec fn Job.all_actions(self) -> [Action] { @pours.map(pour => Action.pour(pour)) }
+pub spec fn Job.all_actions(self) -> [Action] {
+  @pours.map(pour => Action.pour(pour)) + @ballast.map(water => Action.pump(water))
+}
 
 // What it means for an order to work: it has each of the job's actions exactly once, and the ship
 // is within every limit after each of them.
@@ -93,6 +109,10 @@ pub spec fn Job.kilograms(self, done: [Action]) -> Int {
   @start.weight.units + done.sum(action => action.kilograms())
 }
 
+pub spec fn Job.cargo_kilograms(self) -> Int { @pours.sum(pour => pour.weight.units) }
+
+pub spec fn Job.ballast_kilograms(self) -> Int { @ballast.sum(water => water.weight.units) }
+
 pub spec fn Job.forward_moment(self, done: [Action]) -> Int {
   @start.weight.units * @start.forward.units + done.sum(action => action.forward_moment())
 }
@@ -104,18 +124,21 @@ pub spec fn Job.starboard_moment(self, done: [Action]) -> Int {
 pub spec fn Action.kilograms(self) -> Int {
   match self {
     :pour(pour) => pour.weight.units
+    :pump(water) => -water.weight.units
   }
 }
 
 pub spec fn Action.forward_moment(self) -> Int {
   match self {
     :pour(pour) => pour.weight.units * pour.forward.units
+    :pump(water) => -(water.weight.units * water.forward.units)
   }
 }
 
 pub spec fn Action.starboard_moment(self) -> Int {
   match self {
     :pour(pour) => pour.weight.units * pour.starboard.units
+    :pump(water) => -(water.weight.units * water.starboard.units)
   }
 }
 

@@ -5,13 +5,13 @@ import io
 import json
 import system
 
-// Orders the pours into a ship's holds so that draft, trim and list stay within limits.
+// Orders a ship's pours and ballast discharges so that draft, trim and list stay within limits.
 //
 // Exits with 0 for a plan, 1 if no order works, 2 for refused input, 3 if the search gave up, and 4
 // if the output couldn't be written.
 data Options {
   job: cli.FileOrDash,                           // the job as JSON, or - for standard input
-  max_tries: Size = holdplan.default_max_tries,  // give up after trying this many pours
+  max_tries: Size = holdplan.default_max_tries,  // give up after trying this many steps
 }
 
 Options is cli.Cli { job as "JOB" }

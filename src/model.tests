@@ -3,7 +3,7 @@
 import random
 import ./hydrostatics { Row }
 import ./job { Action, Job, Pour, Start }
-import ./planner { Attempt, Oversized, Step }
+import ./planner { Attempt, Oversized, Prospect, Step }
 import ./ship { Condition, Limits, Ship }
 import ./units { Degrees, Metres, TonneMetres, Tonnes }
 
@@ -37,11 +37,21 @@ fn change_by(action: Action) -> Change {
       forward: cargo.forward,
       starboard: cargo.starboard,
     }
+    :pump(water) => Change {
+      weight: -water.weight,
+      forward: water.forward,
+      starboard: water.starboard,
+    }
   }
 }
 
 fn weight_after(job: Job, done: [Action]) -> Tonnes {
   job.start.weight + done.sum(action => change_by(action).weight)
+}
+
+fn is_in_table(job: Job, weight: Tonnes) -> Bool {
+  rows = job.ship.hydrostatics
+  rows.any(row => row.weight <= weight) and rows.any(row => row.weight >= weight)
 }
 
 pub fn figures_after(job: Job, done: [Action]) -> Figures {
@@ -204,7 +214,17 @@ pub fn expect_sound_attempt(job: Job, attempt: Attempt) {
   expect attempt.next.sum(step => step.count) == left.size
   for step in attempt.next {
     expect step.count == left.count(action => action == step.action)
-    expect_figures(job, attempt.steps.map(made => made.action) + [step.action], step.condition)
+    expect_prospect(job, attempt.steps.map(made => made.action) + [step.action], step.prospect)
+  }
+}
+
+// `prospect` has to say what comes of the last of these actions.
+fn expect_prospect(job: Job, done: [Action], prospect: Prospect) {
+  if not is_in_table(job, weight_after(job, done)) {
+    expect prospect == :beyond_table(weight_after(job, done))
+  } else {
+    :floats(condition) = prospect else panic("she has figures")
+    expect_figures(job, done, condition)
   }
 }
 

@@ -1,4 +1,5 @@
-// The library's way in: `plan` takes a loading job, and orders its pours or says why it didn't.
+// The library's way in: `plan` takes a loading job, and orders its pours and discharges, or says
+// why it didn't.
 import ./fit
 import ./hydrostatics
 import ./job { Action, Job, Pour }
@@ -12,8 +13,12 @@ pub data Step { action: Action, condition: Condition }
 // The furthest that a search got. `next` has each different action that was left.
 pub data Attempt { steps: List<Step>, next: List<Leftover> }
 
-// An action, how many like it are left, and how the ship would float if one of them came next.
-pub data Leftover { action: Action, count: Size, condition: Condition }
+// An action, how many like it are left, and what would happen if one of them came next.
+pub data Leftover { action: Action, count: Size, prospect: Prospect }
+
+pub type Prospect =
+  | beyond_table(weight: Tonnes)
+  | floats(Condition)  // This may be within her limits or outside them.
 
 // A pour that's too big to fit anywhere, and how many like it the job has.
 pub data Oversized { pour: Pour, count: Size }
@@ -35,19 +40,36 @@ BeyondTable is Shown {
   }
 }
 
+pub type InvalidBallast = too_heavy(ballast: Tonnes, start: Tonnes)
+
+InvalidBallast is Shown {
+  fn text(self) -> Text {
+    match self {
+      :too_heavy(ballast, start) => "the ballast adds up to {ballast} t, but has to be less than the starting weight of {start} t"
+    }
+  }
+}
+
 // This takes a few seconds to use up.
 pub const default_max_tries = 20_000_000
 
 pub fn plan(job: Job, max_tries: Size = default_max_tries) -> Outcome {
   spec rows = job.ship.hydrostatics
   spec limits = job.ship.limits
+  spec has_invalid_ballast = job.ballast_kilograms() >= job.start.weight.units
 
   claim terminates
 
-  // A job is refused exactly when the ship starts or ends at a weight beyond the table.
+  // Ballast is refused exactly when it's no lighter than the ship that includes it.
+  claim (fails InvalidBallast) == has_invalid_ballast
+
+  // Any other job is refused exactly when the ship starts or ends at a weight beyond the table.
   claim fails
-    == (job.start.weight < rows[0].weight
-      or job.kilograms(job.all_actions()) > rows[rows.size - 1].weight.units)
+    == (has_invalid_ballast
+      or not (rows[0].weight <= job.start.weight <= rows[rows.size - 1].weight)
+      or not (rows[0].weight.units
+        <= job.kilograms(job.all_actions())
+        <= rows[rows.size - 1].weight.units))
 
   // A refusal gives that weight, and the table's own range.
   claim if fails BeyondTable { occasion, weight, lowest, highest } {
@@ -57,12 +79,12 @@ pub fn plan(job: Job, max_tries: Size = default_max_tries) -> Outcome {
       and highest == rows[rows.size - 1].weight
   }
 
-  // A plan has each pour once, and the ship is within every limit after each.
+  // A plan has each pour and each discharge once, and the ship is within every limit after each.
   claim if succeeds and result is :planned(steps) {
     job.is_solved_by(steps.map(step => step.action))
   }
 
-  // Each step has the ship's figures after that pour.
+  // Each step has the ship's figures after that step.
   claim if succeeds and result is :planned(steps) { has_true_figures(job, steps) }
 
   // The officer is never handed a plan that shows the ship too deep or leaning too far.
@@ -71,6 +93,13 @@ pub fn plan(job: Job, max_tries: Size = default_max_tries) -> Outcome {
       step.condition.draft <= limits.max_draft
         and -limits.max_trim_by_head <= step.condition.trim <= limits.max_trim_by_stern
         and -limits.max_list <= step.condition.list <= limits.max_list
+    }
+  }
+
+  // Nor one that takes her off either end of her table.
+  claim if succeeds and result is :planned(steps) {
+    every step in steps {
+      rows[0].weight <= step.condition.weight <= rows[rows.size - 1].weight
     }
   }
 
@@ -93,8 +122,7 @@ pub fn plan(job: Job, max_tries: Size = default_max_tries) -> Outcome {
 
   // Any other cargo with a pour that's too big is told that, however few the tries.
   claim if succeeds and result is not :ends_outside_limits(_) {
-    (result is :too_big(_))
-      == any pour in job.pours { fit.never_fits(job, pour, job.kilograms(job.all_actions())) }
+    (result is :too_big(_)) == any pour in job.pours { fit.never_fits(job, pour) }
   }
 
   claim if succeeds and result is :too_big(oversized) { shows_what_is_too_big(job, oversized) }
@@ -102,7 +130,7 @@ pub fn plan(job: Job, max_tries: Size = default_max_tries) -> Outcome {
   // It only gives up if it had too few tries to look at every selection of the pours.
   claim if succeeds and result is :gave_up(_) { max_tries < search.enough_tries(job.all_actions()) }
 
-  // So the default settles any 19 pours, and seven holds that each take up to seven equal pours.
+  // So the default settles any 19 steps, and seven different ones that come up to seven times each.
   claim if succeeds and result is :gave_up(_) and max_tries >= default_max_tries {
     job.all_actions().size > 19
       and (search.kinds_of(job.all_actions()).size > 7
@@ -124,9 +152,10 @@ pub fn plan(job: Job, max_tries: Size = default_max_tries) -> Outcome {
       and shows_what_is_left(job, order, attempt.next)
   }
 
-  // Every weight on the way lies between these two. Checking them first also bounds the moments.
+  // These bound the weights of the ballast and the cargo, and so the moments.
+  check_ballast(job)
   check_weight(job.ship, :starting, job.start.weight)
-  check_weight(job.ship, :loaded, job.start.weight + job.pours.sum(pour => pour.weight))
+  check_weight(job.ship, :loaded, job.start.weight + job.cargo_weight() - job.ballast_weight())
 
   actions = job.actions()
   loaded = total_load(job, actions)
@@ -138,7 +167,7 @@ pub fn plan(job: Job, max_tries: Size = default_max_tries) -> Outcome {
     return :ends_outside_limits(condition_of(job.ship, loaded))
   }
 
-  oversized = oversized_pours(job, Tonnes.units(loaded.kilograms))
+  oversized = oversized_pours(job)
   if not oversized.is_empty() {
     prove every order: List<Action> { not job.is_solved_by(order) } by {
       fit.no_order_has(job, oversized[0].pour, order)
@@ -154,6 +183,11 @@ pub fn plan(job: Job, max_tries: Size = default_max_tries) -> Outcome {
   }
 }
 
+fn check_ballast(job: Job) {
+  ballast = job.ballast_weight()
+  if ballast >= job.start.weight { fail InvalidBallast.too_heavy(ballast, job.start.weight) }
+}
+
 fn check_weight(ship: Ship, occasion: Occasion, weight: Tonnes) {
   rows = ship.hydrostatics
   if not hydrostatics.covers(rows, weight) {
@@ -166,25 +200,22 @@ fn check_weight(ship: Ship, occasion: Occasion, weight: Tonnes) {
   }
 }
 
-fn oversized_pours(job: Job, loaded: Tonnes) -> List<Oversized> {
-  proved require loaded.units == job.kilograms(job.all_actions())
+fn oversized_pours(job: Job) -> List<Oversized> {
   claim shows_what_is_too_big(job, result)
-  claim every big in result {
-    job.pours.has(big.pour) and fit.never_fits(job, big.pour, loaded.units)
-  }
+  claim every big in result { job.pours.has(big.pour) and fit.never_fits(job, big.pour) }
 
   claim every pour in job.pours {
-    if fit.never_fits(job, pour, loaded.units) { not result.is_empty() }
+    if fit.never_fits(job, pour) { not result.is_empty() }
   }
 
   (kinds, counts) = search.group(job.actions())
-  bands = fit.bands_of(job.ship)
+  survey = fit.survey_of(job)
   var oversized = List<Oversized>()
   for kind, action in kinds {
     invariant oversized.map(big => Action.pour(big.pour))
       == kinds[..kind].filter(other => is_oversized(job, other))
 
-    if action is :pour(pour) and fit.is_too_big(job, bands, pour, loaded) {
+    if action is :pour(pour) and fit.is_too_big(job, survey, pour) {
       oversized.push(Oversized { pour, count: counts[kind] })
     }
   }
@@ -250,13 +281,19 @@ fn attempt_of(job: Job, order: [Action]) -> Attempt {
     next: left.map((action, count) => Leftover {
       action,
       count,
-      condition: condition_of(job.ship, reached.plus(action.load())),
+      prospect: prospect_of(job.ship, reached.plus(action.load())),
     }),
   }
 }
 
+fn prospect_of(ship: Ship, load: Load) -> Prospect {
+  condition = ship.condition(load) else return :beyond_table(Tonnes.units(load.kilograms))
+  :floats(condition)
+}
+
 fn condition_of(ship: Ship, load: Load) -> Condition {
-  ship.condition(load) else panic("the table covers every weight from starting to loaded")
+  ship.condition(load)
+    else panic("the table covers her loaded weight, and each step that the search takes")
 }
 
 // Each step shows the ship with its own action and all the earlier ones done.
@@ -265,8 +302,8 @@ spec fn has_true_figures(job: Job, steps: [Step]) -> Bool {
   every i, step in steps { job.floats_as(step.condition, order[..i + 1]) }
 }
 
-// `next` has each different action that `order` leaves over, once, with how many are left and the
-// ship's figures if that action came straight after `order`.
+// `next` has each different action that `order` leaves over, once, with how many are left and
+// what would happen if that action came straight after `order`.
 spec fn shows_what_is_left(job: Job, order: [Action], next: [Leftover]) -> Bool {
   (every action in job.all_actions() {
     if order.count_of(action) < job.all_actions().count_of(action) {
@@ -277,8 +314,16 @@ spec fn shows_what_is_left(job: Job, order: [Action], next: [Leftover]) -> Bool 
     and every left in next {
       left.count > 0
         and left.count == job.all_actions().count_of(left.action) - order.count_of(left.action)
-        and job.floats_as(left.condition, order + [left.action])
+        and is_prospect(job, order, left.action, left.prospect)
     }
+}
+
+spec fn is_prospect(job: Job, order: [Action], next: Action, prospect: Prospect) -> Bool {
+  match prospect {
+    :beyond_table(weight) => weight.units == job.kilograms(order + [next])
+      and not hydrostatics.covers(job.ship.hydrostatics, weight)
+    :floats(condition) => job.floats_as(condition, order + [next])
+  }
 }
 
 // `oversized` has each different pour that's too big, once, in the job's order and with its count.
@@ -289,5 +334,5 @@ spec fn shows_what_is_too_big(job: Job, oversized: [Oversized]) -> Bool {
 }
 
 spec fn is_oversized(job: Job, action: Action) -> Bool {
-  action is :pour(pour) and fit.never_fits(job, pour, job.kilograms(job.all_actions()))
+  action is :pour(pour) and fit.never_fits(job, pour)
 }

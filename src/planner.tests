@@ -1,7 +1,7 @@
 import random
-import ./barge { job_of, pour_at, pouring }
+import ./barge { job_of, pour_at, pouring, water_at }
 import ./hydrostatics { Row }
-import ./job { Start }
+import ./job { Discharge, Start }
 import ./model
 import ./report
 import ./ship { Limits }
@@ -68,26 +68,26 @@ test "a failed search says how far it got, and what each pour that's left would 
     Leftover {
       action: :pour(bow),
       count: 2,
-      condition: Condition {
+      prospect: :floats(Condition {
         weight: 1_200,
         draft: 1.2,
         bow_draft: 1.85,
         stern_draft: 0.55,
         trim: -1.3,
         list: 0,
-      },
+      }),
     },
     Leftover {
       action: :pour(stern),
       count: 2,
-      condition: Condition {
+      prospect: :floats(Condition {
         weight: 1_200,
         draft: 1.2,
         bow_draft: 0.15,
         stern_draft: 2.25,
         trim: 2.1,
         list: 0,
-      },
+      }),
     },
   ]
 }
@@ -176,6 +176,65 @@ test "a weight beyond the table is refused" {
   }
 
   expect plan(job_of([pour_at(0)], Start { weight: 4_900, forward: 0 })) is :ends_outside_limits(_)
+}
+
+fn ballasted(pours: [Pour], ballast: [Discharge], weight: Weight = 2_000) -> Job {
+  Job { ..job_of(pours, Start { weight, forward: 0 }), ballast }
+}
+
+test "a discharge takes its weight off, from its own position" {
+  water = water_at(6, 2)
+  expect plan(ballasted([], [water])) == :planned([
+    Step {
+      action: :pump(water),
+      condition: Condition {
+        weight: 1_900,
+        draft: 1.9,
+        bow_draft: 1.6,
+        stern_draft: 2.2,
+        trim: 0.6,
+        list: -0.2,
+      },
+    },
+  ])
+}
+
+test "the limits apply after every discharge, even with no pours" {
+  expect plan(ballasted([], [water_at(11)]), max_tries: 0) is :ends_outside_limits(_)
+  expect plan(ballasted([], [water_at(30), water_at(-30)])) is :no_order_works(_)
+}
+
+test "an order that would leave the table gives way to one that doesn't" {
+  (pour, water) = (pour_at(5), water_at(0))
+  expect plan(ballasted([pour], [water], weight: 1_000)) is :planned([first, _])
+    and first.action == :pour(pour)
+
+  var deep = ballasted([pour_at(0)], [water_at(5)], weight: 5_000)
+  deep.ship.limits.max_draft = 5
+  expect plan(deep) is :planned([_, last]) and last.action == :pour(pour_at(0))
+}
+
+test "with ballast, a starting or a loaded weight is refused at either end of the table" {
+  expect plan(ballasted([], [water_at(0)], weight: 5_000.001)) fails BeyondTable {
+    occasion: :starting,
+    ..,
+  }
+
+  expect plan(ballasted([], [water_at(0)], weight: 1_099.999)) fails BeyondTable {
+    occasion: :loaded,
+    ..,
+  }
+
+  expect plan(ballasted([], [water_at(0)], weight: 1_100)) is :planned(_)
+}
+
+test "ballast that adds up to her starting weight is refused, before a weight beyond the table" {
+  ballast = [water_at(1), water_at(2)]
+  expect plan(ballasted([], ballast, weight: each(200, 199.999))) fails :too_heavy(_, _)
+  expect plan(ballasted([], ballast, weight: 200.001)) fails BeyondTable { .. }
+
+  huge = Discharge { tank: "1", weight: 10_000_000, forward: 1_000 }
+  expect plan(ballasted([], List.filled(1_000, huge))) fails :too_heavy(_, _)
 }
 
 test "pours whose moments would overflow are refused by their weight" {

@@ -7,7 +7,7 @@ import ./bulk_carrier
 import ./job { Action, Job, Pour }
 import ./main
 import ./model
-import ./planner { Attempt, Step }
+import ./planner { Attempt, Prospect, Step }
 import ./ship { Condition, Limits }
 import ./units { Degrees, Metres, Tonnes }
 
@@ -89,6 +89,13 @@ fn verdict_on(limits: Limits, condition: Condition) -> Text {
   if broken.is_empty() { "within limits" } else { broken.join("; ") }
 }
 
+fn words_for(limits: Limits, prospect: Prospect) -> Text {
+  match prospect {
+    :beyond_table(weight) => "weight {weight} t is beyond the table"
+    :floats(condition) => verdict_on(limits, condition)
+  }
+}
+
 // Checks the table of steps and any warning below it, and returns the paragraphs after those.
 fn expect_steps(job: Job, paragraphs: [Text], steps: [Step]) -> List<Text> {
   rows = paragraphs[0].lines().map(line => cells_of(line))
@@ -123,7 +130,7 @@ fn expect_attempt(job: Job, paragraphs: [Text], headline: Str, attempt: Attempt)
   expect rows[0].join("|") == "Count|Hold|Pour t|Forward m|Starboard m|If it came next"
   expect rows[1..].map(row => (row[0], Action.pour(read_pour(row[1..5])), row[5..].join("|")))
     == attempt.next.map(
-      left => ("{left.count}", left.action, verdict_on(job.ship.limits, left.condition))
+      left => ("{left.count}", left.action, words_for(job.ship.limits, left.prospect))
     )
   model.expect_sound_attempt(job, attempt)
 }

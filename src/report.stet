@@ -1,19 +1,30 @@
 // Words the planner's outcome for the chief officer.
 import unicode
 import ./job { Action, Job, Pour }
-import ./planner { Attempt, Outcome, Oversized, Step }
+import ./planner { Attempt, Outcome, Oversized, Prospect, Step }
 import ./ship { Breach, Condition, Limits }
 import ./units { Degrees, Metres }
 
+// A job with no ballast is only told about pours.
+table Wording  | step: Str | still_to: Str | faults: Str {
+  cargo_only   | "pour"    | "pour"        | "breaks a limit on the way"
+  with_ballast | "step"    | "do"          | "breaks a limit, leaves the table or wets the cargo"
+}
+
+fn wording_for(job: Job) -> Wording {
+  if job.ballast.is_empty() { :cargo_only } else { :with_ballast }
+}
+
 // `outcome` has to be what the planner returned for `job`.
 pub fn describe(job: Job, outcome: Outcome) -> Text {
+  wording = wording_for(job)
   match outcome {
     :planned(steps) => {
-      "Found an order for {pours_text(steps.size)}, within every limit after each.\n\n"
+      "Found an order for {work_text(job)}, within every limit after each.\n\n"
         + steps_table(job, steps)
     }
     :ends_outside_limits(loaded) => {
-      "Proved that no order works: whatever the order, the last pour leaves her outside her limits.\n"
+      "Proved that no order works: whatever the order, the last {wording.step} leaves her outside her limits.\n"
         + "  {breaches_text(job.ship.limits, loaded)}\n"
     }
     :too_big(oversized) => {
@@ -21,8 +32,7 @@ pub fn describe(job: Job, outcome: Outcome) -> Text {
         + oversized_table(oversized)
     }
     :no_order_works(attempt) => {
-      "Proved that no order works: every order breaks a limit on the way.\n"
-        + attempt_text(job, attempt)
+      "Proved that no order works: every order {wording.faults}.\n" + attempt_text(job, attempt)
     }
     :gave_up(attempt) => {
       "Gave up searching. An order may still exist, and more tries may settle it.\n"
@@ -39,30 +49,45 @@ fn oversized_table(oversized: [Oversized]) -> Text {
 }
 
 fn attempt_text(job: Job, attempt: Attempt) -> Text {
-  var rows: List<List<Text>> = [["Count"] + pour_headings + ["If it came next"]]
+  wording = wording_for(job)
+  var rows: List<List<Text>> = [["Count"] + wording.headings() + ["If it came next"]]
   for left in attempt.next {
-    verdict = breaches_text(job.ship.limits, left.condition)
-    rows.push(["{left.count}"] + action_cells(left.action) + [verdict])
+    verdict = prospect_text(job.ship.limits, left.prospect)
+    rows.push(["{left.count}"] + wording.cells(left.action) + [verdict])
   }
 
-  "This is not a plan. The furthest attempt made {attempt.steps.size} of {pours_text(job.pours.size)}:\n\n"
+  total = (job.pours.size + job.ballast.size).with_noun(wording.step, "{wording.step}s")
+  "This is not a plan. The furthest attempt made {attempt.steps.size} of {total}:\n\n"
     + steps_table(job, attempt.steps)
-    + "\nStill to pour:\n\n"
-    + unicode.format_table(rows, [:left, :left, :right, :right, :right])
+    + "\nStill to {wording.still_to}:\n\n"
+    + unicode.format_table(rows, [:left] + wording.alignments())
 }
 
-fn pours_text(count: Size) -> Text { count.with_noun("pour", "pours") }
+fn prospect_text(limits: Limits, prospect: Prospect) -> Text {
+  match prospect {
+    :beyond_table(weight) => "weight {weight} t is beyond the table"
+    :floats(condition) => breaches_text(limits, condition)
+  }
+}
+
+fn work_text(job: Job) -> Text {
+  pours = job.pours.size.with_noun("pour", "pours")
+  if job.ballast.is_empty() { return pours }
+  "{pours} and {job.ballast.size.with_noun("discharge", "discharges")}"
+}
 
 fn steps_table(job: Job, steps: [Step]) -> Text {
   start = job.starting_condition() else panic("the planner refuses a start beyond the table")
+  wording = wording_for(job)
   var rows = List<List<Text>>()
-  rows.push(["Step"] + pour_headings + condition_headings)
-  rows.push(["start", "", "", "", ""] + condition_cells(start))
+  rows.push(["Step"] + wording.headings() + condition_headings)
+  rows.push(["start"] + wording.headings().map(_ => Text()) + condition_cells(start))
   for i, step in steps {
-    rows.push(["{i + 1}"] + action_cells(step.action) + condition_cells(step.condition))
+    rows.push(["{i + 1}"] + wording.cells(step.action) + condition_cells(step.condition))
   }
 
-  var text = unicode.format_table(rows, [:left, :left] + List.filled(7, unicode.Align.right))
+  var text =
+    unicode.format_table(rows, [:left] + wording.alignments() + List.filled(4, unicode.Align.right))
   if not job.ship.limits.allow(start) {
     text += "\nShe starts outside her limits: {breaches_text(job.ship.limits, start)}\n"
   }
@@ -70,9 +95,26 @@ fn steps_table(job: Job, steps: [Step]) -> Text {
   text
 }
 
-fn action_cells(action: Action) -> List<Text> {
+// The columns that say what's done in a step.
+fn Wording.headings(self) -> List<Text> {
+  match self {
+    :cargo_only => pour_headings
+    :with_ballast => ["Action", "Where", "Weight t", "Forward m", "Starboard m"]
+  }
+}
+
+fn Wording.alignments(self) -> List<unicode.Align> {
+  match self {
+    :cargo_only => [:left, :right, :right, :right]
+    :with_ballast => [:left, :left, :right, :right, :right]
+  }
+}
+
+fn Wording.cells(self, action: Action) -> List<Text> {
   match action {
-    :pour(pour) => pour_cells(pour)
+    :pour(pour) if self is :cargo_only => pour_cells(pour)
+    :pour(pour) => ["pour"] + pour_cells(pour)
+    :pump(water) => ["pump", water.tank, "{water.weight}", "{water.forward}", "{water.starboard}"]
   }
 }
 

@@ -144,7 +144,8 @@ fn fork_at(job: Job, kinds: [Action], take stage: Stage) -> Fork {
   claim has_safe_choices(job, kinds, result)
   claim if not result.stage.is_finished() { keeps_routes(job, kinds, result) }
 
-  now = job.ship.condition(stage.load) else panic("the planner refuses a start beyond the table")
+  now = job.ship.condition(stage.load)
+    else panic("she starts within the table, and the search never leaves it")
   var safe = List<(Size, F64)>()
   for kind, action in kinds {
     invariant every choice in safe { is_open(job, kinds, stage, choice.0) }

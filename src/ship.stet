@@ -37,6 +37,14 @@ pub fn Load.plus(self, other: Load) -> Load {
   }
 }
 
+pub fn Load.negated(self) -> Load {
+  Load {
+    kilograms: -@kilograms,
+    forward_moment: -@forward_moment,
+    starboard_moment: -@starboard_moment,
+  }
+}
+
 // How the ship floats. Each figure is rounded away from zero. Since limits have the same three
 // places, the rounded figure is within a limit exactly when the true one is.
 pub data Condition {

@@ -4,7 +4,7 @@ part of fit
 // An order would have to make the pour first, or else take her from within her limits to within
 // them.
 pub proof fn no_order_has(job: Job, pour: Pour, order: [Action]) {
-  require job.pours.has(pour), never_fits(job, pour, job.kilograms(job.all_actions()))
+  require job.pours.has(pour), never_fits(job, pour)
   claim not job.is_solved_by(order)
 
   if job.is_solved_by(order) {
@@ -104,7 +104,13 @@ spec fn are_joined(bands: [Band]) -> Bool {
   every i in 1..bands.size { bands[i].from == bands[i - 1].to }
 }
 
-pub spec fn are_bands_of(ship: Ship, bands: [Band]) -> Bool {
+pub spec fn is_survey_of(job: Job, survey: Survey) -> Bool {
+  are_bands_of(job.ship, survey.bands)
+    and survey.lightest.units == job.start.weight.units - job.ballast_kilograms()
+    and survey.heaviest.units == job.start.weight.units + job.cargo_kilograms()
+}
+
+spec fn are_bands_of(ship: Ship, bands: [Band]) -> Bool {
   not bands.is_empty()
     and bands[0].from == ship.hydrostatics[0].weight.units
     and are_joined(bands)
