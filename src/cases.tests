@@ -313,3 +313,132 @@ test "a pour that only fits while her ballast is aboard is planned" with scenari
 
   expect_output(job, "", exit_code: 0, expected)
 }
+
+test "a hold is pumped out before its cargo goes in" with scenarios {
+  var job = coaster()
+  job.ship.limits = Limits {
+    max_draft: 7.35,
+    max_trim_by_head: 0.5,
+    max_trim_by_stern: 2.5,
+    max_list: 3,
+  }
+
+  job.start = Start { weight: 3_600, forward: -3.2 }
+  job.pours = [pour("1", 700, 24), pour("2", 2_100, 3), pour("3", 900, -22)]
+  job.ballast = [
+    Discharge { tank: "FP", weight: 400, forward: 36 },
+    Discharge { tank: "H3", weight: 800, forward: -22, hold: "3" },
+  ]
+  expected = """
+    Found an order for 3 pours and 2 discharges, within every limit after each.
+
+    Step   Action  Where  Weight t  Forward m  Starboard m   Total t  Draft m  Bow m  Stern m  Trim m       List deg
+    start                                                   3600.000    3.580  2.555    4.606  2.052 stern  0.000
+    1      pump    H3      800.000    -22.000        0.000  2800.000    2.840  3.078    2.603  0.475 head   0.000
+    2      pour    3       900.000    -22.000        0.000  3700.000    3.673  2.503    4.843  2.341 stern  0.000
+    3      pour    1       700.000     24.000        0.000  4400.000    4.300  4.312    4.289  0.023 head   0.000
+    4      pump    FP      400.000     36.000        0.000  4000.000    3.950  2.969    4.932  1.963 stern  0.000
+    5      pour    2      2100.000      3.000        0.000  6100.000    5.783  5.479    6.087  0.608 stern  0.000
+
+    """
+
+  expect_output(job, "", exit_code: 0, expected)
+}
+
+test "no order works if the only one would wet the cargo" with scenarios {
+  var job = coaster()
+  job.ship.limits = Limits {
+    max_draft: 7.2,
+    max_trim_by_head: 0.5,
+    max_trim_by_stern: 2,
+    max_list: 3,
+  }
+
+  job.start = Start { weight: 3_500, forward: -1.6 }
+  job.pours = [pour("1", 600, 24), pour("2", 2_500, 3), pour("3", 700, -22)]
+  job.ballast = [
+    Discharge { tank: "H1", weight: 700, forward: 24, hold: "1" },
+    Discharge { tank: "AP", weight: 400, forward: -35 },
+  ]
+  expected = """
+    Proved that no order works: every order breaks a limit, leaves the table or wets the cargo.
+    This is not a plan. The furthest attempt made 3 of 5 steps:
+
+    Step   Action  Where  Weight t  Forward m  Starboard m   Total t  Draft m  Bow m  Stern m  Trim m       List deg
+    start                                                   3500.000    3.488  2.872    4.104  1.233 stern  0.000
+    1      pour    2      2500.000      3.000        0.000  6000.000    5.700  5.774    5.627  0.148 head   0.000
+    2      pour    3       700.000    -22.000        0.000  6700.000    6.278  5.614    6.942  1.329 stern  0.000
+    3      pump    AP      400.000    -35.000        0.000  6300.000    5.948  5.983    5.913  0.070 head   0.000
+
+    Still to do:
+
+    Count  Action  Where  Weight t  Forward m  Starboard m  If it came next
+    1      pour    1       600.000     24.000        0.000  hold still has ballast
+    1      pump    H1      700.000     24.000        0.000  trim 2.071 m by the stern (limit 2.000)
+
+    """
+
+  expect_output(job, "", exit_code: 1, expected)
+}
+
+test "a step that would leave the table is explained by its weight" with scenarios {
+  var job = coaster()
+  job.ship.limits = Limits {
+    max_draft: 7.2,
+    max_trim_by_head: 0.5,
+    max_trim_by_stern: 2.5,
+    max_list: 3,
+  }
+
+  job.start = Start { weight: 4_500, forward: -0.2 }
+  job.pours = [pour("1", 1_000, 24), pour("2", 2_400, 3), pour("3", 900, -22), pour("3", 900, -22)]
+  job.ballast = [
+    Discharge { tank: "FP", weight: 500, forward: 36 },
+    Discharge { tank: "AP", weight: 400, forward: -35 },
+    Discharge { tank: "H2", weight: 1_200, forward: 3, hold: "2" },
+  ]
+  expected = """
+    Proved that no order works: every order breaks a limit, leaves the table or wets the cargo.
+    This is not a plan. The furthest attempt made 5 of 7 steps:
+
+    Step   Action  Where  Weight t  Forward m  Starboard m   Total t  Draft m  Bow m  Stern m  Trim m       List deg
+    start                                                   4500.000    4.388  4.148    4.628  0.480 stern  0.000
+    1      pump    H2     1200.000      3.000        0.000  3300.000    3.303  2.758    3.848  1.090 stern  0.000
+    2      pour    2      2400.000      3.000        0.000  5700.000    5.438  5.527    5.349  0.179 head   0.000
+    3      pour    3       900.000    -22.000        0.000  6600.000    6.195  5.315    7.076  1.761 stern  0.000
+    4      pump    AP      400.000    -35.000        0.000  6200.000    5.865  5.685    6.046  0.362 stern  0.000
+    5      pour    3       900.000    -22.000        0.000  7100.000    6.608  5.531    7.685  2.154 stern  0.000
+
+    Still to do:
+
+    Count  Action  Where  Weight t  Forward m  Starboard m  If it came next
+    1      pour    1      1000.000     24.000        0.000  weight 8100.000 t is beyond the table
+    1      pump    FP      500.000     36.000        0.000  trim 4.350 m by the stern (limit 2.500)
+
+    """
+
+  expect_output(job, "", exit_code: 1, expected)
+}
+
+test "ballast in a hold that no pour names is refused" with scenarios {
+  var job = coaster()
+  job.ship.limits = Limits {
+    max_draft: 7.35,
+    max_trim_by_head: 0.5,
+    max_trim_by_stern: 2.5,
+    max_list: 3,
+  }
+
+  job.start = Start { weight: 3_600, forward: -3.2 }
+  job.pours = [pour("1", 700, 24), pour("2", 2_100, 3), pour("3", 900, -22)]
+  job.ballast = [
+    Discharge { tank: "FP", weight: 400, forward: 36 },
+    Discharge { tank: "H3", weight: 800, forward: -22, hold: "No. 3" },
+  ]
+
+  message = `the ballast in tank "H3" is in hold "No. 3", which no pour names`
+  scenarios.run(main.main, autostart: false, () => {
+    expect run_command("-", input: json.encode(job))
+      == CommandResult { exit_code: 2, stderr: "holdplan: {message}\n" }
+  })
+}

@@ -27,7 +27,7 @@ table buoyancy_sign(side: Side) -> Int {
 
 // What's worked out once for a job, and used for each of its pours. In any order, her weight stays
 // between `lightest` and `heaviest`.
-pub type Survey { bands: List<Band>, lightest: Tonnes, heaviest: Tonnes }
+pub type Survey { bands: List<Band>, lightest: Tonnes, heaviest: Tonnes, wet_at_start: Set<Text> }
 
 pub fn survey_of(job: Job) -> Survey {
   claim is_survey_of(job, result)
@@ -36,6 +36,7 @@ pub fn survey_of(job: Job) -> Survey {
     bands: bands_of(job.ship),
     lightest: job.start.weight - job.ballast_weight(),
     heaviest: job.start.weight + job.cargo_weight(),
+    wet_at_start: Set.of(job.ballast.filter_map(water => water.hold)),
   }
 }
 
@@ -47,8 +48,9 @@ pub fn is_too_big(job: Job, survey: Survey, pour: Pour) -> Bool {
   rows = job.ship.hydrostatics
   first = max(survey.lightest.units, rows[0].weight.units)
   last = min(survey.heaviest.units, rows[rows.size - 1].weight.units) - pour.weight.units
-  job.ship.safe_tilt(job.start.load().plus(pour.load())) is none
-    and misses_throughout(job.ship, survey.bands, pour, first, last)
+  can_be_first = not survey.wet_at_start.has(pour.hold)
+    and job.ship.safe_tilt(job.start.load().plus(pour.load())) is not none
+  not can_be_first and misses_throughout(job.ship, survey.bands, pour, first, last)
 }
 
 // Says whether the pour overshoots some side at every weight from `first` to `last`, in kilograms.
@@ -275,7 +277,7 @@ fn room(limits: Limits, reading: Reading, kilograms: Int, side: Side) -> i128 {
 
 // What "too big" means in the claims.
 pub spec fn never_fits(job: Job, pour: Pour) -> Bool {
-  not job.is_safe_with([:pour(pour)])
+  (not job.is_safe_with([:pour(pour)]) or any water in job.ballast { water.hold == pour.hold })
     and misses_from(
       job.ship,
       pour,

@@ -11,12 +11,7 @@ Job is Json
 // The ship's total weight before the first step, and her centre of gravity.
 pub data Start { weight: Weight, forward: Position, starboard: Position = 0 }
 
-pub data Pour {
-  hold: Text,  // Only a label, for the person who reads the plan.
-  weight: Weight,
-  forward: Position,
-  starboard: Position = 0,
-}
+pub data Pour { hold: Text, weight: Weight, forward: Position, starboard: Position = 0 }
 
 // Some ballast to pump out. The starting condition already includes it.
 pub data Discharge {
@@ -24,6 +19,7 @@ pub data Discharge {
   weight: Weight,
   forward: Position,
   starboard: Position = 0,
+  hold: Text? = none,  // The cargo hold that the water is in, if it's in one.
 }
 
 // What's done in one step of a plan.
@@ -49,6 +45,10 @@ pub fn Action.place(self) -> Text {
   }
 }
 
+pub fn Action.pours_into(self, holds: Set<Text>) -> Bool {
+  self is :pour(pour) and holds.has(pour.hold)
+}
+
 // All that has to be done: the pours and then the discharges, each in the job's order.
 pub fn Job.actions(self) -> List<Action> {
   claim result == @all_actions()
@@ -72,22 +72,37 @@ pub spec fn Job.all_actions(self) -> [Action] {
   @pours.map(pour => Action.pour(pour)) + @ballast.map(water => Action.pump(water))
 }
 
-// What it means for an order to work: it has each of the job's actions exactly once, and the ship
-// is within every limit after each of them.
+// What it means for an order to work: it has each of the job's actions exactly once, the ship is
+// within her table and every limit after each of them, and no cargo gets wet.
 pub spec fn Job.is_solved_by(self, order: [Action]) -> Bool {
-  is_permutation(order, @all_actions()) and @stays_safe(order)
+  is_permutation(order, @all_actions()) and @stays_safe(order) and @stays_dry(order)
 }
 
 // What it means for an order to work as far as it goes: it has no action more often than the job
-// does, and the ship is within every limit after each.
+// does, the ship is within her table and every limit after each, and no cargo gets wet.
 pub spec fn Job.can_begin_with(self, order: [Action]) -> Bool {
   (every action in order { order.count_of(action) <= @all_actions().count_of(action) })
     and @stays_safe(order)
+    and @stays_dry(order)
 }
 
 pub spec fn Job.stays_safe(self, order: [Action]) -> Bool {
   every count in 1..=order.size { @is_safe_with(order[..count]) }
 }
+
+pub spec fn Job.stays_dry(self, order: [Action]) -> Bool {
+  every i, action in order { not @wets_cargo(order[..i], action) }
+}
+
+// `next` is a pour, and `done` leaves ballast in its hold.
+pub spec fn Job.wets_cargo(self, done: [Action], next: Action) -> Bool {
+  opaque
+  next is :pour(pour) and any action in @all_actions() {
+    action.drains(pour.hold) and done.count_of(action) < @all_actions().count_of(action)
+  }
+}
+
+pub spec fn Action.drains(self, hold: Text) -> Bool { self is :pump(water) and water.hold == hold }
 
 pub spec fn Job.is_safe_with(self, done: [Action]) -> Bool {
   ship.is_safe(@ship, @kilograms(done), @forward_moment(done), @starboard_moment(done))

@@ -17,6 +17,7 @@ pub data Attempt { steps: List<Step>, next: List<Leftover> }
 pub data Leftover { action: Action, count: Size, prospect: Prospect }
 
 pub type Prospect =
+  | hold_has_ballast
   | beyond_table(weight: Tonnes)
   | floats(Condition)  // This may be within her limits or outside them.
 
@@ -40,11 +41,15 @@ BeyondTable is Shown {
   }
 }
 
-pub type InvalidBallast = too_heavy(ballast: Tonnes, start: Tonnes)
+pub type InvalidBallast =
+  | unknown_hold(tank: Text, hold: Text)
+  | too_heavy(ballast: Tonnes, start: Tonnes)
 
 InvalidBallast is Shown {
   fn text(self) -> Text {
     match self {
+      :unknown_hold(tank, hold) =>
+        "the ballast in tank \"{tank}\" is in hold \"{hold}\", which no pour names"
       :too_heavy(ballast, start) => "the ballast adds up to {ballast} t, but has to be less than the starting weight of {start} t"
     }
   }
@@ -57,10 +62,14 @@ pub fn plan(job: Job, max_tries: Size = default_max_tries) -> Outcome {
   spec rows = job.ship.hydrostatics
   spec limits = job.ship.limits
   spec has_invalid_ballast = job.ballast_kilograms() >= job.start.weight.units
+    or any water in job.ballast {
+      water.hold is some(hold) and every pour in job.pours { pour.hold != hold }
+    }
 
   claim terminates
 
-  // Ballast is refused exactly when it's no lighter than the ship that includes it.
+  // Ballast is refused exactly when it's no lighter than the ship that includes it, or is in a
+  // hold that no pour names.
   claim (fails InvalidBallast) == has_invalid_ballast
 
   // Any other job is refused exactly when the ship starts or ends at a weight beyond the table.
@@ -107,6 +116,17 @@ pub fn plan(job: Job, max_tries: Size = default_max_tries) -> Outcome {
   claim if succeeds and result is :planned(steps) and limits.max_end_draft is some(depth) {
     every step in steps {
       step.condition.bow_draft <= depth and step.condition.stern_draft <= depth
+    }
+  }
+
+  // Nor one that still has ballast to pump out of a hold, once cargo has gone into it.
+  claim if succeeds and result is :planned(steps) {
+    every later in 0..steps.size {
+      every earlier in 0..later {
+        if steps[earlier].action is :pour(pour) and steps[later].action is :pump(water) {
+          water.hold != pour.hold
+        }
+      }
     }
   }
 
@@ -184,6 +204,13 @@ pub fn plan(job: Job, max_tries: Size = default_max_tries) -> Outcome {
 }
 
 fn check_ballast(job: Job) {
+  holds = Set.of(job.pours.map(pour => pour.hold))
+  for water in job.ballast {
+    if water.hold is some(hold) and not holds.has(hold) {
+      fail InvalidBallast.unknown_hold(water.tank, hold)
+    }
+  }
+
   ballast = job.ballast_weight()
   if ballast >= job.start.weight { fail InvalidBallast.too_heavy(ballast, job.start.weight) }
 }
@@ -256,13 +283,13 @@ fn attempt_of(job: Job, order: [Action]) -> Attempt {
   claim has_true_figures(job, result.steps)
   claim shows_what_is_left(job, order, result.next)
 
-  var left = Map<Action, Int>()
+  var left = Map<Action, Size>()
   for i, action in job.actions() {
     invariant every other: Action {
       (left.get(other) else 0) == job.all_actions()[..i].count_of(other)
     }
 
-    left.increment(action)
+    left.get_or_insert(action, 0) += 1
   }
 
   for i, action in order {
@@ -276,17 +303,20 @@ fn attempt_of(job: Job, order: [Action]) -> Attempt {
   left.retain((_, count) => count > 0)
 
   reached = total_load(job, order)
+  wet = search.wet_holds(left.keys(), left.values())
   Attempt {
     steps: steps_of(job, order),
     next: left.map((action, count) => Leftover {
       action,
       count,
-      prospect: prospect_of(job.ship, reached.plus(action.load())),
+      prospect: prospect_of(job.ship, reached, wet, action),
     }),
   }
 }
 
-fn prospect_of(ship: Ship, load: Load) -> Prospect {
+fn prospect_of(ship: Ship, reached: Load, wet: Set<Text>, next: Action) -> Prospect {
+  if next.pours_into(wet) { return :hold_has_ballast }
+  load = reached.plus(next.load())
   condition = ship.condition(load) else return :beyond_table(Tonnes.units(load.kilograms))
   :floats(condition)
 }
@@ -319,7 +349,8 @@ spec fn shows_what_is_left(job: Job, order: [Action], next: [Leftover]) -> Bool 
 }
 
 spec fn is_prospect(job: Job, order: [Action], next: Action, prospect: Prospect) -> Bool {
-  match prospect {
+  (prospect is :hold_has_ballast) == job.wets_cargo(order, next) and match prospect {
+    :hold_has_ballast => true
     :beyond_table(weight) => weight.units == job.kilograms(order + [next])
       and not hydrostatics.covers(job.ship.hydrostatics, weight)
     :floats(condition) => job.floats_as(condition, order + [next])

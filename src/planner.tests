@@ -237,6 +237,39 @@ test "ballast that adds up to her starting weight is refused, before a weight be
   expect plan(ballasted([], List.filled(1_000, huge))) fails :too_heavy(_, _)
 }
 
+test "a pour waits for every discharge from its hold, and for no other" {
+  pour = pour_at(0)
+  other = Discharge { ..water_at(-5), tank: pour.hold }
+  water = Discharge { ..water_at(1), hold: pour.hold }
+  :planned(steps) = plan(ballasted([pour], [water, water])) else panic("an order works")
+  expect steps.map(step => step.action) == [:pump(water), :pump(water), :pour(pour)]
+
+  // Here the pour has to come first, or she'd be too light for her table.
+  expect plan(ballasted([pour], [other], weight: 1_000)) is :planned(_)
+  expect plan(ballasted([pour], [water], weight: 1_000)) == :no_order_works(Attempt {
+    steps: [],
+    next: [
+      Leftover { action: :pour(pour), count: 1, prospect: :hold_has_ballast },
+      Leftover { action: :pump(water), count: 1, prospect: :beyond_table(900) },
+    ],
+  })
+}
+
+test "a pour that only fits first is too big if its hold has ballast" {
+  big = pour_at(25)
+  var job = ballasted([big], [water_at(0)])
+  job.start.forward = -1
+  expect plan(job) is :planned(_)
+  job.ballast[0].hold = big.hold
+  expect plan(job) == :too_big([Oversized { pour: big, count: 1 }])
+}
+
+test "a hold that no pour names exactly is refused, before a weight beyond the table" {
+  hold: Text = each("", "0.000 ", "0", "T1.000")
+  job = ballasted([pour_at(0)], [water_at(2), Discharge { ..water_at(1), hold }], each(900, 2_000))
+  expect plan(job) fails :unknown_hold("T1.000", _)
+}
+
 test "pours whose moments would overflow are refused by their weight" {
   huge = Pour { hold: "1", weight: 10_000_000, forward: 1_000 }
   expect plan(job_of(List.filled(1_000, huge))) fails BeyondTable { occasion: :loaded, .. }

@@ -91,6 +91,7 @@ fn verdict_on(limits: Limits, condition: Condition) -> Text {
 
 fn words_for(limits: Limits, prospect: Prospect) -> Text {
   match prospect {
+    :hold_has_ballast => "hold still has ballast"
     :beyond_table(weight) => "weight {weight} t is beyond the table"
     :floats(condition) => verdict_on(limits, condition)
   }

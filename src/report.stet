@@ -65,6 +65,7 @@ fn attempt_text(job: Job, attempt: Attempt) -> Text {
 
 fn prospect_text(limits: Limits, prospect: Prospect) -> Text {
   match prospect {
+    :hold_has_ballast => "hold still has ballast"
     :beyond_table(weight) => "weight {weight} t is beyond the table"
     :floats(condition) => breaches_text(limits, condition)
   }

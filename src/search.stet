@@ -1,8 +1,10 @@
-// A depth-first search for an order of actions that keeps the ship within her limits.
+// A depth-first search for an order of actions that keeps the ship within her limits, and her cargo
+// dry.
 //
-// How the ship floats depends on which actions are done, and not on the order that they came in. So
-// the search remembers each set of actions that led nowhere, and never explores it again. It also
-// treats equal actions as one kind, and only counts how many of each kind are left.
+// How the ship floats, and which holds are wet, depends on which actions are done, and not on the
+// order that they came in. So the search remembers each set of actions that led nowhere, and never
+// explores it again. It also treats equal actions as one kind, and only counts how many of each
+// kind are left.
 part proofs/search, proofs/tries
 
 import ./job { Action, Job }
@@ -129,6 +131,21 @@ pub fn group(actions: [Action]) -> (List<Action>, List<Size>) {
   (counts.keys(), counts.values())
 }
 
+// The holds that still have ballast, where `left` counts the actions of each kind that are to come.
+pub fn wet_holds(kinds: [Action], left: [Size]) -> Set<Text> {
+  require left.size == kinds.size
+  claim every hold: Text {
+    result.has(hold) == any kind, action in kinds { left[kind] > 0 and action.drains(hold) }
+  }
+
+  var holds = Set<Text>()
+  for kind, action in kinds {
+    if left[kind] > 0 and action is :pump(water) and water.hold is some(hold) { holds.add(hold) }
+  }
+
+  holds
+}
+
 fn Stage.is_finished(self) -> Bool { @left.all(count => count == 0) }
 
 fn Stage.after(self, kinds: [Action], kind: Size) -> Stage {
@@ -146,6 +163,7 @@ fn fork_at(job: Job, kinds: [Action], take stage: Stage) -> Fork {
 
   now = job.ship.condition(stage.load)
     else panic("she starts within the table, and the search never leaves it")
+  wet = wet_holds(kinds, stage.left)
   var safe = List<(Size, F64)>()
   for kind, action in kinds {
     invariant every choice in safe { is_open(job, kinds, stage, choice.0) }
@@ -155,7 +173,9 @@ fn fork_at(job: Job, kinds: [Action], take stage: Stage) -> Fork {
 
     proof routes_take_open_kinds(job, kinds, stage, kind)
 
-    if stage.left[kind] > 0 and job.ship.safe_tilt(stage.load.plus(action.load())) is some(tilt) {
+    if stage.left[kind] > 0
+        and not action.pours_into(wet)
+        and job.ship.safe_tilt(stage.load.plus(action.load())) is some(tilt) {
       safe.push((kind, cost_of(job.ship.limits, now, tilt)))
     }
   }

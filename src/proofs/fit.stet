@@ -108,6 +108,9 @@ pub spec fn is_survey_of(job: Job, survey: Survey) -> Bool {
   are_bands_of(job.ship, survey.bands)
     and survey.lightest.units == job.start.weight.units - job.ballast_kilograms()
     and survey.heaviest.units == job.start.weight.units + job.cargo_kilograms()
+    and every hold: Text {
+      survey.wet_at_start.has(hold) == any water in job.ballast { water.hold == hold }
+    }
 }
 
 spec fn are_bands_of(ship: Ship, bands: [Band]) -> Bool {
