@@ -141,11 +141,22 @@ fn tiny_job(seed: u64) -> Job {
   job
 }
 
+// Adds a discharge and a pour, which often take her weight past the two ends of the table.
+fn add_tiny_ballast(edit job: Job, seed: u64) {
+  var rng = random.new(~seed)
+  job.start.weight = Tonnes.units(100 + rng.below(500))
+  weight = Tonnes.units(1 + rng.below(job.start.weight.units - 1))
+  job.ballast.push(Discharge { ..water_at(0), weight, hold: "{1 + rng.below(2)}" })
+  job.pours.push(Pour { hold: "2", weight: Tonnes.units(1 + rng.below(100)), forward: 0 })
+}
+
 test "the answer is the same as by trying every kilogram" {
   set_time_limit(120s)
+  has_ballast = each(false, true)
   var too_big = 0
   for seed in 0..10_000 {
-    job = tiny_job(u64(seed))
+    var job = tiny_job(u64(seed))
+    if has_ballast { add_tiny_ballast(edit job, u64(seed)) }
     loaded = job.start.weight + job.pours.sum(pour => pour.weight)
     answer = never_fits(job, job.pours[0], loaded)
     expect answer == model.is_too_big(job, job.pours[0], step: 0.001)

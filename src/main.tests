@@ -197,6 +197,30 @@ test "a repeated field or a falling draft is refused" with scenarios {
   })
 }
 
+fn run_with_ballast(discharges: Str) -> CommandResult {
+  run_changed(`"pours":`, `"ballast": [` + discharges + `], "pours":`)
+}
+
+test "an empty list of ballast changes nothing, and nor does a null hold" with scenarios {
+  with_tool(() => {
+    expect run_with_ballast("") == run_command("coaster.json")
+
+    result = run_with_ballast(`{"tank": "DB", "weight": 100, "forward": 0}`)
+    expect result.stdout.starts_with("Found an order for 6 pours and 1 discharge,")
+    expect run_with_ballast(`{"tank": "DB", "weight": 100, "forward": 0, "hold": null}`) == result
+  })
+}
+
+test "a mistake in the ballast is refused" with scenarios {
+  with_tool(() => {
+    expect run_with_ballast(`{"tank": "DB", "weight": 2400, "forward": 0}`) == refused(
+      "the ballast adds up to 2400.000 t, but has to be less than the starting weight of 2400.000 t"
+    )
+    expect run_with_ballast(`{"tank": "DB", "weight": -100, "forward": 0}`)
+      == refused(`"ballast[0].weight": must be more than 0 and at most 10000000`)
+  })
+}
+
 test "a wrong command line isn't mistaken for an answer" with scenarios {
   with_tool(() => {
     result = run_command(each("", "--tries 5 coaster.json", "--max-tries -1 coaster.json"))

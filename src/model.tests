@@ -2,7 +2,7 @@
 // tonnes and metres, tries every order, and calls none of the library's functions.
 import random
 import ./hydrostatics { Row }
-import ./job { Action, Job, Pour, Start }
+import ./job { Action, Discharge, Job, Pour, Start }
 import ./planner { Attempt, Oversized, Prospect, Step }
 import ./ship { Condition, Limits, Ship }
 import ./units { Degrees, Metres, TonneMetres, Tonnes }
@@ -16,16 +16,19 @@ pub fn Figures.stern(self) -> F64 { @draft + @trim / 2.0 }
 // Far below the gap between a limit and any other figure that these jobs can reach.
 const float_error = 1e-11
 
+// A sum of floats that should be the last row's weight can come out just above it.
 fn table_value(rows: [Row], weight: F64, column: fn(Row) -> F64) -> F64 {
   above = 1
-    + (rows[1..].find_where(row => F64(row.weight) >= weight)
+    + (rows[1..].find_where(row => F64(row.weight) >= weight - float_error)
       else panic("the table is long enough"))
   (low, high) = (rows[above - 1], rows[above])
   part = (weight - F64(low.weight)) / F64(high.weight - low.weight)
   column(low) + part * (column(high) - column(low))
 }
 
-pub fn actions_of(job: Job) -> List<Action> { job.pours.map(pour => Action.pour(pour)) }
+pub fn actions_of(job: Job) -> List<Action> {
+  job.pours.map(pour => Action.pour(pour)) + job.ballast.map(water => Action.pump(water))
+}
 
 // The weight that an action puts aboard, and where.
 data Change { weight: Tonnes, forward: Metres, starboard: Metres }
@@ -74,6 +77,7 @@ pub fn figures_after(job: Job, done: [Action]) -> Figures {
 }
 
 pub fn is_within_limits(job: Job, done: [Action]) -> Bool {
+  if not is_in_table(job, weight_after(job, done)) { return false }
   (figures, limits) = (figures_after(job, done), job.ship.limits)
   figures.draft <= F64(limits.max_draft) + float_error
     and (limits.max_end_draft is not some(depth)
@@ -83,12 +87,27 @@ pub fn is_within_limits(job: Job, done: [Action]) -> Bool {
     and figures.list.abs() <= F64(limits.max_list) + float_error
 }
 
+// Says whether the last of these actions drops cargo into water.
+fn ends_wet(job: Job, done: [Action]) -> Bool {
+  some(:pour(cargo)) = done.last() else return false
+  var in_hold: Tonnes = 0
+  for water in job.ballast {
+    if water.hold == cargo.hold { in_hold += water.weight }
+  }
+
+  for action in done {
+    if action is :pump(water) and water.hold == cargo.hold { in_hold -= water.weight }
+  }
+
+  in_hold > 0
+}
+
 // How many of the actions that are left can follow, in the best of all their orders.
 fn longest_run(job: Job, done: [Action], left: [Action]) -> Int {
   var longest = 0
   for i, action in left {
     next = done + [action]
-    if is_within_limits(job, next) {
+    if is_within_limits(job, next) and not ends_wet(job, next) {
       longest = max(longest, 1 + longest_run(job, next, left[..i] + left[i + 1..]))
     }
   }
@@ -124,10 +143,11 @@ pub fn miss_at(ship: Ship, pour: Pour, weight: F64) -> F64 {
 
 // Tries the pour first, and then at each weight in turn, `step` apart.
 pub fn is_too_big(job: Job, pour: Pour, step: Tonnes) -> Bool {
-  if is_within_limits(job, [:pour(pour)]) { return false }
-  var weight: Tonnes = job.start.weight
+  if is_within_limits(job, [:pour(pour)]) and not ends_wet(job, [:pour(pour)]) { return false }
+  var weight: Tonnes = job.start.weight - job.ballast.sum(water => water.weight)
   while weight + pour.weight <= job.start.weight + job.pours.sum(other => other.weight) {
-    if miss_at(job.ship, pour, F64(weight)) <= float_error { return false }
+    is_covered = is_in_table(job, weight) and is_in_table(job, weight + pour.weight)
+    if is_covered and miss_at(job.ship, pour, F64(weight)) <= float_error { return false }
     weight += step
   }
 
@@ -169,12 +189,37 @@ pub fn random_job(seed: u64, holds: Int) -> Job {
   Job { ship: Ship { hydrostatics: rows, limits }, start, pours }
 }
 
+// A job with up to four pours and one to three discharges. She starts and ends within her table,
+// but often so near one end of it that some orders leave it.
+pub fn random_ballasted_job(seed: u64) -> Job {
+  var rng = random.new(~seed), job = random_job(seed, holds: 2)
+  job.pours.truncate(4)
+  job.ballast = List.filled_by(1 + rng.below(3), _ => Discharge {
+    tank: "Tank {rng.below(2)}",
+    weight: Tonnes(100 + 100 * rng.below(2)),
+    forward: Metres(4 * (rng.below(5) - 2)),
+    starboard: Metres(4 * (rng.below(3) - 1)),
+    hold: job.pours.get(rng.below(8))?.hold,
+  })
+
+  gain = weight_after(job, actions_of(job)) - job.start.weight
+  spare = Tonnes(100 * rng.below(2))
+  job.start.weight = if rng.below(2) == 0 {
+    900 + spare - min(gain, 0)
+  } else {
+    3_000 - spare - max(gain, 0)
+  }
+
+  job.ship.limits.max_draft = Metres.units(3_500 + 500 * rng.below(4))
+  job
+}
+
 // The same job, in a berth that's little deeper than she is when she's loaded.
 pub fn in_shallow_berth(take job: Job, seed: u64) -> Job {
   var rng = random.new(seed)
   loaded = figures_after(job, actions_of(job))
   deepest = (1_000.0 * max(loaded.bow(), loaded.stern())).to_int() else panic("it's finite")
-  job.ship.limits.max_end_draft = Metres.units(deepest - 10 + rng.below(100))
+  job.ship.limits.max_end_draft = Metres.units(max(deepest - 10, 0) + rng.below(100))
   job
 }
 
@@ -198,7 +243,7 @@ pub fn expect_safe_steps(job: Job, steps: [Step]) -> List<Action> {
   var done = List<Action>(), left = actions_of(job)
   for step in steps {
     done.push(left.remove(left.find(step.action) else panic("the job has no such action left")))
-    expect is_within_limits(job, done)
+    expect is_within_limits(job, done) and not ends_wet(job, done)
     expect_figures(job, done, step.condition)
   }
 
@@ -210,7 +255,8 @@ pub fn expect_sound_plan(job: Job, steps: [Step]) { expect expect_safe_steps(job
 pub fn expect_sound_attempt(job: Job, attempt: Attempt) {
   expect oversized_in(job) == []
   left = expect_safe_steps(job, attempt.steps)
-  expect Set.of(attempt.next.map(step => step.action)) == Set.of(left)
+  expect attempt.next.map(step => step.action)
+    == Set.of(actions_of(job).filter(action => left.has(action))).keys()
   expect attempt.next.sum(step => step.count) == left.size
   for step in attempt.next {
     expect step.count == left.count(action => action == step.action)
@@ -220,7 +266,9 @@ pub fn expect_sound_attempt(job: Job, attempt: Attempt) {
 
 // `prospect` has to say what comes of the last of these actions.
 fn expect_prospect(job: Job, done: [Action], prospect: Prospect) {
-  if not is_in_table(job, weight_after(job, done)) {
+  if ends_wet(job, done) {
+    expect prospect == :hold_has_ballast
+  } else if not is_in_table(job, weight_after(job, done)) {
     expect prospect == :beyond_table(weight_after(job, done))
   } else {
     :floats(condition) = prospect else panic("she has figures")
@@ -246,11 +294,21 @@ pub fn expect_sound_oversized(job: Job, oversized: [Oversized]) {
   expect not oversized.is_empty() and oversized == oversized_in(job)
 }
 
+type Family = one_hold | three_holds | ballasted
+
+fn Family.job(self, seed: u64) -> Job {
+  match self {
+    :one_hold => random_job(seed, holds: 1)
+    :three_holds => random_job(seed, holds: 3)
+    :ballasted => random_ballasted_job(seed)
+  }
+}
+
 test "the planner agrees with trying every order" {
-  holds = each(1, 3)
+  family = each(Family.all)
   var planned = 0, too_big = 0, ruled_out = 0
   for seed in 0..10_000 {
-    job = random_job(u64(seed), holds)
+    job = family.job(u64(seed))
     match planner.plan(job) {
       :planned(steps) => {
         expect_sound_plan(job, steps)
@@ -277,9 +335,10 @@ test "the planner agrees with trying every order" {
 }
 
 test "in a shallow berth, the planner agrees with trying every order" {
+  family: Family = each(:three_holds, :ballasted)
   var reordered = 0, ruled_out = 0
   for seed in 0..10_000 {
-    deep = random_job(u64(seed), holds: 3)
+    deep = family.job(u64(seed))
     job = in_shallow_berth(deep, u64(seed))
     match planner.plan(job) {
       :planned(steps) => {
@@ -304,8 +363,21 @@ test "in a shallow berth, the planner agrees with trying every order" {
   expect reordered >= 20 and ruled_out >= 20
 }
 
+test "the jobs with ballast are held up by wet holds, and by both ends of the table" {
+  var prospects = List<Prospect>()
+  for seed in 0..10_000 {
+    if planner.plan(random_ballasted_job(u64(seed))) is :no_order_works(attempt) {
+      prospects += attempt.next.map(left => left.prospect)
+    }
+  }
+
+  expect prospects.count(prospect => prospect is :hold_has_ballast) >= 40
+  expect prospects.count(prospect => prospect is :beyond_table(weight) and weight < 900) >= 40
+  expect prospects.count(prospect => prospect is :beyond_table(weight) and weight > 3_000) >= 40
+}
+
 test "with few tries, the planner gives up or is right" (seed: u64, max_tries: u8) {
-  job = random_job(seed, holds: each(1, 3))
+  job = each(Family.all).job(seed)
   match planner.plan(job, max_tries) {
     :planned(steps) => expect_sound_plan(job, steps)
     :ends_outside_limits(_) | :too_big(_) | :no_order_works(_) => expect not some_order_works(job)

@@ -317,3 +317,31 @@ test "a job at the ends of every range is answered" {
   // The planner only searches if she ends within her limits, so run the search by itself too.
   expect search.find_order(job, max_tries: 8) is not :out_of_tries(_)
 }
+
+// With ballast, the weights that move can add up to several times the table's.
+test "a job with ballast at the ends of every range is answered" {
+  resistance: Resistance = each(0.001, 10_000_000)
+  far: Position = each(-1_000, 1_000)
+  other: Position = each(-1_000, 1_000)
+  row = Row {
+    weight: 0.001,
+    draft: 1_000,
+    balance_point: each(-1_000, 1_000),
+    moment_to_trim: resistance,
+    moment_to_heel: resistance,
+  }
+
+  var job = job_of(
+    [Pour { hold: "1", weight: 9_999_999.999, forward: far, starboard: each(0, far) }],
+    Start { weight: 10_000_000, forward: far, starboard: each(0, far) },
+  )
+
+  job.ship.hydrostatics = [row, Row { ..row, weight: 10_000_000 }]
+  job.ship.limits.max_draft = 1_000
+  job.ballast = [Discharge { tank: "1", weight: 9_999_999.999, forward: other, starboard: other }]
+
+  outcome = plan(job)
+  expect outcome is not :gave_up(_)
+  expect report.describe(job, outcome).ends_with("\n")
+  expect search.find_order(job, max_tries: 8) is not :out_of_tries(_)
+}

@@ -4,7 +4,7 @@ import json
 import server/scenarios { run_command }
 import ./barge { job_of, pour_at }
 import ./bulk_carrier
-import ./job { Action, Job, Pour }
+import ./job { Action, Discharge, Job, Pour }
 import ./main
 import ./model
 import ./planner { Attempt, Prospect, Step }
@@ -48,6 +48,49 @@ fn read_pour(cells: [Text]) -> Pour {
     weight: Tonnes.units(read_figure(weight)),
     forward: Metres.units(read_figure(forward)),
     starboard: Metres.units(read_figure(starboard)),
+  }
+}
+
+// Reads the cells that say what's done. They only begin with a verb if the job has ballast.
+fn read_action(job: Job, cells: [Text]) -> Action {
+  if job.ballast.is_empty() { return :pour(read_pour(cells)) }
+  row = read_pour(cells[1..])
+  if cells[0] == "pour" { return :pour(row) }
+  expect cells[0] == "pump"
+  :pump(Discharge {
+    tank: row.hold,
+    weight: row.weight,
+    forward: row.forward,
+    starboard: row.starboard,
+  })
+}
+
+// A discharge's hold isn't printed.
+fn as_printed(action: Action) -> Action {
+  if action is :pump(water) { :pump(Discharge { ..water, hold: none }) } else { action }
+}
+
+// The words that depend on whether the job has ballast.
+data Phrases { headings: Text, work: Text, step: Text, left: Text, faults: Text }
+
+fn phrases_for(job: Job) -> Phrases {
+  pours = job.pours.size.with_noun("pour", "pours")
+  if job.ballast.is_empty() {
+    Phrases {
+      headings: "Hold|Pour t",
+      work: pours,
+      step: "pour",
+      left: "Still to pour:",
+      faults: "breaks a limit on the way",
+    }
+  } else {
+    Phrases {
+      headings: "Action|Where|Weight t",
+      work: "{pours} and {job.ballast.size.with_noun("discharge", "discharges")}",
+      step: "step",
+      left: "Still to do:",
+      faults: "breaks a limit, leaves the table or wets the cargo",
+    }
   }
 }
 
@@ -101,7 +144,7 @@ fn words_for(limits: Limits, prospect: Prospect) -> Text {
 fn expect_steps(job: Job, paragraphs: [Text], steps: [Step]) -> List<Text> {
   rows = paragraphs[0].lines().map(line => cells_of(line))
   expect rows[0].join("|")
-    == "Step|Hold|Pour t|Forward m|Starboard m|Total t|Draft m|Bow m|Stern m|Trim m|List deg"
+    == "Step|{phrases_for(job).headings}|Forward m|Starboard m|Total t|Draft m|Bow m|Stern m|Trim m|List deg"
 
   expect rows[1][0] == "start"
   start = read_condition(rows[1][1..])
@@ -110,11 +153,14 @@ fn expect_steps(job: Job, paragraphs: [Text], steps: [Step]) -> List<Text> {
   var printed = List<Step>()
   for i, row in rows[2..] {
     expect row[0] == "{i + 1}"
-    printed.push(Step { action: :pour(read_pour(row[1..5])), condition: read_condition(row[5..]) })
+    printed.push(Step {
+      action: read_action(job, row[1..row.size - 6]),
+      condition: read_condition(row.last_items(6)),
+    })
   }
 
-  expect printed == steps
-  _ = model.expect_safe_steps(job, printed)
+  expect printed == steps.map(step => Step { ..step, action: as_printed(step.action) })
+  _ = model.expect_safe_steps(job, steps)
 
   if model.is_within_limits(job, []) { return paragraphs[1..] }
   expect paragraphs[1] == "She starts outside her limits: {verdict_on(job.ship.limits, start)}"
@@ -122,16 +168,18 @@ fn expect_steps(job: Job, paragraphs: [Text], steps: [Step]) -> List<Text> {
 }
 
 fn expect_attempt(job: Job, paragraphs: [Text], headline: Str, attempt: Attempt) {
-  made = "{attempt.steps.size} of {job.pours.size.with_noun("pour", "pours")}"
+  phrases = phrases_for(job)
+  total = model.actions_of(job).size.with_noun(phrases.step, "{phrases.step}s")
+  made = "{attempt.steps.size} of {total}"
   expect paragraphs[0] == "{headline}\nThis is not a plan. The furthest attempt made {made}:"
 
   rest = expect_steps(job, paragraphs[1..], attempt.steps)
-  expect rest.size == 2 and rest[0] == "Still to pour:"
+  expect rest.size == 2 and rest[0] == phrases.left
   rows = rest[1].lines().map(line => cells_of(line))
-  expect rows[0].join("|") == "Count|Hold|Pour t|Forward m|Starboard m|If it came next"
-  expect rows[1..].map(row => (row[0], Action.pour(read_pour(row[1..5])), row[5..].join("|")))
+  expect rows[0].join("|") == "Count|{phrases.headings}|Forward m|Starboard m|If it came next"
+  expect rows[1..].map(row => (row[0], read_action(job, row[1..row.size - 1]), row[row.size - 1]))
     == attempt.next.map(
-      left => ("{left.count}", left.action, words_for(job.ship.limits, left.prospect))
+      left => ("{left.count}", as_printed(left.action), words_for(job.ship.limits, left.prospect))
     )
   model.expect_sound_attempt(job, attempt)
 }
@@ -146,11 +194,11 @@ fn expect_printout(job: Job, max_tries: Size) -> Ending {
   var paragraphs = List<Text>()
   for paragraph in text.split_text("\n\n") { paragraphs.push(paragraph) }
 
+  phrases = phrases_for(job)
   match planner.plan(job, max_tries) {
     :planned(steps) => {
       expect result.exit_code == 0
-      count = job.pours.size.with_noun("pour", "pours")
-      expect paragraphs[0] == "Found an order for {count}, within every limit after each."
+      expect paragraphs[0] == "Found an order for {phrases.work}, within every limit after each."
       expect expect_steps(job, paragraphs[1..], steps) == []
       model.expect_sound_plan(job, steps)
       :planned
@@ -158,7 +206,7 @@ fn expect_printout(job: Job, max_tries: Size) -> Ending {
     :ends_outside_limits(loaded) => {
       expect result.exit_code == 1
       expect text
-        == "Proved that no order works: whatever the order, the last pour leaves her outside her limits.\n"
+        == "Proved that no order works: whatever the order, the last {phrases.step} leaves her outside her limits.\n"
           + "  {verdict_on(job.ship.limits, loaded)}"
       model.expect_figures(job, model.actions_of(job), loaded)
       :ends_outside_limits
@@ -176,7 +224,7 @@ fn expect_printout(job: Job, max_tries: Size) -> Ending {
     }
     :no_order_works(attempt) => {
       expect result.exit_code == 1
-      headline = "Proved that no order works: every order breaks a limit on the way."
+      headline = "Proved that no order works: every order {phrases.faults}."
       expect_attempt(job, paragraphs, headline, attempt)
       :no_order_works
     }
@@ -194,11 +242,17 @@ fn with_tool(scene: fn()) { scenarios.run(main.main, autostart: false, scene) }
 test "the printout of a small job reads back as its outcome" with scenarios {
   set_time_limit(120s)
   is_shallow = each(false, true)
+  has_ballast = each(false, true)
   with_tool(() => {
     var endings = List<Ending>()
     for seed in 0..1_500 {
       max_tries = if seed % 3 == 0 { seed % 20 } else { planner.default_max_tries }
-      job = model.random_job(u64(seed), holds: 3)
+      job = if has_ballast {
+        model.random_ballasted_job(u64(seed))
+      } else {
+        model.random_job(u64(seed), holds: 3)
+      }
+
       endings.push(
         expect_printout(
           if is_shallow { model.in_shallow_berth(job, u64(seed)) } else { job },
