@@ -1,10 +1,11 @@
-// Plans a ship of real size and shape: seven holds, and 63,000 t of cargo in 20 to 40 pours.
+// Plans a ship of real size and shape: seven holds, and 63,000 t of cargo in 20 to 42 pours, with
+// and without ballast.
 //
 // No claim says that the search finds an order for so many different pours, since that depends on
 // which it tries first. The seeds are fixed, because the planner may give up on a rare job.
 import json
 import random
-import ./job { Action, Job, Pour }
+import ./job { Action, Discharge, Job, Pour }
 import ./model
 import ./planner
 import ./search
@@ -12,11 +13,14 @@ import ./ship { Limits }
 import ./units { Degrees, Metres, Tonnes }
 
 const example_bytes: [u8] = embed "../examples/bulk_carrier.json"
+const in_ballast_bytes: [u8] = embed "../examples/bulk_carrier_in_ballast.json"
 
 // How far forward of midships the middle of each hold is, in metres.
 const hold_centres = [78, 54, 29, 4, -21, -46, -70]
 
 fn example() -> Job { json.decode_strict<Job>(example_bytes) }
+
+fn example_in_ballast() -> Job { json.decode_strict<Job>(in_ballast_bytes) }
 
 // A pour of 80% to 120% of its share of the cargo, within a few metres of the middle of its hold.
 fn random_pour(edit rng: random.Rng, hold: Int, pour_count: Int) -> Pour {
@@ -28,11 +32,9 @@ fn random_pour(edit rng: random.Rng, hold: Int, pour_count: Int) -> Pour {
   }
 }
 
-// The narrowest limits on trim and list that the job's pours keep, in the order that they're
-// listed.
-fn narrowest_limits(job: Job) -> Limits {
+// The narrowest limits on trim and list that this order keeps.
+fn narrowest_limits(job: Job, order: [Action]) -> Limits {
   var by_head = 0.0, by_stern = 0.0, list = 0.0
-  order = model.actions_of(job)
   for count in 1..=order.size {
     figures = model.figures_after(job, order[..count])
     by_head = max(by_head, -figures.trim)
@@ -62,11 +64,11 @@ pub fn solvable_job(seed: u64, pour_count: Int) -> Job {
   var rng = random.new(seed), job = example()
   job.pours = List.filled_by(pour_count, i => random_pour(edit rng, i % 7, pour_count))
   rng.shuffle(edit job.pours)
-  job.ship.limits = narrowest_limits(job)
+  job.ship.limits = narrowest_limits(job, model.actions_of(job))
   for _ in 0..300 {
     (a, b) = (rng.below(pour_count), rng.below(pour_count))
     job.pours.swap(a, b)
-    limits = narrowest_limits(job)
+    limits = narrowest_limits(job, model.actions_of(job))
     if width(limits) <= width(job.ship.limits) {
       job.ship.limits = limits
     } else {
@@ -112,6 +114,81 @@ test "a real cargo that has an order is planned, in a hundredth of the default t
 
   // Many of the jobs have to lead into dead ends, or this test would show little.
   expect backed_out >= 15
+}
+
+// A discharge of 70% to 130% of one of the example's, up to `spread` decimetres off the centreline.
+fn random_discharge(edit rng: random.Rng, like: Discharge, spread: Int) -> Discharge {
+  Discharge {
+    ..like,
+    weight: Tonnes.units(like.weight.units * (70 + rng.below(61)) / 100),
+    starboard: Metres.units(100 * (rng.below(2 * spread + 1) - spread)),
+  }
+}
+
+// As `solvable_job`, with the example's seven tanks. In half of these jobs, the load line and the
+// berth have no room to spare either.
+pub fn solvable_job_in_ballast(seed: u64, pour_count: Int) -> Job {
+  var rng = random.new(seed), job = example_in_ballast()
+  spread = 10 * rng.below(2)
+  job.pours = List.filled_by(pour_count, i => random_pour(edit rng, i % 7, pour_count))
+  job.ballast = job.ballast.map(water => random_discharge(edit rng, water, spread))
+
+  // The hold's ballast comes first, and stays first.
+  var order = model.actions_of(job)
+  loop {
+    rng.shuffle(edit order)
+    order.sort_by(action => action.place() != "Hold 4")
+    if model.stays_in_table(job, order) { break }
+  }
+
+  job.ship.limits = narrowest_limits(job, order)
+  for _ in 0..300 {
+    (a, b) = (1 + rng.below(order.size - 1), 1 + rng.below(order.size - 1))
+    order.swap(a, b)
+    limits = if model.stays_in_table(job, order) {
+      some(narrowest_limits(job, order))
+    } else {
+      none
+    }
+
+    if limits is some(narrower) and width(narrower) <= width(job.ship.limits) {
+      job.ship.limits = narrower
+    } else {
+      order.swap(a, b)
+    }
+  }
+
+  if rng.below(2) == 0 { narrow_drafts(edit job, order) }
+  job
+}
+
+fn narrow_drafts(edit job: Job, order: [Action]) {
+  var mean = 0.0, end = 0.0
+  for count in 1..=order.size {
+    figures = model.figures_after(job, order[..count])
+    mean = max(mean, figures.draft)
+    end = max(end, max(figures.bow(), figures.stern()))
+  }
+
+  job.ship.limits.max_draft = Metres.units(thousandths_above(mean))
+  job.ship.limits.max_end_draft = Metres.units(thousandths_above(end))
+}
+
+test "the example in ballast is planned" {
+  :planned(steps) = planner.plan(example_in_ballast()) else panic("an order works")
+  model.expect_sound_plan(example_in_ballast(), steps)
+}
+
+test "a real cargo with ballast that has an order is planned" {
+  set_time_limit(120s)
+  for pour_count in 21..=42 {
+    for seed in 0..3 {
+      job = solvable_job_in_ballast(u64(100 * pour_count + seed), pour_count)
+      :planned(steps) =
+        planner.plan(job) else panic("no plan for {pour_count} pours, with seed {seed}")
+      model.expect_sound_plan(job, steps)
+    }
+  }
 }
 
 // The most pours that any order makes within limits, where each kind comes `repeats` times. This

@@ -57,6 +57,10 @@ fn is_in_table(job: Job, weight: Tonnes) -> Bool {
   rows.any(row => row.weight <= weight) and rows.any(row => row.weight >= weight)
 }
 
+pub fn stays_in_table(job: Job, order: [Action]) -> Bool {
+  every count in 1..=order.size { is_in_table(job, weight_after(job, order[..count])) }
+}
+
 pub fn figures_after(job: Job, done: [Action]) -> Figures {
   var weight = F64(job.start.weight)
   var forward = weight * F64(job.start.forward), starboard = weight * F64(job.start.starboard)

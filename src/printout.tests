@@ -267,7 +267,13 @@ test "the printout of a small job reads back as its outcome" with scenarios {
 }
 
 test "the printout of a real cargo reads back as its outcome" with scenarios {
-  job = bulk_carrier.solvable_job(seed: 1, pour_count: each(20, 30, 40))
+  pour_count = each(20, 30, 40)
+  job = if each(false, true) {
+    bulk_carrier.solvable_job_in_ballast(seed: 1, pour_count)
+  } else {
+    bulk_carrier.solvable_job(seed: 1, pour_count)
+  }
+
   with_tool(() => {
     expect expect_printout(job, planner.default_max_tries) == :planned
     expect expect_printout(job, max_tries: 15 * job.pours.size) == :gave_up

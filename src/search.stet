@@ -176,7 +176,7 @@ fn fork_at(job: Job, kinds: [Action], take stage: Stage) -> Fork {
     if stage.left[kind] > 0
         and not action.pours_into(wet)
         and job.ship.safe_tilt(stage.load.plus(action.load())) is some(tilt) {
-      safe.push((kind, cost_of(job.ship.limits, now, tilt)))
+      safe.push((kind, cost_of(job, now, tilt)))
     }
   }
 
@@ -191,8 +191,12 @@ fn fork_at(job: Job, kinds: [Action], take stage: Stage) -> Fork {
 // them, she has room for an action that may never fit again, so it's the one that swings her
 // furthest. On a large job, the search would run out of tries before it backed out to its first
 // choice.
-fn cost_of(limits: Limits, before: Condition, after: Tilt) -> F64 {
-  if limits.allow(before) {
+//
+// With ballast, it's always the one that swings her furthest. A peak tank needs most of her room,
+// so it has to go while there are still gentle pours left to line her up for it.
+fn cost_of(job: Job, before: Condition, after: Tilt) -> F64 {
+  limits = job.ship.limits
+  if job.ballast.is_empty() and limits.allow(before) {
     middle = (F64(limits.max_trim_by_stern) - F64(limits.max_trim_by_head)) / 2.0
     distance(limits, F64(after.trim) - middle, F64(after.list))
   } else {

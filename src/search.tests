@@ -1,4 +1,4 @@
-import ./barge { job_of, pour_at, pouring }
+import ./barge { job_of, pour_at, pouring, water_at }
 import ./job { Pour, Start }
 import ./units { Metres }
 
@@ -35,6 +35,23 @@ test "from outside her limits, the pour that swings her furthest is tried first"
   (big, levelling, aft) = (pour_at(15), pour_at(12), pour_at(-6))
   job = job_of([levelling, aft, big], Start { weight: 1_000, forward: -1.2 })
   expect find_order(job, max_tries: 100) == :found(pouring([big, aft, levelling]))
+}
+
+test "with ballast, the step that swings her furthest is tried first" {
+  (gentle, ahead, peak) = (pour_at(1), pour_at(8), water_at(9))
+  job = Job { ..job_of([gentle, ahead], Start { weight: 2_000, forward: 0 }), ballast: [peak] }
+  expect find_order(job, max_tries: 100) == :found([:pump(peak), :pour(ahead), :pour(gentle)])
+}
+
+test "a discharge costs a try as a pour does" {
+  // Going straight through has three stages, and two kinds to try at each.
+  job = Job {
+    ..job_of([pour_at(1)], Start { weight: 2_000, forward: 0 }),
+    ballast: [water_at(2), water_at(2)],
+  }
+
+  expect find_order(job, max_tries: 5) is :out_of_tries(_)
+  expect find_order(job, max_tries: 6) is :found(_)
 }
 
 test "a dead end is backed out of" {

@@ -38,6 +38,9 @@ expect_text out 'Gave up'
 expect_exit 0 "$PROGRAM" "$(dirname "$0")/../examples/bulk_carrier.json"
 expect_text out 'Found an order for 28 pours'
 
+expect_exit 0 "$PROGRAM" "$(dirname "$0")/../examples/bulk_carrier_in_ballast.json"
+expect_text out 'Found an order for 28 pours and 7 discharges'
+
 if [ -w /dev/full ]; then
   expect_exit 4 sh -c '"$PROGRAM" job.json > /dev/full'
   expect_text err 'the output is incomplete'
