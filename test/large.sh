@@ -25,6 +25,18 @@ job() {
   }' > job.json
 }
 
+# Adds $1 discharges of a kilogram to the job, which are spread over its first $2 holds.
+add_ballast() {
+  sed '$ s/}$//' job.json > open.json
+  awk -v discharges="$1" -v holds="$2" 'BEGIN {
+    printf ", \"ballast\": ["
+    for (i = 0; i < discharges; i++) {
+      printf "%s{\"tank\": \"T\", \"hold\": \"%d\", \"weight\": 0.001, \"forward\": 0}\n", (i ? "," : ""), i % holds
+    }
+    print "]}"
+  }' | cat open.json - > job.json
+}
+
 # Checks the exit code, and how the output begins.
 expect_outcome() {
   code=0
@@ -75,3 +87,37 @@ expect_outcome 3 'Gave up'
 # Every pour swings her more than twice as far as she has room for, at each of the table's rows.
 job 100000 200000 100000 '' 500
 expect_outcome 1 'each pour below is too big'
+
+add_ballast 200000 100000
+expect_outcome 1 'each pour below is too big'
+
+job 100000 2000 2000
+add_ballast 2000 1000
+expect_outcome 0 'Found an order for 2,000 pours and 2,000 discharges'
+
+# She starts on the table's first row, and her trim only lets the dry hold take 100 t by itself.
+job 2 200000 2
+add_ballast 100000 1
+expect_outcome 0 'Found an order for 200,000 pours and 100,000 discharges'
+
+job 2 200000 2
+add_ballast 100001 1
+expect_outcome 1 'Proved that no order works: every order'
+
+# She's too light to pump, and every hold is wet.
+job 2 200000 10000
+add_ballast 200000 10000
+expect_outcome 1 'Proved that no order works: every order'
+
+job 2 200000 10000
+add_ballast 200000 9000
+expect_outcome 3 'Gave up'
+
+# The most different steps that it never gives up on.
+job 20 16 16 "$hopeless"
+add_ballast 1 1
+expect_outcome 1 'Proved that no order works: every order'
+
+job 20 40 40 "$hopeless"
+add_ballast 20 20
+expect_outcome 3 'Gave up'

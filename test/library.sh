@@ -11,7 +11,7 @@ stet add "$project" acme/holdplan
 sed -n '/^```stet$/,/^```$/p' "$project/README.md" | grep -v '^```' > src/readme.stet
 cp "$project/examples/coaster.json" src
 cat > src/readme.tests <<'END'
-import acme/holdplan { BeyondTable, Condition, Limits, Load, Oversized, Pour, Row, Ship, Start }
+import acme/holdplan { BeyondTable, Condition, Discharge, Limits, Load, Oversized, Pour, Row, Ship, Start }
 
 const coaster: [u8] = embed "coaster.json"
 
@@ -41,6 +41,12 @@ test "a job is built, planned, described and refused" {
   (ahead, astern) = (Pour { ..pour, forward: 5 }, Pour { ..pour, weight: 250, forward: -5 })
   expect holdplan.plan(Job { ..job, pours: [astern, ahead, astern] })
     == :too_big([Oversized { pour: ahead, count: 1 }])
+
+  water = Discharge { tank: "H1", weight: 200, forward: 1, hold: "1" }
+  wet = Job { ..job, start: Start { weight: 1_200, forward: 0 }, ballast: [water] }
+  expect holdplan.plan(wet) is :planned([first, _]) and first.action == :pump(water)
+  expect holdplan.plan(wet, max_tries: 0) is :gave_up(stuck) and stuck.next[0].prospect == :hold_has_ballast
+  expect holdplan.plan(Job { ..wet, pours: [] }) fails :unknown_hold("H1", "1")
 
   condition = ship.condition(Load.at(2_000, 0, 1)) else panic("the table covers that weight")
   expect ship.limits.breaches(condition) == [:list_to_starboard]
