@@ -48,6 +48,12 @@ pub fn is_too_big(job: Job, survey: Survey, pour: Pour) -> Bool {
   rows = job.ship.hydrostatics
   first = max(survey.lightest.units, rows[0].weight.units)
   last = min(survey.heaviest.units, rows[rows.size - 1].weight.units) - pour.weight.units
+  prove every at in survey.lightest.units..=survey.heaviest.units - pour.weight.units {
+    first <= at <= last or misses_at(job.ship, pour, at)
+  } by {
+    misses_beyond_table(job.ship, pour, at)
+  }
+
   can_be_first = not survey.wet_at_start.has(pour.hold)
     and job.ship.safe_tilt(job.start.load().plus(pour.load())) is not none
   not can_be_first and misses_throughout(job.ship, survey.bands, pour, first, last)

@@ -1,4 +1,6 @@
 // A loading job: the ship, her starting condition, the pours and the ballast to pump out.
+part proofs/job
+
 import json { Json }
 import ./hydrostatics
 import ./ship { Condition, Load, Ship }
@@ -155,12 +157,4 @@ pub spec fn Action.starboard_moment(self) -> Int {
     :pour(pour) => pour.weight.units * pour.starboard.units
     :pump(water) => -(water.weight.units * water.starboard.units)
   }
-}
-
-// Whatever the order, the ship ends up floating the same way.
-pub proof fn Job.every_order_ends_alike(self, order: [Action]) {
-  claim if @is_solved_by(order) and not @all_actions().is_empty() { @is_safe_with(@all_actions()) }
-
-  permutation_size(order, @all_actions())
-  prove order[..order.size] == order
 }

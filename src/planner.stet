@@ -197,7 +197,17 @@ pub fn plan(job: Job, max_tries: Size = default_max_tries) -> Outcome {
   }
 
   match search.find_order(job, max_tries) {
-    :found(order) => :planned(steps_of(job, order))
+    :found(order) => {
+      prove every later in 0..order.size {
+        every earlier in 0..later {
+          if order[earlier] is :pour(pour) { not order[later].drains(pour.hold) }
+        }
+      } by {
+        job.holds_are_drained_first(order, earlier, later)
+      }
+
+      :planned(steps_of(job, order))
+    }
     :exhausted(furthest) => :no_order_works(attempt_of(job, furthest))
     :out_of_tries(furthest) => :gave_up(attempt_of(job, furthest))
   }
@@ -237,6 +247,13 @@ fn oversized_pours(job: Job) -> List<Oversized> {
 
   (kinds, counts) = search.group(job.actions())
   survey = fit.survey_of(job)
+  prove every pour: Pour {
+    job.all_actions().count_of(:pour(pour)) == job.pours.count_of(pour)
+  } by {
+    job.pours_are_actions(pour)
+  }
+
+  prove every pour in job.pours { kinds.has(:pour(pour)) }
   var oversized = List<Oversized>()
   for kind, action in kinds {
     invariant oversized.map(big => Action.pour(big.pour))
@@ -283,6 +300,28 @@ fn attempt_of(job: Job, order: [Action]) -> Attempt {
   claim has_true_figures(job, result.steps)
   claim shows_what_is_left(job, order, result.next)
 
+  left = left_after(job, order)
+  reached = total_load(job, order)
+  wet = search.wet_holds(left.keys(), left.values())
+  prove every action: Action { action.pours_into(wet) == job.wets_cargo(order, action) }
+  Attempt {
+    steps: steps_of(job, order),
+    next: left.map((action, count) => Leftover {
+      action,
+      count,
+      prospect: prospect_of(job.ship, reached, wet, action),
+    }),
+  }
+}
+
+// How many of each different action `order` leaves over, in the job's order.
+fn left_after(job: Job, order: [Action]) -> Map<Action, Size> {
+  claim every action: Action {
+    (result.get(action) else 0) == job.all_actions().count_of(action) - order.count_of(action)
+  }
+
+  claim every _, count in result { count > 0 }
+
   var left = Map<Action, Size>()
   for i, action in job.actions() {
     invariant every other: Action {
@@ -302,16 +341,7 @@ fn attempt_of(job: Job, order: [Action]) -> Attempt {
 
   left.retain((_, count) => count > 0)
 
-  reached = total_load(job, order)
-  wet = search.wet_holds(left.keys(), left.values())
-  Attempt {
-    steps: steps_of(job, order),
-    next: left.map((action, count) => Leftover {
-      action,
-      count,
-      prospect: prospect_of(job.ship, reached, wet, action),
-    }),
-  }
+  left
 }
 
 fn prospect_of(ship: Ship, reached: Load, wet: Set<Text>, next: Action) -> Prospect {

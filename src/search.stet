@@ -49,7 +49,7 @@ pub fn find_order(job: Job, max_tries: Size) -> Verdict {
   while not path.is_empty() {
     decreases (tries_left, path.size, path.last()?.choices.size else 0)
     invariant path.is_empty() or path.size == order.size + 1
-    invariant job.stays_safe(order), order.all(action => kinds.has(action))
+    invariant job.stays_safe(order), job.stays_dry(order), order.all(action => kinds.has(action))
     invariant job.can_begin_with(order), job.can_begin_with(furthest)
     invariant furthest[..in_common] == order[..in_common]
     invariant every depth, fork in path { is_reached_by(job, kinds, fork.stage, order[..depth]) }
@@ -134,9 +134,7 @@ pub fn group(actions: [Action]) -> (List<Action>, List<Size>) {
 // The holds that still have ballast, where `left` counts the actions of each kind that are to come.
 pub fn wet_holds(kinds: [Action], left: [Size]) -> Set<Text> {
   require left.size == kinds.size
-  claim every hold: Text {
-    result.has(hold) == any kind, action in kinds { left[kind] > 0 and action.drains(hold) }
-  }
+  claim every hold: Text { result.has(hold) == is_wet(kinds, left, hold) }
 
   var holds = Set<Text>()
   for kind, action in kinds {
@@ -157,6 +155,7 @@ fn Stage.after(self, kinds: [Action], kind: Size) -> Stage {
 }
 
 fn fork_at(job: Job, kinds: [Action], take stage: Stage) -> Fork {
+  proved require are_kinds_of(job.all_actions(), kinds)
   claim result.stage == old stage
   claim has_safe_choices(job, kinds, result)
   claim if not result.stage.is_finished() { keeps_routes(job, kinds, result) }
@@ -213,6 +212,10 @@ fn distance(limits: Limits, metres: F64, degrees: F64) -> F64 {
 
 fn share(used: F64, room: F64) -> F64 {
   if room == 0.0 { 0.0 } else { used / room }
+}
+
+pub spec fn is_wet(kinds: [Action], left: [Size], hold: Text) -> Bool {
+  any kind, action in kinds { kind < left.size and left[kind] > 0 and action.drains(hold) }
 }
 
 // With this many tries, the search can try every kind of action after every selection of actions.

@@ -7,13 +7,14 @@ pub proof fn no_order_has(job: Job, pour: Pour, order: [Action]) {
   require job.pours.has(pour), never_fits(job, pour)
   claim not job.is_solved_by(order)
 
+  job.pours_are_actions(pour)
+  job.ballast_wets_first_pour(pour)
   if job.is_solved_by(order) {
     if order.find(:pour(pour)) is some(i) {
       prove order[..i + 1] == order[..i] + [Action.pour(pour)]
-      prove job.kilograms(order) == job.kilograms(job.all_actions())
-      prove job.start.weight.units
-        <= job.kilograms(order[..i])
-        <= job.kilograms(order) - pour.weight.units
+      prove not job.wets_cargo(order[..i], :pour(pour))
+      job.weight_is_bounded(order, i)
+      job.weight_is_bounded(order, i + 1)
       if i > 0 {
         miss_is_unsafe(
           job.ship,
@@ -25,6 +26,16 @@ pub proof fn no_order_has(job: Job, pour: Pour, order: [Action]) {
       }
     }
   }
+}
+
+proof fn misses_beyond_table(ship: Ship, pour: Pour, at: Int) {
+  spec rows = ship.hydrostatics
+
+  claim if at < rows[0].weight.units or at + pour.weight.units > rows[rows.size - 1].weight.units {
+    misses_at(ship, pour, at)
+  }
+
+  prove every row in rows { rows[0].weight <= row.weight <= rows[rows.size - 1].weight }
 }
 
 proof fn miss_is_unsafe(vessel: Ship, pour: Pour, kilograms: Int, forward: Int, starboard: Int) {

@@ -28,11 +28,23 @@ spec fn follows(next: Stage, stage: Stage, kinds: [Action], kind: Int) -> Bool {
     and next.load.starboard_moment == stage.load.starboard_moment + kinds[kind].starboard_moment()
 }
 
-// An action of this kind is left, and would keep the ship within her limits.
+spec fn has_to_wait(kinds: [Action], stage: Stage, action: Action) -> Bool {
+  opaque
+  action is :pour(pour) and is_wet(kinds, stage.left, pour.hold)
+}
+
+// What's left at a stage is enough to tell which pours would get wet.
+proof fn waits_while_wet(job: Job, kinds: [Action], stage: Stage, done: [Action], next: Action) {
+  require are_kinds_of(job.all_actions(), kinds), is_reached_by(job, kinds, stage, done)
+  claim has_to_wait(kinds, stage, next) == job.wets_cargo(done, next)
+}
+
+// An action of this kind is left, and would keep the ship within her limits and her cargo dry.
 spec fn is_open(job: Job, kinds: [Action], stage: Stage, kind: Int) -> Bool {
   0 <= kind < kinds.size
     and kind < stage.left.size
     and stage.left[kind] > 0
+    and not has_to_wait(kinds, stage, kinds[kind])
     and ship.is_safe(
       job.ship,
       stage.load.kilograms + kinds[kind].kilograms(),
@@ -59,6 +71,12 @@ proof fn one_more_action(
   claim if job.stays_safe(done) and is_open(job, kinds, stage, kind) {
     job.stays_safe(done + [kinds[kind]])
   }
+
+  claim if job.stays_dry(done) and is_open(job, kinds, stage, kind) {
+    job.stays_dry(done + [kinds[kind]])
+  }
+
+  waits_while_wet(job, kinds, stage, done, kinds[kind])
 }
 
 proof fn nothing_is_left(job: Job, kinds: [Action], stage: Stage, done: [Action]) {
@@ -135,8 +153,9 @@ proof fn route_goes_on(job: Job, kinds: [Action], stage: Stage, order: List<Acti
   }
 }
 
-// A route only takes an action that's left and that's safe.
+// A route only takes an action that's left, safe and dry.
 proof fn routes_take_open_kinds(job: Job, kinds: [Action], stage: Stage, kind: Int) {
+  require are_kinds_of(job.all_actions(), kinds)
   claim if route_takes(job, kinds, stage, kind) { is_open(job, kinds, stage, kind) }
 
   prove every order: List<Action> {
@@ -163,8 +182,10 @@ proof fn next_action_is_open(
 ) {
   require 0 <= kind < kinds.size, 0 <= count < order.size, order[count] == kinds[kind]
   require job.is_solved_by(order), is_reached_by(job, kinds, stage, order[..count])
+  require are_kinds_of(job.all_actions(), kinds)
   claim is_open(job, kinds, stage, kind)
 
+  waits_while_wet(job, kinds, stage, order[..count], kinds[kind])
   prove order[..count + 1] == order[..count] + [kinds[kind]]
 }
 
