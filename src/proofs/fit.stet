@@ -7,7 +7,6 @@ pub proof fn no_order_has(job: Job, pour: Pour, order: [Action]) {
   require job.pours.has(pour), never_fits(job, pour)
   claim not job.is_solved_by(order)
 
-  job.pours_are_actions(pour)
   job.ballast_wets_first_pour(pour)
   if job.is_solved_by(order) {
     if order.find(:pour(pour)) is some(i) {

@@ -11,9 +11,6 @@ pub proof fn Job.every_order_ends_alike(self, order: [Action]) {
 
 pub proof fn Job.pours_are_actions(self, pour: Pour) {
   claim @all_actions().count_of(:pour(pour)) == @pours.count_of(pour)
-
-  prove @pours.map(other => Action.pour(other)).count_of(:pour(pour)) == @pours.count_of(pour)
-  prove @ballast.map(water => Action.pump(water)).count_of(:pour(pour)) == 0
 }
 
 // In any order, she's never lighter than with no ballast and no cargo, or heavier than with all of
@@ -37,9 +34,6 @@ spec fn taken_off(actions: [Action]) -> Int { actions.sum(action => max(-action.
 proof fn part_is_bounded(order: [Action], count: Int) {
   require 0 <= count <= order.size
   claim -taken_off(order) <= order[..count].sum(action => action.kilograms()) <= taken_on(order)
-
-  prove order[..count].sum(action => action.kilograms())
-    == taken_on(order[..count]) - taken_off(order[..count])
 }
 
 // A discharge that came after a pour into its hold would have been left in it at that pour.
@@ -47,16 +41,11 @@ pub proof fn Job.holds_are_drained_first(self, order: [Action], earlier: Int, la
   require @is_solved_by(order), 0 <= earlier < later < order.size
   claim if order[earlier] is :pour(pour) { not order[later].drains(pour.hold) }
 
-  prove not @wets_cargo(order[..earlier], order[earlier])
   prove order[..earlier].count_of(order[later]) < order.count_of(order[later])
-  prove order.count_of(order[later]) == @all_actions().count_of(order[later])
-  prove @all_actions().has(order[later])
 }
 
 pub proof fn Job.ballast_wets_first_pour(self, pour: Pour) {
   claim every water in @ballast {
     if water.hold == pour.hold { @wets_cargo([], :pour(pour)) }
-  } by {
-    prove @all_actions().has(:pump(water))
   }
 }

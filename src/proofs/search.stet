@@ -76,6 +76,7 @@ proof fn one_more_action(
     job.stays_dry(done + [kinds[kind]])
   }
 
+  // An open pour needn't wait, so its hold is dry.
   waits_while_wet(job, kinds, stage, done, kinds[kind])
 }
 
