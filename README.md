@@ -1,8 +1,8 @@
 # holdplan
 
-A library, and a small command, that orders bulk cargo pours into a ship's holds so that draft, trim
-and list are within limits after every pour. If it has no order to give, it says whether it proved
-that none works or gave up searching.
+A library, and a small command, that orders bulk cargo pours into a ship's holds, and the discharges of
+her ballast, so that draft, trim and list are within limits after every step. If it has no order to
+give, it says whether it proved that none works or gave up searching.
 
 ## The command
 
@@ -32,19 +32,22 @@ prints
 
 If the fully loaded ship would break a limit, it names the limit. Otherwise it lists any pours that
 are too big, with no search, and those need splitting. After any other failure, it shows the furthest
-that it got, how many of each pour were left, and what each would have done.
+that it got, how many of each pour and discharge were left, and what each would have done.
 
-A pour is too big if it breaks a limit as the first pour, and also takes her trim, or her list, past a
-limit from anywhere between its two limits, at every weight from her starting weight to her loaded
-weight less that pour. A pour that at some weight misses by less than a tenth of the span between the
-two limits may be left to the search. At present none is, since the check is exact at every kilogram.
+A pour is too big if it can't be the first step, and also takes her trim, or her list, past a limit
+from anywhere between its two limits, at every weight from her start less all the ballast to her start
+plus all the other pours. Only weights that the table covers, before and after the pour, count, and
+`max_end_draft` doesn't narrow the span between the two limits. A pour that at some weight misses by
+less than a tenth of that span may be left to the search. At present none is, since the check is exact
+at every kilogram. Discharges are always left to the search.
 
 The search tries first the pour that leaves the ship nearest the middle of her limits, and backs out
 of dead ends. If she starts outside her limits, it begins with the pour that swings her furthest and
-leaves her inside them, since that one may never fit again.
+leaves her inside them, since that one may never fit again. With ballast it chooses that way at every
+step, so that a peak tank goes while there are still gentle pours left to line her up for it.
 
-`--max-tries N` says when to give up, where a try is one pour considered at one stage of loading. The
-default of 20 million takes a few seconds and a few hundred MB, and both grow with N.
+`--max-tries N` says when to give up, where a try is one pour or discharge considered at one stage of
+loading. The default of 20 million takes a few seconds and a few hundred MB, and both grow with N.
 
 ## The job
 
@@ -56,11 +59,12 @@ midships, **positive forward**, and from the centreline, **positive to starboard
 |-|-|
 | `ship.hydrostatics` | Two or more rows, by rising total `weight`. Each has the mean `draft`, the `balance_point` (LCB), the `moment_to_trim` one centimetre (MCT) and the `moment_to_heel` one degree. Moments are in tonne metres, and the last is weight × GM × tan 1°. |
 | `ship.limits` | `max_draft`, `max_trim_by_head`, `max_trim_by_stern`, `max_list` in degrees, and optionally `max_end_draft`. |
-| `start` | The total `weight` before the first pour, and its centre: `forward` and `starboard`. |
+| `start` | The total `weight` before the first step, ballast included, and its centre: `forward` and `starboard`. |
 | `pours` | Each has a `hold` name, a `weight`, and its centre: `forward` and `starboard`. |
+| `ballast` | Optional. Each discharge has a `tank` name, a `weight`, its centre, `forward` and `starboard`, and optionally a `hold`. |
 
 `max_draft` is for the load line, and limits the mean draft. `max_end_draft` is for the berth: neither
-the bow nor the stern may be deeper than it after any pour. Without it, the example's stern would go
+the bow nor the stern may be deeper than it after any step. Without it, the example's stern would go
 down to 7.25 m on the way.
 
 `starboard` may be left out for 0. The table is interpolated in straight lines, and then
@@ -73,6 +77,39 @@ down to 7.25 m on the way.
 These hold for small angles. The last two take the table's draft to be amidships.
 Hull stress and the height of the cargo aren't worked out. [NOTES.md](NOTES.md) has the assumptions.
 
+## Ballast
+
+[examples/bulk_carrier_in_ballast.json](examples/bulk_carrier_in_ballast.json) is a seven-hold ship that
+pumps out 20,000 t from seven tanks among her 28 pours. Two of her discharges are
+
+    {"tank": "Fore peak", "weight": 2000, "forward": 103},
+    {"tank": "Hold 4", "weight": 7500, "forward": 4, "hold": "4"},
+
+`start` already includes the water. A discharge takes its weight off, from its position, as a step of
+its own, which the plan's `Action` column shows as `pump`. To pump a tank in stages, list it several
+times. `hold` says that the water is in that cargo hold, and no pour goes there until all of that
+hold's discharges are done.
+
+**Pumping during a pour isn't checked.** The limits are only checked after each step, so a plan takes
+each step to be finished before the next begins.
+
+A `hold` that no pour names exactly is refused, and so is ballast that adds up to her starting weight
+or more. The table has to cover her starting weight and her loaded one, which is the start, plus the
+pours, less the ballast. An order that leaves the table on the way doesn't work, though another may.
+
+A ship like this is ordinarily planned in milliseconds. These jobs were tried by hand with the default
+tries. Each had seven holds, 21 to 42 pours and seven tanks, both peaks included, under limits that a
+known order only just keeps. None took over 5 seconds.
+
+| Jobs | It gave up on |
+|-|-|
+| The example's tanks, each up to 30% lighter or heavier, drawn as in src/bulk_carrier.tests | 1 of 2,200 |
+| Other tanks on or near the centreline, other starting trims, and often tighter limits | 7 of 2,400 |
+| The same, with two pairs of wing tanks that are each pumped alone | 25 of 800 |
+
+Of another 1,600, whose limits were drawn with no order in mind, it gave up on 16, and proved that no
+order works for 12.
+
 ## The library
 
 [holdplan.stet](holdplan.stet) lists all that the library offers. It does no input or output. Add it
@@ -83,8 +120,8 @@ your choice. Then build a `Job` or read one from JSON, and pass it to `holdplan.
 import json
 import acme/holdplan { Job }
 
-// Fails if the JSON isn't a job, or if a weight is beyond the table.
-pub fn holds_in_order(job_json: Str) -> Text {
+// Fails if the JSON isn't a job, or if the planner refuses it.
+pub fn places_in_order(job_json: Str) -> Text {
   match holdplan.plan(json.decode_strict<Job>(job_json)) {
     :planned(steps) => steps.map(step => step.action.place()).join(", ")
     :ends_outside_limits(_) | :too_big(_) | :no_order_works(_) => "no order works"
@@ -97,28 +134,36 @@ pub fn holds_in_order(job_json: Str) -> Text {
 `bow_draft`, `stern_draft`, `trim` and `list` for any one load, as each step does. `:too_big` holds
 each `pour` that's too big, with its `count`.
 
+A step's `action` is a `:pour` or a `:pump`. Each one that's left after a failed attempt has a
+`prospect`, which says what would happen if it came next: `:hold_has_ballast`, `:beyond_table` or
+`:floats`. `plan` refuses a job by failing with `InvalidBallast` or `BeyondTable`.
+
 ## What's proved, and what's only tested
 
 `holdplan.plan` just calls the planner. Proved of that, for every job, unless it crashes or runs out
 of memory:
-- A plan has each pour exactly once, and the ship is within every limit after each, including the
-  last. So neither end is ever deeper than `max_end_draft`. "Within" is by the formulas above, with
-  exact interpolation and no rounding.
-- Each step's weight, three drafts, trim and list are the ship's own after that pour, rounded away
+- A plan has each pour and each discharge exactly once, and the ship is within her table and every
+  limit after each, including the last. So neither end is ever deeper than `max_end_draft`. "Within" is
+  by the formulas above, with exact interpolation and no rounding.
+- A plan never pours cargo into a hold that still has ballast.
+- Each step's weight, three drafts, trim and list are the ship's own after that step, rounded away
   from zero. The rounded figures are within the limits too.
 - If it says that no order works, then none does. So a pour is never called too big if any order works.
-- If there are pours, it says that she ends outside her limits exactly when she would, and gives her
-  loaded figures.
+- If there are pours or discharges, it says that she ends outside her limits exactly when she would,
+  and gives her loaded figures.
 - Otherwise it says that pours are too big exactly when some are, however few the tries. It gives each
   different one once, in the job's order, with its count.
-- After any other failure, the attempt uses only the job's pours, stays within limits and has the
-  ship's own figures. Each different pour that's left is given once, with its count and the figures
-  that it would lead to.
-- It refuses a job exactly when the starting or the loaded weight is beyond the table, and gives that
-  weight and the table's range.
-- It always finishes. It gives up only if it has too few tries to try each different pour after every
-  selection of the pours. So with the default tries, it never gives up on 19 pours or fewer, or on
-  seven different pours that come up to seven times each, such as seven holds filled in equal pours.
+- After any other failure, the attempt uses only the job's pours and discharges, stays within limits,
+  wets no cargo and has the ship's own figures. Each different step that's left is given once, with its
+  count and the first that applies: its hold has ballast, the weight that's beyond the table, or the
+  figures that it would lead to.
+- It refuses the ballast exactly when that's in a hold that no pour names, or adds up to her starting
+  weight or more. It refuses any other job exactly when the starting or the loaded weight is beyond the
+  table, and gives that weight and the table's range.
+- It always finishes. It gives up only if it has too few tries to try each different step after every
+  selection of the steps. So with the default tries, it never gives up on 19 steps or fewer, counting
+  pours and discharges alike, or on seven different ones that come up to seven times each, such as
+  seven holds filled in equal pours with no ballast.
 
 Also proved: `Job.starting_condition` and `Ship.condition` give the ship's own figures for any
 weight within the table, and `Limits.breaches` names just the limits that are broken, each on its
@@ -127,24 +172,28 @@ own side.
 The proofs begin at a `Job` and end at an `Outcome`, and take the formulas as given. Only tested:
 - **That it finds an order for a larger job.** A seven-hold ship
   ([examples/bulk_carrier.json](examples/bulk_carrier.json)) is planned with 63 cargoes of 20 to 40
-  pours, each under limits that a known order only just keeps. So are 200 cargoes for a barge that
+  pours, each under limits that a known order only just keeps. So are 66 cargoes of 21 to 42
+  pours with her ballast (see [Ballast](#ballast) for more), and 200 cargoes for a barge that
   starts outside her limits. It can still give up though an order exists, as it did on 3 of 1,066
   cargoes of 24 to 40 pours that were tried by hand. It did so on 13 of another 100, for a ship whose
   moment to heel falls steeply as she loads, so that her off-centre pours had to come early. The search
   doesn't steer by `max_end_draft`. In a berth that a known order only just clears, it gave up on 2 of
   900 jobs that were tried by hand.
 - **That the attempt is the furthest.** Where the search finds that no order works, its length is
-  compared with a model that tries every order, among 30,000 small jobs, and every selection, among
-  120 jobs of 21 to 35 pours.
+  compared with a model that tries every order, among 50,000 small jobs, of which 20,000 have ballast,
+  and every selection, among 120 jobs of 21 to 35 pours.
 - **The formulas and their units,** against calculations by hand and a model in tonnes and metres.
   That includes the rule for a pour that's too big, which the model tries at every kilogram.
-- **The printed text and the exit codes.** For 3,000 small jobs and three of real size, every line
-  that the command prints is read back, and compared with the outcome and the model: the rows and
-  their order, each figure and its side, the limits that are named, and the exit code.
-- **Reading the JSON,** which pour the search tries first, and using the library from another project.
+- **The printed text and the exit codes.** For 6,000 small jobs and six of real size, half of them with
+  ballast, every line that the command prints is read back, and compared with the outcome and the
+  model: the rows and their order, each figure and its side, the limits that are named, and the exit
+  code.
+- **Reading the JSON,** which step the search tries first, the order of what's left, the reason that's
+  given for refusing ballast, and using the library from another project.
 - **That it doesn't crash, and takes only seconds.** Jobs at the ends of every range are tried, as are
-  200,000 pours and 100,000 table rows. A pour that's only just too big may be checked against every
-  row, whatever `--max-tries` is. With 100,000 rows, 400 different pours like that took 15 seconds.
+  200,000 pours, 200,000 discharges and 100,000 table rows. A pour that's only just too big may be
+  checked against every row, whatever `--max-tries` is. With 100,000 rows, 400 different pours like
+  that took 15 seconds.
 
 Checked at run time: a job's ranges and the order of its table, as it's read or built, and overflow,
 which would stop the program and never give a wrong figure.

@@ -16,7 +16,7 @@ import acme/holdplan { BeyondTable, Condition, Discharge, Limits, Load, Oversize
 const coaster: [u8] = embed "coaster.json"
 
 test "a job is read from JSON" {
-  expect holds_in_order(coaster.utf8_lossy()) == "1, 3, 1, 3, 2, 2"
+  expect places_in_order(coaster.utf8_lossy()) == "1, 3, 1, 3, 2, 2"
 }
 
 test "a job is built, planned, described and refused" {
