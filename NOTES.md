@@ -1,9 +1,9 @@
 # Notes
 
 ## Open questions about the spec
-- **Is a pour too big if no weight counts for it?** With ballast, a pour can be heavier than the whole
-  span of the table, so that the table never covers her both before and after it. It's called too big,
-  since it fits nowhere and splitting it may help.
+- **How should a stern that's too shallow be rounded?** Figures are rounded away from zero, which would
+  word a stern at 2.9995 m as `draft 3.000 m at the stern (least 3.000)`, against rule 5. So there it's
+  rounded down, to 2.999. The `Stern m` column is rounded as ever, and can be a thousandth more.
 
 ## Rules that must always hold
 1. If I follow a plan, my ship is within her table and every limit after every step, including the
@@ -19,16 +19,19 @@
 7. If I follow a plan, neither end is ever deeper than my limit after a step.
 8. A pour is never called too big if any order works.
 9. Cargo is never poured into a hold that still has ballast.
+10. If I follow a plan, her stern is never shallower than my limit after a step.
 
 ## Other rules
 - The bow's and the stern's drafts come from the exact draft and trim, so they can differ by a
   thousandth from what the rounded columns give. An end that's out of the water has a negative draft.
-- A `max_end_draft`, or a discharge's `hold`, of `null` is the same as none.
-- Broken limits are named in this order: mean draft, bow, stern, trim, list.
+- A `max_end_draft`, a `min_stern_draft` or a discharge's `hold`, of `null` is the same as none.
+- Broken limits are named in this order: mean draft, bow, stern too deep, stern too shallow, trim, list.
+- A `min_stern_draft` above `max_end_draft` isn't refused. Each of the two that's broken is named.
+- A pour that's heavier than the whole span of the table is too big.
 - A pour may be too big for her trim at some weights, and for her list at the rest. The weights are
   whole kilograms, as a job's are.
-- A pour can't be the first step if it would break a limit or leave the table, or if its hold has
-  ballast.
+- A pour can't be the first step if it would break any limit, `min_stern_draft` included, or leave the
+  table, or if its hold has ballast.
 - Pours into one hold may come in any order, and so may discharges from one tank.
 - A tank's name is only a label. Only a discharge's `hold` keeps cargo out of a hold.
 - A figure that's exactly at its limit is within it, and a weight that's exactly on the table's first
