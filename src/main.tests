@@ -87,6 +87,37 @@ test "the limit for the berth has the range of a draft, or is null" with scenari
   })
 }
 
+test "the stern's least draft has the range of a draft, or is null" with scenarios {
+  with_tool(() => {
+    expect run_changed("6.8,", `6.8, "min_stern_draft": ` + each("-0.001,", "1000.001,"))
+      == refused(`"ship.limits.min_stern_draft": must be 0 to 1000`)
+    expect run_changed("6.8,", `6.8, "min_stern_draft": ` + each("0,", "null,"))
+      == run_command("coaster.json")
+    expect run_changed("6.8,", `6.8, "min_stern_draft": 1000,`).exit_code == 1
+  })
+}
+
+test "a stern that's under a millimetre too shallow is named, and rounded down" with scenarios {
+  with_tool(() => {
+    // Her stern starts just short of 3.331 m, has to rise to 2.727 m, and ends just short of 6.788
+    // m.
+    result = run_changed("6.8,", `6.8, "min_stern_draft": 3.331,`)
+    expect result.exit_code == 1 and result.stdout.contains("1.610    3.331  1.722 stern")
+    expect result.stdout.contains(
+      "\nShe starts outside her limits: draft 3.330 m at the stern (least 3.331)\n"
+    )
+
+    expect run_changed("6.8,", `6.8, "min_stern_draft": 6.788,`) == CommandResult {
+      exit_code: 1,
+      stdout: """
+        Proved that no order works: whatever the order, the last pour leaves her outside her limits.
+          draft 6.787 m at the stern (least 6.788)
+
+        """,
+    }
+  })
+}
+
 test "a start outside the limits is pointed out" with scenarios {
   with_tool(() => {
     result = run_changed(`"max_trim_by_stern": 2.5`, `"max_trim_by_stern": 1.7`)

@@ -240,6 +240,7 @@ pub fn expect_figures(job: Job, done: [Action], condition: Condition) {
   expect is_rounded(F64(condition.stern_draft), figures.stern())
   expect is_rounded(F64(condition.trim), figures.trim)
   expect is_rounded(F64(condition.list), figures.list)
+  expect 0.0 <= figures.stern() + float_error - F64(condition.stern_draft_rounded_down()) < 0.001
 }
 
 // Returns the job's actions that the steps leave out.

@@ -70,6 +70,11 @@ fn as_printed(action: Action) -> Action {
   if action is :pump(water) { :pump(Discharge { ..water, hold: none }) } else { action }
 }
 
+// Nor does the table say whether the stern's draft was rounded up.
+fn as_tabled(condition: Condition) -> Condition {
+  Condition { ..condition, is_stern_rounded_up: false }
+}
+
 // The words that depend on whether the job has ballast.
 data Phrases { headings: Text, work: Text, step: Text, left: Text, faults: Text }
 
@@ -147,7 +152,8 @@ fn expect_steps(job: Job, paragraphs: [Text], steps: [Step]) -> List<Text> {
     == "Step|{phrases_for(job).headings}|Forward m|Starboard m|Total t|Draft m|Bow m|Stern m|Trim m|List deg"
 
   expect rows[1][0] == "start"
-  start = read_condition(rows[1][1..])
+  start = job.starting_condition() else panic("she starts within the table")
+  expect read_condition(rows[1][1..]) == as_tabled(start)
   model.expect_figures(job, [], start)
 
   var printed = List<Step>()
@@ -159,7 +165,11 @@ fn expect_steps(job: Job, paragraphs: [Text], steps: [Step]) -> List<Text> {
     })
   }
 
-  expect printed == steps.map(step => Step { ..step, action: as_printed(step.action) })
+  expect printed == steps.map(step => Step {
+    action: as_printed(step.action),
+    condition: as_tabled(step.condition),
+  })
+
   _ = model.expect_safe_steps(job, steps)
 
   if model.is_within_limits(job, []) { return paragraphs[1..] }

@@ -158,6 +158,10 @@ fn breach_text(breach: Breach, limits: Limits, condition: Condition) -> Text {
     :draft => "draft {condition.draft} m (limit {limits.max_draft})"
     :bow_draft => end_draft_text(condition.bow_draft, "bow", limits)
     :stern_draft => end_draft_text(condition.stern_draft, "stern", limits)
+    :shallow_stern => {
+      least = limits.min_stern_draft else panic("only a limit that's given can be broken")
+      "draft {condition.stern_draft_rounded_down()} m at the stern (least {least})"
+    }
     :trim_by_head => "trim {-condition.trim} m by the head (limit {limits.max_trim_by_head})"
     :trim_by_stern => "trim {condition.trim} m by the stern (limit {limits.max_trim_by_stern})"
     :list_to_port => "list {-condition.list} deg to port (limit {limits.max_list})"

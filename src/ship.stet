@@ -8,8 +8,9 @@ import ./units { Degrees, Heel, Length, Metres, Position, Tonnes, Weight }
 
 // A figure that's exactly at its limit is within it.
 pub data Limits {
-  max_draft: Length,              // On the mean draft, for the load line.
-  max_end_draft: Length? = none,  // On the bow and the stern, for the berth.
+  max_draft: Length,                // On the mean draft, for the load line.
+  max_end_draft: Length? = none,    // On the bow and the stern, for the berth.
+  min_stern_draft: Length? = none,  // To keep the propeller under water.
   max_trim_by_head: Length,
   max_trim_by_stern: Length,
   max_list: Heel,  // To either side.
@@ -46,14 +47,20 @@ pub fn Load.negated(self) -> Load {
 }
 
 // How the ship floats. Each figure is rounded away from zero. Since limits have the same three
-// places, the rounded figure is within a limit exactly when the true one is.
+// places, the rounded figure is within a maximum exactly when the true one is.
 pub data Condition {
   weight: Tonnes,
   draft: Metres,  // The mean draft, which is taken to be amidships.
   bow_draft: Metres,
   stern_draft: Metres,
-  trim: Metres,   // Positive by the stern.
-  list: Degrees,  // Positive to starboard.
+  trim: Metres,                       // Positive by the stern.
+  list: Degrees,                      // Positive to starboard.
+  is_stern_rounded_up: Bool = false,  // The true draft there is a little less than `stern_draft`.
+}
+
+// This is within a minimum exactly when the true draft is, which `stern_draft` may not be.
+pub fn Condition.stern_draft_rounded_down(self) -> Metres {
+  if @is_stern_rounded_up { @stern_draft - 0.001 } else { @stern_draft }
 }
 
 // Returns none if the weight is beyond the table.
@@ -79,13 +86,15 @@ fn condition_at(reading: Reading, load: Load) -> Condition {
 
   trimming = trimming_moment(reading, load)
   tilt = tilt_at(reading, load)
+  stern = end_draft(reading, trimming)
   Condition {
     weight: Tonnes.units(load.kilograms),
     draft: Metres.units(divide_outward(reading.draft, reading.divisor)),
-    bow_draft: end_draft(reading, -trimming),
-    stern_draft: end_draft(reading, trimming),
+    bow_draft: end_draft(reading, -trimming).outward(),
+    stern_draft: stern.outward(),
     trim: tilt.trim,
     list: tilt.list,
+    is_stern_rounded_up: stern.outward() > stern.down,
   }
 }
 
@@ -107,12 +116,30 @@ fn trimming_moment(reading: Reading, load: Load) -> i128 {
   reading.balance_point * load.kilograms - reading.divisor * load.forward_moment
 }
 
+// A draft, rounded each way. The two are the same if it's a whole number of millimetres.
+data Rounded { down: Metres, up: Metres }
+
+fn Rounded.outward(self) -> Metres {
+  if @down < 0 { @down } else { @up }
+}
+
 // The draft at one end, which `trimming` pushes down. That's the mean draft plus half the trim.
-fn end_draft(reading: Reading, trimming: i128) -> Metres {
+fn end_draft(reading: Reading, trimming: i128) -> Rounded {
   require reading.divisor >= 1, reading.moment_to_trim >= 1
-  claim is_rounded_outward(result.units, end_depth(reading, trimming), end_divisor(reading))
+  claim 0 <= result.up.units - result.down.units <= 1
+  claim is_rounded_down(result.down.units, end_depth(reading, trimming), end_divisor(reading))
+  claim is_rounded_outward(
+    result.outward().units,
+    end_depth(reading, trimming),
+    end_divisor(reading),
+  )
   claim every limit: Size {
-    (result.units <= limit) == (end_depth(reading, trimming) <= limit * end_divisor(reading))
+    (result.outward().units <= limit)
+      == (end_depth(reading, trimming) <= limit * end_divisor(reading))
+  }
+
+  claim every limit: Size {
+    (result.down.units >= limit) == (end_depth(reading, trimming) >= limit * end_divisor(reading))
   }
 
   // Over a common divisor the two could overflow, so their whole millimetres are taken out first.
@@ -122,9 +149,9 @@ fn end_draft(reading: Reading, trimming: i128) -> Metres {
     reading.draft % reading.divisor * per_millimetre + trimming % per_millimetre * reading.divisor
   divisor = reading.divisor * per_millimetre
 
-  below = whole + rest.floor_div(divisor)
+  down = Metres.units(Int(whole + rest.floor_div(divisor)))
   is_exact = rest.floor_mod(divisor) == 0
-  Metres.units(Int(if is_exact or below < 0 { below } else { below + 1 }))
+  Rounded { down, up: if is_exact { down } else { down + 0.001 } }
 }
 
 fn divide_outward(dividend: i128, divisor: i128) -> Int {
@@ -140,6 +167,7 @@ pub type Breach =
   | draft
   | bow_draft
   | stern_draft
+  | shallow_stern
   | trim_by_head
   | trim_by_stern
   | list_to_port
@@ -150,6 +178,8 @@ fn Limits.is_broken(self, breach: Breach, condition: Condition) -> Bool {
     :draft => condition.draft > @max_draft
     :bow_draft => @max_end_draft is some(limit) and condition.bow_draft > limit
     :stern_draft => @max_end_draft is some(limit) and condition.stern_draft > limit
+    :shallow_stern =>
+      @min_stern_draft is some(least) and condition.stern_draft_rounded_down() < least
     :trim_by_head => condition.trim < -@max_trim_by_head
     :trim_by_stern => condition.trim > @max_trim_by_stern
     :list_to_port => condition.list < -@max_list
@@ -163,6 +193,8 @@ pub fn Limits.breaches(self, condition: Condition) -> List<Breach> {
   claim result.has(:bow_draft) == (@max_end_draft is some(limit) and condition.bow_draft > limit)
   claim result.has(:stern_draft)
     == (@max_end_draft is some(limit) and condition.stern_draft > limit)
+  claim result.has(:shallow_stern)
+    == (@min_stern_draft is some(least) and condition.stern_draft_rounded_down() < least)
   claim result.has(:trim_by_head) == (-condition.trim > @max_trim_by_head)
   claim result.has(:trim_by_stern) == (condition.trim > @max_trim_by_stern)
   claim result.has(:list_to_port) == (-condition.list > @max_list)
@@ -197,7 +229,9 @@ internal fn Ship.safe_tilt(self, load: Load) -> Tilt? {
     and -@limits.max_trim_by_head <= tilt.trim <= @limits.max_trim_by_stern
     and -@limits.max_list <= tilt.list <= @limits.max_list
     and (@limits.max_end_draft is not some(limit)
-      or end_draft(reading, trimming_moment(reading, load).abs()) <= limit)
+      or end_draft(reading, trimming_moment(reading, load).abs()).outward() <= limit)
+    and (@limits.min_stern_draft is not some(least)
+      or end_draft(reading, trimming_moment(reading, load)).down >= least)
 
   prove is_within
     == keeps_limits(@limits, reading, load.kilograms, load.forward_moment, load.starboard_moment)
@@ -240,10 +274,13 @@ internal spec fn keeps_limits(
       end_depth(reading, by_stern) <= limit.units * end_divisor(reading)
         and end_depth(reading, -by_stern) <= limit.units * end_divisor(reading)
     }
+    and if limits.min_stern_draft is some(least) {
+      end_depth(reading, by_stern) >= least.units * end_divisor(reading)
+    }
 }
 
 // What "the ship's figures" means in the claims: the weight is exact, and the drafts, trim and list
-// are the true ones from her table, rounded away from zero.
+// are the true ones from her table, rounded away from zero. The stern's is also given rounded down.
 pub spec fn floats_as(
   ship: Ship,
   condition: Condition,
@@ -279,6 +316,11 @@ spec fn has_figures(
       end_depth(reading, by_stern),
       end_divisor(reading),
     )
+    and is_rounded_down(
+      condition.stern_draft_rounded_down().units,
+      end_depth(reading, by_stern),
+      end_divisor(reading),
+    )
     and is_rounded_outward(condition.trim.units, by_stern, 100 * reading.moment_to_trim)
     and is_rounded_outward(condition.list.units, to_starboard, reading.moment_to_heel)
 }
@@ -289,6 +331,11 @@ spec fn end_depth(reading: Reading, by_end: Int) -> Int {
 }
 
 spec fn end_divisor(reading: Reading) -> Int { reading.divisor * 200 * reading.moment_to_trim }
+
+// Says that `shown` is `dividend / divisor`, or else the next whole number below it.
+spec fn is_rounded_down(shown: Int, dividend: Int, divisor: Int) -> Bool {
+  shown * divisor <= dividend < (shown + 1) * divisor
+}
 
 // Says that `shown` is `dividend / divisor`, or else the next whole number away from zero.
 spec fn is_rounded_outward(shown: Int, dividend: Int, divisor: Int) -> Bool {

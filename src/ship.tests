@@ -71,6 +71,31 @@ test "the berth's limit is on each end, and exactly at it is within it" {
     and berthed.limits.breaches(condition) == [breach]
 }
 
+test "the stern may be exactly at its least draft, but no shallower, wherever the bow is" {
+  // At 2,000 t she draws 3.5 m, and 800 t m trims her by 0.4 m. The nudge is a kilogram millimetre.
+  (forward, least) = each((Metres(0.4), Metres(3.3)), (Metres(-0.4), Metres(3.7)))
+  ready = Ship { ..coaster, limits: Limits { ..coaster.limits, min_stern_draft: least } }
+  at_limit = Load.at(2_000, forward, 0)
+  nudged = at_limit.plus(Load { kilograms: 0, forward_moment: 1, starboard_moment: 0 })
+  expect ready.safe_condition(at_limit) is not none and ready.safe_tilt(at_limit) is not none
+  expect ready.safe_condition(nudged) is none and ready.safe_tilt(nudged) is none
+
+  // Rounded away from zero, the stern would seem to be at its limit.
+  condition = ready.condition(nudged) else panic("it's in the table")
+  expect condition.stern_draft == least and condition.stern_draft_rounded_down() == least - 0.001
+  expect ready.limits.breaches(condition) == [:shallow_stern]
+}
+
+test "a least draft of 0 is only broken by a stern that's out of the water" {
+  limits = Limits { ..coaster.limits, max_trim_by_head: 5, min_stern_draft: 0 }
+  nudge = each(-1, 0, 1)
+  load =
+    Load.at(1_000, 5, 0).plus(Load { kilograms: 0, forward_moment: nudge, starboard_moment: 0 })
+  condition = coaster.condition(load) else panic("it's in the table")
+  expect condition.stern_draft_rounded_down() == if nudge == 1 { -0.001 } else { 0 }
+  expect limits.allow(condition) == (nudge < 1)
+}
+
 test "the smallest excess isn't rounded away" {
   expect breaches_at(2_000.001, 0, 0) == [:draft]
 
@@ -83,6 +108,7 @@ test "the smallest excess isn't rounded away" {
     stern_draft: 3.25,
     trim: -0.501,
     list: -1.001,
+    is_stern_rounded_up: true,
   }
 
   expect coaster.safe_condition(at_limits) is not none
