@@ -86,6 +86,7 @@ pub fn is_within_limits(job: Job, done: [Action]) -> Bool {
   figures.draft <= F64(limits.max_draft) + float_error
     and (limits.max_end_draft is not some(depth)
       or max(figures.bow(), figures.stern()) <= F64(depth) + float_error)
+    and (limits.min_stern_draft is not some(least) or figures.stern() >= F64(least) - float_error)
     and figures.trim <= F64(limits.max_trim_by_stern) + float_error
     and -figures.trim <= F64(limits.max_trim_by_head) + float_error
     and figures.list.abs() <= F64(limits.max_list) + float_error
@@ -227,6 +228,21 @@ pub fn in_shallow_berth(take job: Job, seed: u64) -> Job {
   job
 }
 
+// The same job, with a least draft that's within a millimetre of her stern's after some of its
+// steps, where rounding matters most.
+pub fn with_least_stern(take job: Job, seed: u64) -> Job {
+  var rng = random.new(seed +% 1), done = actions_of(job)
+  rng.shuffle(edit done)
+  done.truncate(1 + rng.below(3))
+  if not stays_in_table(job, done) { done.clear() }
+
+  // With a limit far deeper than her loaded stern, the job would never reach the search.
+  stern = min(figures_after(job, done).stern(), figures_after(job, actions_of(job)).stern())
+  below = (1_000.0 * stern).to_int() else panic("it's finite")
+  job.ship.limits.min_stern_draft = Metres.units(max(below, 0) + rng.below(2))
+  job
+}
+
 // `shown` has to be `exact` rounded away from zero, to three places.
 fn is_rounded(shown: F64, exact: F64) -> Bool {
   (shown - exact).abs() < 0.001 + float_error and shown.abs() >= exact.abs() - float_error
@@ -339,16 +355,19 @@ test "the planner agrees with trying every order" {
   expect planned >= 500 and too_big >= 100 and ruled_out >= 100
 }
 
-test "in a shallow berth, the planner agrees with trying every order" {
+test "with a limit on her ends, the planner agrees with trying every order" {
+  set_time_limit(120s)
   family: Family = each(:three_holds, :ballasted)
+  (is_shallow, has_least_stern) = each((true, false), (false, true), (true, true))
   var reordered = 0, ruled_out = 0
   for seed in 0..10_000 {
-    deep = family.job(u64(seed))
-    job = in_shallow_berth(deep, u64(seed))
+    free = family.job(u64(seed))
+    berthed = if is_shallow { in_shallow_berth(free, u64(seed)) } else { free }
+    job = if has_least_stern { with_least_stern(berthed, u64(seed)) } else { berthed }
     match planner.plan(job) {
       :planned(steps) => {
         expect_sound_plan(job, steps)
-        if planner.plan(deep) != :planned(steps) { reordered += 1 }
+        if planner.plan(free) != :planned(steps) { reordered += 1 }
       }
       :ends_outside_limits(_) => expect not is_within_limits(job, actions_of(job))
       :too_big(oversized) => {
@@ -358,13 +377,13 @@ test "in a shallow berth, the planner agrees with trying every order" {
       :no_order_works(attempt) => {
         expect_sound_attempt(job, attempt)
         expect attempt.steps.size == longest_run(job, [], actions_of(job)) < actions_of(job).size
-        if some_order_works(deep) { ruled_out += 1 }
+        if some_order_works(free) { ruled_out += 1 }
       }
       :gave_up(_) => panic("seven pours need few tries")
     }
   }
 
-  // The berth has to change both of the search's answers, or this test would show little.
+  // The limit has to change both of the search's answers, or this test would show little.
   expect reordered >= 20 and ruled_out >= 20
 }
 

@@ -115,6 +115,23 @@ test "a pour that only the berth stops from coming first can be too big" {
   expect plan(job) == :too_big([Oversized { pour: big, count: 1 }])
 }
 
+test "a pour that only the stern's least draft stops from coming first can be too big" {
+  // She starts 1.5 m by the stern, and the big pour would leave her stern at 1 m.
+  big = Pour { hold: "1", weight: 500, forward: 5 }
+  var job = job_of([big, pour_at(-10)], Start { weight: 1_000, forward: -1.5 })
+  job.ship.limits.min_stern_draft = 1
+  expect plan(job) is :planned(_)
+  job.ship.limits.min_stern_draft = 1.001
+  expect plan(job) == :too_big([Oversized { pour: big, count: 1 }])
+}
+
+test "the stern's least draft doesn't narrow the span that a pour has to fit in" {
+  // Each pour swings her 2 m, which is the whole span, though the limit leaves her only half of it.
+  var job = job_of([pour_at(20), pour_at(-20)])
+  job.ship.limits.min_stern_draft = 1.2
+  expect plan(job) is :no_order_works(_)
+}
+
 test "the ship may start outside her limits, if the first pour brings her inside" {
   start = Start { weight: 1_000, forward: -2 }
   expect plan(job_of([pour_at(1), pour_at(12)], start)) is :planned([first, _])
@@ -298,6 +315,7 @@ test "a job at the ends of every range is answered" {
       limits: Limits {
         max_draft: 1_000,
         max_end_draft: each(none, 1_000),
+        min_stern_draft: each(none, 0, 1_000),
         max_trim_by_head: 1_000,
         max_trim_by_stern: 1_000,
         max_list: 90,

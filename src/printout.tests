@@ -129,6 +129,11 @@ fn verdict_on(limits: Limits, condition: Condition) -> Text {
     if stern > depth { broken.push("draft {stern} m at the stern (limit {depth})") }
   }
 
+  shallowest = condition.stern_draft_rounded_down()
+  if limits.min_stern_draft is some(least) and shallowest < least {
+    broken.push("draft {shallowest} m at the stern (least {least})")
+  }
+
   if trim > max_trim { broken.push("trim {trim} m by the {end} (limit {max_trim})") }
   if list > limits.max_list {
     broken.push("list {list} deg to {side} (limit {limits.max_list})")
@@ -252,23 +257,21 @@ fn with_tool(scene: fn()) { scenarios.run(main.main, autostart: false, scene) }
 test "the printout of a small job reads back as its outcome" with scenarios {
   set_time_limit(120s)
   is_shallow = each(false, true)
+  has_least_stern = each(false, true)
   has_ballast = each(false, true)
   with_tool(() => {
     var endings = List<Ending>()
-    for seed in 0..1_500 {
+    for seed in 0..3_000 {
       max_tries = if seed % 3 == 0 { seed % 20 } else { planner.default_max_tries }
-      job = if has_ballast {
+      var job = if has_ballast {
         model.random_ballasted_job(u64(seed))
       } else {
         model.random_job(u64(seed), holds: 3)
       }
 
-      endings.push(
-        expect_printout(
-          if is_shallow { model.in_shallow_berth(job, u64(seed)) } else { job },
-          max_tries,
-        )
-      )
+      if is_shallow { job = model.in_shallow_berth(job, u64(seed)) }
+      if has_least_stern { job = model.with_least_stern(job, u64(seed)) }
+      endings.push(expect_printout(job, max_tries))
     }
 
     // The jobs have to reach every ending, or this test would show little.
