@@ -11,7 +11,7 @@
       {"weight": 80000, "draft": 12.9, "balance_point": 4.0, "moment_to_trim": 1070, "moment_to_heel": 4900},
       {"weight": 90000, "draft": 14.36, "balance_point": 3.1, "moment_to_trim": 1100, "moment_to_heel": 5200}
     ],
-    "limits": {"max_draft": 12.2, "max_end_draft": 12.6, "max_trim_by_head": 0.5, "max_trim_by_stern": 2.5, "max_list": 0.5}
+    "limits": {"max_draft": 12.2, "max_end_draft": 12.6, "min_stern_draft": 6, "max_trim_by_head": 0.5, "max_trim_by_stern": 2.5, "max_list": 0.5}
   },
   "start": {"weight": 32000, "forward": 5.5},
   "pours": [

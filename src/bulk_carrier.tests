@@ -126,8 +126,8 @@ fn random_discharge(edit rng: random.Rng, like: Discharge, spread: Int) -> Disch
 }
 
 // As `solvable_job`, with the example's seven tanks. In half of these jobs, the load line and the
-// berth have no room to spare either.
-pub fn solvable_job_in_ballast(seed: u64, pour_count: Int) -> Job {
+// berth have no room to spare either. With `has_least_stern`, nor has the propeller.
+pub fn solvable_job_in_ballast(seed: u64, pour_count: Int, has_least_stern: Bool = false) -> Job {
   var rng = random.new(seed), job = example_in_ballast()
   spread = 10 * rng.below(2)
   job.pours = List.filled_by(pour_count, i => random_pour(edit rng, i % 7, pour_count))
@@ -159,7 +159,20 @@ pub fn solvable_job_in_ballast(seed: u64, pour_count: Int) -> Job {
   }
 
   if rng.below(2) == 0 { narrow_drafts(edit job, order) }
+  if has_least_stern {
+    job.ship.limits.min_stern_draft = shallowest_stern(job, order)
+  }
+
   job
+}
+
+fn shallowest_stern(job: Job, order: [Action]) -> Metres {
+  var stern = F64.infinity()
+  for count in 1..=order.size {
+    stern = min(stern, model.figures_after(job, order[..count]).stern())
+  }
+
+  Metres.units(-thousandths_above(-stern))
 }
 
 fn narrow_drafts(edit job: Job, order: [Action]) {
@@ -174,16 +187,18 @@ fn narrow_drafts(edit job: Job, order: [Action]) {
   job.ship.limits.max_end_draft = Metres.units(thousandths_above(end))
 }
 
-test "the example in ballast is planned" {
+test "the example in ballast is planned, with her stern at 6 m or deeper" {
   :planned(steps) = planner.plan(example_in_ballast()) else panic("an order works")
   model.expect_sound_plan(example_in_ballast(), steps)
+  expect steps.all(step => step.condition.stern_draft_rounded_down() >= 6)
 }
 
 test "a real cargo with ballast that has an order is planned" {
   set_time_limit(120s)
+  has_least_stern = each(false, true)
   for pour_count in 21..=42 {
     for seed in 0..3 {
-      job = solvable_job_in_ballast(u64(100 * pour_count + seed), pour_count)
+      job = solvable_job_in_ballast(u64(100 * pour_count + seed), pour_count, has_least_stern)
       :planned(steps) =
         planner.plan(job) else panic("no plan for {pour_count} pours, with seed {seed}")
       model.expect_sound_plan(job, steps)

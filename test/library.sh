@@ -50,6 +50,13 @@ test "a job is built, planned, described and refused" {
 
   condition = ship.condition(Load.at(2_000, 0, 1)) else panic("the table covers that weight")
   expect ship.limits.breaches(condition) == [:list_to_starboard]
+
+  // This pour leaves her stern at 1.24975 m.
+  limits = Limits { ..ship.limits, min_stern_draft: 1.25 }
+  lifted = Job { ..job, ship: Ship { ..ship, limits }, pours: [Pour { ..pour, forward: 1.001 }] }
+  :ends_outside_limits(loaded) = holdplan.plan(lifted) else panic("her stern is too shallow")
+  expect limits.breaches(loaded) == [:shallow_stern]
+  expect loaded.stern_draft == 1.25 and loaded.stern_draft_rounded_down() == 1.249
 }
 END
 
