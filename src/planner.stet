@@ -121,9 +121,7 @@ pub fn plan(job: Job, max_tries: Size = default_max_tries) -> Outcome {
 
   // Nor one that lifts her propeller, even by less than the millimetre that's shown.
   claim if succeeds and result is :planned(steps) and limits.min_stern_draft is some(least) {
-    every step in steps {
-      step.condition.stern_draft >= step.condition.stern_draft_rounded_down() >= least
-    }
+    every step in steps { step.condition.whole_stern_millimetres() >= least.units }
   }
 
   // Nor one that still has ballast to pump out of a hold, once cargo has gone into it.

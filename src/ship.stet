@@ -60,6 +60,8 @@ pub data Condition {
 
 // This is within a minimum exactly when the true draft is, which `stern_draft` may not be.
 pub fn Condition.stern_draft_rounded_down(self) -> Metres {
+  claim result.units == @whole_stern_millimetres()
+
   if @is_stern_rounded_up { @stern_draft - 0.001 } else { @stern_draft }
 }
 
@@ -178,8 +180,9 @@ fn Limits.is_broken(self, breach: Breach, condition: Condition) -> Bool {
     :draft => condition.draft > @max_draft
     :bow_draft => @max_end_draft is some(limit) and condition.bow_draft > limit
     :stern_draft => @max_end_draft is some(limit) and condition.stern_draft > limit
-    :shallow_stern =>
-      @min_stern_draft is some(least) and condition.stern_draft_rounded_down() < least
+    :shallow_stern => @min_stern_draft is some(least)
+      and (condition.stern_draft < least
+        or (condition.stern_draft == least and condition.is_stern_rounded_up))
     :trim_by_head => condition.trim < -@max_trim_by_head
     :trim_by_stern => condition.trim > @max_trim_by_stern
     :list_to_port => condition.list < -@max_list
@@ -194,7 +197,7 @@ pub fn Limits.breaches(self, condition: Condition) -> List<Breach> {
   claim result.has(:stern_draft)
     == (@max_end_draft is some(limit) and condition.stern_draft > limit)
   claim result.has(:shallow_stern)
-    == (@min_stern_draft is some(least) and condition.stern_draft_rounded_down() < least)
+    == (@min_stern_draft is some(least) and condition.whole_stern_millimetres() < least.units)
   claim result.has(:trim_by_head) == (-condition.trim > @max_trim_by_head)
   claim result.has(:trim_by_stern) == (condition.trim > @max_trim_by_stern)
   claim result.has(:list_to_port) == (-condition.list > @max_list)
@@ -317,12 +320,17 @@ spec fn has_figures(
       end_divisor(reading),
     )
     and is_rounded_down(
-      condition.stern_draft_rounded_down().units,
+      condition.whole_stern_millimetres(),
       end_depth(reading, by_stern),
       end_divisor(reading),
     )
     and is_rounded_outward(condition.trim.units, by_stern, 100 * reading.moment_to_trim)
     and is_rounded_outward(condition.list.units, to_starboard, reading.moment_to_heel)
+}
+
+// `stern_draft_rounded_down` for the claims, where it can't overflow.
+internal spec fn Condition.whole_stern_millimetres(self) -> Int {
+  @stern_draft.units - Int(@is_stern_rounded_up)
 }
 
 // Divided by `end_divisor`, this is the mean draft plus half the trim by one end, in millimetres.
