@@ -37,6 +37,12 @@ add_ballast() {
   }' | cat open.json - > job.json
 }
 
+# Gives the job a min_stern_draft of $1.
+add_least_stern() {
+  sed "s/\"max_draft\"/\"min_stern_draft\": $1, &/" job.json > limited.json
+  mv limited.json job.json
+}
+
 # Checks the exit code, and how the output begins.
 expect_outcome() {
   code=0
@@ -57,6 +63,10 @@ job 100000 4000 4000
 expect_outcome 0 'Found an order for 4,000 pours'
 
 job 2 200000 2
+expect_outcome 0 'Found an order for 200,000 pours'
+
+# She starts level at just this draft, so the first pour has to go aft.
+add_least_stern 0.05
 expect_outcome 0 'Found an order for 200,000 pours'
 
 job 20 16 16 "$hopeless"
@@ -99,6 +109,10 @@ expect_outcome 0 'Found an order for 2,000 pours and 2,000 discharges'
 job 2 200000 2
 add_ballast 100000 1
 expect_outcome 0 'Found an order for 200,000 pours and 100,000 discharges'
+
+# The dry hold is forward, and that much cargo in it lifts her stern out of the water.
+add_least_stern 0
+expect_outcome 1 'Proved that no order works: every order'
 
 job 2 200000 2
 add_ballast 100001 1
