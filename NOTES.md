@@ -36,7 +36,8 @@
 - A tank's name is only a label. Only a discharge's `hold` keeps cargo out of a hold.
 - A figure that's exactly at its limit is within it, and a weight that's exactly on the table's first
   or last row is within the table.
-- Figures are shown rounded away from zero, so the smallest excess shows as a whole thousandth.
+- Figures are shown rounded away from zero, so the smallest excess shows as a whole thousandth. Where
+  a stern is named as too shallow, it's rounded down, so the smallest shortfall does too.
 - She may start outside her limits, and that's pointed out under the table of steps. With no pours
   and no ballast, the plan is empty, wherever she starts.
 - Cargo has no height, so the officer works out the moment to heel for the highest centre of gravity

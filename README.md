@@ -37,9 +37,9 @@ that it got, how many of each pour and discharge were left, and what each would 
 A pour is too big if it can't be the first step, and also takes her trim, or her list, past a limit
 from anywhere between its two limits, at every weight from her start less all the ballast to her start
 plus all the other pours. Only weights that the table covers, before and after the pour, count, and
-`max_end_draft` doesn't narrow the span between the two limits. A pour that at some weight misses by
-less than a tenth of that span may be left to the search. At present none is, since the check is exact
-at every kilogram. Discharges are always left to the search.
+neither `max_end_draft` nor `min_stern_draft` narrows the span between the two limits. A pour that at
+some weight misses by less than a tenth of that span may be left to the search. At present none is,
+since the check is exact at every kilogram. Discharges are always left to the search.
 
 The search tries first the pour that leaves the ship nearest the middle of her limits, and backs out
 of dead ends. If she starts outside her limits, it begins with the pour that swings her furthest and
@@ -58,7 +58,7 @@ midships, **positive forward**, and from the centreline, **positive to starboard
 | Field | What it holds |
 |-|-|
 | `ship.hydrostatics` | Two or more rows, by rising total `weight`. Each has the mean `draft`, the `balance_point` (LCB), the `moment_to_trim` one centimetre (MCT) and the `moment_to_heel` one degree. Moments are in tonne metres, and the last is weight × GM × tan 1°. |
-| `ship.limits` | `max_draft`, `max_trim_by_head`, `max_trim_by_stern`, `max_list` in degrees, and optionally `max_end_draft`. |
+| `ship.limits` | `max_draft`, `max_trim_by_head`, `max_trim_by_stern`, `max_list` in degrees, and optionally `max_end_draft` and `min_stern_draft`. |
 | `start` | The total `weight` before the first step, ballast included, and its centre: `forward` and `starboard`. |
 | `pours` | Each has a `hold` name, a `weight`, and its centre: `forward` and `starboard`. |
 | `ballast` | Optional. Each discharge has a `tank` name, a `weight`, its centre, `forward` and `starboard`, and optionally a `hold`. |
@@ -66,6 +66,11 @@ midships, **positive forward**, and from the centreline, **positive to starboard
 `max_draft` is for the load line, and limits the mean draft. `max_end_draft` is for the berth: neither
 the bow nor the stern may be deeper than it after any step. Without it, the example's stern would go
 down to 7.25 m on the way.
+
+`min_stern_draft` keeps her propeller in the water: the stern may not be shallower than it after any
+step, though she may start so. It's from 0 to 1,000 m, and says nothing of the bow. It's checked against
+her exact draft, and a stern that breaks it is rounded down, so 2.9995 m is named as
+`draft 2.999 m at the stern (least 3.000)`. The `Stern m` column rounds away from zero, and shows 3.000.
 
 `starboard` may be left out for 0. The table is interpolated in straight lines, and then
 
@@ -80,7 +85,8 @@ Hull stress and the height of the cargo aren't worked out. [NOTES.md](NOTES.md) 
 ## Ballast
 
 [examples/bulk_carrier_in_ballast.json](examples/bulk_carrier_in_ballast.json) is a seven-hold ship that
-pumps out 20,000 t from seven tanks among her 28 pours. Two of her discharges are
+pumps out 20,000 t from seven tanks among her 28 pours. Her `min_stern_draft` is 6 m, and without it
+the plan would lift her stern to about 5.6 m. Two of her discharges are
 
     {"tank": "Fore peak", "weight": 2000, "forward": 103},
     {"tank": "Hold 4", "weight": 7500, "forward": 4, "hold": "4"},
@@ -106,6 +112,7 @@ known order only just keeps. None took over 5 seconds.
 | The example's tanks, each up to 30% lighter or heavier, drawn as in src/bulk_carrier.tests | 1 of 2,200 |
 | Other tanks on or near the centreline, other starting trims, and often tighter limits | 7 of 2,400 |
 | The same, with two pairs of wing tanks that are each pumped alone | 25 of 800 |
+| The example's tanks again, with a `min_stern_draft` that the known order only just keeps too | 0 of 400 |
 
 Of another 1,600, whose limits were drawn with no order in mind, it gave up on 16, and proved that no
 order works for 12.
@@ -134,6 +141,10 @@ pub fn places_in_order(job_json: Str) -> Text {
 `bow_draft`, `stern_draft`, `trim` and `list` for any one load, as each step does. `:too_big` holds
 each `pour` that's too big, with its `count`.
 
+`Limits.breaches` lists the limits that a condition breaks, where `:stern_draft` is the berth's and
+`:shallow_stern` is `min_stern_draft`. A condition's `stern_draft` can be a little more than the true
+one, as its `is_stern_rounded_up` says. So compare a minimum with its `stern_draft_rounded_down()`.
+
 A step's `action` is a `:pour` or a `:pump`. Each one that's left after a failed attempt has a
 `prospect`, which says what would happen if it came next: `:hold_has_ballast`, `:beyond_table` or
 `:floats`. `plan` refuses a job by failing with `InvalidBallast` or `BeyondTable`.
@@ -143,11 +154,12 @@ A step's `action` is a `:pour` or a `:pump`. Each one that's left after a failed
 `holdplan.plan` just calls the planner. Proved of that, for every job, unless it crashes or runs out
 of memory:
 - A plan has each pour and each discharge exactly once, and the ship is within her table and every
-  limit after each, including the last. So neither end is ever deeper than `max_end_draft`. "Within" is
-  by the formulas above, with exact interpolation and no rounding.
+  limit after each, including the last. So neither end is ever deeper than `max_end_draft`, and the
+  stern is never shallower than `min_stern_draft`. "Within" is by the formulas above, with exact
+  interpolation and no rounding.
 - A plan never pours cargo into a hold that still has ballast.
 - Each step's weight, three drafts, trim and list are the ship's own after that step, rounded away
-  from zero. The rounded figures are within the limits too.
+  from zero, and the stern's is also given rounded down. The rounded figures are within the limits too.
 - If it says that no order works, then none does. So a pour is never called too big if any order works.
 - If there are pours or discharges, it says that she ends outside her limits exactly when she would,
   and gives her loaded figures.
@@ -173,18 +185,20 @@ The proofs begin at a `Job` and end at an `Outcome`, and take the formulas as gi
 - **That it finds an order for a larger job.** A seven-hold ship
   ([examples/bulk_carrier.json](examples/bulk_carrier.json)) is planned with 63 cargoes of 20 to 40
   pours, each under limits that a known order only just keeps. So are 66 cargoes of 21 to 42
-  pours with her ballast (see [Ballast](#ballast) for more), and 200 cargoes for a barge that
-  starts outside her limits. It can still give up though an order exists, as it did on 3 of 1,066
+  pours with her ballast, each with and without a `min_stern_draft` (see [Ballast](#ballast) for more),
+  and 200 cargoes for a barge that starts outside her limits.
+  It can still give up though an order exists, as it did on 3 of 1,066
   cargoes of 24 to 40 pours that were tried by hand. It did so on 13 of another 100, for a ship whose
   moment to heel falls steeply as she loads, so that her off-centre pours had to come early. The search
   doesn't steer by `max_end_draft`. In a berth that a known order only just clears, it gave up on 2 of
-  900 jobs that were tried by hand.
+  900 jobs that were tried by hand. Nor does it steer by `min_stern_draft`. With one that a known order
+  only just keeps, and no ballast, it gave up on 2 of 400.
 - **That the attempt is the furthest.** Where the search finds that no order works, its length is
-  compared with a model that tries every order, among 50,000 small jobs, of which 20,000 have ballast,
+  compared with a model that tries every order, among 90,000 small jobs, of which 40,000 have ballast,
   and every selection, among 120 jobs of 21 to 35 pours.
 - **The formulas and their units,** against calculations by hand and a model in tonnes and metres.
   That includes the rule for a pour that's too big, which the model tries at every kilogram.
-- **The printed text and the exit codes.** For 6,000 small jobs and six of real size, half of them with
+- **The printed text and the exit codes.** For 24,000 small jobs and six of real size, half of them with
   ballast, every line that the command prints is read back, and compared with the outcome and the
   model: the rows and their order, each figure and its side, the limits that are named, and the exit
   code.
