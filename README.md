@@ -151,37 +151,38 @@ A step's `action` is a `:pour` or a `:pump`. Each one that's left after a failed
 
 ## What's proved, and what's only tested
 
-`holdplan.plan` just calls the planner. Proved of that, for every job, unless it crashes or runs out
-of memory:
+These are proved of the planner behind `holdplan.plan`, unless it crashes or runs out of memory:
 - A plan has each pour and each discharge exactly once, and the ship is within her table and every
-  limit after each, including the last. So neither end is ever deeper than `max_end_draft`, and the
-  stern is never shallower than `min_stern_draft`. "Within" is by the formulas above, with exact
-  interpolation and no rounding.
-- A plan never pours cargo into a hold that still has ballast.
+  limit after each, including the last. So no step leaves either end deeper than `max_end_draft`, or the
+  stern shallower than `min_stern_draft`. "Within" is by the formulas above, with exact interpolation
+  and no rounding.
+- A plan never pours cargo into a hold until every discharge with that `hold` is done. Names have to
+  match exactly, so a pour into `"4 "` doesn't wait for the ballast in `"4"`.
 - Each step's weight, three drafts, trim and list are the ship's own after that step, rounded away
-  from zero, and the stern's is also given rounded down. The rounded figures are within the limits too.
+  from zero. The stern's draft is also given rounded down. The rounded figures are within the limits too.
 - If it says that no order works, then none does. So a pour is never called too big if any order works.
-- If there are pours or discharges, it says that she ends outside her limits exactly when she would,
-  and gives her loaded figures.
-- Otherwise it says that pours are too big exactly when some are, however few the tries. It gives each
-  different one once, in the job's order, with its count.
-- After any other failure, the attempt uses only the job's pours and discharges, stays within limits,
-  wets no cargo and has the ship's own figures. Each different step that's left is given once, with its
-  count and the first that applies: its hold has ballast, the weight that's beyond the table, or the
-  figures that it would lead to.
 - It refuses the ballast exactly when that's in a hold that no pour names, or adds up to her starting
   weight or more. It refuses any other job exactly when the starting or the loaded weight is beyond the
   table, and gives that weight and the table's range.
-- It always finishes. It gives up only if it has too few tries to try each different step after every
-  selection of the steps. So with the default tries, it never gives up on 19 steps or fewer, counting
-  pours and discharges alike, or on seven different ones that come up to seven times each, such as
-  seven holds filled in equal pours with no ballast.
+- If a job isn't refused, and has pours or discharges, it says that she ends outside her limits exactly
+  when she would, and gives her loaded figures.
+- If she would end within them, it names just the pours that are too big, however few the tries. It
+  gives each different one once, in the job's order, with its count.
+- When the search gives up or rules out every order, it shows an unfinished attempt. That uses only the
+  job's pours and discharges, stays within limits, wets no cargo and has the ship's own figures. Each
+  different step that's left is given once, with its count and the first that applies: its hold has
+  ballast, the weight that's beyond the table, or the figures that it would lead to.
+- It always finishes. With the default tries, it never gives up on 19 steps or fewer, counting pours and
+  discharges alike. Nor does it on seven different steps that come up to seven times each, such as seven
+  holds with up to seven identical pours each and no ballast. On any job, it gives up only if it has too
+  few tries to try each different step after every selection of the steps.
 
 Also proved: `Job.starting_condition` and `Ship.condition` give the ship's own figures for any
 weight within the table, and `Limits.breaches` names just the limits that are broken, each on its
 own side.
 
-The proofs begin at a `Job` and end at an `Outcome`, and take the formulas as given. Only tested:
+The proofs begin at a `Job` and end at an `Outcome`, and take the formulas as given. They say nothing
+of how she floats part of the way through a step. Only tested:
 - **That it finds an order for a larger job.** A seven-hold ship
   ([examples/bulk_carrier.json](examples/bulk_carrier.json)) is planned with 63 cargoes of 20 to 40
   pours, each under limits that a known order only just keeps. So are 66 cargoes of 21 to 42
@@ -192,7 +193,8 @@ The proofs begin at a `Job` and end at an `Outcome`, and take the formulas as gi
   moment to heel falls steeply as she loads, so that her off-centre pours had to come early. The search
   doesn't steer by `max_end_draft`. In a berth that a known order only just clears, it gave up on 2 of
   900 jobs that were tried by hand. Nor does it steer by `min_stern_draft`. With one that a known order
-  only just keeps, and no ballast, it gave up on 2 of 400.
+  only just keeps, and no ballast, it gave up on 2 of 400. On other cargoes, with both of those limits
+  that tight and no ballast, it gave up on 15 of 200 ([REVIEWS.md](REVIEWS.md)).
 - **That the attempt is the furthest.** Where the search finds that no order works, its length is
   compared with a model that tries every order, among 90,000 small jobs, of which 40,000 have ballast,
   and every selection, among 120 jobs of 21 to 35 pours.
@@ -205,9 +207,9 @@ The proofs begin at a `Job` and end at an `Outcome`, and take the formulas as gi
 - **Reading the JSON,** which step the search tries first, the order of what's left, the reason that's
   given for refusing ballast, and using the library from another project.
 - **That it doesn't crash, and takes only seconds.** Jobs at the ends of every range are tried, as are
-  200,000 pours, 200,000 discharges and 100,000 table rows. A pour that's only just too big may be
-  checked against every row, whatever `--max-tries` is. With 100,000 rows, 400 different pours like
-  that took 15 seconds.
+  200,000 pours, 200,000 discharges and 100,000 table rows. A pour that's too big may be checked
+  against every row, whatever `--max-tries` is. With 100,000 rows, 400 different pours like that took
+  15 to 23 seconds, and thousands take minutes.
 
 Checked at run time: a job's ranges and the order of its table, as it's read or built, and overflow,
 which would stop the program and never give a wrong figure.
