@@ -9,6 +9,7 @@ import ./units { Length, Position, Weight }
 
 const coaster_bytes: [u8] = embed "../examples/coaster.json"
 const bulk_carrier_bytes: [u8] = embed "../examples/bulk_carrier.json"
+const in_ballast_bytes: [u8] = embed "../examples/bulk_carrier_in_ballast.json"
 
 fn pour(hold: Str, weight: Weight, forward: Position, starboard: Position = 0) -> Pour {
   Pour { hold, weight, forward, starboard }
@@ -587,4 +588,48 @@ test "with a null least draft, a pour heavier than the table's span is too big" 
     """
 
   expect_output(job, "", exit_code: 1, expected)
+}
+
+fn expect_refusal(job: Job, message: Str) {
+  scenarios.run(main.main, autostart: false, () => {
+    expect run_command("-", input: json.encode(job))
+      == CommandResult { exit_code: 2, stderr: "holdplan: {message}\n" }
+  })
+}
+
+test "a stray space after the name of a hold with ballast is refused" with scenarios {
+  var job = json.decode_strict<Job>(in_ballast_bytes)
+  job.pours[14].hold = "4 "
+  expect_refusal(
+    job,
+    `hold "4" has ballast, but a pour names hold "4 ", which differs only in spaces or capitals`,
+  )
+}
+
+// The coaster, with ballast in her fore peak and in her after hold, which is called `hold`.
+fn flooded_coaster(hold: Text, pours: [Pour]) -> Job {
+  var job = coaster()
+  job.ship.limits = Limits {
+    max_draft: 7.35,
+    max_trim_by_head: 0.5,
+    max_trim_by_stern: 2.5,
+    max_list: 3,
+  }
+
+  job.start = Start { weight: 3_600, forward: -3.2 }
+  job.pours = pours
+  job.ballast = [
+    Discharge { tank: "FP", weight: 400, forward: 36 },
+    Discharge { tank: "H3", weight: 800, forward: -22, hold },
+  ]
+  job
+}
+
+test "a slip in capitals, an inner space and a no-break space at once is refused" with scenarios {
+  slip = "no3\u{a0}"
+  pours = [pour("1", 700, 24), pour("2", 2_100, 3), pour("No 3", 450, -22), pour(slip, 450, -22)]
+  expect_refusal(
+    flooded_coaster("No 3", pours),
+    "hold \"No 3\" has ballast, but a pour names hold \"{slip}\", which differs only in spaces or capitals",
+  )
 }
