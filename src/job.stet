@@ -51,6 +51,11 @@ pub fn Action.pours_into(self, holds: Set<Text>) -> Bool {
   self is :pour(pour) and holds.has(pour.hold)
 }
 
+// Two names have the same key if they differ only in white space, or in the case of A to Z.
+pub fn hold_key(name: Text) -> List<Char> {
+  name.char_list().filter(char => not char.is_space()).map(char => char.lower_ascii())
+}
+
 // All that has to be done: the pours and then the discharges, each in the job's order.
 pub fn Job.actions(self) -> List<Action> {
   claim result == @all_actions()

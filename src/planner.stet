@@ -2,7 +2,7 @@
 // why it didn't.
 import ./fit
 import ./hydrostatics
-import ./job { Action, Job, Pour }
+import ./job { Action, Job, Pour, hold_key }
 import ./search
 import ./ship { Condition, Load, Ship }
 import ./units { Tonnes }
@@ -124,12 +124,14 @@ pub fn plan(job: Job, max_tries: Size = default_max_tries) -> Outcome {
     every step in steps { step.condition.whole_stern_millimetres() >= least.units }
   }
 
-  // Nor one that still has ballast to pump out of a hold, once cargo has gone into it.
+  // Nor one that still has ballast to pump out of a hold, once cargo has gone into it,
+  // whatever spaces or capitals either name was typed with.
   claim if succeeds and result is :planned(steps) {
     every later in 0..steps.size {
       every earlier in 0..later {
         if steps[earlier].action is :pour(pour) and steps[later].action is :pump(water) {
           water.hold != pour.hold
+            and if water.hold is some(hold) { hold_key(hold) != hold_key(pour.hold) }
         }
       }
     }
