@@ -1,9 +1,9 @@
 # Notes
 
 ## Open questions about the spec
-- **How should a stern that's too shallow be rounded?** Figures are rounded away from zero, which would
-  word a stern at 2.9995 m as `draft 3.000 m at the stern (least 3.000)`, against rule 5. So there it's
-  rounded down, to 2.999. The `Stern m` column is rounded as ever, and can be a thousandth more.
+- **Do characters with no width count as white space in a hold's name?** White space is taken to be
+  Unicode's, which has tabs, line breaks and the no-break spaces U+00A0, U+2007 and U+202F. It doesn't
+  have the zero-width U+200B or U+FEFF, so a name with one of those is another hold.
 
 ## Rules that must always hold
 1. If I follow a plan, my ship is within her table and every limit after every step, including the
@@ -18,7 +18,8 @@
    on the right side. The figures that explain a failure are her own too.
 7. If I follow a plan, neither end is ever deeper than my limit after a step.
 8. A pour is never called too big if any order works.
-9. Cargo is never poured into a hold that still has ballast.
+9. Cargo is never poured into a hold that still has ballast, even by a slip in the spaces or
+   capitals of its name.
 10. If I follow a plan, her stern is never shallower than my limit after a step.
 
 ## Other rules
@@ -42,9 +43,10 @@
   and no ballast, the plan is empty, wherever she starts.
 - Cargo has no height, so the officer works out the moment to heel for the highest centre of gravity
   expected at each weight.
-- A job is refused for the first of these: a discharge's `hold` that no pour names, ballast that adds
-  up to her starting weight or more, a starting weight beyond the table, or a loaded one. A ship that
-  ends outside her limits is told that next, and only then is any pour called too big.
+- A job is refused for the first of these: a discharge's `hold` that no pour names, a pour's `hold` that
+  differs from a discharge's only in spaces or capitals, ballast that adds up to her starting weight or
+  more, a starting weight beyond the table, or a loaded one. A ship that ends outside her limits is told
+  that next, and only then is any pour called too big.
 - With ballast, the tables of steps and of what's left have the columns `Action`, `Where` and
   `Weight t`, and the answers speak of steps. Without it they have `Hold` and `Pour t`, and speak of
   pours. The table of pours that are too big is the same either way.

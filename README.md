@@ -99,9 +99,14 @@ hold's discharges are done.
 **Pumping during a pour isn't checked.** The limits are only checked after each step, so a plan takes
 each step to be finished before the next begins.
 
-A `hold` that no pour names exactly is refused, and so is ballast that adds up to her starting weight
-or more. The table has to cover her starting weight and her loaded one, which is the start, plus the
-pours, less the ballast. An order that leaves the table on the way doesn't work, though another may.
+A `hold` that no pour names exactly is refused. So is a job where a pour's `hold` differs from a
+discharge's only in white space, no-break spaces included, or in the case of the letters A to Z, as
+`"no3 "` does from `"No 3"`. **Other slips can't be caught,** such as `"No. 3"` on one of that hold's
+pours, **and nor can a `hold` that's left off a discharge.** Either may put cargo on top of ballast.
+
+Ballast that adds up to her starting weight or more is refused. The table has to cover her starting
+weight and her loaded one, which is the start, plus the pours, less the ballast. An order that leaves
+the table on the way doesn't work, though another may.
 
 A ship like this is ordinarily planned in milliseconds. These jobs were tried by hand with the default
 tries. Each had seven holds, 21 to 42 pours and seven tanks, both peaks included, under limits that a
@@ -156,14 +161,15 @@ These are proved of the planner behind `holdplan.plan`, unless it crashes or run
   limit after each, including the last. So no step leaves either end deeper than `max_end_draft`, or the
   stern shallower than `min_stern_draft`. "Within" is by the formulas above, with exact interpolation
   and no rounding.
-- A plan never pours cargo into a hold until every discharge with that `hold` is done. Names have to
-  match exactly, so a pour into `"4 "` doesn't wait for the ballast in `"4"`.
+- A plan never pours cargo into a hold until every discharge with that `hold` is done, even if the two
+  names differ in spaces or capitals. Which characters count as those is only tested, on every one.
 - Each step's weight, three drafts, trim and list are the ship's own after that step, rounded away
   from zero. The stern's draft is also given rounded down. The rounded figures are within the limits too.
 - If it says that no order works, then none does. So a pour is never called too big if any order works.
-- It refuses the ballast exactly when that's in a hold that no pour names, or adds up to her starting
-  weight or more. It refuses any other job exactly when the starting or the loaded weight is beyond the
-  table, and gives that weight and the table's range.
+- It refuses the ballast exactly when that's in a hold that no pour names, or that some pour names with
+  other spaces or capitals, or when it adds up to her starting weight or more. It refuses any other job
+  exactly when the starting or the loaded weight is beyond the table, and
+  gives that weight and the table's range.
 - If a job isn't refused, and has pours or discharges, it says that she ends outside her limits exactly
   when she would, and gives her loaded figures.
 - If she would end within them, it names just the pours that are too big, however few the tries. It

@@ -79,6 +79,19 @@ pub spec fn Job.all_actions(self) -> [Action] {
   @pours.map(pour => Action.pour(pour)) + @ballast.map(water => Action.pump(water))
 }
 
+pub spec fn Job.has_unknown_hold(self) -> Bool {
+  any water in @ballast {
+    water.hold is some(hold) and every pour in @pours { pour.hold != hold }
+  }
+}
+
+pub spec fn Job.has_misspelled_hold(self) -> Bool {
+  any water in @ballast {
+    water.hold is some(hold)
+      and any pour in @pours { pour.hold != hold and hold_key(pour.hold) == hold_key(hold) }
+  }
+}
+
 // What it means for an order to work: it has each of the job's actions exactly once, the ship is
 // within her table and every limit after each of them, and no cargo gets wet.
 pub spec fn Job.is_solved_by(self, order: [Action]) -> Bool {

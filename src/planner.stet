@@ -43,6 +43,7 @@ BeyondTable is Shown {
 
 pub type InvalidBallast =
   | unknown_hold(tank: Text, hold: Text)
+  | misspelled_hold(in_ballast: Text, in_pour: Text)
   | too_heavy(ballast: Tonnes, start: Tonnes)
 
 InvalidBallast is Shown {
@@ -50,6 +51,7 @@ InvalidBallast is Shown {
     match self {
       :unknown_hold(tank, hold) =>
         "the ballast in tank \"{tank}\" is in hold \"{hold}\", which no pour names"
+      :misspelled_hold(in_ballast, in_pour) => "hold \"{in_ballast}\" has ballast, but a pour names hold \"{in_pour}\", which differs only in spaces or capitals"
       :too_heavy(ballast, start) => "the ballast adds up to {ballast} t, but has to be less than the starting weight of {start} t"
     }
   }
@@ -62,14 +64,13 @@ pub fn plan(job: Job, max_tries: Size = default_max_tries) -> Outcome {
   spec rows = job.ship.hydrostatics
   spec limits = job.ship.limits
   spec has_invalid_ballast = job.ballast_kilograms() >= job.start.weight.units
-    or any water in job.ballast {
-      water.hold is some(hold) and every pour in job.pours { pour.hold != hold }
-    }
+    or job.has_unknown_hold()
+    or job.has_misspelled_hold()
 
   claim terminates
 
   // Ballast is refused exactly when it's no lighter than the ship that includes it, or is in a
-  // hold that no pour names.
+  // hold that no pour names, or that some pour names with other spaces or capitals.
   claim (fails InvalidBallast) == has_invalid_ballast
 
   // Any other job is refused exactly when the ship starts or ends at a weight beyond the table.
@@ -221,15 +222,47 @@ pub fn plan(job: Job, max_tries: Size = default_max_tries) -> Outcome {
 }
 
 fn check_ballast(job: Job) {
+  check_holds_are_known(job)
+  check_spelling(job)
+
+  ballast = job.ballast_weight()
+  if ballast >= job.start.weight { fail InvalidBallast.too_heavy(ballast, job.start.weight) }
+}
+
+fn check_holds_are_known(job: Job) {
+  claim fails == job.has_unknown_hold()
+
   holds = Set.of(job.pours.map(pour => pour.hold))
   for water in job.ballast {
     if water.hold is some(hold) and not holds.has(hold) {
       fail InvalidBallast.unknown_hold(water.tank, hold)
     }
   }
+}
 
-  ballast = job.ballast_weight()
-  if ballast >= job.start.weight { fail InvalidBallast.too_heavy(ballast, job.start.weight) }
+// One spelling of each hold is enough to compare with, since the pours have all of the ballast's.
+fn check_spelling(job: Job) {
+  proved require not job.has_unknown_hold()
+  claim fails == job.has_misspelled_hold()
+
+  var spellings = Map<List<Char>, Text>()
+  for i, water in job.ballast {
+    invariant every key, hold in spellings {
+      key == hold_key(hold) and any other in job.ballast { other.hold == hold }
+    }
+
+    invariant every earlier in job.ballast[..i] {
+      if earlier.hold is some(hold) { spellings.has(hold_key(hold)) }
+    }
+
+    if water.hold is some(hold) { spellings[hold_key(hold)] = hold }
+  }
+
+  for pour in job.pours {
+    if spellings.get(hold_key(pour.hold)) is some(hold) and hold != pour.hold {
+      fail InvalidBallast.misspelled_hold(hold, pour.hold)
+    }
+  }
 }
 
 fn check_weight(ship: Ship, occasion: Occasion, weight: Tonnes) {

@@ -287,6 +287,36 @@ test "a hold that no pour names exactly is refused, before a weight beyond the t
   expect plan(job) fails :unknown_hold("T1.000", _)
 }
 
+test "a slip in a hold's name is refused, whichever of the two the ballast has" {
+  slip: Text =
+    each("No 3 ", " No 3", "No3", "N o  3", "NO 3", "no\t3\n", "No\u{a0}3", "No\u{202f}3")
+  names: List<Text> = each(["No 3", slip], [slip, "No 3"])
+  pours = names.map(hold => Pour { ..pour_at(0), hold })
+  ballast = names.map(hold => Discharge { ..water_at(0), hold })
+  wet = each(0, 1)
+  expect plan(ballasted(pours, [ballast[wet]])) fails :misspelled_hold(in_ballast, in_pour)
+    and in_ballast == names[wet]
+    and in_pour == names[1 - wet]
+  expect plan(ballasted(pours, ballast)) fails :misspelled_hold(_, _)
+
+  // With no ballast in that hold, the slip does no harm. A tank's name is only a label.
+  expect plan(ballasted(pours, [Discharge { ..water_at(0), tank: slip }])) is :planned(_)
+}
+
+test "names that differ in any other way are different holds" {
+  names: List<Text> = ["É 3", each("é 3", "E 3", "É.3", "É 03", "É 33", "")]
+  pours = names.map(hold => Pour { ..pour_at(0), hold })
+  expect plan(ballasted(pours, [Discharge { ..water_at(0), hold: names[0] }])) is :planned(_)
+}
+
+test "a slip is refused after a hold that no pour names, and before ballast that's too heavy" {
+  pours = [Pour { ..pour_at(0), hold: "a" }, Pour { ..pour_at(0), hold: "A" }]
+  water = Discharge { ..water_at(0), hold: "a" }
+  unknown = Discharge { ..water, hold: "a " }
+  expect plan(ballasted(pours, [water, unknown], weight: 100)) fails :unknown_hold(_, "a ")
+  expect plan(ballasted(pours, [water], weight: 100)) fails :misspelled_hold("a", "A")
+}
+
 test "pours whose moments would overflow are refused by their weight" {
   huge = Pour { hold: "1", weight: 10_000_000, forward: 1_000 }
   expect plan(job_of(List.filled(1_000, huge))) fails BeyondTable { occasion: :loaded, .. }

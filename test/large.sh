@@ -46,7 +46,7 @@ add_least_stern() {
 # Checks the exit code, and how the output begins.
 expect_outcome() {
   code=0
-  "$PROGRAM" job.json > out || code=$?
+  "$PROGRAM" job.json > out 2>&1 || code=$?
   if [ "$code" != "$1" ] || ! head -n 1 out | grep -qF -- "$2"; then
     echo "expected exit code $1 and '$2', but got $code and: $(head -n 1 out)"
     exit 1
@@ -126,6 +126,11 @@ expect_outcome 1 'Proved that no order works: every order'
 job 2 200000 10000
 add_ballast 200000 9000
 expect_outcome 3 'Gave up'
+
+# The last pour is for a hold with ballast, but for a stray space.
+sed 's/^], "ballast"/,{"hold": "8999 ", "weight": 1, "forward": 0}&/' job.json > slipped.json
+mv slipped.json job.json
+expect_outcome 2 'hold "8999" has ballast, but a pour names hold "8999 "'
 
 # The most different steps that it never gives up on.
 job 20 16 16 "$hopeless"

@@ -47,6 +47,7 @@ test "a job is built, planned, described and refused" {
   expect holdplan.plan(wet) is :planned([first, _]) and first.action == :pump(water)
   expect holdplan.plan(wet, max_tries: 0) is :gave_up(stuck) and stuck.next[0].prospect == :hold_has_ballast
   expect holdplan.plan(Job { ..wet, pours: [] }) fails :unknown_hold("H1", "1")
+  expect holdplan.plan(Job { ..wet, pours: [pour, Pour { ..pour, hold: "1 " }] }) fails :misspelled_hold("1", "1 ")
 
   condition = ship.condition(Load.at(2_000, 0, 1)) else panic("the table covers that weight")
   expect ship.limits.breaches(condition) == [:list_to_starboard]
