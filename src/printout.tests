@@ -76,7 +76,7 @@ fn as_tabled(condition: Condition) -> Condition {
 }
 
 // The words that depend on whether the job has ballast.
-data Phrases { headings: Text, work: Text, step: Text, left: Text, faults: Text }
+data Phrases { headings: Text, work: Text, step: Text, left: Text, faults: Text, unchecked: Text }
 
 fn phrases_for(job: Job) -> Phrases {
   pours = job.pours.size.with_noun("pour", "pours")
@@ -87,6 +87,7 @@ fn phrases_for(job: Job) -> Phrases {
       step: "pour",
       left: "Still to pour:",
       faults: "breaks a limit on the way",
+      unchecked: "Hull stress isn't checked.",
     }
   } else {
     Phrases {
@@ -95,6 +96,8 @@ fn phrases_for(job: Job) -> Phrases {
       step: "step",
       left: "Still to do:",
       faults: "breaks a limit, leaves the table or wets the cargo",
+      unchecked: "Hull stress isn't checked.\n"
+        + "Pumping during a pour isn't checked: finish each step before the next begins.",
     }
   }
 }
@@ -214,7 +217,7 @@ fn expect_printout(job: Job, max_tries: Size) -> Ending {
     :planned(steps) => {
       expect result.exit_code == 0
       expect paragraphs[0] == "Found an order for {phrases.work}, within every limit after each."
-      expect expect_steps(job, paragraphs[1..], steps) == []
+      expect expect_steps(job, paragraphs[1..], steps) == [phrases.unchecked]
       model.expect_sound_plan(job, steps)
       :planned
     }
