@@ -22,6 +22,8 @@ prints
     5      2     900.000      3.000        0.300  6300.000    5.948  5.549    6.347  0.798 stern  1.935 starboard
     6      2     900.000      3.000       -0.300  7200.000    6.690  6.593    6.788  0.195 stern  0.000
 
+    Hull stress isn't checked.
+
 | Exit code | Meaning |
 |-|-|
 | 0 | It found a plan. |
@@ -97,7 +99,7 @@ times. `hold` says that the water is in that cargo hold, and no pour goes there 
 hold's discharges are done.
 
 **Pumping during a pour isn't checked.** The limits are only checked after each step, so a plan takes
-each step to be finished before the next begins.
+each step to be finished before the next begins. A printed plan with ballast ends by saying so.
 
 A `hold` that no pour names exactly is refused. So is a job where a pour's `hold` differs from a
 discharge's only in white space, no-break spaces included, or in the case of the letters A to Z, as

@@ -46,6 +46,8 @@ test "the berth's limit changes the order" with scenarios {
     5      2     900.000      3.000        0.000  6300.000    5.948  5.549    6.347  0.798 stern  0.000
     6      2     900.000      3.000        0.000  7200.000    6.690  6.593    6.788  0.195 stern  0.000
 
+    Hull stress isn't checked.
+
     """
 
   expect_output(job, "", exit_code: 0, expected)
@@ -62,6 +64,8 @@ test "an end that's exactly at the berth's limit is within it" with scenarios {
     Step   Hold   Pour t  Forward m  Starboard m   Total t  Draft m  Bow m  Stern m  Trim m       List deg
     start                                         4800.000    4.650  4.041    5.260  1.219 stern  0.000
     1      2     502.000      3.000        0.000  5302.000    5.090  4.637    5.542  0.905 stern  0.000
+
+    Hull stress isn't checked.
 
     """
 
@@ -174,6 +178,8 @@ test "a pour that only fits first is planned" with scenarios {
 
     She starts outside her limits: trim 3.772 m by the stern (limit 1.500)
 
+    Hull stress isn't checked.
+
     """
 
   expect_output(job, "", exit_code: 0, expected)
@@ -234,6 +240,9 @@ test "both peak tanks are pumped out among the pours" with scenarios {
     4      pour    3      1000.000    -22.000        0.000  6200.000    5.865  4.632    7.099  2.467 stern  0.000
     5      pour    1       600.000     24.000        0.000  6800.000    6.360  6.038    6.683  0.645 stern  0.000
     6      pour    3      1000.000    -22.000        0.000  7800.000    7.185  5.949    8.422  2.474 stern  0.000
+
+    Hull stress isn't checked.
+    Pumping during a pour isn't checked: finish each step before the next begins.
 
     """
 
@@ -310,6 +319,9 @@ test "a pour that only fits while her ballast is aboard is planned" with scenari
     3      pour    3       100.000    -20.000        0.000  2300.000    4.600  4.600    4.600  0.000        0.000
     4      pump    DB      900.000      0.000        0.000  1400.000    2.800  2.800    2.800  0.000        0.000
 
+    Hull stress isn't checked.
+    Pumping during a pour isn't checked: finish each step before the next begins.
+
     """
 
   expect_output(job, "", exit_code: 0, expected)
@@ -340,6 +352,9 @@ test "a hold is pumped out before its cargo goes in" with scenarios {
     3      pour    1       700.000     24.000        0.000  4400.000    4.300  4.312    4.289  0.023 head   0.000
     4      pump    FP      400.000     36.000        0.000  4000.000    3.950  2.969    4.932  1.963 stern  0.000
     5      pour    2      2100.000      3.000        0.000  6100.000    5.783  5.479    6.087  0.608 stern  0.000
+
+    Hull stress isn't checked.
+    Pumping during a pour isn't checked: finish each step before the next begins.
 
     """
 
@@ -475,6 +490,9 @@ test "the stern's least draft changes the order" with scenarios {
     2      pour    3       700.000    -15.000        0.000  4600.000    4.600  3.600    5.600  2.000 stern  0.000
     3      pump    AP      300.000    -15.000        0.000  4300.000    4.300  3.750    4.850  1.100 stern  0.000
 
+    Hull stress isn't checked.
+    Pumping during a pour isn't checked: finish each step before the next begins.
+
     """
 
   expect_output(job, "", exit_code: 0, expected)
@@ -493,6 +511,8 @@ test "she may start with her stern too shallow" with scenarios {
 
     She starts outside her limits: draft 3.600 m at the stern (least 4.100)
 
+    Hull stress isn't checked.
+
     """
 
   expect_output(job, "", exit_code: 0, expected)
@@ -510,6 +530,9 @@ test "a discharge may leave her stern exactly at its least draft" with scenarios
     1      pour    1       200.000      5.000        0.000  3700.000    3.700  3.450    3.950  0.500 stern  0.000
     2      pump    H2     1000.000      0.000        0.000  2700.000    2.700  2.450    2.950  0.500 stern  0.000
     3      pour    2      1500.000     -1.000        0.000  4200.000    4.200  3.800    4.600  0.800 stern  0.000
+
+    Hull stress isn't checked.
+    Pumping during a pour isn't checked: finish each step before the next begins.
 
     """
 

@@ -37,6 +37,8 @@ test "with no limit for the berth, the ends are shown and the order ignores them
         5      3     800.000    -22.000        0.000  6500.000    6.113  4.976    7.250  2.274 stern  0.000
         6      1     700.000     24.000        0.000  7200.000    6.690  6.593    6.788  0.195 stern  0.000
 
+        Hull stress isn't checked.
+
         """,
     }
   })
@@ -56,6 +58,8 @@ test "the example is planned with her ends off the bottom" with scenarios {
         4      3     800.000    -22.000        0.000  5400.000    5.175  4.479    5.872  1.394 stern  0.000
         5      2     900.000      3.000        0.300  6300.000    5.948  5.549    6.347  0.798 stern  1.935 starboard
         6      2     900.000      3.000       -0.300  7200.000    6.690  6.593    6.788  0.195 stern  0.000
+
+        Hull stress isn't checked.
 
         """,
     }
@@ -123,7 +127,7 @@ test "a start outside the limits is pointed out" with scenarios {
     result = run_changed(`"max_trim_by_stern": 2.5`, `"max_trim_by_stern": 1.7`)
     expect result.exit_code == 0
     expect result.stdout.ends_with(
-      "\nShe starts outside her limits: trim 1.722 m by the stern (limit 1.700)\n"
+      "\nShe starts outside her limits: trim 1.722 m by the stern (limit 1.700)\n\nHull stress isn't checked.\n"
     )
   })
 }

@@ -300,6 +300,6 @@ test "a hold's name can't add a row to the table" with scenarios {
   job = job_of([Pour { ..pour_at(1), hold: "1\n2\r\t9" }])
   with_tool(() => {
     lines = run_command("-", input: json.encode(job)).stdout.lines().map(line => cells_of(line))
-    expect lines.size == 5 and lines[4][..3] == ["1", "1\u{FFFD}2\u{FFFD}\u{FFFD}9", "100.000"]
+    expect lines.size == 7 and lines[4][..3] == ["1", "1\u{FFFD}2\u{FFFD}\u{FFFD}9", "100.000"]
   })
 }

@@ -22,6 +22,7 @@ pub fn describe(job: Job, outcome: Outcome) -> Text {
     :planned(steps) => {
       "Found an order for {work_text(job)}, within every limit after each.\n\n"
         + steps_table(job, steps)
+        + "\n{unchecked_text(job)}"
     }
     :ends_outside_limits(loaded) => {
       "Proved that no order works: whatever the order, the last {wording.step} leaves her outside her limits.\n"
@@ -39,6 +40,13 @@ pub fn describe(job: Job, outcome: Outcome) -> Text {
         + attempt_text(job, attempt)
     }
   }
+}
+
+// The plan goes on deck by itself, so it has to say what it leaves out.
+fn unchecked_text(job: Job) -> Text {
+  stress: Text = "Hull stress isn't checked.\n"
+  if job.ballast.is_empty() { return stress }
+  stress + "Pumping during a pour isn't checked: finish each step before the next begins.\n"
 }
 
 fn oversized_table(oversized: [Oversized]) -> Text {
