@@ -10,6 +10,8 @@ import ./units { Length, Position, Weight }
 const coaster_bytes: [u8] = embed "../examples/coaster.json"
 const bulk_carrier_bytes: [u8] = embed "../examples/bulk_carrier.json"
 const in_ballast_bytes: [u8] = embed "../examples/bulk_carrier_in_ballast.json"
+const wing_tanks_bytes: [u8] = embed "../examples/wing_tanks.json"
+const tight_berth_bytes: [u8] = embed "../examples/tight_berth.json"
 
 fn pour(hold: Str, weight: Weight, forward: Position, starboard: Position = 0) -> Pour {
   Pour { hold, weight, forward, starboard }
@@ -694,4 +696,162 @@ test "even an empty plan says that hull stress isn't checked" with scenarios {
     """
 
   expect_output(job, "", exit_code: 0, expected)
+}
+
+test "giving up on wing tanks suggests splitting the steps" with scenarios {
+  job = json.decode_strict<Job>(wing_tanks_bytes)
+  expected = """
+    Gave up searching. An order may still exist. Split the steps that are left, or allow more tries.
+    This is not a plan. The furthest attempt made 0 of 35 steps:
+
+    Step   Action  Where  Weight t  Forward m  Starboard m    Total t  Draft m  Bow m  Stern m  Trim m       List deg
+    start                                                   32000.000    5.520  4.921    6.120  1.200 stern  0.000
+
+    Still to do:
+
+    Count  Action  Where      Weight t  Forward m  Starboard m  If it came next
+    1      pour    1          2480.000     74.900        0.000  draft 5.489 m at the stern (least 6.000); trim 0.856 m by the head (limit 0.500)
+    1      pour    1          1810.000     78.200        0.000  draft 5.621 m at the stern (least 6.000)
+    1      pour    1          2210.000     78.500        0.000  draft 5.509 m at the stern (least 6.000); trim 0.730 m by the head (limit 0.500)
+    1      pour    1          2060.000     74.600        0.000  draft 5.598 m at the stern (least 6.000); trim 0.503 m by the head (limit 0.500)
+    1      pour    2          2160.000     56.800        0.000  draft 5.805 m at the stern (least 6.000)
+    1      pour    2          1890.000     50.500        0.000  draft 5.915 m at the stern (least 6.000)
+    1      pour    2          1970.000     51.900        0.000  draft 5.890 m at the stern (least 6.000)
+    1      pour    2          2220.000     54.100        0.000  draft 5.832 m at the stern (least 6.000)
+    1      pour    3          1970.000     29.100        0.000  within limits
+    1      pour    3          2660.000     31.800        0.000  within limits
+    1      pour    3          1960.000     29.500        0.000  within limits
+    1      pour    3          2220.000     28.500        0.000  within limits
+    1      pour    4          1990.000      7.300        0.000  hold still has ballast
+    1      pour    4          2270.000      5.100        0.000  hold still has ballast
+    1      pour    4          1970.000      5.900        0.000  hold still has ballast
+    1      pour    4          2510.000      0.800        0.000  hold still has ballast
+    1      pour    5          2400.000    -21.300        0.000  within limits
+    1      pour    5          2380.000    -24.100        0.000  within limits
+    1      pour    5          1880.000    -18.500        0.000  within limits
+    1      pour    5          2680.000    -21.800        0.000  within limits
+    1      pour    6          1990.000    -47.800        0.000  within limits
+    1      pour    6          2370.000    -43.800        0.000  trim 2.624 m by the stern (limit 2.500)
+    1      pour    6          2700.000    -42.000        0.000  trim 2.761 m by the stern (limit 2.500)
+    1      pour    6          1840.000    -42.100        0.000  within limits
+    1      pour    7          2440.000    -71.500        0.000  trim 3.479 m by the stern (limit 2.500)
+    1      pour    7          2520.000    -71.600        0.000  trim 3.556 m by the stern (limit 2.500)
+    1      pour    7          1880.000    -71.300        0.000  trim 2.956 m by the stern (limit 2.500)
+    1      pour    7          2390.000    -69.100        0.000  trim 3.364 m by the stern (limit 2.500)
+    1      pump    Fore peak  2000.000    103.000        0.000  trim 3.571 m by the stern (limit 2.500)
+    1      pump    Hold 4     7500.000      4.000        0.000  draft 4.759 m at the stern (least 6.000)
+    1      pump    Aft peak   1100.000   -102.000        0.000  draft 5.215 m at the stern (least 6.000)
+    1      pump    Fwd P      2050.000     48.500       -8.000  within limits
+    1      pump    Fwd S      2050.000     48.500        8.000  within limits
+    1      pump    Aft P      2650.000    -45.300       -8.000  draft 4.848 m at the stern (least 6.000); list 4.524 deg to starboard (limit 4.000)
+    1      pump    Aft S      2650.000    -45.300        8.000  draft 4.848 m at the stern (least 6.000); list 4.524 deg to port (limit 4.000)
+
+    """
+
+  expect_output(job, "--max-tries 0", exit_code: 3, expected)
+}
+
+test "giving up with no ballast suggests splitting the pours" with scenarios {
+  job = json.decode_strict<Job>(tight_berth_bytes)
+  expected = """
+    Gave up searching. An order may still exist. Split the pours that are left, or allow more tries.
+    This is not a plan. The furthest attempt made 0 of 30 pours:
+
+    Step   Hold  Pour t  Forward m  Starboard m    Total t  Draft m  Bow m  Stern m  Trim m       List deg
+    start                                        20000.000    3.550  2.356    4.745  2.390 stern  0.000
+
+    She starts outside her limits: draft 4.744 m at the stern (least 4.780); trim 2.390 m by the stern (limit 2.230)
+
+    Still to pour:
+
+    Count  Hold    Pour t  Forward m  Starboard m  If it came next
+    1      1     2290.000     76.000        0.000  draft 4.110 m at the stern (least 4.780)
+    1      1     2300.000     76.000        0.000  draft 4.107 m at the stern (least 4.780)
+    1      1     2730.000     76.000        0.000  draft 3.991 m at the stern (least 4.780)
+    1      1     2590.000     76.000        0.000  draft 4.028 m at the stern (least 4.780)
+    1      2     2030.000     53.000        0.000  draft 4.480 m at the stern (least 4.780)
+    1      2     2490.000     53.000        0.000  draft 4.422 m at the stern (least 4.780)
+    1      2     1830.000     53.000        0.000  draft 4.506 m at the stern (least 4.780)
+    1      2     2220.000     53.000        0.000  draft 4.456 m at the stern (least 4.780)
+    1      3     2550.000     30.000        0.000  within limits
+    1      3     3140.000     30.000        0.000  within limits
+    1      3     2350.000     30.000        0.000  within limits
+    1      4     2790.000      4.000        0.000  trim 2.497 m by the stern (limit 2.230)
+    1      4     2820.000      4.000        0.000  trim 2.498 m by the stern (limit 2.230)
+    1      4     2990.000      4.000        0.000  trim 2.504 m by the stern (limit 2.230)
+    1      5     1550.000    -21.000        0.000  trim 2.950 m by the stern (limit 2.230)
+    1      5     1230.000    -21.000        0.000  trim 2.835 m by the stern (limit 2.230)
+    1      5     1480.000    -21.000        0.000  trim 2.925 m by the stern (limit 2.230)
+    1      5     1110.000    -21.000        0.000  trim 2.792 m by the stern (limit 2.230)
+    1      5     1300.000    -21.000        0.000  trim 2.860 m by the stern (limit 2.230)
+    1      5     1530.000    -21.000        0.000  trim 2.942 m by the stern (limit 2.230)
+    1      6     1370.000    -45.000        0.000  trim 3.309 m by the stern (limit 2.230)
+    1      6     1520.000    -45.000        0.000  trim 3.409 m by the stern (limit 2.230)
+    1      6     1670.000    -45.000        0.000  trim 3.508 m by the stern (limit 2.230)
+    1      6     1530.000    -45.000        0.000  trim 3.415 m by the stern (limit 2.230)
+    1      6     1160.000    -45.000        0.000  trim 3.169 m by the stern (limit 2.230)
+    1      6     1320.000    -45.000        0.000  trim 3.276 m by the stern (limit 2.230)
+    1      7     1720.000    -71.000        0.000  trim 4.116 m by the stern (limit 2.230)
+    1      7     2360.000    -71.000        0.000  trim 4.748 m by the stern (limit 2.230)
+    1      7     1980.000    -71.000        0.000  trim 4.374 m by the stern (limit 2.230)
+    1      7     2250.000    -71.000        0.000  trim 4.640 m by the stern (limit 2.230)
+
+    """
+
+  expect_output(job, "--max-tries 0", exit_code: 3, expected)
+}
+
+test "giving up on a fore peak that's too big suggests splitting the steps" with scenarios {
+  var job = json.decode_strict<Job>(in_ballast_bytes)
+  job.ballast[0].weight = 3_500
+  job.ballast[6].weight = 2_200
+  expected = """
+    Gave up searching. An order may still exist. Split the steps that are left, or allow more tries.
+    This is not a plan. The furthest attempt made 0 of 35 steps:
+
+    Step   Action  Where  Weight t  Forward m  Starboard m    Total t  Draft m  Bow m  Stern m  Trim m       List deg
+    start                                                   32000.000    5.520  4.921    6.120  1.200 stern  0.000
+
+    Still to do:
+
+    Count  Action  Where      Weight t  Forward m  Starboard m  If it came next
+    1      pour    1          2480.000     74.900       -0.500  draft 5.489 m at the stern (least 6.000); trim 0.856 m by the head (limit 0.500)
+    1      pour    1          1810.000     78.200       -0.900  draft 5.621 m at the stern (least 6.000)
+    1      pour    1          2210.000     78.500        0.800  draft 5.509 m at the stern (least 6.000); trim 0.730 m by the head (limit 0.500)
+    1      pour    1          2060.000     74.600        0.500  draft 5.598 m at the stern (least 6.000); trim 0.503 m by the head (limit 0.500)
+    1      pour    2          2160.000     56.800       -0.200  draft 5.805 m at the stern (least 6.000)
+    1      pour    2          1890.000     50.500        0.600  draft 5.915 m at the stern (least 6.000)
+    1      pour    2          1970.000     51.900       -0.900  draft 5.890 m at the stern (least 6.000)
+    1      pour    2          2220.000     54.100        0.200  draft 5.832 m at the stern (least 6.000)
+    1      pour    3          1970.000     29.100        0.300  within limits
+    1      pour    3          2660.000     31.800       -1.000  list 0.566 deg to port (limit 0.500)
+    1      pour    3          1960.000     29.500       -0.100  within limits
+    1      pour    3          2220.000     28.500        0.700  within limits
+    1      pour    4          1990.000      7.300       -0.100  hold still has ballast
+    1      pour    4          2270.000      5.100        0.000  hold still has ballast
+    1      pour    4          1970.000      5.900       -0.700  hold still has ballast
+    1      pour    4          2510.000      0.800       -0.400  hold still has ballast
+    1      pour    5          2400.000    -21.300       -0.400  within limits
+    1      pour    5          2380.000    -24.100       -0.200  within limits
+    1      pour    5          1880.000    -18.500        0.400  within limits
+    1      pour    5          2680.000    -21.800       -0.900  list 0.514 deg to port (limit 0.500)
+    1      pour    6          1990.000    -47.800        0.900  within limits
+    1      pour    6          2370.000    -43.800       -0.500  trim 2.624 m by the stern (limit 2.500)
+    1      pour    6          2700.000    -42.000        0.700  trim 2.761 m by the stern (limit 2.500)
+    1      pour    6          1840.000    -42.100        0.900  within limits
+    1      pour    7          2440.000    -71.500       -0.500  trim 3.479 m by the stern (limit 2.500)
+    1      pour    7          2520.000    -71.600        0.800  trim 3.556 m by the stern (limit 2.500)
+    1      pour    7          1880.000    -71.300        0.900  trim 2.956 m by the stern (limit 2.500)
+    1      pour    7          2390.000    -69.100       -0.700  trim 3.364 m by the stern (limit 2.500)
+    1      pump    Fore peak  3500.000    103.000        0.000  trim 5.377 m by the stern (limit 2.500)
+    1      pump    DB 1       1500.000     72.000        0.000  within limits
+    1      pump    DB 2       2600.000     35.000        0.000  within limits
+    1      pump    Hold 4     7500.000      4.000        0.000  draft 4.759 m at the stern (least 6.000)
+    1      pump    DB 3       2600.000    -28.000        0.000  draft 5.149 m at the stern (least 6.000)
+    1      pump    DB 4       2700.000    -62.000        0.000  draft 4.545 m at the stern (least 6.000); trim 1.078 m by the head (limit 0.500)
+    1      pump    Aft peak   2200.000   -102.000        0.000  draft 4.301 m at the stern (least 6.000); trim 1.731 m by the head (limit 0.500)
+
+    """
+
+  expect_output(job, "--max-tries 0", exit_code: 3, expected)
 }
