@@ -248,7 +248,7 @@ fn expect_printout(job: Job, max_tries: Size) -> Ending {
     }
     :gave_up(attempt) => {
       expect result.exit_code == 3
-      headline = "Gave up searching. An order may still exist, and more tries may settle it."
+      headline = "Gave up searching. An order may still exist. Split the {phrases.step}s that are left, or allow more tries."
       expect_attempt(job, paragraphs, headline, attempt)
       :gave_up
     }
