@@ -29,7 +29,7 @@ prints
 | 0 | It found a plan. |
 | 1 | It proved that no order works. |
 | 2 | It refused the input, such as a weight beyond the table. |
-| 3 | It gave up. An order may still exist. |
+| 3 | It gave up. An order may still exist. Split the steps that are left, or allow more tries. |
 | 4 | It couldn't write the output. |
 
 If the fully loaded ship would break a limit, it names the limit. Otherwise it lists any pours that

@@ -174,7 +174,7 @@ test "ruling out every order and giving up are told apart" with scenarios {
     expect run_command("--max-tries 8 coaster.json") == CommandResult {
       exit_code: 3,
       stdout: """
-        Gave up searching. An order may still exist, and more tries may settle it.
+        Gave up searching. An order may still exist. Split the pours that are left, or allow more tries.
         This is not a plan. The furthest attempt made 2 of 6 pours:
 
         Step   Hold   Pour t  Forward m  Starboard m   Total t  Draft m  Bow m  Stern m  Trim m       List deg

@@ -36,7 +36,7 @@ pub fn describe(job: Job, outcome: Outcome) -> Text {
       "Proved that no order works: every order {wording.faults}.\n" + attempt_text(job, attempt)
     }
     :gave_up(attempt) => {
-      "Gave up searching. An order may still exist, and more tries may settle it.\n"
+      "Gave up searching. An order may still exist. Split the {wording.step}s that are left, or allow more tries.\n"
         + attempt_text(job, attempt)
     }
   }
