@@ -41,6 +41,20 @@ expect_text out 'Found an order for 28 pours'
 expect_exit 0 "$PROGRAM" "$(dirname "$0")/../examples/bulk_carrier_in_ballast.json"
 expect_text out 'Found an order for 28 pours and 7 discharges'
 
+# These use up the first search's default tries, which is too slow for an unoptimized test. Each
+# answer has to come within ten seconds of processor time.
+examples="$(dirname "$0")/../examples"
+in_ten_seconds() (ulimit -t 10 && exec "$PROGRAM" "$@")
+
+for job in wing_tanks tight_berth; do
+  expect_exit 0 in_ten_seconds "$examples/$job.json"
+  in_ten_seconds "$examples/$job.json" | cmp - out
+  expect_exit 3 in_ten_seconds --max-tries 1000 "$examples/$job.json"
+done
+
+# Whichever wing tank goes first lists her too far.
+sed 's/"max_list": 4/"max_list": 2/' "$examples/wing_tanks.json" | expect_exit 3 in_ten_seconds -
+
 if [ -w /dev/full ]; then
   expect_exit 4 sh -c '"$PROGRAM" job.json > /dev/full'
   expect_text err 'the output is incomplete'
