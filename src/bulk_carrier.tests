@@ -14,6 +14,8 @@ import ./units { Degrees, Metres, Tonnes }
 
 const example_bytes: [u8] = embed "../examples/bulk_carrier.json"
 const in_ballast_bytes: [u8] = embed "../examples/bulk_carrier_in_ballast.json"
+const wing_tanks_bytes: [u8] = embed "../examples/wing_tanks.json"
+const tight_berth_bytes: [u8] = embed "../examples/tight_berth.json"
 
 // How far forward of midships the middle of each hold is, in metres.
 const hold_centres = [78, 54, 29, 4, -21, -46, -70]
@@ -204,6 +206,65 @@ test "a real cargo with ballast that has an order is planned" {
       model.expect_sound_plan(job, steps)
     }
   }
+}
+
+fn varied(edit rng: random.Rng, weight: Tonnes, percent: Int) -> Tonnes {
+  Tonnes.units(weight.units * (1_000 - 10 * percent + rng.below(20 * percent + 1)) / 1_000)
+}
+
+// The example with wing tanks, with weights that vary by up to 15%, wings 5 to 8 m out, and 2 to 4
+// degrees of list. Returns none if even the lightest wing may list her too far by itself.
+fn job_with_wing_tanks(edit rng: random.Rng) -> Job? {
+  var job = json.decode_strict<Job>(wing_tanks_bytes)
+  arm = 5_000 + rng.below(3_001)
+  for edit pour in job.pours { pour.weight = varied(edit rng, pour.weight, 15) }
+  for edit water in job.ballast {
+    water.weight = varied(edit rng, water.weight, 15)
+    water.starboard = Metres.units(arm * water.starboard.units.sign())
+  }
+
+  job.ship.limits.max_list = Degrees.units(2_000 + rng.below(2_001))
+  room = 4_600.0 * F64(job.ship.limits.max_list)  // That's her least moment to heel.
+  wings = job.ballast.filter(water => water.starboard != 0)
+  if wings.all(wing => F64(wing.weight) * F64(wing.starboard).abs() > room) { return none }
+  job
+}
+
+// The example in a tight berth, with pours that vary by up to 7%, and a centimetre to spare under
+// her when she's loaded.
+fn job_in_tight_berth(edit rng: random.Rng) -> Job {
+  var job = json.decode_strict<Job>(tight_berth_bytes)
+  for edit pour in job.pours { pour.weight = varied(edit rng, pour.weight, 7) }
+
+  loaded = model.figures_after(job, model.actions_of(job))
+  job.ship.limits.max_draft = Metres.units(thousandths_above(loaded.draft) + 10)
+  job.ship.limits.max_end_draft =
+    Metres.units(thousandths_above(max(loaded.bow(), loaded.stern())) + 10)
+  job
+}
+
+test "nine in ten jobs with wing tanks, or in a tight berth, are planned with few tries" {
+  set_time_limit(300s)
+  has_wing_tanks = each(false, true)
+  var rng = random.new(1), planned = 0, unplanned = 0
+  while planned + unplanned < 30 {
+    drawn: Job? = if has_wing_tanks {
+      job_with_wing_tanks(edit rng)
+    } else {
+      job_in_tight_berth(edit rng)
+    }
+
+    job = drawn else continue
+    if not model.is_within_limits(job, model.actions_of(job)) { continue }
+    if planner.plan(job, planner.default_max_tries / 40) is :planned(steps) {
+      model.expect_sound_plan(job, steps)
+      planned += 1
+    } else {
+      unplanned += 1
+    }
+  }
+
+  expect planned >= 27
 }
 
 // The most pours that any order makes within limits, where each kind comes `repeats` times. This
