@@ -107,6 +107,12 @@ fn ends_wet(job: Job, done: [Action]) -> Bool {
   in_hold > 0
 }
 
+pub fn stays_safe_and_dry(job: Job, order: [Action]) -> Bool {
+  every count in 1..=order.size {
+    is_within_limits(job, order[..count]) and not ends_wet(job, order[..count])
+  }
+}
+
 // How many of the actions that are left can follow, in the best of all their orders.
 fn longest_run(job: Job, done: [Action], left: [Action]) -> Int {
   var longest = 0
