@@ -128,7 +128,7 @@ add_ballast 200000 9000
 expect_outcome 3 'Gave up'
 
 # The last pour is for a hold with ballast, but for a stray space.
-sed 's/^], "ballast"/,{"hold": "8999 ", "weight": 1, "forward": 0}&/' job.json > slipped.json
+sed 's/^]$/,{"hold": "8999 ", "weight": 1, "forward": 0}]/' job.json > slipped.json
 mv slipped.json job.json
 expect_outcome 2 'hold "8999" has ballast, but a pour names hold "8999 "'
 
