@@ -41,10 +41,11 @@ expect_text out 'Found an order for 28 pours'
 expect_exit 0 "$PROGRAM" "$(dirname "$0")/../examples/bulk_carrier_in_ballast.json"
 expect_text out 'Found an order for 28 pours and 7 discharges'
 
-# These use up the first search's default tries, which is too slow for an unoptimized test. Each
-# answer has to come within ten seconds of processor time.
+# These use up the first search's default tries, and each answer has to come within ten seconds of
+# processor time. That's for the code that ships, and $PROGRAM is only optimized under --thorough.
+stet build "$(dirname "$0")/../src/main.stet" -o optimized
 examples="$(dirname "$0")/../examples"
-in_ten_seconds() (ulimit -t 10 && exec "$PROGRAM" "$@")
+in_ten_seconds() (ulimit -t 10 && exec ./optimized "$@")
 
 for job in wing_tanks tight_berth; do
   expect_exit 0 in_ten_seconds "$examples/$job.json"
