@@ -126,7 +126,7 @@ fn longest_run(job: Job, done: [Action], left: [Action]) -> Int {
   longest
 }
 
-fn some_order_works(job: Job) -> Bool {
+pub fn some_order_works(job: Job) -> Bool {
   longest_run(job, [], actions_of(job)) == actions_of(job).size
 }
 

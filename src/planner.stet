@@ -5,6 +5,7 @@ import ./hydrostatics
 import ./job { Action, Job, Pour, hold_key }
 import ./search
 import ./ship { Condition, Load, Ship }
+import ./swaps
 import ./units { Tonnes }
 
 // An action, and how the ship floats after it.
@@ -204,7 +205,7 @@ pub fn plan(job: Job, max_tries: Size = default_max_tries) -> Outcome {
     return :too_big(oversized)
   }
 
-  match search.find_order(job, max_tries) {
+  match find_order(job, max_tries) {
     :found(order) => {
       prove every later in 0..order.size {
         every earlier in 0..later {
@@ -219,6 +220,25 @@ pub fn plan(job: Job, max_tries: Size = default_max_tries) -> Outcome {
     :exhausted(furthest) => :no_order_works(attempt_of(job, furthest))
     :out_of_tries(furthest) => :gave_up(attempt_of(job, furthest))
   }
+}
+
+// The depth-first search has all of `max_tries`, so the swaps never change an answer that it can
+// give. They get a quarter as many again, which is plenty for a real ship.
+fn find_order(job: Job, max_tries: Size) -> search.Verdict {
+  claim if result is :found(order) { job.is_solved_by(order) }
+  claim if result is :exhausted(_) {
+    every order: List<Action> { not job.is_solved_by(order) }
+  }
+
+  claim if result is :exhausted(run) | :out_of_tries(run) { job.can_begin_with(run) }
+  claim if result is :out_of_tries(_) { max_tries < search.enough_tries(job.all_actions()) }
+
+  verdict = search.find_order(job, max_tries)
+  if verdict is :out_of_tries(_) and swaps.find_order(job, max_tries / 4) is some(order) {
+    return :found(order)
+  }
+
+  verdict
 }
 
 fn check_ballast(job: Job) {

@@ -1,0 +1,35 @@
+import ./barge { job_of, pour_at, pouring }
+import ./model
+
+test "each step of the first order costs a try, and so does each that a swap changes" {
+  (big, aft) = (pour_at(15), pour_at(-7))
+  expect find_order(job_of([aft, big]), max_tries: 1) is none
+  expect find_order(job_of([aft, big]), max_tries: 2) == pouring([aft, big])
+  expect find_order(job_of([big, aft]), max_tries: 2) is none
+  expect find_order(job_of([big, aft]), max_tries: 3) == pouring([aft, big])
+}
+
+test "swaps find an order for nearly every small job that has one, and more tries keep it" {
+  set_time_limit(120s)
+  has_end_limits = each(false, true)
+
+  // Few of these jobs have an order, so it draws until a hundred do.
+  var seed = u64(0), found = 0, missed = 0
+  while found + missed < 100 {
+    seed += 1
+    var job = model.random_ballasted_job(seed)
+    if has_end_limits {
+      job = model.with_least_stern(model.in_shallow_berth(job, seed), seed)
+    }
+
+    if find_order(job, max_tries: 500) is some(order) {
+      expect model.stays_safe_and_dry(job, order)
+      expect find_order(job, max_tries: 1_000_000) == order
+      found += 1
+    } else if model.actions_of(job).size >= 2 and model.some_order_works(job) {
+      missed += 1
+    }
+  }
+
+  expect found >= 90
+}
