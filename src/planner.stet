@@ -209,10 +209,13 @@ pub fn plan(job: Job, max_tries: Size = default_max_tries) -> Outcome {
     :found(order) => {
       prove every later in 0..order.size {
         every earlier in 0..later {
-          if order[earlier] is :pour(pour) { not order[later].drains(pour.hold) }
+          if order[earlier] is :pour(pour) and order[later] is :pump(water) {
+            water.hold != pour.hold
+              and if water.hold is some(hold) { hold_key(hold) != hold_key(pour.hold) }
+          }
         }
       } by {
-        job.holds_are_drained_first(order, earlier, later)
+        job.like_holds_are_drained_first(order, earlier, later)
       }
 
       :planned(steps_of(job, order))
@@ -242,6 +245,11 @@ fn find_order(job: Job, max_tries: Size) -> search.Verdict {
 }
 
 fn check_ballast(job: Job) {
+  claim fails
+    == (job.has_unknown_hold()
+      or job.has_misspelled_hold()
+      or job.ballast_kilograms() >= job.start.weight.units)
+
   check_holds_are_known(job)
   check_spelling(job)
 

@@ -44,6 +44,20 @@ pub proof fn Job.holds_are_drained_first(self, order: [Action], earlier: Int, la
   prove order[..earlier].count_of(order[later]) < order.count_of(order[later])
 }
 
+// If no name has a slip in it, two names with the same key are the same hold.
+pub proof fn Job.like_holds_are_drained_first(self, order: [Action], earlier: Int, later: Int) {
+  require @is_solved_by(order), not @has_misspelled_hold(), 0 <= earlier < later < order.size
+  claim if order[earlier] is :pour(pour) and order[later] is :pump(water) {
+    water.hold != pour.hold
+      and if water.hold is some(hold) { hold_key(hold) != hold_key(pour.hold) }
+  }
+
+  @holds_are_drained_first(order, earlier, later)
+  prove @all_actions().has(order[earlier]) and @all_actions().has(order[later])
+  if order[earlier] is :pour(pour) { prove @pours.has(pour) }
+  if order[later] is :pump(water) { prove @ballast.has(water) }
+}
+
 pub proof fn Job.ballast_wets_first_pour(self, pour: Pour) {
   claim every water in @ballast {
     if water.hold == pour.hold { @wets_cargo([], :pour(pour)) }
