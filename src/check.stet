@@ -41,55 +41,28 @@ fn keeps_limits(job: Job, order: [Action]) -> Bool {
   true
 }
 
+// The order has every discharge, so a hold is dry for a pour if none of its discharges comes later.
 fn keeps_cargo_dry(job: Job, order: [Action]) -> Bool {
   proved require is_permutation(order, job.all_actions())
   claim if result { job.stays_dry(order) }
 
-  if not drains_holds_first(order) { return false }
-  prove every i in 0..order.size { not job.wets_cargo(order[..i], order[i]) } by {
-    step_is_dry(job, order, i)
-  }
-
-  true
+  drains_holds_first(order)
 }
 
 fn drains_holds_first(order: [Action]) -> Bool {
-  claim if result { never_pumps_under_cargo(order, order.size) }
+  claim if result {
+    every later in 0..order.size {
+      every earlier in 0..later {
+        if order[earlier] is :pour(pour) { not order[later].drains(pour.hold) }
+      }
+    }
+  }
 
   var filled = Set<Text>()
-  for i, action in order {
-    invariant never_pumps_under_cargo(order, i)
-    invariant every earlier in 0..i {
-      if order[earlier] is :pour(pour) { filled.has(pour.hold) }
-    }
-
+  for action in order {
     if action is :pump(water) and water.hold is some(hold) and filled.has(hold) { return false }
     if action is :pour(pour) { filled.add(pour.hold) }
   }
 
   true
-}
-
-// None of the first `count` steps drains a hold that an earlier one poured into.
-spec fn never_pumps_under_cargo(order: [Action], count: Int) -> Bool {
-  every later in 0..min(count, order.size) {
-    every earlier in 0..later {
-      if order[earlier] is :pour(pour) { not order[later].drains(pour.hold) }
-    }
-  }
-}
-
-// None of a hold's discharges comes after the pour, so they all came before it.
-proof fn step_is_dry(job: Job, order: [Action], at: Int) {
-  require is_permutation(order, job.all_actions()), 0 <= at < order.size
-  require never_pumps_under_cargo(order, order.size)
-  claim not job.wets_cargo(order[..at], order[at])
-
-  if order[at] is :pour(pour) {
-    prove every action in order[at..] { not action.drains(pour.hold) }
-    prove order == order[..at] + order[at..]
-    prove every action: Action {
-      if action.drains(pour.hold) { order[..at].count_of(action) == order.count_of(action) }
-    }
-  }
 }

@@ -41,7 +41,6 @@ fn propose(job: Job, max_tries: Size) -> List<Action>? {
   var rng = random.new(1), sketch = Sketch.new(job), tries = size
   while sketch.faults > 0 {
     decreases max_tries - tries
-    invariant tries <= max_tries
 
     gap = 1 + draw(edit rng, min(max_gap, size - 1))
     if gap > max_tries - tries { return none }

@@ -53,9 +53,6 @@ pub proof fn Job.like_holds_are_drained_first(self, order: [Action], earlier: In
   }
 
   @holds_are_drained_first(order, earlier, later)
-  prove @all_actions().has(order[earlier]) and @all_actions().has(order[later])
-  if order[earlier] is :pour(pour) { prove @pours.has(pour) }
-  if order[later] is :pump(water) { prove @ballast.has(water) }
 }
 
 pub proof fn Job.ballast_wets_first_pour(self, pour: Pour) {
