@@ -4,6 +4,8 @@
 - **Do characters with no width count as white space in a hold's name?** White space is taken to be
   Unicode's, which has tabs, line breaks and the no-break spaces U+00A0, U+2007 and U+202F. It doesn't
   have the zero-width U+200B or U+FEFF, so a name with one of those is another hold.
+- **May `--max-tries N` allow a quarter more than N?** A job that N tries planned before has to keep its
+  order, so the first search keeps all N, and the second gets N / 4 on top.
 
 ## Rules that must always hold
 1. If I follow a plan, my ship is within her table and every limit after every step, including the
@@ -21,6 +23,7 @@
 9. Cargo is never poured into a hold that still has ballast, even by a slip in the spaces or
    capitals of its name.
 10. If I follow a plan, her stern is never shallower than my limit after a step.
+11. The same job, with the same tries, always gives the same answer.
 
 ## Other rules
 - The bow's and the stern's drafts come from the exact draft and trim, so they can differ by a
@@ -59,5 +62,8 @@
 - Pours with the same hold, weight and position are interchangeable, and so are discharges with the
   same tank, hold, weight and position. They're shown once, with their count, among those that are
   left or too big. What's left has the pours and then the discharges, each in the job's order.
-- The same job always gives the same plan. Of two steps that look equally good, the one that's listed
-  first is tried first, and pours are listed before discharges.
+- Of two steps that look equally good to the first search, the one that's listed first is tried first,
+  and pours are listed before discharges.
+- More tries never lose a plan. They can change one that the second search found, since the first may
+  then find its own.
+- When both searches give up, the furthest attempt that's shown is the first one's.

@@ -43,13 +43,33 @@ neither `max_end_draft` nor `min_stern_draft` narrows the span between the two l
 some weight misses by less than a tenth of that span may be left to the search. At present none is,
 since the check is exact at every kilogram. Discharges are always left to the search.
 
-The search tries first the pour that leaves the ship nearest the middle of her limits, and backs out
-of dead ends. If she starts outside her limits, it begins with the pour that swings her furthest and
-leaves her inside them, since that one may never fit again. With ballast it chooses that way at every
-step, so that a peak tank goes while there are still gentle pours left to line her up for it.
+There are two searches. The first begins with the pour that leaves the ship nearest the middle of her
+limits, and backs out of dead ends. If she starts outside her limits, it begins with the pour that
+swings her furthest and leaves her inside them, since that one may never fit again. With ballast it
+chooses that way at every step, so that a peak tank goes while there are still gentle pours left to line
+her up for it.
+
+If that runs out of tries, the second takes a whole order, and swaps its steps until it breaks no limit.
+It can mend an early choice, as wing tanks and tight berths need, but can't show that no order works. Its
+swaps are drawn from a fixed seed, so the same job, with the same tries, always gives the same answer.
 
 `--max-tries N` says when to give up, where a try is one pour or discharge considered at one stage of
-loading. The default of 20 million takes a few seconds and a few hundred MB, and both grow with N.
+loading. The first search gets N tries, and the second a quarter as many again. The default of 20 million
+takes a few seconds and a few hundred MB, and both grow with N.
+
+### How often it gives up
+
+These seven-hold jobs were tried by hand with the default tries. None took over 6 seconds.
+
+| Jobs | Tried | Planned | Proved impossible | Gave up |
+|-|-|-|-|-|
+| [examples/wing_tanks.json](examples/wing_tanks.json), with weights varied by up to 15%, wings 5 to 8 m out and a `max_list` of 2 to 4 | 500 | 186 | 199 | 115 |
+| [examples/tight_berth.json](examples/tight_berth.json), with pours varied by up to 7%, and `max_draft` and `max_end_draft` a centimetre above her loaded figures | 250 | 132 | 118 | 0 |
+| 21 to 40 pours under limits that a known order only just keeps, drawn as in src/bulk_carrier.tests | 1,000 | 1,000 | 0 | 0 |
+| The same with seven tanks of ballast, half of them with a `min_stern_draft` that's as tight | 2,000 | 2,000 | 0 | 0 |
+
+A separate and much longer search found no order for any of the 115. So it gave up on no job that's known
+to have one, though it still can.
 
 ## The job
 
@@ -110,19 +130,7 @@ Ballast that adds up to her starting weight or more is refused. The table has to
 weight and her loaded one, which is the start, plus the pours, less the ballast. An order that leaves
 the table on the way doesn't work, though another may.
 
-A ship like this is ordinarily planned in milliseconds. These jobs were tried by hand with the default
-tries. Each had seven holds, 21 to 42 pours and seven tanks, both peaks included, under limits that a
-known order only just keeps. None took over 5 seconds.
-
-| Jobs | It gave up on |
-|-|-|
-| The example's tanks, each up to 30% lighter or heavier, drawn as in src/bulk_carrier.tests | 1 of 2,200 |
-| Other tanks on or near the centreline, other starting trims, and often tighter limits | 7 of 2,400 |
-| The same, with two pairs of wing tanks that are each pumped alone | 25 of 800 |
-| The example's tanks again, with a `min_stern_draft` that the known order only just keeps too | 0 of 400 |
-
-Of another 1,600, whose limits were drawn with no order in mind, it gave up on 16, and proved that no
-order works for 12.
+A ship like this is ordinarily planned in milliseconds. One with wing tanks may take a few seconds.
 
 ## The library
 
@@ -185,6 +193,9 @@ These are proved of the planner behind `holdplan.plan`, unless it crashes or run
   holds with up to seven identical pours each and no ballast. On any job, it gives up only if it has too
   few tries to try each different step after every selection of the steps.
 
+The second search's swaps aren't proved. Each order that they find is checked on every call, by code
+that's proved to pass only one that works, and a failed check would stop the program.
+
 Also proved: `Job.starting_condition` and `Ship.condition` give the ship's own figures for any
 weight within the table, and `Limits.breaches` names just the limits that are broken, each on its
 own side.
@@ -194,15 +205,10 @@ of how she floats part of the way through a step. Only tested:
 - **That it finds an order for a larger job.** A seven-hold ship
   ([examples/bulk_carrier.json](examples/bulk_carrier.json)) is planned with 63 cargoes of 20 to 40
   pours, each under limits that a known order only just keeps. So are 66 cargoes of 21 to 42
-  pours with her ballast, each with and without a `min_stern_draft` (see [Ballast](#ballast) for more),
-  and 200 cargoes for a barge that starts outside her limits.
-  It can still give up though an order exists, as it did on 3 of 1,066
-  cargoes of 24 to 40 pours that were tried by hand. It did so on 13 of another 100, for a ship whose
-  moment to heel falls steeply as she loads, so that her off-centre pours had to come early. The search
-  doesn't steer by `max_end_draft`. In a berth that a known order only just clears, it gave up on 2 of
-  900 jobs that were tried by hand. Nor does it steer by `min_stern_draft`. With one that a known order
-  only just keeps, and no ballast, it gave up on 2 of 400. On other cargoes, with both of those limits
-  that tight and no ballast, it gave up on 15 of 200 ([REVIEWS.md](REVIEWS.md)).
+  pours with her ballast, each with and without a `min_stern_draft`, and 200 cargoes for a barge that
+  starts outside her limits. The examples with wing tanks and in a tight berth are planned within ten
+  seconds. Of 30 jobs like each, at least 27 are planned with a fortieth of the default tries. It can
+  still give up though an order exists (see [How often it gives up](#how-often-it-gives-up)).
 - **That the attempt is the furthest.** Where the search finds that no order works, its length is
   compared with a model that tries every order, among 90,000 small jobs, of which 40,000 have ballast,
   and every selection, among 120 jobs of 21 to 35 pours.
@@ -212,8 +218,8 @@ of how she floats part of the way through a step. Only tested:
   ballast, every line that the command prints is read back, and compared with the outcome and the
   model: the rows and their order, each figure and its side, the limits that are named, and the exit
   code.
-- **Reading the JSON,** which step the search tries first, the order of what's left, the reason that's
-  given for refusing ballast, and using the library from another project.
+- **Reading the JSON,** which step the search tries first, how tries are counted, the order of what's
+  left, the reason that's given for refusing ballast, and using the library from another project.
 - **That it doesn't crash, and takes only seconds.** Jobs at the ends of every range are tried, as are
   200,000 pours, 200,000 discharges and 100,000 table rows. A pour that's too big may be checked
   against every row, whatever `--max-tries` is. With 100,000 rows, 400 different pours like that took

@@ -52,7 +52,7 @@ pub type Heel = units.Heel
 pub const default_max_tries = planner.default_max_tries
 
 // Orders the job's pours and discharges, or says why it didn't. A try is one of them considered at
-// one stage.
+// one stage. If `max_tries` don't settle it, a second search gets a quarter as many again.
 pub fn plan(job: Job, max_tries: Size = default_max_tries) -> Outcome
     fails BeyondTable | InvalidBallast {
   planner.plan(job, max_tries)

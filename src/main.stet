@@ -11,7 +11,7 @@ import system
 // if the output couldn't be written.
 data Options {
   job: cli.FileOrDash,                           // the job as JSON, or - for standard input
-  max_tries: Size = holdplan.default_max_tries,  // give up after trying this many steps
+  max_tries: Size = holdplan.default_max_tries,  // steps to try, before a quarter as many in swaps
 }
 
 Options is cli.Cli { job as "JOB" }
