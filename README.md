@@ -123,8 +123,12 @@ each step to be finished before the next begins. A printed plan with ballast end
 
 A `hold` that no pour names exactly is refused. So is a job where a pour's `hold` differs from a
 discharge's only in white space, no-break spaces included, or in the case of the letters A to Z, as
-`"no3 "` does from `"No 3"`. **Other slips can't be caught,** such as `"No. 3"` on one of that hold's
-pours, **and nor can a `hold` that's left off a discharge.** Either may put cargo on top of ballast.
+`"no3 "` does from `"No 3"`. **Other slips can't be caught.** Any of these may put cargo on top of
+ballast:
+- One of that hold's pours spells it another way, such as `"No. 3"`.
+- One of them has a character with no width in the name, such as U+200B or U+FEFF. Those can't be seen,
+  but they aren't white space.
+- The `hold` is left off a discharge.
 
 Ballast that adds up to her starting weight or more is refused. The table has to cover her starting
 weight and her loaded one, which is the start, plus the pours, less the ballast. An order that leaves
