@@ -855,3 +855,192 @@ test "giving up on a fore peak that's too big suggests splitting the steps" with
 
   expect_output(job, "--max-tries 0", exit_code: 3, expected)
 }
+
+test "a few tries are enough to plan five different pours" with scenarios {
+  var job = coaster()
+  job.ship.limits = Limits {
+    max_draft: 7.35,
+    max_trim_by_head: 0.5,
+    max_trim_by_stern: 2,
+    max_list: 3,
+  }
+
+  job.start = Start { weight: 2_500, forward: -0.5 }
+  job.pours = [
+    pour("2", 1_000, 3),
+    pour("3", 200, -22),
+    pour("1", 700, 24),
+    pour("3", 600, -22),
+    pour("2", 600, 3),
+  ]
+  expected = """
+    Found an order for 5 pours, within every limit after each.
+
+    Step   Hold    Pour t  Forward m  Starboard m   Total t  Draft m  Bow m  Stern m  Trim m       List deg
+    start                                          2500.000    2.563  2.255    2.871  0.616 stern  0.000
+    1      2     1000.000      3.000        0.000  3500.000    3.488  3.389    3.587  0.198 stern  0.000
+    2      3      600.000    -22.000        0.000  4100.000    4.038  3.062    5.014  1.953 stern  0.000
+    3      1      700.000     24.000        0.000  4800.000    4.650  4.830    4.471  0.359 head   0.000
+    4      3      200.000    -22.000        0.000  5000.000    4.825  4.745    4.906  0.161 stern  0.000
+    5      2      600.000      3.000        0.000  5600.000    5.350  5.433    5.268  0.166 head   0.000
+
+    Hull stress isn't checked.
+
+    """
+
+  expect_output(job, "--max-tries 40", exit_code: 0, expected)
+}
+
+// Any change to what the swaps draw, or to how they weigh an excess, is likely to change this
+// order.
+test "the swaps find this order for the wing tanks" with scenarios {
+  job = json.decode_strict<Job>(wing_tanks_bytes)
+  expected = """
+    Found an order for 28 pours and 7 discharges, within every limit after each.
+
+    Step   Action  Where      Weight t  Forward m  Starboard m    Total t  Draft m   Bow m  Stern m  Trim m       List deg
+    start                                                       32000.000    5.520   4.921    6.120  1.200 stern  0.000
+    1      pour    3          2660.000     31.800        0.000  34660.000    5.946   5.758    6.134  0.377 stern  0.000
+    2      pour    7          1880.000    -71.300        0.000  36540.000    6.247   5.191    7.303  2.113 stern  0.000
+    3      pour    3          1960.000     29.500        0.000  38500.000    6.560   5.785    7.336  1.551 stern  0.000
+    4      pour    1          1810.000     78.200        0.000  40310.000    6.849   6.852    6.847  0.005 head   0.000
+    5      pour    6          2700.000    -42.000        0.000  43010.000    7.276   6.549    8.003  1.454 stern  0.000
+    6      pour    6          1840.000    -42.100        0.000  44850.000    7.567   6.358    8.776  2.419 stern  0.000
+    7      pour    2          2160.000     56.800        0.000  47010.000    7.908   7.360    8.456  1.097 stern  0.000
+    8      pour    2          1890.000     50.500        0.000  48900.000    8.207   8.161    8.252  0.091 stern  0.000
+    9      pour    5          2680.000    -21.800        0.000  51580.000    8.624   8.217    9.031  0.815 stern  0.000
+    10     pump    Hold 4     7500.000      4.000        0.000  44080.000    7.445   6.997    7.894  0.898 stern  0.000
+    11     pour    4          1970.000      5.900        0.000  46050.000    7.756   7.333    8.180  0.848 stern  0.000
+    12     pour    5          2380.000    -24.100        0.000  48430.000    8.132   7.341    8.924  1.584 stern  0.000
+    13     pour    3          1970.000     29.100        0.000  50400.000    8.442   7.943    8.941  0.999 stern  0.000
+    14     pour    4          2510.000      0.800        0.000  52910.000    8.829   8.322    9.335  1.014 stern  0.000
+    15     pour    2          2220.000     54.100        0.000  55130.000    9.171   9.302    9.039  0.263 head   0.000
+    16     pour    7          2520.000    -71.600        0.000  57650.000    9.559   8.715   10.402  1.687 stern  0.000
+    17     pour    1          2480.000     74.900        0.000  60130.000    9.940  10.076    9.805  0.271 head   0.000
+    18     pump    Fwd S      2050.000     48.500        8.000  58080.000    9.625   9.240   10.010  0.771 stern  3.566 port
+    19     pour    5          2400.000    -21.300        0.000  60480.000    9.993   9.344   10.642  1.298 stern  3.562 port
+    20     pump    Aft P      2650.000    -45.300       -8.000  57830.000    9.586   9.567    9.605  0.039 stern  1.044 starboard
+    21     pour    6          2370.000    -43.800        0.000  60200.000    9.951   9.384   10.517  1.133 stern  1.044 starboard
+    22     pour    2          1970.000     51.900        0.000  62170.000   10.248  10.229   10.268  0.039 stern  1.039 starboard
+    23     pump    Fore peak  2000.000    103.000        0.000  60170.000    9.946   8.837   11.056  2.219 stern  1.044 starboard
+    24     pump    Aft peak   1100.000   -102.000        0.000  59070.000    9.777   9.252   10.302  1.051 stern  1.044 starboard
+    25     pump    Aft S      2650.000    -45.300        8.000  56420.000    9.369   9.489    9.250  0.239 head   3.566 port
+    26     pour    7          2440.000    -71.500        0.000  58860.000    9.745   8.933   10.557  1.625 stern  3.566 port
+    27     pour    4          1990.000      7.300        0.000  60850.000   10.049   9.325   10.773  1.449 stern  3.559 port
+    28     pour    1          2210.000     78.500        0.000  63060.000   10.383  10.574   10.191  0.384 head   3.542 port
+    29     pour    7          2390.000    -69.100        0.000  65450.000   10.743  10.122   11.365  1.244 stern  3.524 port
+    30     pour    1          2060.000     74.600        0.000  67510.000   11.055  11.232   10.877  0.355 head   3.508 port
+    31     pump    Fwd P      2050.000     48.500       -8.000  65460.000   10.745  10.397   11.093  0.696 stern  0.000
+    32     pour    6          1990.000    -47.800        0.000  67450.000   11.045  10.252   11.838  1.587 stern  0.000
+    33     pour    3          2220.000     28.500        0.000  69670.000   11.381  10.942   11.819  0.878 stern  0.000
+    34     pour    5          1880.000    -18.500        0.000  71550.000   11.658  11.081   12.236  1.156 stern  0.000
+    35     pour    4          2270.000      5.100        0.000  73820.000   11.992  11.511   12.473  0.962 stern  0.000
+
+    Hull stress isn't checked.
+    Pumping during a pour isn't checked: finish each step before the next begins.
+
+    """
+
+  expect_output(job, "--max-tries 100000", exit_code: 0, expected)
+}
+
+test "giving up part of the way shows the furthest attempt" with scenarios {
+  job = json.decode_strict<Job>(coaster_bytes)
+  expected = """
+    Gave up searching. An order may still exist. Split the pours that are left, or allow more tries.
+    This is not a plan. The furthest attempt made 2 of 6 pours:
+
+    Step   Hold   Pour t  Forward m  Starboard m   Total t  Draft m  Bow m  Stern m  Trim m       List deg
+    start                                         2400.000    2.470  1.610    3.331  1.722 stern  0.000
+    1      2     900.000      3.000        0.300  3300.000    3.303  2.672    3.934  1.262 stern  2.456 starboard
+    2      2     900.000      3.000       -0.300  4200.000    4.125  3.723    4.528  0.805 stern  0.000
+
+    Still to pour:
+
+    Count  Hold   Pour t  Forward m  Starboard m  If it came next
+    2      1     700.000     24.000        0.000  trim 1.423 m by the head (limit 1.000)
+    2      3     800.000    -22.000        0.000  trim 2.821 m by the stern (limit 2.500)
+
+    """
+
+  expect_output(job, "--max-tries 8", exit_code: 3, expected)
+}
+
+test "a stern that starts under a millimetre too shallow is pointed out" with scenarios {
+  pours = [pour("1", 200, 10.01), pour("3", 400, -10)]
+  job = pontoon(min_stern_draft: 3, Start { weight: 3_000, forward: 0.001 }, pours)
+  expected = """
+    Found an order for 2 pours, within every limit after each.
+
+    Step   Hold   Pour t  Forward m  Starboard m   Total t  Draft m  Bow m  Stern m  Trim m       List deg
+    start                                         3000.000    3.000  3.001    3.000  0.001 head   0.000
+    1      3     400.000    -10.000        0.000  3400.000    3.400  3.001    3.800  0.800 stern  0.000
+    2      1     200.000     10.010        0.000  3600.000    3.600  3.401    3.800  0.399 stern  0.000
+
+    She starts outside her limits: draft 2.999 m at the stern (least 3.000)
+
+    Hull stress isn't checked.
+
+    """
+
+  expect_output(job, "", exit_code: 0, expected)
+}
+
+test "a hold that's pumped out in two equal stages waits for both" with scenarios {
+  var job = coaster()
+  job.ship.limits = Limits {
+    max_draft: 7.35,
+    max_trim_by_head: 0.5,
+    max_trim_by_stern: 2,
+    max_list: 3,
+  }
+
+  job.start = Start { weight: 3_800, forward: -2.2 }
+  job.pours = [pour("1", 400, 24), pour("3", 400, -22)]
+  half = Discharge { tank: "H3", weight: 400, forward: -22, hold: "3" }
+  job.ballast = [half, half, Discharge { tank: "FP", weight: 300, forward: 36 }]
+  expected = """
+    Found an order for 2 pours and 3 discharges, within every limit after each.
+
+    Step   Action  Where  Weight t  Forward m  Starboard m   Total t  Draft m  Bow m  Stern m  Trim m       List deg
+    start                                                   3800.000    3.765  2.972    4.559  1.587 stern  0.000
+    1      pump    H3      400.000    -22.000        0.000  3400.000    3.395  3.205    3.586  0.382 stern  0.000
+    2      pump    FP      300.000     36.000        0.000  3100.000    3.118  2.141    4.095  1.954 stern  0.000
+    3      pump    H3      400.000    -22.000        0.000  2700.000    2.748  2.414    3.082  0.668 stern  0.000
+    4      pour    3       400.000    -22.000        0.000  3100.000    3.118  2.141    4.095  1.954 stern  0.000
+    5      pour    1       400.000     24.000        0.000  3500.000    3.488  3.213    3.763  0.551 stern  0.000
+
+    Hull stress isn't checked.
+    Pumping during a pour isn't checked: finish each step before the next begins.
+
+    """
+
+  expect_output(job, "", exit_code: 0, expected)
+}
+
+test "a start that's a kilogram below the table is refused" with scenarios {
+  var job = json.decode_strict<Job>(coaster_bytes)
+  job.start.weight = 1_999.999
+  expect_refusal(
+    job,
+    "the starting weight of 1999.999 t is beyond the hydrostatic table, which runs from 2000.000 t to 8000.000 t",
+  )
+}
+
+test "two discharges that add up to her starting weight are refused" with scenarios {
+  var job = json.decode_strict<Job>(coaster_bytes)
+  job.ballast = List.filled(2, Discharge { tank: "DB", weight: 1_200, forward: 0 })
+  expect_refusal(
+    job,
+    "the ballast adds up to 2400.000 t, but has to be less than the starting weight of 2400.000 t",
+  )
+}
+
+test "a field that's misspelled on just one pour is refused" with scenarios {
+  input = coaster_bytes.utf8_lossy().replace(`"starboard": 0.3`, `"starbord": 0.3`)
+  message = `"pours[2]": line 15: starbord isn't allowed here. Did you mean starboard?`
+  scenarios.run(main.main, autostart: false, () => {
+    expect run_command("-", input: input)
+      == CommandResult { exit_code: 2, stderr: "holdplan: {message}\n" }
+  })
+}
