@@ -162,6 +162,7 @@ fn fork_at(job: Job, kinds: [Action], take stage: Stage) -> Fork {
 
   now = job.ship.condition(stage.load)
     else panic("she starts within the table, and the search never leaves it")
+  aim = aim_from(job, now)
   wet = wet_holds(kinds, stage.left)
   var safe = List<(Size, F64)>()
   for kind, action in kinds {
@@ -175,7 +176,7 @@ fn fork_at(job: Job, kinds: [Action], take stage: Stage) -> Fork {
     if stage.left[kind] > 0
         and not action.pours_into(wet)
         and job.ship.safe_tilt(stage.load.plus(action.load())) is some(tilt) {
-      safe.push((kind, cost_of(job, now, tilt)))
+      safe.push((kind, cost_of(job.ship.limits, aim, now, tilt)))
     }
   }
 
@@ -184,8 +185,9 @@ fn fork_at(job: Job, kinds: [Action], take stage: Stage) -> Fork {
   Fork { stage, choices: safe.map(((kind, _)) => kind) }
 }
 
-// The action with the lowest cost is tried first. That's all it decides, so floats are good enough.
-//
+// Which action to try first.
+type Aim = nearest_the_middle | widest_swing
+
 // Usually it's the one that leaves her nearest the middle of her limits. But if she starts outside
 // them, she has room for an action that may never fit again, so it's the one that swings her
 // furthest. On a large job, the search would run out of tries before it backed out to its first
@@ -193,13 +195,22 @@ fn fork_at(job: Job, kinds: [Action], take stage: Stage) -> Fork {
 //
 // With ballast, it's always the one that swings her furthest. A peak tank needs most of her room,
 // so it has to go while there are still gentle pours left to line her up for it.
-fn cost_of(job: Job, before: Condition, after: Tilt) -> F64 {
-  limits = job.ship.limits
-  if job.ballast.is_empty() and limits.allow(before) {
-    middle = (F64(limits.max_trim_by_stern) - F64(limits.max_trim_by_head)) / 2.0
-    distance(limits, F64(after.trim) - middle, F64(after.list))
+fn aim_from(job: Job, now: Condition) -> Aim {
+  if job.ballast.is_empty() and job.ship.limits.allow(now) {
+    :nearest_the_middle
   } else {
-    -distance(limits, F64(after.trim - before.trim), F64(after.list - before.list))
+    :widest_swing
+  }
+}
+
+// The action with the lowest cost is tried first. That's all it decides, so floats are good enough.
+fn cost_of(limits: Limits, aim: Aim, before: Condition, after: Tilt) -> F64 {
+  match aim {
+    :nearest_the_middle => {
+      middle = (F64(limits.max_trim_by_stern) - F64(limits.max_trim_by_head)) / 2.0
+      distance(limits, F64(after.trim) - middle, F64(after.list))
+    }
+    :widest_swing => -distance(limits, F64(after.trim - before.trim), F64(after.list - before.list))
   }
 }
 

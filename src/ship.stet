@@ -62,7 +62,12 @@ pub data Condition {
 pub fn Condition.stern_draft_rounded_down(self) -> Metres {
   claim result.units == @whole_stern_millimetres()
 
-  if @is_stern_rounded_up { @stern_draft - 0.001 } else { @stern_draft }
+  Metres.units(Int(millimetres_below(@stern_draft, @is_stern_rounded_up)))
+}
+
+// Rounds an end's draft down. A caller's own `Condition` may take that beyond an Int.
+fn millimetres_below(draft: Metres, is_rounded_up: Bool) -> i128 {
+  i128(draft.units) - Int(is_rounded_up)
 }
 
 // Returns none if the weight is beyond the table.
@@ -88,15 +93,16 @@ fn condition_at(reading: Reading, load: Load) -> Condition {
 
   trimming = trimming_moment(reading, load)
   tilt = tilt_at(reading, load)
-  stern = end_draft(reading, trimming)
+  (bow_draft, _) = end_draft(reading, -trimming)
+  (stern_draft, is_stern_rounded_up) = end_draft(reading, trimming)
   Condition {
     weight: Tonnes.units(load.kilograms),
     draft: Metres.units(divide_outward(reading.draft, reading.divisor)),
-    bow_draft: end_draft(reading, -trimming).outward(),
-    stern_draft: stern.outward(),
+    bow_draft,
+    stern_draft,
     trim: tilt.trim,
     list: tilt.list,
-    is_stern_rounded_up: stern.outward() > stern.down,
+    is_stern_rounded_up,
   }
 }
 
@@ -118,30 +124,20 @@ fn trimming_moment(reading: Reading, load: Load) -> i128 {
   reading.balance_point * load.kilograms - reading.divisor * load.forward_moment
 }
 
-// A draft, rounded each way. The two are the same if it's a whole number of millimetres.
-data Rounded { down: Metres, up: Metres }
+// The draft at one end, which `trimming` pushes down. That's the mean draft plus half the trim. As
+// in a `Condition`, it's rounded away from zero, and comes with whether that rounded it up.
+fn end_draft(reading: Reading, trimming: i128) -> (Metres, Bool) {
+  spec depth = end_depth(reading, trimming)
 
-fn Rounded.outward(self) -> Metres {
-  if @down < 0 { @down } else { @up }
-}
-
-// The draft at one end, which `trimming` pushes down. That's the mean draft plus half the trim.
-fn end_draft(reading: Reading, trimming: i128) -> Rounded {
   require reading.divisor >= 1, reading.moment_to_trim >= 1
-  claim 0 <= result.up.units - result.down.units <= 1
-  claim is_rounded_down(result.down.units, end_depth(reading, trimming), end_divisor(reading))
-  claim is_rounded_outward(
-    result.outward().units,
-    end_depth(reading, trimming),
-    end_divisor(reading),
-  )
+  claim is_rounded_outward(result.0.units, depth, end_divisor(reading))
+  claim is_rounded_down(result.0.units - Int(result.1), depth, end_divisor(reading))
   claim every limit: Size {
-    (result.outward().units <= limit)
-      == (end_depth(reading, trimming) <= limit * end_divisor(reading))
+    (result.0.units <= limit) == (depth <= limit * end_divisor(reading))
   }
 
   claim every limit: Size {
-    (result.down.units >= limit) == (end_depth(reading, trimming) >= limit * end_divisor(reading))
+    (result.0.units - Int(result.1) >= limit) == (depth >= limit * end_divisor(reading))
   }
 
   // Over a common divisor the two could overflow, so their whole millimetres are taken out first.
@@ -151,9 +147,10 @@ fn end_draft(reading: Reading, trimming: i128) -> Rounded {
     reading.draft % reading.divisor * per_millimetre + trimming % per_millimetre * reading.divisor
   divisor = reading.divisor * per_millimetre
 
-  down = Metres.units(Int(whole + rest.floor_div(divisor)))
-  is_exact = rest.floor_mod(divisor) == 0
-  Rounded { down, up: if is_exact { down } else { down + 0.001 } }
+  carried = rest.floor_div(divisor)
+  down = Metres.units(Int(whole + carried))
+  is_rounded_up = down >= 0 and carried * divisor != rest
+  (if is_rounded_up { down + 0.001 } else { down }, is_rounded_up)
 }
 
 fn divide_outward(dividend: i128, divisor: i128) -> Int {
@@ -175,19 +172,28 @@ pub type Breach =
   | list_to_port
   | list_to_starboard
 
-fn Limits.is_broken(self, breach: Breach, condition: Condition) -> Bool {
+// How far she is past one limit, in thousandths of a metre or of a degree, or 0 if she's within it.
+// This is where a new limit goes. `Ship.safe_tilt` has the only other form, which is for speed.
+internal fn Limits.excess(self, breach: Breach, condition: Condition) -> i128 {
   match breach {
-    :draft => condition.draft > @max_draft
-    :bow_draft => @max_end_draft is some(limit) and condition.bow_draft > limit
-    :stern_draft => @max_end_draft is some(limit) and condition.stern_draft > limit
-    :shallow_stern => @min_stern_draft is some(least)
-      and (condition.stern_draft < least
-        or (condition.stern_draft == least and condition.is_stern_rounded_up))
-    :trim_by_head => condition.trim < -@max_trim_by_head
-    :trim_by_stern => condition.trim > @max_trim_by_stern
-    :list_to_port => condition.list < -@max_list
-    :list_to_starboard => condition.list > @max_list
+    :draft => above(condition.draft.units, @max_draft.units)
+    :bow_draft => above(condition.bow_draft.units, @max_end_draft?.units else return 0)
+    :stern_draft => above(condition.stern_draft.units, @max_end_draft?.units else return 0)
+    :shallow_stern => {
+      least = @min_stern_draft else return 0
+      above(least.units, millimetres_below(condition.stern_draft, condition.is_stern_rounded_up))
+    }
+    :trim_by_head => above(-@max_trim_by_head.units, condition.trim.units)
+    :trim_by_stern => above(condition.trim.units, @max_trim_by_stern.units)
+    :list_to_port => above(-@max_list.units, condition.list.units)
+    :list_to_starboard => above(condition.list.units, @max_list.units)
   }
+}
+
+fn above(value: i128, bound: i128) -> i128 { max(value - bound, 0) }
+
+fn Limits.is_broken(self, breach: Breach, condition: Condition) -> Bool {
+  @excess(breach, condition) > 0
 }
 
 pub fn Limits.breaches(self, condition: Condition) -> List<Breach> {
@@ -220,8 +226,11 @@ pub fn Ship.safe_condition(self, load: Load) -> Condition? {
   if @limits.allow(condition) { condition } else { none }
 }
 
-// The part of `safe_condition` that the search uses. Working out both ends on every try would make
-// it take half as long again.
+// The part of `safe_condition` that the depth-first search and the check for oversized pours use.
+//
+// It compares her figures with the limits itself, for speed: going through `Limits.excess` means
+// working out both ends on every try, which makes that search take half as long again. Both forms
+// are proved to agree with `is_safe`, so a limit that's left out of either one fails its proof.
 internal fn Ship.safe_tilt(self, load: Load) -> Tilt? {
   claim (result is not none)
     == is_safe(self, load.kilograms, load.forward_moment, load.starboard_moment)
@@ -232,9 +241,11 @@ internal fn Ship.safe_tilt(self, load: Load) -> Tilt? {
     and -@limits.max_trim_by_head <= tilt.trim <= @limits.max_trim_by_stern
     and -@limits.max_list <= tilt.list <= @limits.max_list
     and (@limits.max_end_draft is not some(limit)
-      or end_draft(reading, trimming_moment(reading, load).abs()).outward() <= limit)
-    and (@limits.min_stern_draft is not some(least)
-      or end_draft(reading, trimming_moment(reading, load)).down >= least)
+      or end_draft(reading, trimming_moment(reading, load).abs()).0 <= limit)
+    and (@limits.min_stern_draft is not some(least) or {
+      (stern_draft, is_rounded_up) = end_draft(reading, trimming_moment(reading, load))
+      millimetres_below(stern_draft, is_rounded_up) >= least.units
+    })
 
   prove is_within
     == keeps_limits(@limits, reading, load.kilograms, load.forward_moment, load.starboard_moment)

@@ -142,3 +142,26 @@ test "the ends of every range don't overflow" {
   expect giant.condition(load) is some(condition)
     and (condition.bow_draft + condition.stern_draft - 2_000).abs() <= 0.001
 }
+
+test "a condition that a caller builds is judged, however large its figures are" {
+  limits = Limits { ..coaster.limits, max_end_draft: 4, min_stern_draft: 3 }
+  figure = each(Int.min_value(), Int.max_value())
+  metres = Metres.units(figure)
+  condition = Condition {
+    weight: 2_000,
+    draft: metres,
+    bow_draft: metres,
+    stern_draft: metres,
+    trim: metres,
+    list: Degrees.units(figure),
+    is_stern_rounded_up: true,
+  }
+
+  broken: List<Breach> = if figure < 0 {
+    [:shallow_stern, :trim_by_head, :list_to_port]
+  } else {
+    [:draft, :bow_draft, :stern_draft, :trim_by_stern, :list_to_starboard]
+  }
+
+  expect limits.breaches(condition) == broken
+}

@@ -7,7 +7,7 @@
 import random
 import ./check
 import ./job { Action, Job }
-import ./ship { Load, Ship }
+import ./ship { Breach, Condition, Limits, Load, Ship }
 import ./units { Degrees, Metres }
 
 // These were chosen by trial, on seven-hold ships. They only decide how soon an order is found.
@@ -108,22 +108,31 @@ fn Sketch.try_swap(edit self, ship: Ship, first: Size, last: Size, setback: F64)
   }
 }
 
-// How far she is past her limits, all told, in metres. It's zero just when she's within them.
+// How far she is past her limits, all told, in metres.
 fn excess_of(ship: Ship, load: Load) -> F64 {
   now = ship.condition(load) else return beyond_table
-  limits = ship.limits
-  var metres: Metres = max(now.draft - limits.max_draft, 0)
-    + max(now.trim - limits.max_trim_by_stern, 0)
-    + max(-now.trim - limits.max_trim_by_head, 0)
-
-  if limits.max_end_draft is some(depth) {
-    metres += max(max(now.bow_draft, now.stern_draft) - depth, 0)
-  }
-
-  if limits.min_stern_draft is some(least) {
-    metres += max(least - now.stern_draft_rounded_down(), 0)
-  }
-
-  degrees: Degrees = max(now.list.abs() - limits.max_list, 0)
+  (metres, degrees) = total_excess(ship.limits, now)
   F64(metres) + metres_per_degree * F64(degrees)
+}
+
+// Adds up how far she is past each limit. Of her two ends, only the deeper one counts.
+fn total_excess(limits: Limits, now: Condition) -> (Metres, Degrees) {
+  claim result.0 >= 0 and result.1 >= 0
+  claim (result.0 == 0 and result.1 == 0) == limits.allow(now)
+
+  var deeper_end = 0, millimetres = 0, millidegrees = 0
+  for i, breach in Breach.all {
+    invariant deeper_end >= 0, millimetres >= 0, millidegrees >= 0
+    invariant (deeper_end + millimetres + millidegrees == 0)
+      == every earlier in 0..i { limits.excess(Breach.all[earlier], now) == 0 }
+
+    excess = Int(limits.excess(breach, now))
+    match breach {
+      :bow_draft | :stern_draft => deeper_end = max(deeper_end, excess)
+      :draft | :shallow_stern | :trim_by_head | :trim_by_stern => millimetres += excess
+      :list_to_port | :list_to_starboard => millidegrees += excess
+    }
+  }
+
+  (Metres.units(millimetres + deeper_end), Degrees.units(millidegrees))
 }

@@ -1,6 +1,18 @@
 import ./barge { job_of, pour_at, pouring }
 import ./model
 
+test "an excess adds up her deeper end, her other limits and a share of her list" {
+  var ship = job_of([]).ship
+  ship.limits.max_end_draft = 1
+  expect excess_of(ship, Load.at(1_000, 0, 1)) == 0.0
+
+  // She draws 3 m at the bow and 1 m aft, with 2 m of trim and 2 degrees of list.
+  expect excess_of(ship, Load.at(2_000, 1, 1)) == 2.0 + 1.0 + metres_per_degree
+
+  // Here both ends are a metre too deep.
+  expect excess_of(ship, Load.at(2_000, 0, 0)) == 1.0
+}
+
 test "each step of the first order costs a try, and so does each that a swap changes" {
   (big, aft) = (pour_at(15), pour_at(-7))
   expect find_order(job_of([aft, big]), max_tries: 1) is none
