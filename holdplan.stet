@@ -6,7 +6,9 @@ pub module
 
 import ./src/hydrostatics
 import ./src/job
+import ./src/outcome
 import ./src/planner
+import ./src/refusal
 import ./src/report
 import ./src/ship
 import ./src/units
@@ -22,16 +24,16 @@ pub type Table = hydrostatics.Table
 pub type Row = hydrostatics.Row
 
 // What it answers.
-pub type Outcome = planner.Outcome
-pub type Step = planner.Step
+pub type Outcome = outcome.Outcome
+pub type Step = outcome.Step
 pub type Action = job.Action
-pub type Attempt = planner.Attempt
-pub type Leftover = planner.Leftover
-pub type Prospect = planner.Prospect
-pub type Oversized = planner.Oversized
-pub type BeyondTable = planner.BeyondTable
-pub type Occasion = planner.Occasion
-pub type InvalidBallast = planner.InvalidBallast
+pub type Attempt = outcome.Attempt
+pub type Leftover = outcome.Leftover
+pub type Prospect = outcome.Prospect
+pub type Oversized = outcome.Oversized
+pub type BeyondTable = refusal.BeyondTable
+pub type Occasion = refusal.Occasion
+pub type InvalidBallast = refusal.InvalidBallast
 
 // How the ship floats with a given load.
 pub type Load = ship.Load

@@ -3,7 +3,8 @@
 import random
 import ./hydrostatics { Row }
 import ./job { Action, Discharge, Job, Pour, Start }
-import ./planner { Attempt, Oversized, Prospect, Step }
+import ./outcome { Attempt, Oversized, Prospect, Step }
+import ./planner
 import ./ship { Condition, Limits, Ship }
 import ./units { Degrees, Metres, TonneMetres, Tonnes }
 

@@ -7,7 +7,8 @@ import ./bulk_carrier
 import ./job { Action, Discharge, Job, Pour }
 import ./main
 import ./model
-import ./planner { Attempt, Prospect, Step }
+import ./outcome { Attempt, Prospect, Step }
+import ./planner
 import ./ship { Condition, Limits }
 import ./units { Degrees, Metres, Tonnes }
 

@@ -1,7 +1,7 @@
 // Words the planner's outcome for the chief officer.
 import unicode
 import ./job { Action, Job, Pour }
-import ./planner { Attempt, Outcome, Oversized, Prospect, Step }
+import ./outcome { Attempt, Outcome, Oversized, Prospect, Step }
 import ./ship { Breach, Condition, Limits }
 import ./units { Degrees, Metres }
 
