@@ -1,14 +1,14 @@
 // The library's way in: `plan` takes a loading job, and orders its pours and discharges, or says
 // why it didn't.
+import ./attempt { attempt_of, shows_what_is_left }
+import ./figures { condition_of, has_true_figures, steps_of, total_load }
 import ./fit
-import ./hydrostatics
-import ./job { Action, Job, Pour, hold_key }
-import ./outcome { Attempt, Leftover, Outcome, Oversized, Prospect, Step }
+import ./job { Action, Job, hold_key }
+import ./outcome { Outcome }
+import ./oversized { oversized_pours, shows_what_is_too_big }
 import ./refusal { BeyondTable, InvalidBallast }
 import ./search
-import ./ship { Condition, Load, Ship }
 import ./swaps
-import ./units { Tonnes }
 
 // This takes a few seconds to use up.
 pub const default_max_tries = 20_000_000
@@ -191,165 +191,4 @@ fn find_order(job: Job, max_tries: Size) -> search.Verdict {
   }
 
   verdict
-}
-
-fn oversized_pours(job: Job) -> List<Oversized> {
-  claim shows_what_is_too_big(job, result)
-  claim every big in result { job.pours.has(big.pour) and fit.never_fits(job, big.pour) }
-
-  claim every pour in job.pours {
-    if fit.never_fits(job, pour) { not result.is_empty() }
-  }
-
-  (kinds, counts) = search.group(job.actions())
-  survey = fit.survey_of(job)
-  prove every pour: Pour {
-    job.all_actions().count_of(:pour(pour)) == job.pours.count_of(pour)
-  } by {
-    job.pours_are_actions(pour)
-  }
-
-  prove every pour in job.pours { kinds.has(:pour(pour)) }
-  var oversized = List<Oversized>()
-  for kind, action in kinds {
-    invariant oversized.map(big => Action.pour(big.pour))
-      == kinds[..kind].filter(other => is_oversized(job, other))
-
-    if action is :pour(pour) and fit.is_too_big(job, survey, pour) {
-      oversized.push(Oversized { pour, count: counts[kind] })
-    }
-  }
-
-  oversized
-}
-
-fn total_load(job: Job, done: [Action]) -> Load {
-  claim job.adds_up_to(done, result)
-
-  var load = job.start.load()
-  for action in done { load = load.plus(action.load()) }
-
-  load
-}
-
-fn steps_of(job: Job, order: [Action]) -> List<Step> {
-  claim result.map(step => step.action) == order
-  claim has_true_figures(job, result)
-  claim if job.stays_safe(order) {
-    every step in result { job.ship.limits.allow(step.condition) }
-  }
-
-  var steps = List<Step>(), load = job.start.load()
-  for i, action in order {
-    invariant steps.map(step => step.action) == order[..i], job.adds_up_to(order[..i], load)
-    invariant every done, step in steps { job.floats_as(step.condition, order[..done + 1]) }
-
-    load = load.plus(action.load())
-    steps.push(Step { action, condition: condition_of(job.ship, load) })
-  }
-
-  steps
-}
-
-fn attempt_of(job: Job, order: [Action]) -> Attempt {
-  claim result.steps.map(step => step.action) == order
-  claim has_true_figures(job, result.steps)
-  claim shows_what_is_left(job, order, result.next)
-
-  left = left_after(job, order)
-  reached = total_load(job, order)
-  wet = search.wet_holds(left.keys(), left.values())
-  prove every action: Action { action.pours_into(wet) == job.wets_cargo(order, action) }
-  Attempt {
-    steps: steps_of(job, order),
-    next: left.map((action, count) => Leftover {
-      action,
-      count,
-      prospect: prospect_of(job.ship, reached, wet, action),
-    }),
-  }
-}
-
-// How many of each different action `order` leaves over, in the job's order.
-fn left_after(job: Job, order: [Action]) -> Map<Action, Size> {
-  claim every action: Action {
-    (result.get(action) else 0) == job.all_actions().count_of(action) - order.count_of(action)
-  }
-
-  claim every _, count in result { count > 0 }
-
-  var left = Map<Action, Size>()
-  for i, action in job.actions() {
-    invariant every other: Action {
-      (left.get(other) else 0) == job.all_actions()[..i].count_of(other)
-    }
-
-    left.get_or_insert(action, 0) += 1
-  }
-
-  for i, action in order {
-    invariant every other: Action {
-      (left.get(other) else 0) == job.all_actions().count_of(other) - order[..i].count_of(other)
-    }
-
-    left[action] -= 1
-  }
-
-  left.retain((_, count) => count > 0)
-
-  left
-}
-
-fn prospect_of(ship: Ship, reached: Load, wet: Set<Text>, next: Action) -> Prospect {
-  if next.pours_into(wet) { return :hold_has_ballast }
-  load = reached.plus(next.load())
-  condition = ship.condition(load) else return :beyond_table(Tonnes.units(load.kilograms))
-  :floats(condition)
-}
-
-fn condition_of(ship: Ship, load: Load) -> Condition {
-  ship.condition(load)
-    else panic("the table covers her loaded weight, and each step that the search takes")
-}
-
-// Each step shows the ship with its own action and all the earlier ones done.
-spec fn has_true_figures(job: Job, steps: [Step]) -> Bool {
-  order = steps.map(step => step.action)
-  every i, step in steps { job.floats_as(step.condition, order[..i + 1]) }
-}
-
-// `next` has each different action that `order` leaves over, once, with how many are left and
-// what would happen if that action came straight after `order`.
-spec fn shows_what_is_left(job: Job, order: [Action], next: [Leftover]) -> Bool {
-  (every action in job.all_actions() {
-    if order.count_of(action) < job.all_actions().count_of(action) {
-      next.any(left => left.action == action)
-    }
-  })
-    and next.all_distinct(left => left.action)
-    and every left in next {
-      left.count > 0
-        and left.count == job.all_actions().count_of(left.action) - order.count_of(left.action)
-        and is_prospect(job, order, left.action, left.prospect)
-    }
-}
-
-spec fn is_prospect(job: Job, order: [Action], next: Action, prospect: Prospect) -> Bool {
-  (prospect is :hold_has_ballast) == job.wets_cargo(order, next) and match prospect {
-    :hold_has_ballast => true
-    :beyond_table(weight) => weight.units == job.kilograms(order + [next])
-      and not hydrostatics.covers(job.ship.hydrostatics, weight)
-    :floats(condition) => job.floats_as(condition, order + [next])
-  }
-}
-
-// `oversized` has each different pour that's too big, once, in the job's order and with its count.
-spec fn shows_what_is_too_big(job: Job, oversized: [Oversized]) -> Bool {
-  oversized.map(big => Action.pour(big.pour))
-      == search.kinds_of(job.all_actions()).filter(action => is_oversized(job, action))
-    and every big in oversized { big.count == job.pours.count_of(big.pour) }
-}
-
-spec fn is_oversized(job: Job, action: Action) -> Bool {
-  action is :pour(pour) and fit.never_fits(job, pour)
 }

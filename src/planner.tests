@@ -1,11 +1,12 @@
 import random
 import ./barge { job_of, pour_at, pouring, water_at }
 import ./hydrostatics { Row }
-import ./job { Discharge, Start }
+import ./job { Discharge, Pour, Start }
 import ./model
+import ./outcome { Attempt, Leftover, Oversized, Step }
 import ./report
-import ./ship { Limits }
-import ./units { Metres, Position, Resistance, Weight }
+import ./ship { Condition, Limits, Ship }
+import ./units { Metres, Position, Resistance, Tonnes, Weight }
 
 test "a plan says how the ship floats after each pour" {
   (bow, stern) = (pour_at(15, 2), pour_at(-7))
