@@ -122,6 +122,19 @@ pub spec fn Job.wets_cargo(self, done: [Action], next: Action) -> Bool {
   }
 }
 
+// No hold is pumped out once cargo has gone into it, whatever spaces or capitals either name has.
+pub spec fn never_pumps_under_cargo(order: [Action]) -> Bool {
+  every later in 0..order.size {
+    every earlier in 0..later {
+      if order[earlier] is :pour(pour)
+          and order[later] is :pump(water)
+          and water.hold is some(hold) {
+        hold_key(hold) != hold_key(pour.hold)
+      }
+    }
+  }
+}
+
 pub spec fn Action.drains(self, hold: Text) -> Bool { self is :pump(water) and water.hold == hold }
 
 pub spec fn Job.is_safe_with(self, done: [Action]) -> Bool {

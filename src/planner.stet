@@ -3,7 +3,7 @@
 import ./attempt { attempt_of, shows_what_is_left }
 import ./figures { condition_of, has_true_figures, steps_of, total_load }
 import ./fit
-import ./job { Action, Job, hold_key }
+import ./job { Action, Job, never_pumps_under_cargo }
 import ./outcome { Outcome }
 import ./oversized { oversized_pours, shows_what_is_too_big }
 import ./refusal { BeyondTable, InvalidBallast }
@@ -13,6 +13,8 @@ import ./swaps
 // This takes a few seconds to use up.
 pub const default_max_tries = 20_000_000
 
+// Refuses a faulty job, and rules out one that ends outside her limits or has a pour that's too
+// big. For any other, it searches for an order. Those steps are at the end, after the claims.
 pub fn plan(job: Job, max_tries: Size = default_max_tries) -> Outcome {
   spec rows = job.ship.hydrostatics
   spec limits = job.ship.limits
@@ -78,17 +80,9 @@ pub fn plan(job: Job, max_tries: Size = default_max_tries) -> Outcome {
     every step in steps { step.condition.whole_stern_millimetres() >= least.units }
   }
 
-  // Nor one that still has ballast to pump out of a hold, once cargo has gone into it,
-  // whatever spaces or capitals either name was typed with.
+  // Nor one that still has ballast to pump out of a hold, once cargo has gone into it.
   claim if succeeds and result is :planned(steps) {
-    every later in 0..steps.size {
-      every earlier in 0..later {
-        if steps[earlier].action is :pour(pour) and steps[later].action is :pump(water) {
-          water.hold != pour.hold
-            and if water.hold is some(hold) { hold_key(hold) != hold_key(pour.hold) }
-        }
-      }
-    }
+    never_pumps_under_cargo(steps.map(step => step.action))
   }
 
   // A cargo that could have been loaded is never called impossible.
@@ -156,17 +150,7 @@ pub fn plan(job: Job, max_tries: Size = default_max_tries) -> Outcome {
 
   match find_order(job, max_tries) {
     :found(order) => {
-      prove every later in 0..order.size {
-        every earlier in 0..later {
-          if order[earlier] is :pour(pour) and order[later] is :pump(water) {
-            water.hold != pour.hold
-              and if water.hold is some(hold) { hold_key(hold) != hold_key(pour.hold) }
-          }
-        }
-      } by {
-        job.like_holds_are_drained_first(order, earlier, later)
-      }
-
+      proof job.like_holds_are_drained_first(order)
       :planned(steps_of(job, order))
     }
     :exhausted(furthest) => :no_order_works(attempt_of(job, furthest))

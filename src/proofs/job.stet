@@ -45,14 +45,17 @@ pub proof fn Job.holds_are_drained_first(self, order: [Action], earlier: Int, la
 }
 
 // If no name has a slip in it, two names with the same key are the same hold.
-pub proof fn Job.like_holds_are_drained_first(self, order: [Action], earlier: Int, later: Int) {
-  require @is_solved_by(order), not @has_misspelled_hold(), 0 <= earlier < later < order.size
-  claim if order[earlier] is :pour(pour) and order[later] is :pump(water) {
-    water.hold != pour.hold
-      and if water.hold is some(hold) { hold_key(hold) != hold_key(pour.hold) }
-  }
+pub proof fn Job.like_holds_are_drained_first(self, order: [Action]) {
+  require @is_solved_by(order), not @has_misspelled_hold()
+  claim never_pumps_under_cargo(order)
 
-  @holds_are_drained_first(order, earlier, later)
+  prove every later in 0..order.size {
+    every earlier in 0..later {
+      if order[earlier] is :pour(pour) { not order[later].drains(pour.hold) }
+    }
+  } by {
+    @holds_are_drained_first(order, earlier, later)
+  }
 }
 
 pub proof fn Job.ballast_wets_first_pour(self, pour: Pour) {
