@@ -2,6 +2,7 @@
 import ./figures { has_true_figures, steps_of, total_load }
 import ./hydrostatics
 import ./job { Action, Job }
+import ./kinds { counts_of }
 import ./outcome { Attempt, Leftover, Prospect }
 import ./search
 import ./ship { Load, Ship }
@@ -34,15 +35,7 @@ fn left_after(job: Job, order: [Action]) -> Map<Action, Size> {
 
   claim every _, count in result { count > 0 }
 
-  var left = Map<Action, Size>()
-  for i, action in job.actions() {
-    invariant every other: Action {
-      (left.get(other) else 0) == job.all_actions()[..i].count_of(other)
-    }
-
-    left.get_or_insert(action, 0) += 1
-  }
-
+  var left = counts_of(job.actions())
   for i, action in order {
     invariant every other: Action {
       (left.get(other) else 0) == job.all_actions().count_of(other) - order[..i].count_of(other)

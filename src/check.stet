@@ -1,5 +1,6 @@
 // Checks a whole order, so that the search which proposed it needs no proof of its own.
 import ./job { Action, Job }
+import ./kinds { counts_of }
 
 pub fn works(job: Job, order: [Action]) -> Bool {
   claim if result { job.is_solved_by(order) }
@@ -11,19 +12,6 @@ fn has_each_action_once(job: Job, order: [Action]) -> Bool {
   claim if result { is_permutation(order, job.all_actions()) }
 
   counts_of(order) == counts_of(job.actions())
-}
-
-fn counts_of(actions: [Action]) -> Map<Action, Size> {
-  claim every action: Action { (result.get(action) else 0) == actions.count_of(action) }
-
-  var counts = Map<Action, Size>()
-  for i, action in actions {
-    invariant every other: Action { (counts.get(other) else 0) == actions[..i].count_of(other) }
-
-    counts.get_or_insert(action, 0) += 1
-  }
-
-  counts
 }
 
 fn keeps_limits(job: Job, order: [Action]) -> Bool {

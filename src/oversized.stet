@@ -1,8 +1,8 @@
 // Lists a job's pours that are too big. fit.stet decides that for each one.
 import ./fit
 import ./job { Action, Job, Pour }
+import ./kinds { group, kinds_of }
 import ./outcome { Oversized }
-import ./search
 
 pub fn oversized_pours(job: Job) -> List<Oversized> {
   claim shows_what_is_too_big(job, result)
@@ -12,7 +12,7 @@ pub fn oversized_pours(job: Job) -> List<Oversized> {
     if fit.never_fits(job, pour) { not result.is_empty() }
   }
 
-  (kinds, counts) = search.group(job.actions())
+  (kinds, counts) = group(job.actions())
   survey = fit.survey_of(job)
   prove every pour: Pour {
     job.all_actions().count_of(:pour(pour)) == job.pours.count_of(pour)
@@ -40,7 +40,7 @@ pub fn oversized_pours(job: Job) -> List<Oversized> {
 // `oversized` has each different pour that's too big, once, in the job's order and with its count.
 pub spec fn shows_what_is_too_big(job: Job, oversized: [Oversized]) -> Bool {
   oversized.map(big => Action.pour(big.pour))
-      == search.kinds_of(job.all_actions()).filter(action => is_oversized(job, action))
+      == kinds_of(job.all_actions()).filter(action => is_oversized(job, action))
     and every big in oversized { big.count == job.pours.count_of(big.pour) }
 }
 

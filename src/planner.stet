@@ -4,6 +4,7 @@ import ./attempt { attempt_of, shows_what_is_left }
 import ./figures { condition_of, has_true_figures, steps_of, total_load }
 import ./fit
 import ./job { Action, Job, never_pumps_under_cargo }
+import ./kinds { kinds_of }
 import ./outcome { Outcome }
 import ./oversized { oversized_pours, shows_what_is_too_big }
 import ./refusal { BeyondTable, InvalidBallast }
@@ -108,7 +109,7 @@ pub fn plan(job: Job, max_tries: Size = default_max_tries) -> Outcome {
   // So the default settles any 19 steps, and seven different ones that come up to seven times each.
   claim if succeeds and result is :gave_up(_) and max_tries >= default_max_tries {
     job.all_actions().size > 19
-      and (search.kinds_of(job.all_actions()).size > 7
+      and (kinds_of(job.all_actions()).size > 7
         or any action in job.all_actions() { job.all_actions().count_of(action) > 7 })
   } by {
     search.tries_for_few_actions(job.all_actions())

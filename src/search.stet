@@ -8,6 +8,7 @@
 part proofs/search, proofs/tries
 
 import ./job { Action, Job }
+import ./kinds { are_kinds_of, group, kinds_of }
 import ./ship { Condition, Limits, Load, Tilt }
 
 // `furthest` is the longest run of actions that the search found to be within limits.
@@ -114,23 +115,6 @@ pub fn find_order(job: Job, max_tries: Size) -> Verdict {
   :exhausted(furthest)
 }
 
-// Returns the different actions, and how many there are of each.
-pub fn group(actions: [Action]) -> (List<Action>, List<Size>) {
-  claim are_kinds_of(actions, result.0) and result.1.size == result.0.size
-  claim result.0 == kinds_of(actions)
-  claim every kind, action in result.0 { result.1[kind] == actions.count_of(action) }
-
-  var counts = Map<Action, Size>()
-  for i, action in actions {
-    invariant every other: Action { (counts.get(other) else 0) == actions[..i].count_of(other) }
-    invariant counts.keys() == kinds_of(actions[..i])
-
-    counts.get_or_insert(action, 0) += 1
-  }
-
-  (counts.keys(), counts.values())
-}
-
 // The holds that still have ballast, where `left` counts the actions of each kind that are to come.
 pub fn wet_holds(kinds: [Action], left: [Size]) -> Set<Text> {
   require left.size == kinds.size
@@ -232,16 +216,6 @@ pub spec fn is_wet(kinds: [Action], left: [Size], hold: Text) -> Bool {
 // With this many tries, the search can try every kind of action after every selection of actions.
 pub spec fn enough_tries(actions: [Action]) -> Int {
   kinds_of(actions).size * selections(actions, kinds_of(actions))
-}
-
-// Each different action, once.
-pub spec fn kinds_of(actions: [Action]) -> [Action] {
-  claim are_kinds_of(actions, result), every kind in result { actions.has(kind) }
-  claim result.size <= actions.size
-
-  last = actions.last() else return []
-  earlier = kinds_of(actions[..actions.size - 1])
-  if earlier.has(last) { earlier } else { earlier + [last] }
 }
 
 // How many ways there are to choose some actions of each kind, from none of them to all.

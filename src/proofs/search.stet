@@ -1,13 +1,6 @@
 // Why the search's answers are right.
 part of search
 
-// `kinds` has each different action once.
-spec fn are_kinds_of(actions: [Action], kinds: [Action]) -> Bool {
-  (every action in actions { kinds.has(action) }) and every i, action in kinds {
-    every j in 0..i { kinds[j] != action }
-  }
-}
-
 // Doing the actions in `done`, in any order, brings the job to this stage.
 spec fn is_reached_by(job: Job, kinds: [Action], stage: Stage, done: [Action]) -> Bool {
   job.adds_up_to(done, stage.load)
