@@ -34,21 +34,19 @@ fn keeps_cargo_dry(job: Job, order: [Action]) -> Bool {
   proved require is_permutation(order, job.all_actions())
   claim if result { job.stays_dry(order) }
 
-  drains_holds_first(order)
-}
+  var filled = Set<Text>()
+  for i, action in order {
+    invariant every earlier in order[..i] {
+      if earlier is :pour(pour) { filled.has(pour.hold) }
+    }
 
-fn drains_holds_first(order: [Action]) -> Bool {
-  claim if result {
-    every later in 0..order.size {
+    invariant every later in 0..i {
       every earlier in 0..later {
         if order[earlier] is :pour(pour) { not order[later].drains(pour.hold) }
       }
     }
-  }
 
-  var filled = Set<Text>()
-  for action in order {
-    if action is :pump(water) and water.hold is some(hold) and filled.has(hold) { return false }
+    if action.drained_hold() is some(hold) and filled.has(hold) { return false }
     if action is :pour(pour) { filled.add(pour.hold) }
   }
 

@@ -47,6 +47,14 @@ pub fn Action.place(self) -> Text {
   }
 }
 
+// The cargo hold that this takes ballast out of, if any.
+internal fn Action.drained_hold(self) -> read Text? {
+  claim every hold: Text { (result == hold) == @drains(hold) }
+
+  :pump(water) = self else return none
+  water.hold
+}
+
 pub fn Action.pours_into(self, holds: Set<Text>) -> Bool {
   self is :pour(pour) and holds.has(pour.hold)
 }

@@ -122,7 +122,7 @@ pub fn wet_holds(kinds: [Action], left: [Size]) -> Set<Text> {
 
   var holds = Set<Text>()
   for kind, action in kinds {
-    if left[kind] > 0 and action is :pump(water) and water.hold is some(hold) { holds.add(hold) }
+    if left[kind] > 0 and action.drained_hold() is some(hold) { holds.add(hold) }
   }
 
   holds

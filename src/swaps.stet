@@ -66,8 +66,8 @@ fn setback_after(tries: Int, size: Int) -> F64 {
 // It begins with the holds pumped out, and then the rest in the job's order.
 fn Sketch.new(job: Job) -> Sketch {
   actions = job.actions()
-  order = actions.filter(action => drains_a_hold(action))
-    + actions.filter(action => not drains_a_hold(action))
+  order = actions.filter(action => action.drained_hold() is not none)
+    + actions.filter(action => action.drained_hold() is none)
 
   var points = List<Point>(), load = job.start.load()
   for action in order {
@@ -79,10 +79,8 @@ fn Sketch.new(job: Job) -> Sketch {
   Sketch { order, points, faults }
 }
 
-fn drains_a_hold(action: Action) -> Bool { action is :pump(water) and water.hold is not none }
-
 fn must_precede(earlier: Action, later: Action) -> Bool {
-  earlier is :pump(water) and later is :pour(pour) and water.hold == pour.hold
+  earlier.drained_hold() is some(hold) and later is :pour(pour) and hold == pour.hold
 }
 
 // Swaps two steps, unless that would wet the cargo or add more than `setback` to the excess.
