@@ -325,7 +325,7 @@ test "seven holds of equal pours are settled as by trying every selection" {
         expect longest < job.pours.size
 
         // The planner had no need to search, so run the search by itself too.
-        expect search.find_order(job, planner.default_max_tries) is :exhausted(run)
+        expect search.depth_first(job, planner.default_max_tries) is :exhausted(run)
           and run.size == longest
       }
       :no_order_works(attempt) => {

@@ -5,7 +5,9 @@ import ./kinds { counts_of }
 pub fn works(job: Job, order: [Action]) -> Bool {
   claim if result { job.is_solved_by(order) }
 
-  has_each_action_once(job, order) and keeps_limits(job, order) and keeps_cargo_dry(job, order)
+  has_each_action_once(job, order)
+    and is_safe_after_each_step(job, order)
+    and keeps_cargo_dry(job, order)
 }
 
 fn has_each_action_once(job: Job, order: [Action]) -> Bool {
@@ -14,7 +16,7 @@ fn has_each_action_once(job: Job, order: [Action]) -> Bool {
   counts_of(order) == counts_of(job.actions())
 }
 
-fn keeps_limits(job: Job, order: [Action]) -> Bool {
+fn is_safe_after_each_step(job: Job, order: [Action]) -> Bool {
   claim if result { job.stays_safe(order) }
 
   var load = job.start.load()

@@ -170,8 +170,8 @@ fn find_order(job: Job, max_tries: Size) -> search.Verdict {
   claim if result is :exhausted(run) | :out_of_tries(run) { job.can_begin_with(run) }
   claim if result is :out_of_tries(_) { max_tries < search.enough_tries(job.all_actions()) }
 
-  verdict = search.find_order(job, max_tries)
-  if verdict is :out_of_tries(_) and swaps.find_order(job, max_tries / 4) is some(order) {
+  verdict = search.depth_first(job, max_tries)
+  if verdict is :out_of_tries(_) and swaps.anneal(job, max_tries / 4) is some(order) {
     return :found(order)
   }
 

@@ -364,8 +364,8 @@ test "a job at the ends of every range is answered" {
   expect report.describe(job, outcome).ends_with("\n")
 
   // The planner only searches if she ends within her limits, so run the search by itself too.
-  expect search.find_order(job, max_tries: 8) is not :out_of_tries(_)
-  expect (swaps.find_order(job, max_tries: 8) is not none) == (outcome is :planned(_))
+  expect search.depth_first(job, max_tries: 8) is not :out_of_tries(_)
+  expect (swaps.anneal(job, max_tries: 8) is not none) == (outcome is :planned(_))
 }
 
 // With ballast, the weights that move can add up to several times the table's.
@@ -393,6 +393,6 @@ test "a job with ballast at the ends of every range is answered" {
   outcome = plan(job)
   expect outcome is not :gave_up(_)
   expect report.describe(job, outcome).ends_with("\n")
-  expect search.find_order(job, max_tries: 8) is not :out_of_tries(_)
-  expect (swaps.find_order(job, max_tries: 8) is not none) == (outcome is :planned(_))
+  expect search.depth_first(job, max_tries: 8) is not :out_of_tries(_)
+  expect (swaps.anneal(job, max_tries: 8) is not none) == (outcome is :planned(_))
 }

@@ -26,7 +26,7 @@ type Fork { stage: Stage, choices: List<Size> }
 
 // Looking at a stage costs one try for each kind of action, so `max_tries` limits both time and
 // memory, however many actions there are.
-pub fn find_order(job: Job, max_tries: Size) -> Verdict {
+pub fn depth_first(job: Job, max_tries: Size) -> Verdict {
   claim if result is :found(order) { job.is_solved_by(order) }
   claim if result is :exhausted(_) {
     every order: List<Action> { not job.is_solved_by(order) }

@@ -3,7 +3,7 @@ import ./job { Pour, Start }
 import ./units { Metres }
 
 fn search(pours: [Pour], max_tries: Size = 1_000_000) -> Verdict {
-  find_order(job_of(pours), max_tries)
+  depth_first(job_of(pours), max_tries)
 }
 
 test "no pours need no order" { expect search([], max_tries: 0) == :found([]) }
@@ -26,7 +26,7 @@ test "the pour that leaves her nearest the middle of her limits is tried first" 
   var job = job_of(each([level, aft], [aft, level]))
   job.ship.limits.max_trim_by_head = 0
   job.ship.limits.max_list = 0
-  expect find_order(job, max_tries: 100) == :found(pouring([aft, level]))
+  expect depth_first(job, max_tries: 100) == :found(pouring([aft, level]))
 }
 
 test "from outside her limits, the pour that swings her furthest is tried first" {
@@ -34,13 +34,13 @@ test "from outside her limits, the pour that swings her furthest is tried first"
   // plan.
   (big, levelling, aft) = (pour_at(15), pour_at(12), pour_at(-6))
   job = job_of([levelling, aft, big], Start { weight: 1_000, forward: -1.2 })
-  expect find_order(job, max_tries: 100) == :found(pouring([big, aft, levelling]))
+  expect depth_first(job, max_tries: 100) == :found(pouring([big, aft, levelling]))
 }
 
 test "with ballast, the step that swings her furthest is tried first" {
   (gentle, ahead, peak) = (pour_at(1), pour_at(8), water_at(9))
   job = Job { ..job_of([gentle, ahead], Start { weight: 2_000, forward: 0 }), ballast: [peak] }
-  expect find_order(job, max_tries: 100) == :found([:pump(peak), :pour(ahead), :pour(gentle)])
+  expect depth_first(job, max_tries: 100) == :found([:pump(peak), :pour(ahead), :pour(gentle)])
 }
 
 test "a discharge costs a try as a pour does" {
@@ -50,8 +50,8 @@ test "a discharge costs a try as a pour does" {
     ballast: [water_at(2), water_at(2)],
   }
 
-  expect find_order(job, max_tries: 5) is :out_of_tries(_)
-  expect find_order(job, max_tries: 6) is :found(_)
+  expect depth_first(job, max_tries: 5) is :out_of_tries(_)
+  expect depth_first(job, max_tries: 6) is :found(_)
 }
 
 test "a dead end is backed out of" {

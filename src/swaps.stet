@@ -24,7 +24,7 @@ data Point { load: Load, excess: F64 }
 type Sketch { order: List<Action>, points: List<Point>, faults: Int }
 
 // Working out how she floats after one step costs one try.
-pub fn find_order(job: Job, max_tries: Size) -> List<Action>? {
+pub fn anneal(job: Job, max_tries: Size) -> List<Action>? {
   claim terminates
   claim if result is some(order) { job.is_solved_by(order) }
 

@@ -15,10 +15,10 @@ test "an excess adds up her deeper end, her other limits and a share of her list
 
 test "each step of the first order costs a try, and so does each that a swap changes" {
   (big, aft) = (pour_at(15), pour_at(-7))
-  expect find_order(job_of([aft, big]), max_tries: 1) is none
-  expect find_order(job_of([aft, big]), max_tries: 2) == pouring([aft, big])
-  expect find_order(job_of([big, aft]), max_tries: 2) is none
-  expect find_order(job_of([big, aft]), max_tries: 3) == pouring([aft, big])
+  expect anneal(job_of([aft, big]), max_tries: 1) is none
+  expect anneal(job_of([aft, big]), max_tries: 2) == pouring([aft, big])
+  expect anneal(job_of([big, aft]), max_tries: 2) is none
+  expect anneal(job_of([big, aft]), max_tries: 3) == pouring([aft, big])
 }
 
 test "swaps find an order for nearly every small job that has one, and more tries keep it" {
@@ -34,9 +34,9 @@ test "swaps find an order for nearly every small job that has one, and more trie
       job = model.with_least_stern(model.in_shallow_berth(job, seed), seed)
     }
 
-    if find_order(job, max_tries: 500) is some(order) {
+    if anneal(job, max_tries: 500) is some(order) {
       expect model.stays_safe_and_dry(job, order)
-      expect find_order(job, max_tries: 1_000_000) == order
+      expect anneal(job, max_tries: 1_000_000) == order
       found += 1
     } else if model.actions_of(job).size >= 2 and model.some_order_works(job) {
       missed += 1
