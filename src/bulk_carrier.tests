@@ -3,8 +3,8 @@
 //
 // No claim says that the search finds an order for so many different pours, since that depends on
 // which it tries first. The seeds are fixed, because the planner may give up on a rare job.
-import json
 import random
+import ./examples
 import ./job { Action, Discharge, Job, Pour }
 import ./model
 import ./planner
@@ -12,17 +12,8 @@ import ./search
 import ./ship { Limits }
 import ./units { Degrees, Metres, Tonnes }
 
-const example_bytes: [u8] = embed "../examples/bulk_carrier.json"
-const in_ballast_bytes: [u8] = embed "../examples/bulk_carrier_in_ballast.json"
-const wing_tanks_bytes: [u8] = embed "../examples/wing_tanks.json"
-const tight_berth_bytes: [u8] = embed "../examples/tight_berth.json"
-
 // How far forward of midships the middle of each hold is, in metres.
 const hold_centres = [78, 54, 29, 4, -21, -46, -70]
-
-fn example() -> Job { json.decode_strict<Job>(example_bytes) }
-
-fn example_in_ballast() -> Job { json.decode_strict<Job>(in_ballast_bytes) }
 
 // A pour of 80% to 120% of its share of the cargo, within a few metres of the middle of its hold.
 fn random_pour(edit rng: random.Rng, hold: Int, pour_count: Int) -> Pour {
@@ -63,7 +54,7 @@ fn width(limits: Limits) -> Int {
 // A job that's known to have an order, with no room to spare. It improves one order by swapping
 // pours, sets the limits to just what that order needs, and then hides it by listing them by hold.
 pub fn solvable_job(seed: u64, pour_count: Int) -> Job {
-  var rng = random.new(seed), job = example()
+  var rng = random.new(seed), job = examples.bulk_carrier()
   job.pours = List.filled_by(pour_count, i => random_pour(edit rng, i % 7, pour_count))
   rng.shuffle(edit job.pours)
   job.ship.limits = narrowest_limits(job, model.actions_of(job))
@@ -83,15 +74,15 @@ pub fn solvable_job(seed: u64, pour_count: Int) -> Job {
 }
 
 test "the example bulk carrier is planned" {
-  :planned(steps) = planner.plan(example()) else panic("an order works")
-  model.expect_sound_plan(example(), steps)
+  :planned(steps) = planner.plan(examples.bulk_carrier()) else panic("an order works")
+  model.expect_sound_plan(examples.bulk_carrier(), steps)
 }
 
 test "a big pour that has to come first is made first" {
   set_time_limit(120s)
 
   // She arrives 2.39 m by the stern, and the big pour takes her from there to 0.21 m by the head.
-  var job = example()
+  var job = examples.bulk_carrier()
   job.ship.limits.max_trim_by_stern = 1.5
   job.pours[0].weight = 3_000
   :planned(steps) = planner.plan(job) else panic("an order works")
@@ -130,7 +121,7 @@ fn random_discharge(edit rng: random.Rng, like: Discharge, spread: Int) -> Disch
 // As `solvable_job`, with the example's seven tanks. In half of these jobs, the load line and the
 // berth have no room to spare either. With `has_least_stern`, nor has the propeller.
 pub fn solvable_job_in_ballast(seed: u64, pour_count: Int, has_least_stern: Bool = false) -> Job {
-  var rng = random.new(seed), job = example_in_ballast()
+  var rng = random.new(seed), job = examples.in_ballast()
   spread = 10 * rng.below(2)
   job.pours = List.filled_by(pour_count, i => random_pour(edit rng, i % 7, pour_count))
   job.ballast = job.ballast.map(water => random_discharge(edit rng, water, spread))
@@ -190,8 +181,8 @@ fn narrow_drafts(edit job: Job, order: [Action]) {
 }
 
 test "the example in ballast is planned, with her stern at 6 m or deeper" {
-  :planned(steps) = planner.plan(example_in_ballast()) else panic("an order works")
-  model.expect_sound_plan(example_in_ballast(), steps)
+  :planned(steps) = planner.plan(examples.in_ballast()) else panic("an order works")
+  model.expect_sound_plan(examples.in_ballast(), steps)
   expect steps.all(step => step.condition.stern_draft_rounded_down() >= 6)
 }
 
@@ -215,7 +206,7 @@ fn varied(edit rng: random.Rng, weight: Tonnes, percent: Int) -> Tonnes {
 // The example with wing tanks, with weights that vary by up to 15%, wings 5 to 8 m out, and 2 to 4
 // degrees of list. Returns none if even the lightest wing may list her too far by itself.
 fn job_with_wing_tanks(edit rng: random.Rng) -> Job? {
-  var job = json.decode_strict<Job>(wing_tanks_bytes)
+  var job = examples.wing_tanks()
   arm = 5_000 + rng.below(3_001)
   for edit pour in job.pours { pour.weight = varied(edit rng, pour.weight, 15) }
   for edit water in job.ballast {
@@ -233,7 +224,7 @@ fn job_with_wing_tanks(edit rng: random.Rng) -> Job? {
 // The example in a tight berth, with pours that vary by up to 7%, and a centimetre to spare under
 // her when she's loaded.
 fn job_in_tight_berth(edit rng: random.Rng) -> Job {
-  var job = json.decode_strict<Job>(tight_berth_bytes)
+  var job = examples.tight_berth()
   for edit pour in job.pours { pour.weight = varied(edit rng, pour.weight, 7) }
 
   loaded = model.figures_after(job, model.actions_of(job))
@@ -299,7 +290,7 @@ test "seven holds of equal pours are settled as by trying every selection" {
   set_time_limit(120s)
   var planned = 0, ruled_out = 0
   for seed in 0..120 {
-    var rng = random.new(u64(seed)), job = example()
+    var rng = random.new(u64(seed)), job = examples.bulk_carrier()
     repeats = 3 + rng.below(3)
     kinds = List.filled_by(7, hold => random_pour(edit rng, hold, 7 * repeats))
     job.pours = kinds.flat_map(kind => List.filled(repeats, kind))

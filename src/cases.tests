@@ -1,40 +1,28 @@
 // The owner's own cases, each with all that the command prints for it.
 import json
-import server/scenarios { CommandResult, run_command }
+import server/scenarios
+import ./command { expect_json_refusal, expect_output, expect_refusal }
+import ./examples
 import ./hydrostatics { Row }
 import ./job { Discharge, Job, Pour, Start }
-import ./main
 import ./ship { Limits, Ship }
 import ./units { Length, Position, Weight }
-
-const coaster_bytes: [u8] = embed "../examples/coaster.json"
-const bulk_carrier_bytes: [u8] = embed "../examples/bulk_carrier.json"
-const in_ballast_bytes: [u8] = embed "../examples/bulk_carrier_in_ballast.json"
-const wing_tanks_bytes: [u8] = embed "../examples/wing_tanks.json"
-const tight_berth_bytes: [u8] = embed "../examples/tight_berth.json"
 
 fn pour(hold: Str, weight: Weight, forward: Position, starboard: Position = 0) -> Pour {
   Pour { hold, weight, forward, starboard }
 }
 
 // The example job, with every pour on the centreline and no limit for the berth.
-fn coaster() -> Job {
-  var job = json.decode_strict<Job>(coaster_bytes)
+fn plain_coaster() -> Job {
+  var job = examples.coaster()
   job.ship.limits.max_end_draft = none
   for edit item in job.pours { item.starboard = 0 }
 
   job
 }
 
-fn expect_output(job: Job, options: Str, exit_code: u8, stdout: Str) {
-  scenarios.run(main.main, autostart: false, () => {
-    expect run_command("- {options}", input: json.encode(job))
-      == CommandResult { exit_code, stdout }
-  })
-}
-
 test "the berth's limit changes the order" with scenarios {
-  var job = coaster()
+  var job = plain_coaster()
   job.ship.limits.max_end_draft = 6.8
   expected = """
     Found an order for 6 pours, within every limit after each.
@@ -56,7 +44,7 @@ test "the berth's limit changes the order" with scenarios {
 }
 
 test "an end that's exactly at the berth's limit is within it" with scenarios {
-  var job = coaster()
+  var job = plain_coaster()
   job.ship.limits.max_end_draft = 5.542
   job.start = Start { weight: 4_800, forward: -1.5 }
   job.pours = [pour("2", 502, 3)]
@@ -75,7 +63,7 @@ test "an end that's exactly at the berth's limit is within it" with scenarios {
 }
 
 test "a ship that ends too deep for the berth is told so, bow first" with scenarios {
-  var job = coaster()
+  var job = plain_coaster()
   job.ship.limits.max_end_draft = 6.5
   job.pours[2].starboard = 0.3
   job.pours[3].starboard = -0.3
@@ -89,7 +77,7 @@ test "a ship that ends too deep for the berth is told so, bow first" with scenar
 }
 
 test "one pour that's too big is named, among too many to search" with scenarios {
-  var job = json.decode_strict<Job>(bulk_carrier_bytes)
+  var job = examples.bulk_carrier()
   job.pours = [
     pour("1", 6_500, 77),
     pour("1", 2_060, 74.6, 0.5),
@@ -142,7 +130,7 @@ test "one pour that's too big is named, among too many to search" with scenarios
 }
 
 test "pours that are too big for her list are counted, with no tries at all" with scenarios {
-  var job = coaster()
+  var job = plain_coaster()
   job.pours = [
     pour("1", 700, 24),
     pour("2", 450, 3, 2.5),
@@ -165,7 +153,7 @@ test "pours that are too big for her list are counted, with no tries at all" wit
 }
 
 test "a pour that only fits first is planned" with scenarios {
-  var job = coaster()
+  var job = plain_coaster()
   job.ship.limits.max_trim_by_head = 0.5
   job.ship.limits.max_trim_by_stern = 1.5
   job.start = Start { weight: 2_400, forward: -9 }
@@ -188,7 +176,7 @@ test "a pour that only fits first is planned" with scenarios {
 }
 
 test "the pours that are left are counted" with scenarios {
-  var job = coaster()
+  var job = plain_coaster()
   job.ship.limits.max_trim_by_head = 0.3
   job.ship.limits.max_trim_by_stern = 1.8
   expected = """
@@ -212,7 +200,7 @@ test "the pours that are left are counted" with scenarios {
 }
 
 test "both peak tanks are pumped out among the pours" with scenarios {
-  var job = coaster()
+  var job = plain_coaster()
   job.ship.limits = Limits {
     max_draft: 7.2,
     max_trim_by_head: 0.5,
@@ -252,7 +240,7 @@ test "both peak tanks are pumped out among the pours" with scenarios {
 }
 
 test "a ship that ends outside her limits without her ballast is told so" with scenarios {
-  var job = coaster()
+  var job = plain_coaster()
   job.ship.limits = Limits {
     max_draft: 7.35,
     max_trim_by_head: 0,
@@ -276,7 +264,7 @@ test "a ship that ends outside her limits without her ballast is told so" with s
 }
 
 test "with ballast, a pour that's too big is shown in the same form" with scenarios {
-  var job = coaster()
+  var job = plain_coaster()
   job.ship.limits = Limits {
     max_draft: 7.35,
     max_trim_by_head: 1,
@@ -302,7 +290,7 @@ test "with ballast, a pour that's too big is shown in the same form" with scenar
 }
 
 test "a pour that only fits while her ballast is aboard is planned" with scenarios {
-  var job = coaster()
+  var job = plain_coaster()
   job.ship.hydrostatics = [
     Row { weight: 1_000, draft: 2, balance_point: 0, moment_to_trim: 10, moment_to_heel: 100 },
     Row { weight: 3_000, draft: 6, balance_point: 0, moment_to_trim: 30, moment_to_heel: 100 },
@@ -330,20 +318,7 @@ test "a pour that only fits while her ballast is aboard is planned" with scenari
 }
 
 test "a hold is pumped out before its cargo goes in" with scenarios {
-  var job = coaster()
-  job.ship.limits = Limits {
-    max_draft: 7.35,
-    max_trim_by_head: 0.5,
-    max_trim_by_stern: 2.5,
-    max_list: 3,
-  }
-
-  job.start = Start { weight: 3_600, forward: -3.2 }
-  job.pours = [pour("1", 700, 24), pour("2", 2_100, 3), pour("3", 900, -22)]
-  job.ballast = [
-    Discharge { tank: "FP", weight: 400, forward: 36 },
-    Discharge { tank: "H3", weight: 800, forward: -22, hold: "3" },
-  ]
+  job = flooded_coaster("3", [pour("1", 700, 24), pour("2", 2_100, 3), pour("3", 900, -22)])
   expected = """
     Found an order for 3 pours and 2 discharges, within every limit after each.
 
@@ -364,7 +339,7 @@ test "a hold is pumped out before its cargo goes in" with scenarios {
 }
 
 test "no order works if the only one would wet the cargo" with scenarios {
-  var job = coaster()
+  var job = plain_coaster()
   job.ship.limits = Limits {
     max_draft: 7.2,
     max_trim_by_head: 0.5,
@@ -400,7 +375,7 @@ test "no order works if the only one would wet the cargo" with scenarios {
 }
 
 test "a step that would leave the table is explained by its weight" with scenarios {
-  var job = coaster()
+  var job = plain_coaster()
   job.ship.limits = Limits {
     max_draft: 7.2,
     max_trim_by_head: 0.5,
@@ -439,26 +414,9 @@ test "a step that would leave the table is explained by its weight" with scenari
 }
 
 test "ballast in a hold that no pour names is refused" with scenarios {
-  var job = coaster()
-  job.ship.limits = Limits {
-    max_draft: 7.35,
-    max_trim_by_head: 0.5,
-    max_trim_by_stern: 2.5,
-    max_list: 3,
-  }
-
-  job.start = Start { weight: 3_600, forward: -3.2 }
-  job.pours = [pour("1", 700, 24), pour("2", 2_100, 3), pour("3", 900, -22)]
-  job.ballast = [
-    Discharge { tank: "FP", weight: 400, forward: 36 },
-    Discharge { tank: "H3", weight: 800, forward: -22, hold: "No. 3" },
-  ]
-
+  job = flooded_coaster("No. 3", [pour("1", 700, 24), pour("2", 2_100, 3), pour("3", 900, -22)])
   message = `the ballast in tank "H3" is in hold "No. 3", which no pour names`
-  scenarios.run(main.main, autostart: false, () => {
-    expect run_command("-", input: json.encode(job))
-      == CommandResult { exit_code: 2, stderr: "holdplan: {message}\n" }
-  })
+  expect_refusal(job, message)
 }
 
 // A ship that draws a metre for each 1,000 t, and is trimmed a metre by 5,000 t m.
@@ -593,10 +551,7 @@ test "a least draft below zero is refused" with scenarios {
   pours = [pour("3", 500, -10)]
   job = pontoon(min_stern_draft: 0.001, Start { weight: 3_000, forward: -2 }, pours)
   message = `"ship.limits.min_stern_draft": must be 0 to 1000`
-  scenarios.run(main.main, autostart: false, () => {
-    expect run_command("-", input: json.encode(job).replace("0.001", "-0.001"))
-      == CommandResult { exit_code: 2, stderr: "holdplan: {message}\n" }
-  })
+  expect_json_refusal(json.encode(job).replace("0.001", "-0.001"), message)
 }
 
 test "with a null least draft, a pour heavier than the table's span is too big" with scenarios {
@@ -615,15 +570,8 @@ test "with a null least draft, a pour heavier than the table's span is too big" 
   expect_output(job, "", exit_code: 1, expected)
 }
 
-fn expect_refusal(job: Job, message: Str) {
-  scenarios.run(main.main, autostart: false, () => {
-    expect run_command("-", input: json.encode(job))
-      == CommandResult { exit_code: 2, stderr: "holdplan: {message}\n" }
-  })
-}
-
 test "a stray space after the name of a hold with ballast is refused" with scenarios {
-  var job = json.decode_strict<Job>(in_ballast_bytes)
+  var job = examples.in_ballast()
   job.pours[14].hold = "4 "
   expect_refusal(
     job,
@@ -633,7 +581,7 @@ test "a stray space after the name of a hold with ballast is refused" with scena
 
 // The coaster, with ballast in her fore peak and in her after hold, which is called `hold`.
 fn flooded_coaster(hold: Text, pours: [Pour]) -> Job {
-  var job = coaster()
+  var job = plain_coaster()
   job.ship.limits = Limits {
     max_draft: 7.35,
     max_trim_by_head: 0.5,
@@ -699,7 +647,7 @@ test "even an empty plan says that hull stress isn't checked" with scenarios {
 }
 
 test "giving up on wing tanks suggests splitting the steps" with scenarios {
-  job = json.decode_strict<Job>(wing_tanks_bytes)
+  job = examples.wing_tanks()
   expected = """
     Gave up searching. An order may still exist. Split the steps that are left, or allow more tries.
     This is not a plan. The furthest attempt made 0 of 35 steps:
@@ -752,7 +700,7 @@ test "giving up on wing tanks suggests splitting the steps" with scenarios {
 }
 
 test "giving up with no ballast suggests splitting the pours" with scenarios {
-  job = json.decode_strict<Job>(tight_berth_bytes)
+  job = examples.tight_berth()
   expected = """
     Gave up searching. An order may still exist. Split the pours that are left, or allow more tries.
     This is not a plan. The furthest attempt made 0 of 30 pours:
@@ -802,7 +750,7 @@ test "giving up with no ballast suggests splitting the pours" with scenarios {
 }
 
 test "giving up on a fore peak that's too big suggests splitting the steps" with scenarios {
-  var job = json.decode_strict<Job>(in_ballast_bytes)
+  var job = examples.in_ballast()
   job.ballast[0].weight = 3_500
   job.ballast[6].weight = 2_200
   expected = """
@@ -857,7 +805,7 @@ test "giving up on a fore peak that's too big suggests splitting the steps" with
 }
 
 test "a few tries are enough to plan five different pours" with scenarios {
-  var job = coaster()
+  var job = plain_coaster()
   job.ship.limits = Limits {
     max_draft: 7.35,
     max_trim_by_head: 0.5,
@@ -894,7 +842,7 @@ test "a few tries are enough to plan five different pours" with scenarios {
 // Any change to what the swaps draw, or to how they weigh an excess, is likely to change this
 // order.
 test "the swaps find this order for the wing tanks" with scenarios {
-  job = json.decode_strict<Job>(wing_tanks_bytes)
+  job = examples.wing_tanks()
   expected = """
     Found an order for 28 pours and 7 discharges, within every limit after each.
 
@@ -945,7 +893,7 @@ test "the swaps find this order for the wing tanks" with scenarios {
 }
 
 test "giving up part of the way shows the furthest attempt" with scenarios {
-  job = json.decode_strict<Job>(coaster_bytes)
+  job = examples.coaster()
   expected = """
     Gave up searching. An order may still exist. Split the pours that are left, or allow more tries.
     This is not a plan. The furthest attempt made 2 of 6 pours:
@@ -987,7 +935,7 @@ test "a stern that starts under a millimetre too shallow is pointed out" with sc
 }
 
 test "a hold that's pumped out in two equal stages waits for both" with scenarios {
-  var job = coaster()
+  var job = plain_coaster()
   job.ship.limits = Limits {
     max_draft: 7.35,
     max_trim_by_head: 0.5,
@@ -1019,7 +967,7 @@ test "a hold that's pumped out in two equal stages waits for both" with scenario
 }
 
 test "a start that's a kilogram below the table is refused" with scenarios {
-  var job = json.decode_strict<Job>(coaster_bytes)
+  var job = examples.coaster()
   job.start.weight = 1_999.999
   expect_refusal(
     job,
@@ -1028,7 +976,7 @@ test "a start that's a kilogram below the table is refused" with scenarios {
 }
 
 test "two discharges that add up to her starting weight are refused" with scenarios {
-  var job = json.decode_strict<Job>(coaster_bytes)
+  var job = examples.coaster()
   job.ballast = List.filled(2, Discharge { tank: "DB", weight: 1_200, forward: 0 })
   expect_refusal(
     job,
@@ -1037,10 +985,7 @@ test "two discharges that add up to her starting weight are refused" with scenar
 }
 
 test "a field that's misspelled on just one pour is refused" with scenarios {
-  input = coaster_bytes.utf8_lossy().replace(`"starboard": 0.3`, `"starbord": 0.3`)
+  input = examples.coaster_json().replace(`"starboard": 0.3`, `"starbord": 0.3`)
   message = `"pours[2]": line 15: starbord isn't allowed here. Did you mean starboard?`
-  scenarios.run(main.main, autostart: false, () => {
-    expect run_command("-", input: input)
-      == CommandResult { exit_code: 2, stderr: "holdplan: {message}\n" }
-  })
+  expect_json_refusal(input, message)
 }

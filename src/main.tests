@@ -1,30 +1,28 @@
 // These tests run the real main on a simulated machine.
-import server/scenarios { CommandResult, run_command }
+import server/scenarios { CommandResult, run_command, write_file }
+import ./command { refused, with_tool }
+import ./examples
 
-const example_bytes: [u8] = embed "../examples/coaster.json"
-
-fn example() -> Text { example_bytes.utf8_lossy() }
-
-// The example job, in a berth that's deep enough to need no limit.
-fn coaster() -> Text { example().replace(` "max_end_draft": 6.8,`, "") }
-
-fn with_tool(scene: fn()) {
-  scenarios.run(main, autostart: false, files: [("coaster.json", coaster())], scene)
+// The coaster, in a berth that's deep enough to need no limit.
+fn deep_berth_json() -> Text {
+  examples.coaster_json().replace(` "max_end_draft": 6.8,`, "")
 }
 
-// Runs that job, with one piece of its text changed wherever it appears.
-fn run_changed(from: Str, to: Str, options: Str = "") -> CommandResult {
-  expect coaster().contains(from)
-  run_command("{options} -", input: coaster().replace(from, to))
+// Runs that job as it is, from a file.
+fn run_unchanged(options: Str = "") -> CommandResult {
+  write_file("job.json", deep_berth_json())
+  run_command("{options} job.json")
 }
 
-fn refused(message: Str) -> CommandResult {
-  CommandResult { exit_code: 2, stderr: "holdplan: {message}\n" }
+// Runs that job from standard input, with one piece of its text changed wherever it appears.
+fn run_changed(from: Str, to: Str) -> CommandResult {
+  expect deep_berth_json().contains(from)
+  run_command("-", input: deep_berth_json().replace(from, to))
 }
 
 test "with no limit for the berth, the ends are shown and the order ignores them" with scenarios {
   with_tool(() => {
-    expect run_command("coaster.json") == CommandResult {
+    expect run_unchanged() == CommandResult {
       stdout: """
         Found an order for 6 pours, within every limit after each.
 
@@ -46,7 +44,7 @@ test "with no limit for the berth, the ends are shown and the order ignores them
 
 test "the example is planned with her ends off the bottom" with scenarios {
   with_tool(() => {
-    expect run_command("-", input: example()) == CommandResult {
+    expect run_command("-", input: examples.coaster_json()) == CommandResult {
       stdout: """
         Found an order for 6 pours, within every limit after each.
 
@@ -86,8 +84,7 @@ test "the limit for the berth has the range of a draft, or is null" with scenari
   with_tool(() => {
     expect run_changed("6.8,", `6.8, "max_end_draft": ` + each("-0.001,", "1000.001,"))
       == refused(`"ship.limits.max_end_draft": must be 0 to 1000`)
-    expect run_changed("6.8,", `6.8, "max_end_draft": ` + each("1000,", "null,"))
-      == run_command("coaster.json")
+    expect run_changed("6.8,", `6.8, "max_end_draft": ` + each("1000,", "null,")) == run_unchanged()
   })
 }
 
@@ -95,8 +92,7 @@ test "the stern's least draft has the range of a draft, or is null" with scenari
   with_tool(() => {
     expect run_changed("6.8,", `6.8, "min_stern_draft": ` + each("-0.001,", "1000.001,"))
       == refused(`"ship.limits.min_stern_draft": must be 0 to 1000`)
-    expect run_changed("6.8,", `6.8, "min_stern_draft": ` + each("0,", "null,"))
-      == run_command("coaster.json")
+    expect run_changed("6.8,", `6.8, "min_stern_draft": ` + each("0,", "null,")) == run_unchanged()
     expect run_changed("6.8,", `6.8, "min_stern_draft": 1000,`).exit_code == 1
   })
 }
@@ -171,7 +167,7 @@ test "ruling out every order and giving up are told apart" with scenarios {
         """,
     }
 
-    expect run_command("--max-tries 8 coaster.json") == CommandResult {
+    expect run_unchanged("--max-tries 8") == CommandResult {
       exit_code: 3,
       stdout: """
         Gave up searching. An order may still exist. Split the pours that are left, or allow more tries.
@@ -195,7 +191,7 @@ test "ruling out every order and giving up are told apart" with scenarios {
 
 test "a search that gives up on the way marks the pours that could come next" with scenarios {
   with_tool(() => {
-    result = run_command("--max-tries 0 coaster.json")
+    result = run_unchanged("--max-tries 0")
     expect result.exit_code == 3
     expect result.stdout.contains("\n2      1     700.000     24.000        0.000  within limits\n")
   })
@@ -238,7 +234,7 @@ fn run_with_ballast(discharges: Str) -> CommandResult {
 
 test "an empty list of ballast changes nothing, and nor does a null hold" with scenarios {
   with_tool(() => {
-    expect run_with_ballast("") == run_command("coaster.json")
+    expect run_with_ballast("") == run_unchanged()
 
     result = run_with_ballast(`{"tank": "DB", "weight": 100, "forward": 0}`)
     expect result.stdout.starts_with("Found an order for 6 pours and 1 discharge,")
@@ -258,13 +254,13 @@ test "a mistake in the ballast is refused" with scenarios {
 
 test "a wrong command line isn't mistaken for an answer" with scenarios {
   with_tool(() => {
-    result = run_command(each("", "--tries 5 coaster.json", "--max-tries -1 coaster.json"))
+    result = each(run_command(""), run_unchanged("--tries 5"), run_unchanged("--max-tries -1"))
     expect result.exit_code == 2 and result.stdout == "" and not result.stderr.is_empty()
   })
 }
 
 test "a damaged job is refused or answered, and never crashes" (position: u16, new_byte: u8?) {
-  var input = copy example_bytes
+  var input = copy examples.coaster_bytes
   index = Int(position) % input.size
   if new_byte is some(byte) { input[index] = byte } else { input.truncate(index) }
   job = json.decode_strict<Job>(input) catch _ { return }

@@ -4,8 +4,8 @@ import json
 import server/scenarios { run_command }
 import ./barge { job_of, pour_at }
 import ./bulk_carrier
+import ./command { with_tool }
 import ./job { Action, Discharge, Job, Pour }
-import ./main
 import ./model
 import ./outcome { Attempt, Prospect, Step }
 import ./planner
@@ -255,8 +255,6 @@ fn expect_printout(job: Job, max_tries: Size) -> Ending {
     }
   }
 }
-
-fn with_tool(scene: fn()) { scenarios.run(main.main, autostart: false, scene) }
 
 test "the printout of a small job reads back as its outcome" with scenarios {
   set_time_limit(120s)

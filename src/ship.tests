@@ -1,7 +1,7 @@
 import ./hydrostatics { Row }
 import ./units { Resistance }
 
-const coaster = Ship {
+const vessel = Ship {
   hydrostatics: [
     Row { weight: 1_000, draft: 2, balance_point: 1, moment_to_trim: 10, moment_to_heel: 100 },
     Row { weight: 3_000, draft: 5, balance_point: -1, moment_to_trim: 30, moment_to_heel: 60 },
@@ -10,12 +10,12 @@ const coaster = Ship {
 }
 
 fn breaches_at(weight: Weight, forward: Position, starboard: Position) -> List<Breach> {
-  condition = coaster.condition(Load.at(weight, forward, starboard)) else panic("it's in the table")
-  coaster.limits.breaches(condition)
+  condition = vessel.condition(Load.at(weight, forward, starboard)) else panic("it's in the table")
+  vessel.limits.breaches(condition)
 }
 
 fn ends_at(weight: Weight, forward: Position) -> (Metres, Metres) {
-  condition = coaster.condition(Load.at(weight, forward, 0)) else panic("it's in the table")
+  condition = vessel.condition(Load.at(weight, forward, 0)) else panic("it's in the table")
   (condition.bow_draft, condition.stern_draft)
 }
 
@@ -23,7 +23,7 @@ test "draft, trim and list match a calculation by hand" {
   // At 1,500 t the table gives 2.75 m, a balance point of 0.5 m, and moments of 15 and 90 t m.
   // The trim is (1,500 * 0.5 - (1,000 * -3 + 500 * 3)) / 15 = 150 cm, and the list is -180 / 90.
   load = Load.at(1_000, -3, 0).plus(Load.at(500, 3, -0.36))
-  expect coaster.condition(load)
+  expect vessel.condition(load)
     == Condition { weight: 1_500, draft: 2.75, bow_draft: 2, stern_draft: 3.5, trim: 1.5, list: -2 }
 }
 
@@ -58,7 +58,7 @@ test "each limit can be broken" {
 }
 
 test "the berth's limit is on each end, and exactly at it is within it" {
-  berthed = Ship { ..coaster, limits: Limits { ..coaster.limits, max_end_draft: 3.7 } }
+  berthed = Ship { ..vessel, limits: Limits { ..vessel.limits, max_end_draft: 3.7 } }
 
   // At 2,000 t she draws 3.5 m, and 800 t m trims her by 0.4 m. The nudge is a kilogram millimetre.
   (forward, nudge, breach) =
@@ -74,7 +74,7 @@ test "the berth's limit is on each end, and exactly at it is within it" {
 test "the stern may be exactly at its least draft, but no shallower, wherever the bow is" {
   // At 2,000 t she draws 3.5 m, and 800 t m trims her by 0.4 m. The nudge is a kilogram millimetre.
   (forward, least) = each((Metres(0.4), Metres(3.3)), (Metres(-0.4), Metres(3.7)))
-  ready = Ship { ..coaster, limits: Limits { ..coaster.limits, min_stern_draft: least } }
+  ready = Ship { ..vessel, limits: Limits { ..vessel.limits, min_stern_draft: least } }
   at_limit = Load.at(2_000, forward, 0)
   nudged = at_limit.plus(Load { kilograms: 0, forward_moment: 1, starboard_moment: 0 })
   expect ready.safe_condition(at_limit) is not none and ready.safe_tilt(at_limit) is not none
@@ -87,11 +87,11 @@ test "the stern may be exactly at its least draft, but no shallower, wherever th
 }
 
 test "a least draft of 0 is only broken by a stern that's out of the water" {
-  limits = Limits { ..coaster.limits, max_trim_by_head: 5, min_stern_draft: 0 }
+  limits = Limits { ..vessel.limits, max_trim_by_head: 5, min_stern_draft: 0 }
   nudge = each(-1, 0, 1)
   load =
     Load.at(1_000, 5, 0).plus(Load { kilograms: 0, forward_moment: nudge, starboard_moment: 0 })
-  condition = coaster.condition(load) else panic("it's in the table")
+  condition = vessel.condition(load) else panic("it's in the table")
   expect condition.stern_draft_rounded_down() == if nudge == 1 { -0.001 } else { 0 }
   expect limits.allow(condition) == (nudge < 1)
 }
@@ -101,7 +101,7 @@ test "the smallest excess isn't rounded away" {
 
   at_limits = Load.at(2_000, 0.5, -0.04)
   nudged = at_limits.plus(Load { kilograms: 0, forward_moment: 1, starboard_moment: -1 })
-  expect coaster.condition(nudged) == Condition {
+  expect vessel.condition(nudged) == Condition {
     weight: 2_000,
     draft: 3.5,
     bow_draft: 3.751,
@@ -111,15 +111,15 @@ test "the smallest excess isn't rounded away" {
     is_stern_rounded_up: true,
   }
 
-  expect coaster.safe_condition(at_limits) is not none
-  expect coaster.safe_condition(nudged) is none
-  expect coaster.safe_tilt(at_limits) == Tilt { trim: -0.5, list: -1 }
-  expect coaster.safe_tilt(nudged) is none
+  expect vessel.safe_condition(at_limits) is not none
+  expect vessel.safe_condition(nudged) is none
+  expect vessel.safe_tilt(at_limits) == Tilt { trim: -0.5, list: -1 }
+  expect vessel.safe_tilt(nudged) is none
 }
 
 test "a weight beyond the table has no condition" {
-  expect coaster.condition(Load.at(999.999, 0, 0)) is none
-  expect coaster.condition(Load.at(3_000.001, 0, 0)) is none
+  expect vessel.condition(Load.at(999.999, 0, 0)) is none
+  expect vessel.condition(Load.at(3_000.001, 0, 0)) is none
 }
 
 test "the ends of every range don't overflow" {
@@ -133,7 +133,7 @@ test "the ends of every range don't overflow" {
     moment_to_heel: resistance,
   }
 
-  giant = Ship { ..coaster, hydrostatics: [row, Row { ..row, weight: 10_000_000 }] }
+  giant = Ship { ..vessel, hydrostatics: [row, Row { ..row, weight: 10_000_000 }] }
   expect giant.condition(Load.at(10_000_000, position, position))?.draft == 1_000
 
   // A caller can give any moment at all.
@@ -144,7 +144,7 @@ test "the ends of every range don't overflow" {
 }
 
 test "a condition that a caller builds is judged, however large its figures are" {
-  limits = Limits { ..coaster.limits, max_end_draft: 4, min_stern_draft: 3 }
+  limits = Limits { ..vessel.limits, max_end_draft: 4, min_stern_draft: 3 }
   figure = each(Int.min_value(), Int.max_value())
   metres = Metres.units(figure)
   condition = Condition {
