@@ -1,80 +1,11 @@
 // The owner's own cases, each with all that the command prints for it.
-import json
 import server/scenarios
 import ./command { expect_json_refusal, expect_output, expect_refusal }
 import ./examples
 import ./hydrostatics { Row }
-import ./job { Discharge, Job, Pour, Start }
-import ./ship { Limits, Ship }
-import ./units { Length, Position, Weight }
-
-fn pour(hold: Str, weight: Weight, forward: Position, starboard: Position = 0) -> Pour {
-  Pour { hold, weight, forward, starboard }
-}
-
-// The example job, with every pour on the centreline and no limit for the berth.
-fn plain_coaster() -> Job {
-  var job = examples.coaster()
-  job.ship.limits.max_end_draft = none
-  for edit item in job.pours { item.starboard = 0 }
-
-  job
-}
-
-test "the berth's limit changes the order" with scenarios {
-  var job = plain_coaster()
-  job.ship.limits.max_end_draft = 6.8
-  expected = """
-    Found an order for 6 pours, within every limit after each.
-
-    Step   Hold   Pour t  Forward m  Starboard m   Total t  Draft m  Bow m  Stern m  Trim m       List deg
-    start                                         2400.000    2.470  1.610    3.331  1.722 stern  0.000
-    1      1     700.000     24.000        0.000  3100.000    3.118  3.509    2.727  0.782 head   0.000
-    2      3     800.000    -22.000        0.000  3900.000    3.858  3.013    4.703  1.690 stern  0.000
-    3      1     700.000     24.000        0.000  4600.000    4.475  4.788    4.163  0.625 head   0.000
-    4      3     800.000    -22.000        0.000  5400.000    5.175  4.479    5.872  1.394 stern  0.000
-    5      2     900.000      3.000        0.000  6300.000    5.948  5.549    6.347  0.798 stern  0.000
-    6      2     900.000      3.000        0.000  7200.000    6.690  6.593    6.788  0.195 stern  0.000
-
-    Hull stress isn't checked.
-
-    """
-
-  expect_output(job, "", exit_code: 0, expected)
-}
-
-test "an end that's exactly at the berth's limit is within it" with scenarios {
-  var job = plain_coaster()
-  job.ship.limits.max_end_draft = 5.542
-  job.start = Start { weight: 4_800, forward: -1.5 }
-  job.pours = [pour("2", 502, 3)]
-  expected = """
-    Found an order for 1 pour, within every limit after each.
-
-    Step   Hold   Pour t  Forward m  Starboard m   Total t  Draft m  Bow m  Stern m  Trim m       List deg
-    start                                         4800.000    4.650  4.041    5.260  1.219 stern  0.000
-    1      2     502.000      3.000        0.000  5302.000    5.090  4.637    5.542  0.905 stern  0.000
-
-    Hull stress isn't checked.
-
-    """
-
-  expect_output(job, "", exit_code: 0, expected)
-}
-
-test "a ship that ends too deep for the berth is told so, bow first" with scenarios {
-  var job = plain_coaster()
-  job.ship.limits.max_end_draft = 6.5
-  job.pours[2].starboard = 0.3
-  job.pours[3].starboard = -0.3
-  expected = """
-    Proved that no order works: whatever the order, the last pour leaves her outside her limits.
-      draft 6.593 m at the bow (limit 6.500); draft 6.788 m at the stern (limit 6.500)
-
-    """
-
-  expect_output(job, "", exit_code: 1, expected)
-}
+import ./job { Discharge, Start }
+import ./ship { Limits }
+import ./cases/jobs { flooded_coaster, plain_coaster, pontoon, pour }
 
 test "one pour that's too big is named, among too many to search" with scenarios {
   var job = examples.bulk_carrier()
@@ -419,141 +350,6 @@ test "ballast in a hold that no pour names is refused" with scenarios {
   expect_refusal(job, message)
 }
 
-// A ship that draws a metre for each 1,000 t, and is trimmed a metre by 5,000 t m.
-fn pontoon(min_stern_draft: Length?, start: Start, pours: [Pour]) -> Job {
-  row = Row { weight: 2_000, draft: 2, balance_point: 0, moment_to_trim: 50, moment_to_heel: 100 }
-  limits = Limits {
-    max_draft: 7,
-    min_stern_draft,
-    max_trim_by_head: 1,
-    max_trim_by_stern: 2.5,
-    max_list: 3,
-  }
-
-  Job {
-    ship: Ship { hydrostatics: [row, Row { ..row, weight: 8_000, draft: 8 }], limits },
-    start,
-    pours,
-  }
-}
-
-test "the stern's least draft changes the order" with scenarios {
-  pours = [pour("3", 700, -15), pour("1", 400, 10)]
-  var job = pontoon(min_stern_draft: 3.5, Start { weight: 3_500, forward: -1 }, pours)
-  job.ballast = [Discharge { tank: "AP", weight: 300, forward: -15 }]
-  expected = """
-    Found an order for 2 pours and 1 discharge, within every limit after each.
-
-    Step   Action  Where  Weight t  Forward m  Starboard m   Total t  Draft m  Bow m  Stern m  Trim m       List deg
-    start                                                   3500.000    3.500  3.150    3.850  0.700 stern  0.000
-    1      pour    1       400.000     10.000        0.000  3900.000    3.900  3.950    3.850  0.100 head   0.000
-    2      pour    3       700.000    -15.000        0.000  4600.000    4.600  3.600    5.600  2.000 stern  0.000
-    3      pump    AP      300.000    -15.000        0.000  4300.000    4.300  3.750    4.850  1.100 stern  0.000
-
-    Hull stress isn't checked.
-    Pumping during a pour isn't checked: finish each step before the next begins.
-
-    """
-
-  expect_output(job, "", exit_code: 0, expected)
-}
-
-test "she may start with her stern too shallow" with scenarios {
-  pours = [pour("1", 400, 20), pour("3", 300, -20)]
-  job = pontoon(min_stern_draft: 4.1, Start { weight: 3_000, forward: -2 }, pours)
-  expected = """
-    Found an order for 2 pours, within every limit after each.
-
-    Step   Hold   Pour t  Forward m  Starboard m   Total t  Draft m  Bow m  Stern m  Trim m       List deg
-    start                                         3000.000    3.000  2.400    3.600  1.200 stern  0.000
-    1      3     300.000    -20.000        0.000  3300.000    3.300  2.100    4.500  2.400 stern  0.000
-    2      1     400.000     20.000        0.000  3700.000    3.700  3.300    4.100  0.800 stern  0.000
-
-    She starts outside her limits: draft 3.600 m at the stern (least 4.100)
-
-    Hull stress isn't checked.
-
-    """
-
-  expect_output(job, "", exit_code: 0, expected)
-}
-
-test "a discharge may leave her stern exactly at its least draft" with scenarios {
-  pours = [pour("1", 200, 5), pour("2", 1_500, -1)]
-  var job = pontoon(min_stern_draft: 2.95, Start { weight: 3_500, forward: -1 }, pours)
-  job.ballast = [Discharge { tank: "H2", weight: 1_000, forward: 0, hold: "2" }]
-  expected = """
-    Found an order for 2 pours and 1 discharge, within every limit after each.
-
-    Step   Action  Where  Weight t  Forward m  Starboard m   Total t  Draft m  Bow m  Stern m  Trim m       List deg
-    start                                                   3500.000    3.500  3.150    3.850  0.700 stern  0.000
-    1      pour    1       200.000      5.000        0.000  3700.000    3.700  3.450    3.950  0.500 stern  0.000
-    2      pump    H2     1000.000      0.000        0.000  2700.000    2.700  2.450    2.950  0.500 stern  0.000
-    3      pour    2      1500.000     -1.000        0.000  4200.000    4.200  3.800    4.600  0.800 stern  0.000
-
-    Hull stress isn't checked.
-    Pumping during a pour isn't checked: finish each step before the next begins.
-
-    """
-
-  expect_output(job, "", exit_code: 0, expected)
-}
-
-test "no order works if a discharge has to lift her stern too far" with scenarios {
-  pours = [pour("1", 200, 5), pour("2", 1_500, -1)]
-  var job = pontoon(min_stern_draft: 2.951, Start { weight: 3_500, forward: -1 }, pours)
-  job.ballast = [Discharge { tank: "H2", weight: 1_000, forward: 0, hold: "2" }]
-  expected = """
-    Proved that no order works: every order breaks a limit, leaves the table or wets the cargo.
-    This is not a plan. The furthest attempt made 1 of 3 steps:
-
-    Step   Action  Where  Weight t  Forward m  Starboard m   Total t  Draft m  Bow m  Stern m  Trim m       List deg
-    start                                                   3500.000    3.500  3.150    3.850  0.700 stern  0.000
-    1      pour    1       200.000      5.000        0.000  3700.000    3.700  3.450    3.950  0.500 stern  0.000
-
-    Still to do:
-
-    Count  Action  Where  Weight t  Forward m  Starboard m  If it came next
-    1      pour    2      1500.000     -1.000        0.000  hold still has ballast
-    1      pump    H2     1000.000      0.000        0.000  draft 2.950 m at the stern (least 2.951)
-
-    """
-
-  expect_output(job, "", exit_code: 1, expected)
-}
-
-test "a ship that ends with her stern too shallow is told so, before her trim" with scenarios {
-  pours = [pour("1", 400, 20)]
-  job = pontoon(min_stern_draft: 3, Start { weight: 3_000, forward: 0 }, pours)
-  expected = """
-    Proved that no order works: whatever the order, the last pour leaves her outside her limits.
-      draft 2.600 m at the stern (least 3.000); trim 1.600 m by the head (limit 1.000)
-
-    """
-
-  expect_output(job, "", exit_code: 1, expected)
-}
-
-test "a stern can be both too deep and too shallow" with scenarios {
-  pours = [pour("3", 500, -10)]
-  var job = pontoon(min_stern_draft: 5, Start { weight: 3_000, forward: -2 }, pours)
-  job.ship.limits.max_end_draft = 4.5
-  expected = """
-    Proved that no order works: whatever the order, the last pour leaves her outside her limits.
-      draft 4.600 m at the stern (limit 4.500); draft 4.600 m at the stern (least 5.000)
-
-    """
-
-  expect_output(job, "", exit_code: 1, expected)
-}
-
-test "a least draft below zero is refused" with scenarios {
-  pours = [pour("3", 500, -10)]
-  job = pontoon(min_stern_draft: 0.001, Start { weight: 3_000, forward: -2 }, pours)
-  message = `"ship.limits.min_stern_draft": must be 0 to 1000`
-  expect_json_refusal(json.encode(job).replace("0.001", "-0.001"), message)
-}
-
 test "with a null least draft, a pour heavier than the table's span is too big" with scenarios {
   pours = [pour("2", 2_500, 0)]
   var job = pontoon(min_stern_draft: none, Start { weight: 3_000, forward: 0 }, pours)
@@ -577,25 +373,6 @@ test "a stray space after the name of a hold with ballast is refused" with scena
     job,
     `hold "4" has ballast, but a pour names hold "4 ", which differs only in spaces or capitals`,
   )
-}
-
-// The coaster, with ballast in her fore peak and in her after hold, which is called `hold`.
-fn flooded_coaster(hold: Text, pours: [Pour]) -> Job {
-  var job = plain_coaster()
-  job.ship.limits = Limits {
-    max_draft: 7.35,
-    max_trim_by_head: 0.5,
-    max_trim_by_stern: 2.5,
-    max_list: 3,
-  }
-
-  job.start = Start { weight: 3_600, forward: -3.2 }
-  job.pours = pours
-  job.ballast = [
-    Discharge { tank: "FP", weight: 400, forward: 36 },
-    Discharge { tank: "H3", weight: 800, forward: -22, hold },
-  ]
-  job
 }
 
 test "a slip in capitals, an inner space and a no-break space at once is refused" with scenarios {
@@ -912,26 +689,6 @@ test "giving up part of the way shows the furthest attempt" with scenarios {
     """
 
   expect_output(job, "--max-tries 8", exit_code: 3, expected)
-}
-
-test "a stern that starts under a millimetre too shallow is pointed out" with scenarios {
-  pours = [pour("1", 200, 10.01), pour("3", 400, -10)]
-  job = pontoon(min_stern_draft: 3, Start { weight: 3_000, forward: 0.001 }, pours)
-  expected = """
-    Found an order for 2 pours, within every limit after each.
-
-    Step   Hold   Pour t  Forward m  Starboard m   Total t  Draft m  Bow m  Stern m  Trim m       List deg
-    start                                         3000.000    3.000  3.001    3.000  0.001 head   0.000
-    1      3     400.000    -10.000        0.000  3400.000    3.400  3.001    3.800  0.800 stern  0.000
-    2      1     200.000     10.010        0.000  3600.000    3.600  3.401    3.800  0.399 stern  0.000
-
-    She starts outside her limits: draft 2.999 m at the stern (least 3.000)
-
-    Hull stress isn't checked.
-
-    """
-
-  expect_output(job, "", exit_code: 0, expected)
 }
 
 test "a hold that's pumped out in two equal stages waits for both" with scenarios {
