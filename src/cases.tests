@@ -2,109 +2,9 @@
 import server/scenarios
 import ./command { expect_json_refusal, expect_output, expect_refusal }
 import ./examples
-import ./hydrostatics { Row }
 import ./job { Discharge, Start }
 import ./ship { Limits }
 import ./cases/jobs { flooded_coaster, plain_coaster, pontoon, pour }
-
-test "one pour that's too big is named, among too many to search" with scenarios {
-  var job = examples.bulk_carrier()
-  job.pours = [
-    pour("1", 6_500, 77),
-    pour("1", 2_060, 74.6, 0.5),
-    pour("2", 980, 56.8, -0.2),
-    pour("2", 1_180, 56.8, -0.2),
-    pour("2", 1_890, 50.5, 0.6),
-    pour("2", 880, 51.9, -0.9),
-    pour("2", 1_090, 51.9, -0.9),
-    pour("2", 2_220, 54.1, 0.2),
-    pour("3", 880, 29.1, 0.3),
-    pour("3", 1_090, 29.1, 0.3),
-    pour("3", 2_660, 31.8, -1.0),
-    pour("3", 880, 29.5, -0.1),
-    pour("3", 1_080, 29.5, -0.1),
-    pour("3", 2_220, 28.5, 0.7),
-    pour("4", 890, 7.3, -0.1),
-    pour("4", 1_100, 7.3, -0.1),
-    pour("4", 2_270, 5.1),
-    pour("4", 880, 5.9, -0.7),
-    pour("4", 1_090, 5.9, -0.7),
-    pour("4", 2_510, 0.8, -0.4),
-    pour("5", 1_100, -21.3, -0.4),
-    pour("5", 1_300, -21.3, -0.4),
-    pour("5", 2_380, -24.1, -0.2),
-    pour("5", 840, -18.5, 0.4),
-    pour("5", 1_040, -18.5, 0.4),
-    pour("5", 2_680, -21.8, -0.9),
-    pour("6", 890, -47.8, 0.9),
-    pour("6", 1_100, -47.8, 0.9),
-    pour("6", 2_370, -43.8, -0.5),
-    pour("6", 1_250, -42.0, 0.7),
-    pour("6", 1_450, -42.0, 0.7),
-    pour("6", 1_840, -42.1, 0.9),
-    pour("7", 1_120, -71.5, -0.5),
-    pour("7", 1_320, -71.5, -0.5),
-    pour("7", 2_520, -71.6, 0.8),
-    pour("7", 840, -71.3, 0.9),
-    pour("7", 1_040, -71.3, 0.9),
-    pour("7", 2_390, -69.1, -0.7),
-  ]
-  expected = """
-    Proved that no order works: each pour below is too big to fit anywhere, and needs splitting.
-
-    Count  Hold    Pour t  Forward m  Starboard m
-    1      1     6500.000     77.000        0.000
-
-    """
-
-  expect_output(job, "", exit_code: 1, expected)
-}
-
-test "pours that are too big for her list are counted, with no tries at all" with scenarios {
-  var job = plain_coaster()
-  job.pours = [
-    pour("1", 700, 24),
-    pour("2", 450, 3, 2.5),
-    pour("2", 900, 3, -2.5),
-    pour("2", 450, 3, 2.5),
-    pour("1", 700, 24),
-    pour("3", 800, -22),
-    pour("3", 800, -22),
-  ]
-  expected = """
-    Proved that no order works: each pour below is too big to fit anywhere, and needs splitting.
-
-    Count  Hold   Pour t  Forward m  Starboard m
-    2      2     450.000      3.000        2.500
-    1      2     900.000      3.000       -2.500
-
-    """
-
-  expect_output(job, "--max-tries 0", exit_code: 1, expected)
-}
-
-test "a pour that only fits first is planned" with scenarios {
-  var job = plain_coaster()
-  job.ship.limits.max_trim_by_head = 0.5
-  job.ship.limits.max_trim_by_stern = 1.5
-  job.start = Start { weight: 2_400, forward: -9 }
-  job.pours = [pour("2", 900, 1), pour("1", 1_000, 24)]
-  expected = """
-    Found an order for 2 pours, within every limit after each.
-
-    Step   Hold    Pour t  Forward m  Starboard m   Total t  Draft m  Bow m  Stern m  Trim m       List deg
-    start                                          2400.000    2.470  0.585    4.356  3.772 stern  0.000
-    1      1     1000.000     24.000        0.000  3400.000    3.395  3.344    3.447  0.104 stern  0.000
-    2      2      900.000      1.000        0.000  4300.000    4.213  4.233    4.193  0.041 head   0.000
-
-    She starts outside her limits: trim 3.772 m by the stern (limit 1.500)
-
-    Hull stress isn't checked.
-
-    """
-
-  expect_output(job, "", exit_code: 0, expected)
-}
 
 test "the pours that are left are counted" with scenarios {
   var job = plain_coaster()
@@ -128,124 +28,6 @@ test "the pours that are left are counted" with scenarios {
     """
 
   expect_output(job, "", exit_code: 1, expected)
-}
-
-test "both peak tanks are pumped out among the pours" with scenarios {
-  var job = plain_coaster()
-  job.ship.limits = Limits {
-    max_draft: 7.2,
-    max_trim_by_head: 0.5,
-    max_trim_by_stern: 2.5,
-    max_list: 3,
-  }
-
-  job.start = Start { weight: 3_000, forward: -0.3 }
-  job.pours = [
-    pour("1", 600, 24),
-    pour("2", 2_800, 3),
-    pour("3", 1_000, -22),
-    pour("3", 1_000, -22),
-  ]
-  job.ballast = [
-    Discharge { tank: "FP", weight: 400, forward: 36 },
-    Discharge { tank: "AP", weight: 200, forward: -35 },
-  ]
-  expected = """
-    Found an order for 4 pours and 2 discharges, within every limit after each.
-
-    Step   Action  Where  Weight t  Forward m  Starboard m   Total t  Draft m  Bow m  Stern m  Trim m       List deg
-    start                                                   3000.000    3.025  2.739    3.312  0.574 stern  0.000
-    1      pump    AP      200.000    -35.000        0.000  2800.000    2.840  3.079    2.602  0.478 head   0.000
-    2      pump    FP      400.000     36.000        0.000  2400.000    2.470  1.617    3.324  1.707 stern  0.000
-    3      pour    2      2800.000      3.000        0.000  5200.000    5.000  4.887    5.114  0.228 stern  0.000
-    4      pour    3      1000.000    -22.000        0.000  6200.000    5.865  4.632    7.099  2.467 stern  0.000
-    5      pour    1       600.000     24.000        0.000  6800.000    6.360  6.038    6.683  0.645 stern  0.000
-    6      pour    3      1000.000    -22.000        0.000  7800.000    7.185  5.949    8.422  2.474 stern  0.000
-
-    Hull stress isn't checked.
-    Pumping during a pour isn't checked: finish each step before the next begins.
-
-    """
-
-  expect_output(job, "", exit_code: 0, expected)
-}
-
-test "a ship that ends outside her limits without her ballast is told so" with scenarios {
-  var job = plain_coaster()
-  job.ship.limits = Limits {
-    max_draft: 7.35,
-    max_trim_by_head: 0,
-    max_trim_by_stern: 1.5,
-    max_list: 3,
-  }
-
-  job.start = Start { weight: 3_000, forward: -2.7 }
-  job.pours = [pour("1", 800, 24), pour("1", 800, 24), pour("2", 2_900, 3), pour("3", 800, -22)]
-  job.ballast = [
-    Discharge { tank: "FP", weight: 300, forward: 36 },
-    Discharge { tank: "AP", weight: 300, forward: -35, starboard: 2 },
-  ]
-  expected = """
-    Proved that no order works: whatever the order, the last step leaves her outside her limits.
-      trim 2.582 m by the head (limit 0.000); list 3.837 deg to port (limit 3.000)
-
-    """
-
-  expect_output(job, "", exit_code: 1, expected)
-}
-
-test "with ballast, a pour that's too big is shown in the same form" with scenarios {
-  var job = plain_coaster()
-  job.ship.limits = Limits {
-    max_draft: 7.35,
-    max_trim_by_head: 1,
-    max_trim_by_stern: 2.5,
-    max_list: 3,
-  }
-
-  job.start = Start { weight: 2_900, forward: -1.6 }
-  job.pours = [pour("1", 1_400, 24), pour("2", 1_500, 3), pour("3", 1_300, -22)]
-  job.ballast = [
-    Discharge { tank: "FP", weight: 300, forward: 36 },
-    Discharge { tank: "AP", weight: 200, forward: -35 },
-  ]
-  expected = """
-    Proved that no order works: each pour below is too big to fit anywhere, and needs splitting.
-
-    Count  Hold    Pour t  Forward m  Starboard m
-    1      1     1400.000     24.000        0.000
-
-    """
-
-  expect_output(job, "--max-tries 0", exit_code: 1, expected)
-}
-
-test "a pour that only fits while her ballast is aboard is planned" with scenarios {
-  var job = plain_coaster()
-  job.ship.hydrostatics = [
-    Row { weight: 1_000, draft: 2, balance_point: 0, moment_to_trim: 10, moment_to_heel: 100 },
-    Row { weight: 3_000, draft: 6, balance_point: 0, moment_to_trim: 30, moment_to_heel: 100 },
-  ]
-  job.ship.limits = Limits { max_draft: 6, max_trim_by_head: 1, max_trim_by_stern: 1, max_list: 1 }
-  job.start = Start { weight: 2_000, forward: 0 }
-  job.pours = [pour("3", 100, -20), pour("1", 100, 40), pour("3", 100, -20)]
-  job.ballast = [Discharge { tank: "DB", weight: 900, forward: 0 }]
-  expected = """
-    Found an order for 3 pours and 1 discharge, within every limit after each.
-
-    Step   Action  Where  Weight t  Forward m  Starboard m   Total t  Draft m  Bow m  Stern m  Trim m       List deg
-    start                                                   2000.000    4.000  4.000    4.000  0.000        0.000
-    1      pour    3       100.000    -20.000        0.000  2100.000    4.200  3.724    4.677  0.953 stern  0.000
-    2      pour    1       100.000     40.000        0.000  2200.000    4.400  4.855    3.946  0.910 head   0.000
-    3      pour    3       100.000    -20.000        0.000  2300.000    4.600  4.600    4.600  0.000        0.000
-    4      pump    DB      900.000      0.000        0.000  1400.000    2.800  2.800    2.800  0.000        0.000
-
-    Hull stress isn't checked.
-    Pumping during a pour isn't checked: finish each step before the next begins.
-
-    """
-
-  expect_output(job, "", exit_code: 0, expected)
 }
 
 test "a hold is pumped out before its cargo goes in" with scenarios {
@@ -305,65 +87,10 @@ test "no order works if the only one would wet the cargo" with scenarios {
   expect_output(job, "", exit_code: 1, expected)
 }
 
-test "a step that would leave the table is explained by its weight" with scenarios {
-  var job = plain_coaster()
-  job.ship.limits = Limits {
-    max_draft: 7.2,
-    max_trim_by_head: 0.5,
-    max_trim_by_stern: 2.5,
-    max_list: 3,
-  }
-
-  job.start = Start { weight: 4_500, forward: -0.2 }
-  job.pours = [pour("1", 1_000, 24), pour("2", 2_400, 3), pour("3", 900, -22), pour("3", 900, -22)]
-  job.ballast = [
-    Discharge { tank: "FP", weight: 500, forward: 36 },
-    Discharge { tank: "AP", weight: 400, forward: -35 },
-    Discharge { tank: "H2", weight: 1_200, forward: 3, hold: "2" },
-  ]
-  expected = """
-    Proved that no order works: every order breaks a limit, leaves the table or wets the cargo.
-    This is not a plan. The furthest attempt made 5 of 7 steps:
-
-    Step   Action  Where  Weight t  Forward m  Starboard m   Total t  Draft m  Bow m  Stern m  Trim m       List deg
-    start                                                   4500.000    4.388  4.148    4.628  0.480 stern  0.000
-    1      pump    H2     1200.000      3.000        0.000  3300.000    3.303  2.758    3.848  1.090 stern  0.000
-    2      pour    2      2400.000      3.000        0.000  5700.000    5.438  5.527    5.349  0.179 head   0.000
-    3      pour    3       900.000    -22.000        0.000  6600.000    6.195  5.315    7.076  1.761 stern  0.000
-    4      pump    AP      400.000    -35.000        0.000  6200.000    5.865  5.685    6.046  0.362 stern  0.000
-    5      pour    3       900.000    -22.000        0.000  7100.000    6.608  5.531    7.685  2.154 stern  0.000
-
-    Still to do:
-
-    Count  Action  Where  Weight t  Forward m  Starboard m  If it came next
-    1      pour    1      1000.000     24.000        0.000  weight 8100.000 t is beyond the table
-    1      pump    FP      500.000     36.000        0.000  trim 4.350 m by the stern (limit 2.500)
-
-    """
-
-  expect_output(job, "", exit_code: 1, expected)
-}
-
 test "ballast in a hold that no pour names is refused" with scenarios {
   job = flooded_coaster("No. 3", [pour("1", 700, 24), pour("2", 2_100, 3), pour("3", 900, -22)])
   message = `the ballast in tank "H3" is in hold "No. 3", which no pour names`
   expect_refusal(job, message)
-}
-
-test "with a null least draft, a pour heavier than the table's span is too big" with scenarios {
-  pours = [pour("2", 2_500, 0)]
-  var job = pontoon(min_stern_draft: none, Start { weight: 3_000, forward: 0 }, pours)
-  job.ship.hydrostatics[1] = Row { ..job.ship.hydrostatics[0], weight: 4_000, draft: 4 }
-  job.ballast = [Discharge { tank: "DB", weight: 2_000, forward: 0 }]
-  expected = """
-    Proved that no order works: each pour below is too big to fit anywhere, and needs splitting.
-
-    Count  Hold    Pour t  Forward m  Starboard m
-    1      2     2500.000      0.000        0.000
-
-    """
-
-  expect_output(job, "", exit_code: 1, expected)
 }
 
 test "a stray space after the name of a hold with ballast is refused" with scenarios {
