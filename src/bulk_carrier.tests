@@ -51,24 +51,37 @@ fn width(limits: Limits) -> Int {
   limits.max_trim_by_head.units + limits.max_trim_by_stern.units + limits.max_list.units
 }
 
-// A job that's known to have an order, with no room to spare. It improves one order by swapping
-// pours, sets the limits to just what that order needs, and then hides it by listing them by hold.
+// Improves `order` by swapping steps, apart from the first `fixed`, and sets the job's limits to
+// just what it then needs.
+fn tighten(edit rng: random.Rng, edit job: Job, edit order: List<Action>, fixed: Int) {
+  job.ship.limits = narrowest_limits(job, order)
+  for _ in 0..300 {
+    (a, b) = (fixed + rng.below(order.size - fixed), fixed + rng.below(order.size - fixed))
+    order.swap(a, b)
+    limits = if model.stays_in_table(job, order) {
+      some(narrowest_limits(job, order))
+    } else {
+      none
+    }
+
+    if limits is some(narrower) and width(narrower) <= width(job.ship.limits) {
+      job.ship.limits = narrower
+    } else {
+      order.swap(a, b)
+    }
+  }
+}
+
+// A job that's known to have an order, with no room to spare. Listing its pours by hold hides that
+// order.
 pub fn solvable_job(seed: u64, pour_count: Int) -> Job {
   var rng = random.new(seed), job = examples.bulk_carrier()
   job.pours = List.filled_by(pour_count, i => random_pour(edit rng, i % 7, pour_count))
-  rng.shuffle(edit job.pours)
-  job.ship.limits = narrowest_limits(job, model.actions_of(job))
-  for _ in 0..300 {
-    (a, b) = (rng.below(pour_count), rng.below(pour_count))
-    job.pours.swap(a, b)
-    limits = narrowest_limits(job, model.actions_of(job))
-    if width(limits) <= width(job.ship.limits) {
-      job.ship.limits = limits
-    } else {
-      job.pours.swap(a, b)
-    }
-  }
+  var order = model.actions_of(job)
+  rng.shuffle(edit order)
+  tighten(edit rng, edit job, edit order, fixed: 0)
 
+  job.pours = order.filter_map(action => if action is :pour(pour) { some(pour) } else { none })
   job.pours.sort_by(pour => (pour.hold[..], pour.weight))
   job
 }
@@ -134,23 +147,7 @@ pub fn solvable_job_in_ballast(seed: u64, pour_count: Int, has_least_stern: Bool
     if model.stays_in_table(job, order) { break }
   }
 
-  job.ship.limits = narrowest_limits(job, order)
-  for _ in 0..300 {
-    (a, b) = (1 + rng.below(order.size - 1), 1 + rng.below(order.size - 1))
-    order.swap(a, b)
-    limits = if model.stays_in_table(job, order) {
-      some(narrowest_limits(job, order))
-    } else {
-      none
-    }
-
-    if limits is some(narrower) and width(narrower) <= width(job.ship.limits) {
-      job.ship.limits = narrower
-    } else {
-      order.swap(a, b)
-    }
-  }
-
+  tighten(edit rng, edit job, edit order, fixed: 1)
   if rng.below(2) == 0 { narrow_drafts(edit job, order) }
   if has_least_stern {
     job.ship.limits.min_stern_draft = shallowest_stern(job, order)

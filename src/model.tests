@@ -3,7 +3,7 @@
 import random
 import ./hydrostatics { Row }
 import ./job { Action, Discharge, Job, Pour, Start }
-import ./outcome { Attempt, Oversized, Prospect, Step }
+import ./outcome { Attempt, Outcome, Oversized, Prospect, Step }
 import ./planner
 import ./ship { Condition, Limits, Ship }
 import ./units { Degrees, Metres, TonneMetres, Tonnes }
@@ -332,34 +332,34 @@ fn Family.job(self, seed: u64) -> Job {
   }
 }
 
-test "the planner agrees with trying every order" {
-  family = each(Family.all)
-  var planned = 0, too_big = 0, ruled_out = 0
-  for seed in 0..10_000 {
-    job = family.job(u64(seed))
-    match planner.plan(job) {
-      :planned(steps) => {
-        expect_sound_plan(job, steps)
-        planned += 1
-      }
-      :ends_outside_limits(_) => expect not is_within_limits(job, actions_of(job))
-      :too_big(oversized) => {
-        expect_sound_oversized(job, oversized)
-        expect not some_order_works(job)
-        too_big += 1
-      }
-      :no_order_works(attempt) => {
-        expect_sound_attempt(job, attempt)
-        expect attempt.steps.size == longest_run(job, [], actions_of(job))
-        expect not some_order_works(job)
-        ruled_out += 1
-      }
-      :gave_up(_) => panic("seven pours need few tries")
+// Plans the job, and checks whichever answer it gets against trying every order.
+fn checked_outcome(job: Job) -> Outcome {
+  outcome = planner.plan(job)
+  match outcome {
+    :planned(steps) => expect_sound_plan(job, steps)
+    :ends_outside_limits(_) => expect not is_within_limits(job, actions_of(job))
+    :too_big(oversized) => {
+      expect_sound_oversized(job, oversized)
+      expect not some_order_works(job)
     }
+    :no_order_works(attempt) => {
+      expect_sound_attempt(job, attempt)
+      expect attempt.steps.size == longest_run(job, [], actions_of(job)) < actions_of(job).size
+    }
+    :gave_up(_) => panic("seven pours need few tries")
   }
 
+  outcome
+}
+
+test "the planner agrees with trying every order" {
+  family = each(Family.all)
+  outcomes = List.filled_by(10_000, seed => checked_outcome(family.job(u64(seed))))
+
   // The jobs have to reach each of these answers, or this test would show little.
-  expect planned >= 500 and too_big >= 100 and ruled_out >= 100
+  expect outcomes.count(outcome => outcome is :planned(_)) >= 500
+  expect outcomes.count(outcome => outcome is :too_big(_)) >= 100
+  expect outcomes.count(outcome => outcome is :no_order_works(_)) >= 100
 }
 
 test "with a limit on her ends, the planner agrees with trying every order" {
@@ -371,26 +371,12 @@ test "with a limit on her ends, the planner agrees with trying every order" {
     free = family.job(u64(seed))
     berthed = if is_shallow { in_shallow_berth(free, u64(seed)) } else { free }
     job = if has_least_stern { with_least_stern(berthed, u64(seed)) } else { berthed }
-    match planner.plan(job) {
-      :planned(steps) => {
-        expect_sound_plan(job, steps)
-        if planner.plan(free) != :planned(steps) { reordered += 1 }
-      }
-      :ends_outside_limits(_) => expect not is_within_limits(job, actions_of(job))
-      :too_big(oversized) => {
-        expect_sound_oversized(job, oversized)
-        expect not some_order_works(job)
-      }
-      :no_order_works(attempt) => {
-        expect_sound_attempt(job, attempt)
-        expect attempt.steps.size == longest_run(job, [], actions_of(job)) < actions_of(job).size
-        if some_order_works(free) { ruled_out += 1 }
-      }
-      :gave_up(_) => panic("seven pours need few tries")
-    }
+    outcome = checked_outcome(job)
+    if outcome is :planned(_) and planner.plan(free) != outcome { reordered += 1 }
+    if outcome is :no_order_works(_) and some_order_works(free) { ruled_out += 1 }
   }
 
-  // The limit has to change both of the search's answers, or this test would show little.
+  // The limit has to change some orders and rule out others, or this test would show little.
   expect reordered >= 20 and ruled_out >= 20
 }
 
