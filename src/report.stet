@@ -5,7 +5,8 @@ import ./outcome { Attempt, Outcome, Oversized, Prospect, Step }
 import ./ship { Breach, Condition, Limits }
 import ./units { Degrees, Metres }
 
-// A job with no ballast is only told about pours.
+// All that's worded differently with ballast is in this table or its methods. A job with none is
+// only told about pours.
 table Wording  | step: Str | still_to: Str | faults: Str {
   cargo_only   | "pour"    | "pour"        | "breaks a limit on the way"
   with_ballast | "step"    | "do"          | "breaks a limit, leaves the table or wets the cargo"
@@ -20,9 +21,9 @@ pub fn describe(job: Job, outcome: Outcome) -> Text {
   wording = wording_for(job)
   match outcome {
     :planned(steps) => {
-      "Found an order for {work_text(job)}, within every limit after each.\n\n"
+      "Found an order for {wording.work(job)}, within every limit after each.\n\n"
         + steps_table(job, steps)
-        + "\n{unchecked_text(job)}"
+        + "\n{wording.unchecked()}"
     }
     :ends_outside_limits(loaded) => {
       "Proved that no order works: whatever the order, the last {wording.step} leaves her outside her limits.\n"
@@ -40,13 +41,6 @@ pub fn describe(job: Job, outcome: Outcome) -> Text {
         + attempt_text(job, attempt)
     }
   }
-}
-
-// The plan goes on deck by itself, so it has to say what it leaves out.
-fn unchecked_text(job: Job) -> Text {
-  stress: Text = "Hull stress isn't checked.\n"
-  if job.ballast.is_empty() { return stress }
-  stress + "Pumping during a pour isn't checked: finish each step before the next begins.\n"
 }
 
 fn oversized_table(oversized: [Oversized]) -> Text {
@@ -79,12 +73,6 @@ fn prospect_text(limits: Limits, prospect: Prospect) -> Text {
   }
 }
 
-fn work_text(job: Job) -> Text {
-  pours = job.pours.size.with_noun("pour", "pours")
-  if job.ballast.is_empty() { return pours }
-  "{pours} and {job.ballast.size.with_noun("discharge", "discharges")}"
-}
-
 fn steps_table(job: Job, steps: [Step]) -> Text {
   start = job.starting_condition() else panic("the planner refuses a start beyond the table")
   wording = wording_for(job)
@@ -95,13 +83,30 @@ fn steps_table(job: Job, steps: [Step]) -> Text {
     rows.push(["{i + 1}"] + wording.cells(step.action) + condition_cells(step.condition))
   }
 
-  var text =
-    unicode.format_table(rows, [:left] + wording.alignments() + List.filled(4, unicode.Align.right))
+  var text = unicode.format_table(rows, [:left] + wording.alignments() + condition_alignments)
   if not job.ship.limits.allow(start) {
     text += "\nShe starts outside her limits: {breaches_text(job.ship.limits, start)}\n"
   }
 
   text
+}
+
+fn Wording.work(self, job: Job) -> Text {
+  pours = job.pours.size.with_noun("pour", "pours")
+  match self {
+    :cargo_only => pours
+    :with_ballast => "{pours} and {job.ballast.size.with_noun("discharge", "discharges")}"
+  }
+}
+
+// The plan goes on deck by itself, so it has to say what it leaves out.
+fn Wording.unchecked(self) -> Text {
+  stress: Text = "Hull stress isn't checked.\n"
+  pumping = "Pumping during a pour isn't checked: finish each step before the next begins.\n"
+  match self {
+    :cargo_only => stress
+    :with_ballast => stress + pumping
+  }
 }
 
 // The columns that say what's done in a step.
@@ -136,6 +141,9 @@ fn pour_cells(pour: Pour) -> List<Text> {
 const condition_headings: List<Text> = [
   "Total t", "Draft m", "Bow m", "Stern m", "Trim m", "List deg",
 ]
+
+// Trim and list end with the name of a side, so their figures only line up from the left.
+const condition_alignments: List<unicode.Align> = [:right, :right, :right, :right, :left, :left]
 
 fn condition_cells(condition: Condition) -> List<Text> {
   [
