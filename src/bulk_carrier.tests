@@ -1,8 +1,8 @@
-// Plans a ship of real size and shape: seven holds, and 63,000 t of cargo in 20 to 42 pours, with
-// and without ballast.
+// Plans a ship of real size and shape: seven holds, and about 63,000 t of cargo in 20 to 42 pours.
+// She's tried with and without ballast, with wing tanks, and in a tight berth.
 //
-// No claim says that the search finds an order for so many different pours, since that depends on
-// which it tries first. The seeds are fixed, because the planner may give up on a rare job.
+// No claim says that either search finds an order for so many different pours, since that depends
+// on what it tries first. The seeds are fixed, because the planner may give up on a rare job.
 import random
 import ./examples
 import ./job { Action, Discharge, Job, Pour }
@@ -72,8 +72,7 @@ fn tighten(edit rng: random.Rng, edit job: Job, edit order: List<Action>, fixed:
   }
 }
 
-// A job that's known to have an order, with no room to spare. Listing its pours by hold hides that
-// order.
+// A job that's known to have an order, with no room to spare. Listing its pours by hold hides it.
 pub fn solvable_job(seed: u64, pour_count: Int) -> Job {
   var rng = random.new(seed), job = examples.bulk_carrier()
   job.pours = List.filled_by(pour_count, i => random_pour(edit rng, i % 7, pour_count))
@@ -312,7 +311,7 @@ test "seven holds of equal pours are settled as by trying every selection" {
         model.expect_sound_oversized(job, oversized)
         expect longest < job.pours.size
 
-        // The planner had no need to search, so run the search by itself too.
+        // The planner had no need to search, so run the depth-first search by itself too.
         expect search.depth_first(job, planner.default_max_tries) is :exhausted(run)
           and run.size == longest
       }
@@ -321,7 +320,7 @@ test "seven holds of equal pours are settled as by trying every selection" {
         expect attempt.steps.size == longest < job.pours.size
         ruled_out += 1
       }
-      :ends_outside_limits(_) | :gave_up(_) => panic("the search should settle seed {seed}")
+      :ends_outside_limits(_) | :gave_up(_) => panic("the planner should settle seed {seed}")
     }
   }
 

@@ -1,4 +1,4 @@
-// Checks a whole order, so that the search which proposed it needs no proof of its own.
+// Checks a whole order, so that the swaps, which propose it, need no proof of their own.
 import ./job { Action, Job }
 import ./kinds { counts_of }
 

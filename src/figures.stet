@@ -33,7 +33,7 @@ pub fn steps_of(job: Job, order: [Action]) -> List<Step> {
 
 pub fn condition_of(ship: Ship, load: Load) -> Condition {
   ship.condition(load)
-    else panic("the table covers her loaded weight, and each step that the search takes")
+    else panic("the table covers her loaded weight, and each step that either search returns")
 }
 
 // Each step shows the ship with its own action and all the earlier ones done.

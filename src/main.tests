@@ -99,8 +99,8 @@ test "the stern's least draft has the range of a draft, or is null" with scenari
 
 test "a stern that's under a millimetre too shallow is named, and rounded down" with scenarios {
   with_tool(() => {
-    // Her stern starts just short of 3.331 m, has to rise to 2.727 m, and ends just short of 6.788
-    // m.
+    // Her stern starts just short of 3.331 m, has to rise to 2.727 m, and ends just short
+    // of 6.788 m.
     result = run_changed("6.8,", `6.8, "min_stern_draft": 3.331,`)
     expect result.exit_code == 1 and result.stdout.contains("1.610    3.331  1.722 stern")
     expect result.stdout.contains(

@@ -243,7 +243,7 @@ pub fn with_least_stern(take job: Job, seed: u64) -> Job {
   done.truncate(1 + rng.below(3))
   if not stays_in_table(job, done) { done.clear() }
 
-  // With a limit far deeper than her loaded stern, the job would never reach the search.
+  // With a limit far deeper than her loaded stern, the job would never reach either search.
   stern = min(figures_after(job, done).stern(), figures_after(job, actions_of(job)).stern())
   below = (1_000.0 * stern).to_int() else panic("it's finite")
   job.ship.limits.min_stern_draft = Metres.units(max(below, 0) + rng.below(2))

@@ -6,7 +6,7 @@ import ./units { Tonnes }
 // An action, and how the ship floats after it.
 pub data Step { action: Action, condition: Condition }
 
-// The furthest that a search got. `next` has each different action that was left.
+// The furthest that the depth-first search got. `next` has each different action that was left.
 pub data Attempt { steps: List<Step>, next: List<Leftover> }
 
 // An action, how many like it are left, and what would happen if one of them came next.
@@ -24,5 +24,5 @@ pub type Outcome =
   | planned(steps: List<Step>)
   | ends_outside_limits(Condition)  // No order works, since they all end in this condition.
   | too_big(List<Oversized>)        // No order works, since these pours fit nowhere.
-  | no_order_works(Attempt)         // The search ruled out every order.
-  | gave_up(Attempt)                // The search ran out of tries, and an order may still exist.
+  | no_order_works(Attempt)         // The depth-first search ruled out every order.
+  | gave_up(Attempt)                // Both searches ran out of tries, and an order may still exist.

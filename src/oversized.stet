@@ -26,7 +26,7 @@ pub fn oversized_pours(job: Job) -> List<Oversized> {
     invariant oversized.map(big => Action.pour(big.pour))
       == kinds[..kind].filter(other => is_oversized(job, other))
 
-    // Without this, the counts are only proved by a long search, and not always then.
+    // Without this, the prover takes a long time over the counts, and may give up.
     invariant every big in oversized { big.count == job.pours.count_of(big.pour) }
 
     if action is :pour(pour) and fit.is_too_big(job, survey, pour) {

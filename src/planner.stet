@@ -103,7 +103,7 @@ pub fn plan(job: Job, max_tries: Size = default_max_tries) -> Outcome {
 
   claim if succeeds and result is :too_big(oversized) { shows_what_is_too_big(job, oversized) }
 
-  // It only gives up if it had too few tries to look at every selection of the pours.
+  // It only gives up if it had too few tries to look at every selection of the steps.
   claim if succeeds and result is :gave_up(_) { max_tries < search.enough_tries(job.all_actions()) }
 
   // So the default settles any 19 steps, and seven different ones that come up to seven times each.

@@ -107,8 +107,8 @@ test "a weight beyond the table, and then a bad ending, come before a pour that'
 }
 
 test "a pour that only the berth stops from coming first can be too big" {
-  // She starts 1.5 m by the stern. The big pour would leave her 1 m by the head, with her bow at 2
-  // m.
+  // She starts 1.5 m by the stern. The big pour would leave her 1 m by the head, with her
+  // bow at 2 m.
   big = Pour { hold: "1", weight: 500, forward: 5 }
   var job = job_of([big, pour_at(-10)], Start { weight: 1_000, forward: -1.5 })
   expect plan(job) is :planned(_)
@@ -324,7 +324,7 @@ test "pours whose moments would overflow are refused by their weight" {
 }
 
 // The claims say nothing about a call that panics, so this takes the largest moments that a job can
-// have through the search and the report.
+// have through both searches and the report.
 test "a job at the ends of every range is answered" {
   resistance: Resistance = each(0.001, 10_000_000)
   start: Weight = each(0.001, 5_000_000)
@@ -363,7 +363,7 @@ test "a job at the ends of every range is answered" {
   expect outcome is not :gave_up(_)
   expect report.describe(job, outcome).ends_with("\n")
 
-  // The planner only searches if she ends within her limits, so run the search by itself too.
+  // The planner only searches if she ends within her limits, so run each search by itself too.
   expect search.depth_first(job, max_tries: 8) is not :out_of_tries(_)
   expect (swaps.anneal(job, max_tries: 8) is not none) == (outcome is :planned(_))
 }

@@ -62,7 +62,11 @@ fn check_holds_are_known(job: Job) {
   }
 }
 
-// One spelling of each hold is enough to compare with, since the pours have all of the ballast's.
+// Refuses a pour whose hold has the same key as one with ballast, but is spelled another way.
+//
+// `spellings` only keeps the last spelling of each key. That misses nothing: if the ballast has
+// both "No 3" and "no3", then the pours have both too, since every hold is known by now. So
+// whichever of the two is kept, a pour has the other.
 fn check_spelling(job: Job) {
   proved require not job.has_unknown_hold()
   claim fails == job.has_misspelled_hold()

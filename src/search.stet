@@ -1,8 +1,8 @@
-// A depth-first search for an order of actions that keeps the ship within her limits, and her cargo
-// dry.
+// The first of the two searches. It looks depth first for an order of actions that keeps the ship
+// within her limits and her cargo dry. The second is in swaps.stet.
 //
 // How the ship floats, and which holds are wet, depends on which actions are done, and not on the
-// order that they came in. So the search remembers each set of actions that led nowhere, and never
+// order that they came in. So this search remembers each set of actions that led nowhere, and never
 // explores it again. It also treats equal actions as one kind, and only counts how many of each
 // kind are left.
 part proofs/search, proofs/tries
@@ -11,7 +11,7 @@ import ./job { Action, Job }
 import ./kinds { are_kinds_of, group, kinds_of }
 import ./ship { Condition, Limits, Load, Tilt }
 
-// `furthest` is the longest run of actions that the search found to be within limits.
+// `furthest` is the longest run of actions that this search found to be within limits.
 pub type Verdict =
   | found(order: List<Action>)
   | exhausted(furthest: List<Action>)
@@ -20,7 +20,7 @@ pub type Verdict =
 // A point part of the way through loading. `left` counts the actions of each kind that are to come.
 type Stage { load: Load, left: List<Size> }
 
-// A stage on the search's current path, with the kinds that might still lead on from it. The most
+// A stage on this search's current path, with the kinds that might still lead on from it. The most
 // promising is last.
 type Fork { stage: Stage, choices: List<Size> }
 
@@ -145,7 +145,7 @@ fn fork_at(job: Job, kinds: [Action], take stage: Stage) -> Fork {
   claim if not result.stage.is_finished() { keeps_routes(job, kinds, result) }
 
   now = job.ship.condition(stage.load)
-    else panic("she starts within the table, and the search never leaves it")
+    else panic("she starts within the table, and this search never leaves it")
   aim = aim_from(job, now)
   wet = wet_holds(kinds, stage.left)
   var safe = List<(Size, F64)>()
@@ -174,7 +174,7 @@ type Aim = nearest_the_middle | widest_swing
 
 // Usually it's the one that leaves her nearest the middle of her limits. But if she starts outside
 // them, she has room for an action that may never fit again, so it's the one that swings her
-// furthest. On a large job, the search would run out of tries before it backed out to its first
+// furthest. On a large job, this search would run out of tries before it backed out to its first
 // choice.
 //
 // With ballast, it's always the one that swings her furthest. A peak tank needs most of her room,
@@ -213,7 +213,7 @@ pub spec fn is_wet(kinds: [Action], left: [Size], hold: Text) -> Bool {
   any kind, action in kinds { kind < left.size and left[kind] > 0 and action.drains(hold) }
 }
 
-// With this many tries, the search can try every kind of action after every selection of actions.
+// With this many tries, this search can try every kind of action after every selection of actions.
 pub spec fn enough_tries(actions: [Action]) -> Int {
   kinds_of(actions).size * selections(actions, kinds_of(actions))
 }

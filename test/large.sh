@@ -53,7 +53,7 @@ expect_outcome() {
   fi
 }
 
-# These two cancel out, but each lists the upright ship too far, so the search can never finish.
+# These two cancel out, but each lists the upright ship too far, so no order works.
 # Neither is too big, since it would fit if she leaned the other way.
 hopeless='{"hold": "P", "weight": 1, "forward": 0, "starboard": -150},
   {"hold": "S", "weight": 1, "forward": 0, "starboard": 150},'

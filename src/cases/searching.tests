@@ -41,8 +41,7 @@ test "a few tries are enough to plan five different pours" with scenarios {
   expect_output(job, "--max-tries 40", exit_code: 0, expected)
 }
 
-// Any change to what the swaps draw, or to how they weigh an excess, is likely to change this
-// order.
+// A change to what the swaps draw, or to how they weigh an excess, is likely to change this order.
 test "the swaps find this order for the wing tanks" with scenarios {
   job = examples.wing_tanks()
   expected = """

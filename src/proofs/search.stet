@@ -1,4 +1,4 @@
-// Why the search's answers are right.
+// Why the depth-first search's answers are right.
 part of search
 
 // Doing the actions in `done`, in any order, brings the job to this stage.

@@ -1,4 +1,4 @@
-// Why the search only gives up on a job that's too large for its tries.
+// Why the depth-first search only gives up on a job that's too large for its tries.
 //
 // It pays once for each stage that it opens, and never opens a stage twice. Each stage has its own
 // number below `selections`, so there can't be more stages than that.
