@@ -1,15 +1,22 @@
 # holdplan
 
-A library, and a small command, that orders bulk cargo pours into a ship's holds, and the discharges of
-her ballast, so that draft, trim and list are within limits after every step. If it has no order to
-give, it says whether it proved that none works or gave up searching.
+holdplan helps a ship's chief officer load a bulk cargo, such as grain or ore. The cargo goes into her
+holds in pours, and her ballast water is pumped out in discharges. Each of those is one step, and in the
+wrong order they can leave her too deep in the water or leaning too far.
 
-## The command
+holdplan finds an order that keeps her draft (depth in the water), trim (tilt from bow to stern) and list
+(sideways lean) within your limits after every step. If it has no order to give, it says whether it proved
+that none works or gave up searching. It's a library, with a small command that drives it.
+
+## Planning a load
+
+In this folder, build the command and give it a job, which describes the ship and her cargo. The build
+takes a few minutes, since it checks the proofs and runs the tests.
 
     stet release -o out/holdplan
     out/holdplan examples/coaster.json
 
-prints
+The second command prints this plan, which shows how she floats after each step.
 
     Found an order for 6 pours, within every limit after each.
 
@@ -24,6 +31,8 @@ prints
 
     Hull stress isn't checked.
 
+The exit code says what kind of answer it gave.
+
 | Exit code | Meaning |
 |-|-|
 | 0 | It found a plan. |
@@ -31,45 +40,6 @@ prints
 | 2 | It refused the input, such as a weight beyond the table. |
 | 3 | It gave up. An order may still exist. Split the steps that are left, or allow more tries. |
 | 4 | It couldn't write the output. |
-
-If the fully loaded ship would break a limit, it names the limit. Otherwise it lists any pours that
-are too big, with no search, and those need splitting. After any other failure, it shows the furthest
-that it got, how many of each pour and discharge were left, and what each would have done.
-
-A pour is too big if it can't be the first step, and also takes her trim, or her list, past a limit
-from anywhere between its two limits, at every weight from her start less all the ballast to her start
-plus all the other pours. Only weights that the table covers, before and after the pour, count, and
-neither `max_end_draft` nor `min_stern_draft` narrows the span between the two limits. A pour that at
-some weight misses by less than a tenth of that span may be left to the search. At present none is,
-since the check is exact at every kilogram. Discharges are always left to the search.
-
-There are two searches. The first begins with the pour that leaves the ship nearest the middle of her
-limits, and backs out of dead ends. If she starts outside her limits, it begins with the pour that
-swings her furthest and leaves her inside them, since that one may never fit again. With ballast it
-chooses that way at every step, so that a peak tank goes while there are still gentle pours left to line
-her up for it.
-
-If that runs out of tries, the second takes a whole order, and swaps its steps until it breaks no limit.
-It can mend an early choice, as wing tanks and tight berths need, but can't show that no order works. Its
-swaps are drawn from a fixed seed, so the same job, with the same tries, always gives the same answer.
-
-`--max-tries N` says when to give up, where a try is one pour or discharge considered at one stage of
-loading. The first search gets N tries, and the second a quarter as many again. The default of 20 million
-takes a few seconds and a few hundred MB, and both grow with N.
-
-### How often it gives up
-
-These seven-hold jobs were tried by hand with the default tries. None took over 6 seconds.
-
-| Jobs | Tried | Planned | Proved impossible | Gave up |
-|-|-|-|-|-|
-| [examples/wing_tanks.json](examples/wing_tanks.json), with weights varied by up to 15%, wings 5 to 8 m out and a `max_list` of 2 to 4 | 500 | 186 | 199 | 115 |
-| [examples/tight_berth.json](examples/tight_berth.json), with pours varied by up to 7%, and `max_draft` and `max_end_draft` a centimetre above her loaded figures | 250 | 132 | 118 | 0 |
-| 21 to 40 pours under limits that a known order only just keeps, drawn as in src/bulk_carrier.tests | 1,000 | 1,000 | 0 | 0 |
-| The same with seven tanks of ballast, half of them with a `min_stern_draft` that's as tight | 2,000 | 2,000 | 0 | 0 |
-
-A separate and much longer search found no order for any of the 115. So it gave up on no job that's known
-to have one, though it still can.
 
 ## The job
 
@@ -90,9 +60,7 @@ the bow nor the stern may be deeper than it after any step. Without it, the exam
 down to 7.25 m on the way.
 
 `min_stern_draft` keeps her propeller in the water: the stern may not be shallower than it after any
-step, though she may start so. It's from 0 to 1,000 m, and says nothing of the bow. It's checked against
-her exact draft, and a stern that breaks it is rounded down, so 2.9995 m is named as
-`draft 2.999 m at the stern (least 3.000)`. The `Stern m` column rounds away from zero, and shows 3.000.
+step, though she may start so. It's from 0 to 1,000 m, and says nothing of the bow.
 
 `starboard` may be left out for 0. The table is interpolated in straight lines, and then
 
@@ -101,10 +69,16 @@ her exact draft, and a stern that breaks it is rounded down, so 2.9995 m is name
     draft at the stern      = draft + trim by the stern / 2
     draft at the bow        = draft − trim by the stern / 2
 
-These hold for small angles. The last two take the table's draft to be amidships.
-Hull stress and the height of the cargo aren't worked out. [NOTES.md](NOTES.md) has the assumptions.
+These hold for small angles, and the last two take the table's draft to be amidships. **Hull stress and
+the height of the cargo aren't worked out.**
 
-## Ballast
+The limits are checked against her exact figures. Those are shown rounded away from zero, so the smallest
+excess shows as a whole thousandth. A stern that's named as too shallow is rounded down instead, so
+2.9995 m is named as `draft 2.999 m at the stern (least 3.000)`, though the `Stern m` column shows 3.000.
+
+[NOTES.md](NOTES.md) has the finer rules, such as the range of each number.
+
+### Ballast
 
 [examples/bulk_carrier_in_ballast.json](examples/bulk_carrier_in_ballast.json) is a seven-hold ship that
 pumps out 20,000 t from seven tanks among her 28 pours. Her `min_stern_draft` is 6 m, and without it
@@ -134,7 +108,57 @@ Ballast that adds up to her starting weight or more is refused. The table has to
 weight and her loaded one, which is the start, plus the pours, less the ballast. An order that leaves
 the table on the way doesn't work, though another may.
 
-A ship like this is ordinarily planned in milliseconds. One with wing tanks may take a few seconds.
+## When there's no plan
+
+If the fully loaded ship would break a limit, holdplan names the limit. Otherwise it lists any pours that
+are too big, and those need splitting. It only searches if there are none. If it then finds no order, it
+shows the furthest that it got, how many of each pour and discharge were left, and what each would have
+done.
+
+A pour is too big if both of these are true:
+- It can't be the first step.
+- It takes her trim, or her list, past a limit from anywhere between its two limits. It has to do so at
+  every weight from her start less all the ballast to her start plus all the other pours.
+
+Only weights that the table covers, before and after the pour, count. Neither `max_end_draft` nor
+`min_stern_draft` narrows the span between the two limits. A pour that at some weight misses by less than
+a tenth of that span may be left to the searches. At present none is, since the check is exact at every
+kilogram. Discharges are always left to the searches.
+
+## How it searches
+
+There are two searches. The first begins with the pour that leaves the ship nearest the middle of her
+limits, and backs out of dead ends. If she starts outside her limits, it begins with the pour that
+swings her furthest and leaves her inside them, since that one may never fit again. With ballast it
+chooses that way at every step, so that a peak tank goes while there are still gentle pours left to line
+her up for it.
+
+If that runs out of tries, the second takes a whole order, and swaps its steps until it breaks no limit.
+It can mend an early choice, as wing tanks and tight berths need, but can't show that no order works. Its
+swaps are drawn from a fixed seed, so the same job, with the same tries, always gives the same answer.
+
+`--max-tries N` says when to give up, where a try is one pour or discharge considered at one stage of
+loading. The first search gets N tries, and the second a quarter as many again. The default of 20 million
+takes a few seconds and a few hundred MB, and both grow with N. A seven-hold ship is ordinarily planned in
+milliseconds, though one with wing tanks may take a few seconds.
+
+**`--max-tries` doesn't limit the check for pours that are too big,** which may compare each of them with
+every row of the table. With 100,000 rows, 400 different pours like that took 15 to 23 seconds, and
+thousands take minutes.
+
+### How often it gives up
+
+These seven-hold jobs were tried by hand with the default tries. None took over 6 seconds.
+
+| Jobs | Tried | Planned | Proved impossible | Gave up |
+|-|-|-|-|-|
+| [examples/wing_tanks.json](examples/wing_tanks.json), with weights varied by up to 15%, wings 5 to 8 m out and a `max_list` of 2 to 4 | 500 | 186 | 199 | 115 |
+| [examples/tight_berth.json](examples/tight_berth.json), with pours varied by up to 7%, and `max_draft` and `max_end_draft` a centimetre above her loaded figures | 250 | 132 | 118 | 0 |
+| 21 to 40 pours under limits that a known order only just keeps, drawn as in src/bulk_carrier.tests | 1,000 | 1,000 | 0 | 0 |
+| The same with seven tanks of ballast, half of them with a `min_stern_draft` that's as tight | 2,000 | 2,000 | 0 | 0 |
+
+A separate and much longer search found no order for any of the 115. So it gave up on no job that's known
+to have one, though it still can.
 
 ## The library
 
@@ -170,7 +194,12 @@ A step's `action` is a `:pour` or a `:pump`. Each one that's left after a failed
 
 ## What's proved, and what's only tested
 
-These are proved of the planner behind `holdplan.plan`, unless it crashes or runs out of memory:
+`stet prove` checks the proofs, and `stet test --scripts` runs the tests.
+
+### Proved
+
+These hold for every job that's given to the planner behind `holdplan.plan`, unless it crashes or runs out
+of memory.
 - A plan has each pour and each discharge exactly once, and the ship is within her table and every
   limit after each, including the last. So no step leaves either end deeper than `max_end_draft`, or the
   stern shallower than `min_stern_draft`. "Within" is by the formulas above, with exact interpolation
@@ -188,7 +217,7 @@ These are proved of the planner behind `holdplan.plan`, unless it crashes or run
   when she would, and gives her loaded figures.
 - If she would end within them, it names just the pours that are too big, however few the tries. It
   gives each different one once, in the job's order, with its count.
-- When the search gives up or rules out every order, it shows an unfinished attempt. That uses only the
+- When it gives up, or the first search rules out every order, it shows an unfinished attempt. That uses only the
   job's pours and discharges, stays within limits, wets no cargo and has the ship's own figures. Each
   different step that's left is given once, with its count and the first that applies: its hold has
   ballast, the weight that's beyond the table, or the figures that it would lead to.
@@ -197,37 +226,35 @@ These are proved of the planner behind `holdplan.plan`, unless it crashes or run
   holds with up to seven identical pours each and no ballast. On any job, it gives up only if it has too
   few tries to try each different step after every selection of the steps.
 
-The second search's swaps aren't proved. Each order that they find is checked on every call, by code
-that's proved to pass only one that works, and a failed check would stop the program.
-
-Also proved: `Job.starting_condition` and `Ship.condition` give the ship's own figures for any
-weight within the table, and `Limits.breaches` names just the limits that are broken, each on its
+It's also proved that `Job.starting_condition` and `Ship.condition` give the ship's own figures for any
+weight within the table, and that `Limits.breaches` names just the limits that are broken, each on its
 own side.
 
 The proofs begin at a `Job` and end at an `Outcome`, and take the formulas as given. They say nothing
-of how she floats part of the way through a step. Only tested:
-- **That it finds an order for a larger job.** A seven-hold ship
-  ([examples/bulk_carrier.json](examples/bulk_carrier.json)) is planned with 63 cargoes of 20 to 40
-  pours, each under limits that a known order only just keeps. So are 66 cargoes of 21 to 42
-  pours with her ballast, each with and without a `min_stern_draft`, and 200 cargoes for a barge that
-  starts outside her limits. The examples with wing tanks and in a tight berth are planned within ten
-  seconds. Of 30 jobs like each, at least 27 are planned with a fortieth of the default tries. It can
-  still give up though an order exists (see [How often it gives up](#how-often-it-gives-up)).
-- **That the attempt is the furthest.** Where the search finds that no order works, its length is
-  compared with a model that tries every order, among 90,000 small jobs, of which 40,000 have ballast,
-  and every selection, among 120 jobs of 21 to 35 pours.
-- **The formulas and their units,** against calculations by hand and a model in tonnes and metres.
-  That includes the rule for a pour that's too big, which the model tries at every kilogram.
-- **The printed text and the exit codes.** For 24,000 small jobs and six of real size, half of them with
-  ballast, every line that the command prints is read back, and compared with the outcome and the
-  model: the rows and their order, each figure and its side, the limits that are named, and the exit
-  code.
-- **Reading the JSON,** which step the search tries first, how tries are counted, the order of what's
-  left, the reason that's given for refusing ballast, and using the library from another project.
-- **That it doesn't crash, and takes only seconds.** Jobs at the ends of every range are tried, as are
-  200,000 pours, 200,000 discharges and 100,000 table rows. A pour that's too big may be checked
-  against every row, whatever `--max-tries` is. With 100,000 rows, 400 different pours like that took
-  15 to 23 seconds, and thousands take minutes.
+of how she floats part of the way through a step.
 
-Checked at run time: a job's ranges and the order of its table, as it's read or built, and overflow,
-which would stop the program and never give a wrong figure.
+### Checked on every call
+
+- The second search's swaps aren't proved. Each order that they find is checked by code that's proved to
+  pass only one that works, and a failed check would stop the program.
+- A job's ranges, and the order of its table, are checked as it's read or built.
+- Arithmetic is checked for overflow, which would stop the program and never give a wrong figure.
+
+### Only tested
+
+- **Finding an order for a larger job** is tested on seven-hold ships like
+  [examples/bulk_carrier.json](examples/bulk_carrier.json), with and without ballast, under limits that a
+  known order only just keeps. It's also tested on a barge that starts outside her limits. The examples
+  with wing tanks and in a tight berth have to be planned within ten seconds. It can still give up though
+  an order exists (see [How often it gives up](#how-often-it-gives-up)).
+- **Whether an attempt is the furthest** is tested where no order works, against a model that tries every
+  order of a small job, or every selection of a larger one's pours.
+- **The formulas and their units** are compared with calculations by hand, and with a model in tonnes and
+  metres. That includes the rule for a pour that's too big, which the model tries at every kilogram.
+- **The printed text and the exit codes** are tested on generated jobs. Every line that the command prints
+  is read back, and compared with the outcome and the model.
+- **Not crashing, and taking only seconds,** are tested on jobs at the ends of every range, and on jobs
+  with far more pours, discharges and table rows than any ship has.
+- **The rest** is tested by examples. That includes reading the JSON, which step the first search tries
+  first, how tries are counted, the order of what's left, the reason that's given for refusing ballast,
+  and using the library from another project.
