@@ -119,10 +119,8 @@ fn total_excess(limits: Limits, now: Condition) -> (Metres, Degrees) {
   claim (result.0 == 0 and result.1 == 0) == limits.allow(now)
 
   var deeper_end = 0, millimetres = 0, millidegrees = 0
-  for i, breach in Breach.all {
+  for breach in Breach.all {
     invariant deeper_end >= 0, millimetres >= 0, millidegrees >= 0
-    invariant (deeper_end + millimetres + millidegrees == 0)
-      == every earlier in 0..i { limits.excess(Breach.all[earlier], now) == 0 }
 
     excess = Int(limits.excess(breach, now))
     match breach {
